@@ -1,0 +1,84 @@
+// The outline of one cross-section. y is meters to starboard, and z is meters above the baseline.
+
+pub data Point { y: F64, z: F64 }
+
+// A closed polygon that runs counterclockwise when y points right and z up. It may enclose nothing,
+// as at a stem.
+pub type Outline { pub readonly points: List<Point> }
+
+// Lines that are closer than this, in meters, touch and don't cross.
+const touching = 1e-9
+
+// Joins the points, which may run either way around. Returns none if the outline crosses itself,
+// since part of its area would then be counted twice or subtracted.
+pub fn Outline.through(points: [Point]) -> Outline? {
+  ordered = if signed_area(points) < 0.0 { points.reversed() } else { copy points }
+  if crosses_itself(ordered) { none } else { Outline { points: ordered } }
+}
+
+// Completes a starboard half with its mirror image.
+pub fn Outline.mirrored(half: [Point]) -> Outline? {
+  Outline.through(half + half.reversed().map(point => Point { y: -point.y, z: point.z }))
+}
+
+pub fn Outline.area(self) -> F64 { signed_area(@points) }
+
+fn signed_area(points: [Point]) -> F64 {
+  var area = 0.0
+  var from = points.last() else return 0.0
+  for to in points {
+    area += (from.y + to.y) / 2.0 * (to.z - from.z)
+    from = to
+  }
+
+  area
+}
+
+// Where an edge enters and leaves a horizontal band.
+data Passage { bottom_y: F64, top_y: F64, rises: Bool }
+
+// No edge starts or ends between two neighboring corner heights, so each such band can be checked
+// by the order of the edges that pass through it.
+fn crosses_itself(points: [Point]) -> Bool {
+  heights = points.map(point => point.z).sorted_by(z => z)
+  for i in 1..heights.size {
+    (bottom, top) = (heights[i - 1], heights[i])
+    if top - bottom > touching and is_tangled(passages(points, bottom, top)) { return true }
+  }
+
+  false
+}
+
+// The edges that span a band, from port to starboard.
+fn passages(points: [Point], bottom: F64, top: F64) -> List<Passage> {
+  var found = List<Passage>()
+  var from = points.last() else return found
+  for to in points {
+    if min(from.z, to.z) <= bottom and top <= max(from.z, to.z) {
+      slope = (to.y - from.y) / (to.z - from.z)
+      found.push(Passage {
+        bottom_y: from.y + slope * (bottom - from.z),
+        top_y: from.y + slope * (top - from.z),
+        rises: to.z > from.z,
+      })
+    }
+
+    from = to
+  }
+
+  found.sorted_by(passage => passage.bottom_y + passage.top_y)
+}
+
+// Whether two edges swap places, or the outline winds around a gap twice or backward.
+fn is_tangled(edges: [Passage]) -> Bool {
+  var winding = 0
+  for i in 1..edges.size {
+    (left, right) = (edges[i - 1], edges[i])
+    winding += if left.rises { -1 } else { 1 }
+    gaps = (right.bottom_y - left.bottom_y, right.top_y - left.top_y)
+    if min(gaps.0, gaps.1) < -touching { return true }
+    if max(gaps.0, gaps.1) > touching and winding is not 0 | 1 { return true }
+  }
+
+  false
+}
