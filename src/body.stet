@@ -1,0 +1,204 @@
+// A solid made of cross-sections, and the part of it that lies under a trial waterline.
+import ./outline { Outline }
+
+// A place on the ship, in meters: x forward, y to starboard and z up from the baseline.
+pub data Place { x: F64, y: F64, z: F64 }
+
+pub data Section { x: F64, outline: Outline }
+
+// One outline drawn out along the ship. It counts for a share of its area, which changes evenly
+// from one end to the other. Between two sections, one's prism fades out as the other's fades in.
+data Prism { outline: Outline, aft: F64, fore: F64, aft_share: F64, fore_share: F64 }
+
+fn Prism.share_at(self, x: F64) -> F64 {
+  @aft_share + (@fore_share - @aft_share) * (x - @aft) / (@fore - @aft)
+}
+
+pub type Body { prisms: List<Prism> }
+
+// The sections run from aft to fore. Two at the same x make a step, as at the end of a deckhouse.
+pub fn Body.of(sections: [Section]) -> Body {
+  var prisms = List<Prism>()
+  for i in 1..sections.size {
+    (behind, ahead) = (sections[i - 1], sections[i])
+    (aft, fore) = (behind.x, ahead.x)
+    if aft < fore {
+      prisms.push(Prism { outline: behind.outline, aft, fore, aft_share: 1.0, fore_share: 0.0 })
+      prisms.push(Prism { outline: ahead.outline, aft, fore, aft_share: 0.0, fore_share: 1.0 })
+    }
+  }
+
+  Body { prisms }
+}
+
+pub fn Body.volume(self) -> F64 {
+  var volume = 0.0
+  for prism in @prisms {
+    share = (prism.aft_share + prism.fore_share) / 2.0
+    volume += prism.outline.area() * (prism.fore - prism.aft) * share
+  }
+
+  volume
+}
+
+// Axes that heel with the water and not with the ship: x is still along the ship, u is level and to
+// starboard, and v is upward in the plane of a section.
+pub data Axes { origin: Place, sin_heel: F64, cos_heel: F64 }
+
+// The heel is in degrees, and positive with the starboard side down.
+pub fn Axes.heeled(origin: Place, heel: F64) -> Axes {
+  Axes { origin, sin_heel: heel.to_radians().sin(), cos_heel: heel.to_radians().cos() }
+}
+
+pub data Turned { u: F64, v: F64 }
+
+pub fn Axes.turn(self, y: F64, z: F64) -> Turned {
+  (across, up) = (y - @origin.y, z - @origin.z)
+  Turned { u: across * @cos_heel + up * @sin_heel, v: up * @cos_heel - across * @sin_heel }
+}
+
+// The water's surface, which is at v = level + slope * x. A positive slope puts the bow down.
+pub data Waterline { axes: Axes, level: F64, slope: F64 }
+
+// Here x is the ship's own, and isn't measured from the origin of the axes.
+pub fn Waterline.level_at(self, x: F64) -> F64 { @level + @slope * (x - @axes.origin.x) }
+
+// The volume under water and its first moments, in the waterline's axes.
+pub data Displaced { volume: F64 = 0.0, x: F64 = 0.0, u: F64 = 0.0, v: F64 = 0.0 }
+
+// The area that the surface cuts, projected on x and u, and its first and second moments.
+pub data Waterplane {
+  area: F64 = 0.0,
+  x: F64 = 0.0,
+  u: F64 = 0.0,
+  xx: F64 = 0.0,
+  xu: F64 = 0.0,
+  uu: F64 = 0.0,
+}
+
+pub data Immersion { displaced: Displaced = Displaced {}, plane: Waterplane = Waterplane {} }
+
+// Clips every section against the waterline.
+//
+// By Green's theorem, a section's area and moments are sums over its edges, of the strip between
+// each edge and the v axis. The cut along the surface is level and adds nothing, so it's enough to
+// shorten each edge to its wet part.
+pub fn Body.immerse(self, water: Waterline) -> Immersion {
+  var immersion = Immersion {}
+  for prism in @prisms { immersion.add_prism(prism, water) }
+  immersion
+}
+
+fn Immersion.add_prism(edit self, prism: Prism, water: Waterline) {
+  last = prism.outline.points.last() else return
+  ends = (water.level_at(prism.aft), water.level_at(prism.fore))
+  (shallowest, deepest) = (min(ends.0, ends.1), max(ends.0, ends.1))
+
+  var drowned = Strip {}, from = water.axes.turn(last.y, last.z)
+  for point in prism.outline.points {
+    to = water.axes.turn(point.y, point.z)
+    if max(from.v, to.v) < shallowest {
+      drowned = drowned.plus(Strip.beside(from, to))
+    } else if min(from.v, to.v) < deepest and from.v != to.v {
+      @add_edge_at_surface(prism, water, from, to)
+    }
+
+    from = to
+  }
+
+  integrate(prism, water, prism.aft, prism.fore, (x, length) => @displaced.add(x, length, drowned))
+}
+
+// Along a trimmed prism, one edge may be dry, then partly wet, and then wholly under water.
+fn Immersion.add_edge_at_surface(
+  edit self,
+  prism: Prism,
+  water: Waterline,
+  from: Turned,
+  to: Turned,
+) {
+  (low, high, sign) = if from.v < to.v { (from, to, 1.0) } else { (to, from, -1.0) }
+  (shallow_end, deep_end) = if water.slope < 0.0 {
+    (prism.fore, prism.aft)
+  } else {
+    (prism.aft, prism.fore)
+  }
+
+  wetted_at = where_water_reaches(water, low.v, shallow_end, deep_end)
+  covered_at = if high.v < water.level_at(deep_end) {
+    where_water_reaches(water, high.v, shallow_end, deep_end)
+  } else {
+    deep_end
+  }
+
+  integrate(prism, water, wetted_at, covered_at, (x, length) => {
+    // Rounding can put the surface just off an edge that's almost level.
+    v = (water.level + water.slope * x).clamp(low.v, high.v)
+    u = low.u + (high.u - low.u) * (v - low.v) / (high.v - low.v)
+    @displaced.add(x, sign * length, Strip.beside(low, Turned { u, v }))
+    @plane.add(x, sign * length, u)
+  })
+
+  integrate(prism, water, covered_at, deep_end, (x, length) => {
+    @displaced.add(x, length, Strip.beside(from, to))
+  })
+}
+
+// The first x, from the shallow end, at which the water is as high as v. At the deep end it's
+// higher.
+fn where_water_reaches(water: Waterline, v: F64, shallow_end: F64, deep_end: F64) -> F64 {
+  (shallowest, deepest) = (water.level_at(shallow_end), water.level_at(deep_end))
+  if v <= shallowest { return shallow_end }
+  shallow_end + (deep_end - shallow_end) * (v - shallowest) / (deepest - shallowest)
+}
+
+// Three-point Gauss quadrature. It's exact here, as nothing that's summed is above degree four in
+// x.
+const gauss_points = [
+  (0.5 - 0.15.sqrt(), 5.0 / 18.0),
+  (0.5, 8.0 / 18.0),
+  (0.5 + 0.15.sqrt(), 5.0 / 18.0),
+]
+
+// Gives `add` each sample's x in the waterline's axes, and the length that the sample counts for.
+inline fn integrate(prism: Prism, water: Waterline, from: F64, to: F64, add: fn(F64, F64)) {
+  if from == to { return }
+  for (fraction, weight) in gauss_points {
+    x = from + (to - from) * fraction
+    add(x - water.axes.origin.x, (to - from).abs() * weight * prism.share_at(x))
+  }
+}
+
+// The area between an edge and the v axis, and its first moments.
+data Strip { area: F64 = 0.0, u: F64 = 0.0, v: F64 = 0.0 }
+
+fn Strip.beside(from: Turned, to: Turned) -> Strip {
+  rise = to.v - from.v
+  Strip {
+    area: rise * (from.u + to.u) / 2.0,
+    u: rise * (from.u * from.u + from.u * to.u + to.u * to.u) / 6.0,
+    v: rise * (from.u * (2.0 * from.v + to.v) + to.u * (from.v + 2.0 * to.v)) / 6.0,
+  }
+}
+
+fn Strip.plus(self, other: Strip) -> Strip {
+  Strip { area: @area + other.area, u: @u + other.u, v: @v + other.v }
+}
+
+fn Displaced.add(edit self, x: F64, length: F64, strip: Strip) {
+  @volume += length * strip.area
+  @x += length * strip.area * x
+  @u += length * strip.u
+  @v += length * strip.v
+}
+
+// Adds the surface between the x axis and u.
+fn Waterplane.add(edit self, x: F64, length: F64, u: F64) {
+  area = length * u
+  @area += area
+  @x += area * x
+  @u += area * u / 2.0
+  @xx += area * x * x
+  @xu += area * x * u / 2.0
+  @uu += area * u * u / 3.0
+}

@@ -1,0 +1,66 @@
+import ./shapes { at, box, is_close, launch, section }
+
+fn water(heel: F64, level: F64, slope: F64) -> Waterline {
+  Waterline { axes: Axes.heeled(at(0.0, 0.0, 0.0), heel), level, slope }
+}
+
+test "an upright box displaces its length times its beam times its draft" {
+  Immersion { displaced, plane } = box(60.0, 10.0, 6.0).immerse(water(0.0, 2.0, 0.0))
+  expect is_close(displaced.volume, 1200.0)
+  expect is_close(displaced.x, 1200.0 * 30.0)
+  expect is_close(displaced.u, 0.0)
+  expect is_close(displaced.v, 1200.0 * 1.0)
+  expect is_close(plane.area, 600.0)
+  expect is_close(plane.uu, 60.0 * 1000.0 / 12.0)
+  expect is_close(plane.xx, 10.0 * 216_000.0 / 3.0)
+}
+
+test "a box trimmed until its stern is clear and its bow is under" {
+  // The water meets the bottom at x = 20 and the deck at x = 50, so a wedge and a block are wet.
+  displaced = box(60.0, 10.0, 6.0).immerse(water(0.0, -4.0, 0.2)).displaced
+  expect is_close(displaced.volume, 900.0 + 600.0)
+  expect is_close(displaced.x, 900.0 * 40.0 + 600.0 * 55.0)
+  expect is_close(displaced.v, 900.0 * 2.0 + 600.0 * 3.0)
+}
+
+test "a box on its starboard side" {
+  displaced = box(60.0, 10.0, 6.0).immerse(water(90.0, -4.0, 0.0)).displaced
+  expect is_close(displaced.volume, 360.0)
+  expect is_close(displaced.u, 360.0 * 3.0)
+}
+
+test "a waterline through a row of corners still has its waterplane" {
+  half = [(5.0, 0.0), (5.0, 2.0), (5.0, 6.0)]
+  hull = Body.of([section(0.0, half), section(60.0, half)])
+  expect is_close(hull.immerse(water(0.0, 2.0, 0.0)).plane.area, 600.0)
+}
+
+test "area changes evenly between sections, and two at one x make a step" {
+  (low, tall) = ([(5.0, 0.0), (5.0, 2.0)], [(5.0, 0.0), (5.0, 6.0)])
+  stem = section(30.0, [(0.0, 0.0), (0.0, 6.0)])
+  hull = Body.of([section(0.0, low), section(10.0, low), section(10.0, tall), stem])
+  expect is_close(hull.volume(), 10.0 * 20.0 + 20.0 * 60.0 / 2.0)
+}
+
+type Heel = Int where -90 <= it <= 90
+type Tenths = Int where -40 <= it <= 40
+
+test "the wet part and the dry part add up to the whole" (
+  heel: Heel,
+  level: Tenths,
+  slope: Tenths,
+) {
+  (v, rise) = (F64(level) / 10.0, F64(slope) / 100.0)
+  wet = launch().immerse(water(F64(heel), v, rise)).displaced
+  dry = launch().immerse(water(F64(heel) + 180.0, -v, -rise)).displaced
+  expect is_close(wet.volume + dry.volume, launch().volume())
+}
+
+test "the waterplane is the rate at which volume and moments grow" (heel: Heel, slope: Tenths) {
+  (angle, rise, step) = (F64(heel), F64(slope) / 100.0, 1e-6)
+  Immersion { displaced, plane } = launch().immerse(water(angle, 1.234, rise))
+  deeper = launch().immerse(water(angle, 1.234 + step, rise)).displaced
+  expect is_close((deeper.volume - displaced.volume) / step, plane.area, 1e-2)
+  expect is_close((deeper.x - displaced.x) / step, plane.x, 1e-1)
+  expect is_close((deeper.u - displaced.u) / step, plane.u, 1e-2)
+}

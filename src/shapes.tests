@@ -1,0 +1,29 @@
+// Hulls and helpers that several modules' tests share.
+import ./body { Body, Place, Section }
+import ./outline { Outline, Point }
+
+pub fn is_close(actual: F64, expected: F64, tolerance: F64 = 1e-6) -> Bool {
+  (actual - expected).abs() <= tolerance
+}
+
+pub fn at(x: F64, y: F64, z: F64) -> Place { Place { x, y, z } }
+
+pub fn section(x: F64, half: [(F64, F64)]) -> Section {
+  outline = Outline.mirrored(half.map(((y, z)) => Point { y, z })) else panic("a tangled outline")
+  Section { x, outline }
+}
+
+pub fn box(length: F64, beam: F64, depth: F64) -> Body {
+  half = [(beam / 2.0, 0.0), (beam / 2.0, depth)]
+  Body.of([section(0.0, half), section(length, half)])
+}
+
+// 40 m long, with a transom, a hard chine, flared sides and a sharp stem.
+pub fn launch() -> Body {
+  Body.of([
+    section(0.0, [(0.0, 1.0), (3.0, 1.5), (3.5, 4.0)]),
+    section(15.0, [(0.0, 0.0), (3.5, 0.5), (4.0, 4.0)]),
+    section(30.0, [(0.0, 0.0), (2.0, 1.0), (3.0, 4.5)]),
+    section(40.0, [(0.0, 1.0), (0.0, 5.0)]),
+  ])
+}
