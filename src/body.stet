@@ -14,7 +14,33 @@ fn Prism.share_at(self, x: F64) -> F64 {
   @aft_share + (@fore_share - @aft_share) * (x - @aft) / (@fore - @aft)
 }
 
-pub type Body { prisms: List<Prism> }
+pub data Span { low: F64, high: F64 }
+
+pub fn Span.size(self) -> F64 { @high - @low }
+
+pub fn Span.middle(self) -> F64 { (@low + @high) / 2.0 }
+
+fn Span.around(values: [F64]) -> Span {
+  require not values.is_empty()
+
+  var span = Span { low: values[0], high: values[0] }
+  for value in values {
+    span = Span { low: min(span.low, value), high: max(span.high, value) }
+  }
+
+  span
+}
+
+// A block with its sides square to the ship's axes.
+pub data Block { x: Span, y: Span, z: Span }
+
+// No place in the block is farther than this from `place`.
+pub fn Block.reach_from(self, place: Place) -> F64 {
+  to_middle = (@x.middle() - place.x).hypot(@y.middle() - place.y).hypot(@z.middle() - place.z)
+  to_middle + @x.size().hypot(@y.size()).hypot(@z.size()) / 2.0
+}
+
+pub type Body { prisms: List<Prism>, pub readonly bounds: Block }
 
 // The sections run from aft to fore. Two at the same x make a step, as at the end of a deckhouse.
 pub fn Body.of(sections: [Section]) -> Body {
@@ -28,7 +54,14 @@ pub fn Body.of(sections: [Section]) -> Body {
     }
   }
 
-  Body { prisms }
+  points = sections.flat_map(section => section.outline.points)
+  bounds = Block {
+    x: Span.around(sections.map(section => section.x)),
+    y: Span.around(points.map(point => point.y)),
+    z: Span.around(points.map(point => point.z)),
+  }
+
+  Body { prisms, bounds }
 }
 
 pub fn Body.volume(self) -> F64 {

@@ -1,0 +1,140 @@
+// Floats a body that's held at one angle of heel, and is free to sink and to trim.
+import ./body { Axes, Body, Immersion, Place, Waterline }
+import ./roots { Sample, Search }
+
+// The ship's weight, as the cubic meters of water that weigh the same, and its center of gravity.
+pub data Load { volume: F64, center: Place }
+
+// A ship that would roll or pitch past this many degrees no longer floats the right way up.
+pub const steepest = 89.0
+
+// How far a position may be from exact balance, as a share of the weight or of the hull's length.
+pub const allowed_error = 1e-6
+
+// The searches aim well inside the error that's allowed.
+const target_error = 1e-10
+
+// Rounding kept the search from a balance, which says nothing about whether the ship floats.
+pub data Unsolved {}
+
+pub data Position {
+  // In degrees, and positive with the starboard side down.
+  heel: F64,
+  // Its axes start at the center of gravity.
+  water: Waterline,
+  // GZ: how far buoyancy acts to starboard of the weight, in meters.
+  lever: F64,
+  // How fast the lever grows with heel, in meters per radian. Upright, this is GM.
+  stiffness: F64,
+}
+
+// In degrees, and positive with the bow down.
+pub fn Position.trim(self) -> F64 { @water.slope.atan().to_degrees() }
+
+// The height above the baseline at which the water crosses the centerline.
+pub fn Position.draft_at(self, x: F64) -> F64 {
+  (@water.level_at(x) - @water.axes.turn(0.0, 0.0).v) / @water.axes.cos_heel
+}
+
+// Whether the water that's displaced weighs what the ship does, and pushes up neither ahead of her
+// center of gravity nor behind it.
+pub fn carries(body: Body, load: Load, immersion: Immersion, slope: F64) -> Bool {
+  (immersion.displaced.volume - load.volume).abs() <= allowed_error * load.volume
+    and trimming_lever(load, immersion, slope).abs() <= allowed_error * body.bounds.x.size()
+}
+
+// Lets the body sink and trim until it balances, starting from a nearby position if there is one.
+// Returns none if it goes down by the bow or the stern.
+pub fn float_at(body: Body, load: Load, heel: F64, near: Position?) -> Position? {
+  require load.volume < body.volume()
+
+  axes = Axes.heeled(load.center, heel)
+  var water = Waterline {
+    axes,
+    level: near?.water.level else 0.0,
+    slope: near?.water.slope else 0.0,
+  }
+
+  var pivot = 0.0
+  search = Search {
+    start: water.slope.atan(),
+    reach: steepest.to_radians(),
+    longest_step: 1.0.to_radians(),
+    tolerance: target_error * body.bounds.x.size(),
+  }
+
+  _ = try roots.rising_zero(search, trim => {
+    // Turning about the waterplane's center nearly keeps the volume, which saves work.
+    slope = trim.tan()
+    water = Waterline { axes, level: water.level - (slope - water.slope) * pivot, slope }
+    afloat = sink(body, load, edit water)
+    inertia = Inertia.of(afloat)
+    pivot = inertia.center_x
+    Sample {
+      value: trimming_lever(load, afloat, slope),
+      slope: trimming_stiffness(load, afloat, inertia, slope) * (1.0 + slope * slope),
+    }
+  })
+
+  immersion = body.immerse(water)
+  if not carries(body, load, immersion, water.slope) { fail Unsolved {} }
+  Position {
+    heel,
+    water,
+    lever: immersion.displaced.u / load.volume,
+    stiffness: heeling_stiffness(load, immersion, water.slope),
+  }
+}
+
+// Raises or lowers the waterline until it displaces the load.
+fn sink(body: Body, load: Load, edit water: Waterline) -> Immersion {
+  reach = body.bounds.reach_from(load.center) * (1.0 + water.slope.abs())
+  search = Search {
+    start: water.level.clamp(-reach, reach),
+    reach,
+    longest_step: reach / 8.0,
+    tolerance: target_error * load.volume,
+  }
+
+  // The last trial is the answer, and `float_at` checks it.
+  var immersion = Immersion {}
+  _ = roots.rising_zero(search, level => {
+    water.level = level
+    immersion = body.immerse(water)
+    Sample { value: immersion.displaced.volume - load.volume, slope: immersion.plane.area }
+  })
+
+  immersion
+}
+
+// How far buoyancy acts ahead of the weight, measured along the ship.
+fn trimming_lever(load: Load, immersion: Immersion, slope: F64) -> F64 {
+  (immersion.displaced.x + slope * immersion.displaced.v) / load.volume
+}
+
+// The waterplane's second moments about its own center.
+data Inertia { center_x: F64 = 0.0, xx: F64 = 0.0, xu: F64 = 0.0, uu: F64 = 0.0 }
+
+fn Inertia.of(immersion: Immersion) -> Inertia {
+  plane = immersion.plane
+  if plane.area <= 0.0 { return Inertia {} }
+  Inertia {
+    center_x: plane.x / plane.area,
+    xx: plane.xx - plane.x * plane.x / plane.area,
+    xu: plane.xu - plane.x * plane.u / plane.area,
+    uu: plane.uu - plane.u * plane.u / plane.area,
+  }
+}
+
+// How fast the trimming lever grows with the waterline's slope.
+fn trimming_stiffness(load: Load, immersion: Immersion, inertia: Inertia, slope: F64) -> F64 {
+  ((1.0 + slope * slope) * inertia.xx + immersion.displaced.v) / load.volume
+}
+
+// The textbook BM - BG, less what's lost because a heeling ship also changes her trim.
+fn heeling_stiffness(load: Load, immersion: Immersion, slope: F64) -> F64 {
+  inertia = Inertia.of(immersion)
+  coupling = ((1.0 + slope * slope) * inertia.xu - slope * immersion.displaced.u) / load.volume
+  slope_per_radian = -coupling / trimming_stiffness(load, immersion, inertia, slope)
+  (inertia.uu + immersion.displaced.v + inertia.xu * slope_per_radian) / load.volume
+}

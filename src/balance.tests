@@ -1,0 +1,43 @@
+import ./shapes { at, box, is_close, launch }
+
+fn floated(body: Body, load: Load, heel: F64) -> Position {
+  float_at(body, load, heel, none) else panic("it should float")
+}
+
+type WallSidedHeel = Int where -30 <= it <= 30
+
+test "a box follows the wall-sided formula" (heel: WallSidedHeel) {
+  load = Load { volume: 1800.0, center: at(30.0, 0.0, 3.5) }
+  position = floated(box(60.0, 10.0, 6.0), load, F64(heel))
+  (angle, bm) = (F64(heel).to_radians(), 100.0 / 36.0)
+  gm = 1.5 + bm - 3.5
+  expect is_close(position.lever, angle.sin() * (gm + bm / 2.0 * angle.tan().powi(2)))
+  expect is_close(position.draft_at(0.0), 3.0)
+  expect is_close(position.draft_at(60.0), 3.0)
+  if heel == 0 { expect is_close(position.stiffness, gm) }
+}
+
+test "a box trims toward its weight" {
+  // At a slope of 0.05, buoyancy is 5 m ahead of the middle and 1.625 m up. The weight is straight
+  // above that, 2 m higher and so 0.1 m further aft.
+  load = Load { volume: 1800.0, center: at(34.9, 0.0, 3.625) }
+  position = floated(box(60.0, 10.0, 6.0), load, 0.0)
+  expect is_close(position.draft_at(0.0), 1.5)
+  expect is_close(position.draft_at(60.0), 4.5)
+}
+
+test "a weight too far toward an end stands the box on it" {
+  load = Load { volume: 1800.0, center: at(each(10.0, 50.0), 0.0, 3.5) }
+  expect float_at(box(60.0, 10.0, 6.0), load, 0.0, none) is none
+}
+
+type Heel = Int where -90 <= it <= 90
+type Volume = Int where 20 <= it <= 500
+
+test "stiffness is the slope of the lever, with trim left free" (heel: Heel, volume: Volume) {
+  load = Load { volume: F64(volume), center: at(16.0, 0.2, 2.0) }
+  here = floated(launch(), load, F64(heel))
+  (before, after) =
+    (floated(launch(), load, F64(heel) - 0.001), floated(launch(), load, F64(heel) + 0.001))
+  expect is_close(here.stiffness, (after.lever - before.lever) / 0.002.to_radians(), 1e-3)
+}

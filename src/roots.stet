@@ -1,0 +1,66 @@
+// Finds where a force comes into stable balance.
+
+// A function's value at some x, and its derivative there.
+pub data Sample { value: F64, slope: F64 }
+
+// The search stays between -reach and reach, and stops at a value within `tolerance` of zero.
+pub data Search { start: F64, reach: F64, longest_step: F64, tolerance: F64 }
+
+// Enough to cross any search's range, and then halve an interval down to a float's precision.
+const max_steps = 2000
+
+// Moves against the sign of `f`, as a body yields to a force, to the first place where f rises
+// through zero. Returns none if it runs out of reach first. Rounding may keep f from coming within
+// the tolerance, so the caller has to check the answer.
+//
+// This is Newton's method, which falls back on halving once the zero is surrounded.
+pub fn rising_zero(search: Search, f: fn(F64) -> Sample) -> F64? {
+  var x = search.start, previous_error = F64.infinity()
+  var below = -F64.infinity(), above = F64.infinity()
+  for _ in 0..max_steps {
+    Sample { value, slope } = f(x)
+    if value.abs() <= search.tolerance and slope > 0.0 { break }
+    if value > 0.0 { above = x } else { below = x }
+
+    step = if slope > 0.0 {
+      min(value.abs() / slope, search.longest_step)
+    } else {
+      search.longest_step
+    }
+
+    var next = (if value > 0.0 { x - step } else { x + step }).clamp(-search.reach, search.reach)
+    if below.is_finite() and above.is_finite() {
+      is_converging = below < next < above and value.abs() <= previous_error / 2.0
+      if not is_converging { next = (below + above) / 2.0 }
+      if next == below or next == above { break }
+    } else if next == x {
+      if x.abs() == search.reach { return none }
+      break
+    }
+
+    x = next
+    previous_error = value.abs()
+  }
+
+  x
+}
+
+fn zero_of_sine(start: F64, reach: F64) -> F64? {
+  search = Search { start, reach, longest_step: 0.1, tolerance: 1e-12 }
+  rising_zero(search, x => Sample { value: x.sin(), slope: x.cos() }).map(x => x.round_to(6))
+}
+
+test "the search goes downhill to a rising zero, or runs out of reach" {
+  expect zero_of_sine(3.0, 10.0) == 0.0
+  expect zero_of_sine(3.3, 10.0) == 6.283185
+  expect zero_of_sine(3.3, 6.0) is none
+}
+
+test "a zero is found past a stretch with no slope" {
+  search = Search { start: -9.0, reach: 10.0, longest_step: 20.0, tolerance: 1e-12 }
+  ramp = rising_zero(search, x => {
+    Sample { value: x.clamp(1.0, 2.0) - 1.25, slope: if 1.0 < x < 2.0 { 1.0 } else { 0.0 } }
+  })
+
+  expect ramp == 1.25
+}
