@@ -1,0 +1,114 @@
+// Rolls a ship a degree at a time, and finds where she comes to rest.
+import ./balance { Load, Position, Unsolved }
+import ./body { Body }
+
+pub table Side | sign: F64 {
+  starboard    | 1.0
+  port         | -1.0
+}
+
+// Degrees from upright toward this side.
+pub fn Side.angle(self, position: Position) -> F64 { @sign * position.heel }
+
+// The lever that resists a roll toward this side.
+pub fn Side.righting_lever(self, position: Position) -> F64 { @sign * position.lever }
+
+pub type Stop =
+  | at(Position)  // the first position in which the roll's condition no longer holds
+  | upended       // she lost her balance fore and aft
+  | on_her_side   // she reached 90 degrees
+
+// The positions that a roll passed through after its start, and why it went no further.
+pub data Roll { passed: List<Position>, stop: Stop }
+
+// A roll finds the angle at which it has to stop to within this many degrees.
+const precision = 1e-9
+
+// Rolls toward a side, through each whole degree, for as long as `holds` is true.
+pub fn roll(
+  body: Body,
+  load: Load,
+  from: Position,
+  side: Side,
+  holds: fn(Position) -> Bool,
+) -> Roll {
+  claim if succeeds {
+    every position in result.passed { holds(position) }
+  }
+
+  var passed = List<Position>(), last = from
+  while side.angle(last) < 90.0 {
+    invariant every position in passed { holds(position) }
+
+    // Right beside a balance, the lever's sign is only rounding, so a first step isn't too short.
+    var angle = min((side.angle(last) + 1.001).floor(), 90.0)
+    var beyond = balance.float_at(body, load, side.sign * angle, last)
+    if beyond is some(position) and holds(position) {
+      passed.push(position)
+      last = position
+      continue
+    }
+
+    var nearest: Position? = none
+    while angle - side.angle(nearest else last) > precision {
+      invariant if nearest is some(position) { holds(position) }
+
+      middle = (angle + side.angle(nearest else last)) / 2.0
+      trial = balance.float_at(body, load, side.sign * middle, nearest else last)
+      if trial is some(position) and holds(position) {
+        nearest = position
+      } else {
+        angle = middle
+        beyond = trial
+      }
+    }
+
+    if nearest is some(position) { passed.push(position) }
+    return Roll { passed, stop: if beyond is some(position) { :at(position) } else { :upended } }
+  }
+
+  Roll { passed, stop: :on_her_side }
+}
+
+// Why a ship has no floating balance.
+pub type Loss = sinks | upends | capsizes
+
+pub type Rest = afloat(upright: Position, rest: Position) | lost(Loss)
+
+// Whether buoyancy equals weight and acts straight through the center of gravity.
+pub fn is_balanced(body: Body, load: Load, position: Position) -> Bool {
+  immersion = body.immerse(position.water)
+  balance.carries(body, load, immersion, position.water.slope)
+    and (immersion.displaced.u / load.volume).abs() <= balance.allowed_error * body.bounds.y.size()
+}
+
+// A sudden change of trim can leave a roll out of balance, and then she rolls again.
+const max_rolls = 20
+
+// Lets the ship go from upright. If she could loll to either side, she goes to starboard.
+pub fn settle(body: Body, load: Load) -> Rest {
+  claim if succeeds and result is :afloat(_, rest) { is_balanced(body, load, rest) }
+  claim if succeeds and result is :afloat(_, _) { load.volume < body.volume() }
+
+  // With nothing in reserve, she could hang at any depth.
+  capacity = body.volume()
+  has_reserve = load.volume < capacity and capacity - load.volume > balance.allowed_error * capacity
+  if not has_reserve { return :lost(:sinks) }
+
+  upright = balance.float_at(body, load, 0.0, none) else return :lost(:upends)
+  var position = upright
+  for rolls in 0..max_rolls {
+    is_pushed = position.lever.abs() > 1e-9 * body.bounds.y.size()
+    is_still = rolls > 0 or (not is_pushed and upright.stiffness > 0.0)
+    if is_still and is_balanced(body, load, position) { return :afloat(upright, position) }
+
+    side: Side = if is_pushed and position.lever > 0.0 { :port } else { :starboard }
+    match roll(body, load, position, side, next => side.righting_lever(next) < 0.0).stop {
+      :at(next) if next.heel.abs() <= balance.steepest => position = next
+      :at(_) | :on_her_side => return :lost(:capsizes)
+      :upended => return :lost(:upends)
+    }
+  }
+
+  fail Unsolved {}
+}

@@ -1,0 +1,55 @@
+import ./body { Place }
+import ./shapes { at, box, is_close, launch }
+
+// At a draft of 3 m, this box has its metacenter 77/18 m above the keel.
+fn barge(center: Place, volume: F64 = 1800.0) -> Rest {
+  settle(box(60.0, 10.0, 6.0), Load { volume, center })
+}
+
+fn heel_of(outcome: Rest) -> F64 {
+  :afloat(_, rest) = outcome else panic("it should float")
+  rest.heel
+}
+
+test "a stable ship rests upright" { expect heel_of(barge(at(30.0, 0.0, 4.0))) == 0.0 }
+
+test "a weight to one side makes her list to that side" {
+  // With wall sides, the offset that holds a slope t is t * (GM + BM * t * t / 2).
+  offset = 0.2 * (23.0 / 18.0 + 25.0 / 18.0 * 0.04)
+  sign = each(1.0, -1.0)
+  expect is_close(heel_of(barge(at(30.0, sign * offset, 3.0))), sign * 0.2.atan().to_degrees())
+}
+
+test "a ship that's unstable upright lolls" {
+  // At a loll, t * t is -2 * GM / BM. The first slope is under one degree.
+  slope = each(0.01, 0.3)
+  height = 77.0 / 18.0 + 25.0 / 18.0 * slope * slope
+  expect is_close(heel_of(barge(at(30.0, 0.0, height))), slope.atan().to_degrees())
+}
+
+test "a ship with no GM at all still floats" {
+  expect is_close(heel_of(barge(at(30.0, 0.0, 77.0 / 18.0))), 0.0, 0.01)
+}
+
+test "each way to be lost" {
+  expect barge(at(30.0, 0.0, 2.0), each(3599.9999999, 3600.0, 5000.0)) is :lost(:sinks)
+  expect barge(at(50.0, 0.0, 3.5)) is :lost(:upends)
+  expect barge(at(30.0, 0.0, 6.0)) is :lost(:capsizes)
+  expect barge(at(30.0, -3.0, 4.0)) is :lost(:capsizes)
+}
+
+test "a slab that would float flat on its side has capsized" {
+  load = Load { volume: 600.0, center: at(30.0, 0.0, 5.0) }
+  expect settle(box(60.0, 2.0, 10.0), load) is :lost(:capsizes)
+}
+
+type Percent = Int where 0 <= it <= 100
+
+test "any load either settles or is lost" (weight: Percent, x: Percent, y: Percent, z: Percent) {
+  center = at(10.0 + F64(x) / 6.0, F64(y - 50) / 50.0, F64(z) / 20.0)
+  load = Load { volume: launch().volume() * (F64(weight) + 0.5) / 100.0, center }
+  match settle(launch(), load) {
+    :afloat(_, rest) => expect is_close(rest.lever, 0.0) and rest.stiffness > 0.0
+    :lost(loss) => expect (loss == :sinks) == (weight == 100)
+  }
+}
