@@ -40,6 +40,9 @@ pub fn Block.reach_from(self, place: Place) -> F64 {
   to_middle + @x.size().hypot(@y.size()).hypot(@z.size()) / 2.0
 }
 
+// A volume as small as this cubic millimeter may be nothing but rounding.
+pub const negligible_volume = 1e-9
+
 pub type Body { prisms: List<Prism>, pub readonly bounds: Block }
 
 // The sections run from aft to fore. Two at the same x make a step, as at the end of a deckhouse.

@@ -27,3 +27,17 @@ pub fn launch() -> Body {
     section(40.0, [(0.0, 1.0), (0.0, 5.0)]),
   ])
 }
+
+// The design of a box 60 m by 10 m by 6 m in fresh water, with more members after its weight.
+pub fn barge_file(mass: F64, center: Place, more: Str = "") -> Text {
+  """
+    \{
+      "name": "Barge",
+      "water_density": 1,
+      "sections": [\{"x": 0, "half": [[5, 0], [5, 6]]}, \{"x": 60, "half": [[5, 0], [5, 6]]}],
+      "weights": [
+        \{"name": "all", "mass": {mass}, "x": {center.x}, "y": {center.y}, "z": {center.z}}
+      ]{if more.is_empty() { "" } else { ", " }}{more}
+    }
+    """
+}

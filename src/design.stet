@@ -1,0 +1,94 @@
+// Reads a design file, and refuses one that doesn't describe a ship.
+import json { Json }
+import scan
+import ./balance { Load }
+import ./body { Body, Place, Section }
+import ./outline { Outline, Point }
+
+pub data Design { name: Text, hull: Body, mass: F64, water_density: F64, load: Load }
+
+pub data Invalid { reason: Text }
+
+// These ranges are far beyond any ship's, and keep the arithmetic finite.
+type Meters = F64 where -10_000.0 <= it <= 10_000.0, "must be within 10,000 m of the origin"
+type Tonnes = F64 where 0.0 <= it <= 1e12, "must be from 0 to 1e12 tonnes"
+type Density = F64 where 0.1 <= it <= 20.0, "must be from 0.1 to 20 tonnes per cubic meter"
+
+type Name = Text where is_name(it), "can't be blank or hold a control character"
+
+fn is_name(text: Str) -> Bool {
+  not text.is_blank() and not text.chars.any(c => c is '\n' | '\t' or c.is_unsafe_to_print())
+}
+
+data File is Json {
+  name: Name,
+  water_density: Density = 1.025,
+  sections: List<SectionEntry>,
+  weights: List<WeightEntry>,
+}
+
+type Points = List<(Meters, Meters)> where not it.is_empty(), "needs at least one point"
+
+data SectionEntry is Json { x: Meters, half: Points?, outline: Points? }
+
+data WeightEntry is Json { name: Name, mass: Tonnes, x: Meters, y: Meters = 0.0, z: Meters }
+
+pub fn read(source: [u8]) -> Design {
+  file = json.decode_strict<File>(source) catch e { fail located(e, source) }
+  hull = read_hull(file.sections)
+
+  mass = file.weights.sum(weight => weight.mass)
+  if mass <= 0.0 { fail Invalid { reason: "the weights add up to nothing" } }
+  center = Place {
+    x: file.weights.sum(weight => weight.mass * weight.x) / mass,
+    y: file.weights.sum(weight => weight.mass * weight.y) / mass,
+    z: file.weights.sum(weight => weight.mass * weight.z) / mass,
+  }
+
+  load = Load { volume: mass / file.water_density, center }
+  Design { name: file.name, hull, mass, water_density: file.water_density, load }
+}
+
+fn located(error: json.Error, source: [u8]) -> Invalid {
+  offset = error.offset else return Invalid { reason: "{error}" }
+  Invalid { reason: "line {scan.position(source.utf8_lossy(), offset).line}: {error}" }
+}
+
+fn read_hull(entries: [SectionEntry]) -> Body {
+  if entries.size < 2 {
+    fail Invalid { reason: "a hull needs at least two sections" }
+  }
+
+  var sections = List<Section>()
+  for entry in entries {
+    if sections.last() is some(previous) and entry.x < previous.x {
+      fail entry.invalid("is out of order, as sections run from aft to fore")
+    }
+
+    sections.push(Section { x: entry.x, outline: entry.read_outline() })
+  }
+
+  hull = Body.of(sections)
+  if hull.volume() <= body.negligible_volume {
+    fail Invalid { reason: "the sections enclose no volume" }
+  }
+
+  hull
+}
+
+fn SectionEntry.read_outline(self) -> Outline {
+  drawn = match (@half, @outline) {
+    (some(half), none) => {
+      if half.any(((y, _)) => y < 0.0) { fail @invalid("has a negative y in its half") }
+      Outline.mirrored(half.map(((y, z)) => Point { y, z }))
+    }
+    (none, some(whole)) => Outline.through(whole.map(((y, z)) => Point { y, z }))
+    else => fail @invalid(`needs either a "half" or an "outline"`)
+  }
+
+  drawn else fail @invalid("crosses itself")
+}
+
+fn SectionEntry.invalid(self, fault: Str) -> Invalid {
+  Invalid { reason: "the section at x = {@x} {fault}" }
+}

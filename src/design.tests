@@ -1,0 +1,52 @@
+import ./shapes { at, barge_file }
+
+fn refusal(source: Str) -> Text {
+  _ = read(source) catch e { return e.reason }
+  "accepted"
+}
+
+// Why the barge is refused once a part of its file is replaced.
+fn refusal_with(part: Str, replacement: Str) -> Text {
+  refusal(barge_file(1800.0, at(30.0, 0.0, 3.0)).replace(part, replacement))
+}
+
+const aft_section = `{"x": 0, "half": [[5, 0], [5, 6]]}`
+
+test "weights combine at their center, in sea water unless the file says otherwise" {
+  source = `
+    {
+      "name": "Wedge",
+      "sections": [{"x": 0, "outline": [[0, 0], [4, 0], [4, 3]]}, {"x": 10, "half": [[0, 3]]}],
+      "weights": [
+        {"name": "a", "mass": 3, "x": 2, "z": 1},
+        {"name": "b", "mass": 1, "x": 6, "y": -2, "z": 5}
+      ]
+    }
+    `
+  ship = read(source)
+  expect ship.hull.volume() == 30.0
+  expect ship.load == Load { volume: 4.0 / 1.025, center: at(3.0, -0.5, 2.0) }
+}
+
+test "sections that make no hull are refused" {
+  expect refusal_with(aft_section + ",", "") == "a hull needs at least two sections"
+  expect refusal_with(`"x": 60`, `"x": 0`) == "the sections enclose no volume"
+  expect refusal_with(`"x": 60`, `"x": -1`)
+    == "the section at x = -1 is out of order, as sections run from aft to fore"
+  expect refusal_with(
+    aft_section,
+    each(`{"x": 0}`, `{"x": 0, "half": [[1, 1]], "outline": [[1, 1]]}`),
+  ) == `the section at x = 0 needs either a "half" or an "outline"`
+  expect refusal_with("[5, 0]", "[-5, 0]") == "the section at x = 0 has a negative y in its half"
+  expect refusal_with("[5, 6]", "[5, 6], [6, 3], [1, 3]") == "the section at x = 0 crosses itself"
+}
+
+test "a number out of range or a misspelled member is refused, with its line" {
+  expect refusal_with("1800", "0") == "the weights add up to nothing"
+  expect refusal_with("1800", each("-1", "1e13", `"NaN"`)).starts_with(`line 6: "weights[0].mass"`)
+  expect refusal_with("[5, 6]", "[5, 1e9]").contains("must be within 10,000 m of the origin")
+  expect refusal_with(`"water_density": 1`, `"water_density": 1025`)
+    .contains("must be from 0.1 to 20")
+  expect refusal_with("water_density", "density").starts_with("line 3: ")
+  expect refusal_with("Barge", each(" ", `a\nb`, `\u001b[2J`)).contains("can't be blank or hold")
+}
