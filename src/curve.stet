@@ -1,0 +1,117 @@
+// The curve of righting levers, as far as it earns credit.
+import ./balance { Load, Position }
+import ./body { Body, Place }
+import ./heeling { Roll, Side }
+
+pub data Opening { name: Text, place: Place, is_sealed: Bool }
+
+// An opening that's exactly at the surface has gone under.
+fn Opening.lets_water_in(self, position: Position) -> Bool {
+  height = position.water.axes.turn(@place.y, @place.z).v
+  not @is_sealed and not (height > position.water.level_at(@place.x))
+}
+
+fn first_under(openings: [Opening], position: Position) -> read Opening? {
+  openings.first_where(opening => opening.lets_water_in(position))
+}
+
+// Every unsealed opening is above the surface.
+pub spec fn is_watertight(openings: [Opening], position: Position) -> Bool {
+  every opening in openings {
+    opening.is_sealed
+      or position.water.axes.turn(opening.place.y, opening.place.z).v
+        > position.water.level_at(opening.place.x)
+  }
+}
+
+// Why no more stability is credited.
+pub type End = floods(opening: Text) | vanishes | upends | on_her_side
+
+// The positions run from rest toward one side, at most a degree apart. There are none if she can't
+// even rest there safely. Only this module makes a curve, so there's no other to take credit from.
+pub type Curve {
+  pub readonly side: Side,
+  pub readonly rest: Position,
+  pub readonly positions: List<Position>,
+  pub readonly end: End,
+}
+
+// Traces the curve toward one side, for a ship that `settle` found afloat.
+pub fn follow(
+  body: Body,
+  load: Load,
+  openings: [Opening],
+  upright: Position,
+  rest: Position,
+  side: Side,
+) -> Curve {
+  claim if succeeds {
+    every position in result.positions { is_watertight(openings, position) }
+  }
+
+  var start = rest, way_there: List<Position> = [rest]
+  if flop(body, load, upright, rest, side) is some(fall) {
+    :at(loll) = fall.stop else return Curve { side, rest, positions: [], end: :vanishes }
+    start = loll
+    way_there += fall.passed
+  }
+
+  for position in way_there {
+    if first_under(openings, position) is some(opening) {
+      return Curve { side, rest: start, positions: [], end: :floods(opening.name) }
+    }
+  }
+
+  resist(body, load, openings, start, side)
+}
+
+// A lolling ship that's pushed past upright doesn't capsize. She flops to a loll on the other side.
+// Returns her way there, or none if she has no such second balance to look for.
+fn flop(body: Body, load: Load, upright: Position, rest: Position, side: Side) -> Roll? {
+  if upright.stiffness >= 0.0 or side.angle(rest) >= 0.0 { return none }
+  climb = heeling.roll(body, load, rest, side, next => side.righting_lever(next) > 0.0)
+  :at(crest) = climb.stop else return none
+  if crest.heel.abs() >= rest.heel.abs() { return none }
+
+  fall = heeling.roll(body, load, crest, side, next => side.righting_lever(next) < 0.0)
+  Roll { passed: climb.passed + fall.passed, stop: fall.stop }
+}
+
+fn resist(body: Body, load: Load, openings: [Opening], rest: Position, side: Side) -> Curve {
+  claim if succeeds {
+    every position in result.positions { is_watertight(openings, position) }
+  }
+
+  if first_under(openings, rest) is some(opening) {
+    return Curve { side, rest, positions: [], end: :floods(opening.name) }
+  }
+
+  Roll { passed, stop } = heeling.roll(body, load, rest, side, next => {
+    side.righting_lever(next) > 0.0 and first_under(openings, next) is none
+  })
+
+  end: End = match stop {
+    :at(next) if first_under(openings, next) is some(opening) => :floods(opening.name)
+    :at(_) => :vanishes
+    :upended => :upends
+    :on_her_side => :on_her_side
+  }
+
+  Curve { side, rest, positions: [rest] + passed, end }
+}
+
+// The angle at which the credit ends.
+pub fn Curve.last_angle(self) -> F64 { @side.angle(@positions.last() else @rest) }
+
+// The degrees through which she resists.
+pub fn Curve.range(self) -> F64 { @last_angle() - @side.angle(@rest) }
+
+// The greatest lever at this angle or beyond, which is zero if none is credited there.
+pub fn Curve.greatest_lever(self, from: F64 = -90.0) -> F64 {
+  var greatest = 0.0
+  for position in @positions {
+    if @side.angle(position) >= from { greatest = max(greatest, @side.righting_lever(position)) }
+  }
+
+  greatest
+}

@@ -1,0 +1,73 @@
+import ./shapes { at, box, is_close }
+
+// A box 10 m wide and 6 m deep that floats at 3 m. Its deck edge goes under at 31 degrees.
+fn barge_curve(center: Place, openings: [Opening], side: Side) -> Curve {
+  (hull, load) = (box(60.0, 10.0, 6.0), Load { volume: 1800.0, center })
+  :afloat(upright, rest) = heeling.settle(hull, load) else panic("it should float")
+  follow(hull, load, openings, upright, rest, side)
+}
+
+fn vent(y: F64, z: F64, is_sealed: Bool = false) -> Opening {
+  Opening { name: "vent", place: at(20.0, y, z), is_sealed }
+}
+
+fn degrees(slope: F64) -> F64 { slope.atan().to_degrees() }
+
+test "a curve ends where the lever vanishes, or else at 90 degrees" {
+  side = each(Side.all)
+  tender = barge_curve(at(30.0, 0.0, 4.0), [], side)
+  expect tender.end == :vanishes and 45.0 < tender.range() < 90.0
+  expect is_close(tender.positions[tender.positions.size - 1].lever, 0.0)
+
+  stiff = barge_curve(at(30.0, 0.0, 2.0), [], side)
+  expect stiff.end == :on_her_side and stiff.range() == 90.0
+  expect is_close(side.righting_lever(stiff.positions[90]), 1.0)
+}
+
+type Centimeters = Int where 1 <= it <= 500
+
+test "credit ends just as an unsealed opening goes under" (out: Centimeters, up: Centimeters) {
+  // Any waterline through the middle of the box halves it, so the box heels about that line.
+  (y, above) = (F64(out) / 100.0, F64(up) / 100.0)
+  side = each(Side.all)
+  curve = barge_curve(at(30.0, 0.0, 2.0), [vent(side.sign * y, 3.0 + above)], side)
+  expect curve.end == :floods("vent")
+  expect is_close(curve.last_angle(), degrees(above / y))
+}
+
+test "the first opening to go under ends the credit, and a sealed or rising one doesn't" {
+  low = Opening { ..vent(4.0, 5.0), name: "low" }
+  openings = [vent(4.0, 6.0), vent(5.0, 3.5, is_sealed: true), vent(-5.0, 3.5), low]
+  curve = barge_curve(at(30.0, 0.0, 2.0), openings, :starboard)
+  expect curve.end == :floods("low") and is_close(curve.last_angle(), degrees(0.5))
+  expect curve.greatest_lever(from: 30.0) == 0.0
+}
+
+test "an opening that's under water at rest leaves no credit on either side" {
+  curve = barge_curve(at(30.0, 0.0, 2.0), [vent(5.0, 2.99)], each(Side.all))
+  expect curve.positions.is_empty() and curve.end == :floods("vent")
+  expect curve.range() == 0.0 and curve.greatest_lever() == 0.0
+}
+
+test "a listing ship resists from her list in both directions" {
+  center = at(30.0, 0.2 * (23.0 / 18.0 + 25.0 / 18.0 * 0.04), 3.0)
+  openings = [vent(4.0, 5.0), vent(-4.0, 5.0)]
+  expect is_close(barge_curve(center, openings, :starboard).range(), degrees(0.5) - degrees(0.2))
+  expect is_close(barge_curve(center, openings, :port).range(), degrees(0.5) + degrees(0.2))
+}
+
+// This height makes the box loll at a slope of 0.2.
+const lolling = 77.0 / 18.0 + 25.0 / 18.0 * 0.04
+
+test "a lolling ship resists from her loll on each side" {
+  side = each(Side.all)
+  curve = barge_curve(at(30.0, 0.0, lolling), [vent(4.0, 5.0), vent(-4.0, 5.0)], side)
+  expect is_close(side.angle(curve.rest), degrees(0.2))
+  expect is_close(curve.range(), degrees(0.5) - degrees(0.2))
+}
+
+test "a lolling ship gets no credit on a side where her loll puts an opening under" {
+  side = each(Side.all)
+  curve = barge_curve(at(30.0, 0.0, lolling), [vent(side.sign * 5.0, each(2.9, 3.5))], side)
+  expect curve.positions.is_empty() and curve.end == :floods("vent")
+}
