@@ -115,3 +115,34 @@ pub fn Curve.greatest_lever(self, from: F64 = -90.0) -> F64 {
 
   greatest
 }
+
+// The area under the credited curve between two whole angles, in meter-radians.
+pub fn Curve.area(self, from: F64 = -90.0, to: F64 = 90.0) -> F64 {
+  var area = 0.0
+  for i in 1..@positions.size {
+    (near, far) = (@positions[i - 1], @positions[i])
+    if from <= @side.angle(near) and @side.angle(far) <= to {
+      width = (@side.angle(far) - @side.angle(near)).to_radians()
+      area += width * (@side.righting_lever(near) + @side.righting_lever(far)) / 2.0
+    }
+  }
+
+  area
+}
+
+// The angle of the greatest credited lever. Between two positions, it's where the slope runs out.
+pub fn Curve.peak_angle(self) -> F64 {
+  highest =
+    @positions.find_max_by(position => @side.righting_lever(position)) else return @last_angle()
+  peak = @positions[highest]
+  neighbor = @positions.get(if peak.stiffness > 0.0 { highest + 1 } else { highest - 1 }) else peak
+  if peak.stiffness * neighbor.stiffness >= 0.0 { return @side.angle(peak) }
+
+  // The slope doesn't fall evenly. Its mean over the step shows how far it sags.
+  fall = peak.stiffness - neighbor.stiffness
+  mean_slope = (neighbor.lever - peak.lever) / (neighbor.heel - peak.heel).to_radians()
+  sag = (peak.stiffness + neighbor.stiffness) / 2.0 - mean_slope
+  even = peak.stiffness / fall
+  share = (even - 6.0 * sag * even * (1.0 - even) / fall).clamp(0.0, 1.0)
+  @side.angle(peak) + share * (@side.angle(neighbor) - @side.angle(peak))
+}

@@ -71,3 +71,32 @@ test "a lolling ship gets no credit on a side where her loll puts an opening und
   curve = barge_curve(at(30.0, 0.0, lolling), [vent(side.sign * 5.0, each(2.9, 3.5))], side)
   expect curve.positions.is_empty() and curve.end == :floods("vent")
 }
+
+test "the area under the curve is the work done in heeling" {
+  // With wall sides, the work is GM * (1 - cos) + BM / 2 * (1 / cos + cos - 2).
+  cos = 30.0.to_radians().cos()
+  work = 23.0 / 18.0 * (1.0 - cos) + 25.0 / 18.0 * (1.0 / cos + cos - 2.0)
+  curve = barge_curve(at(30.0, 0.0, 3.0), [], each(Side.all))
+  expect is_close(curve.area(to: 30.0), work, 2e-4)
+  expect is_close(curve.area(to: 30.0) + curve.area(from: 30.0), curve.area())
+
+  // On her side, buoyancy is 2.5 m below the weight, where upright it was 1.5 m below.
+  expect is_close(curve.area(), 1.0, 2e-4)
+}
+
+test "no area is credited beyond an opening" {
+  cos = 0.5.atan().cos()
+  work = 23.0 / 18.0 * (1.0 - cos) + 25.0 / 18.0 * (1.0 / cos + cos - 2.0)
+  curve = barge_curve(at(30.0, 0.0, 3.0), [vent(4.0, 5.0)], :starboard)
+  expect is_close(curve.area(to: 40.0), work, 2e-4)
+  expect curve.area(from: 30.0) == 0.0
+  expect is_close(curve.peak_angle(), degrees(0.5))
+}
+
+test "the peak is found between whole degrees" {
+  center = at(30.0, 0.0, each(2.0, 3.0, 3.5, 4.0))
+  curve = barge_curve(center, [], each(Side.all))
+  heel = curve.side.sign * curve.peak_angle()
+  peak = balance.float_at(box(60.0, 10.0, 6.0), Load { volume: 1800.0, center }, heel, none)
+  expect is_close(peak?.stiffness else 1.0, 0.0, 2e-3)
+}

@@ -1,0 +1,110 @@
+// How one case floats and resists capsizing, and whether that meets the yard's criteria.
+import ./balance { Load, Position }
+import ./body { Body }
+import ./curve { Curve, Opening }
+import ./heeling { Loss }
+
+pub data Afloat { upright: Position, rest: Position, starboard: Curve, port_side: Curve }
+
+// A lost case holds no position, so there are no drafts to print for it.
+pub type Outcome = afloat(Afloat) | lost(Loss)
+
+pub fn assess(body: Body, load: Load, openings: [Opening]) -> Outcome {
+  claim if succeeds and result is :afloat(ship) {
+    load.volume < body.volume() and heeling.is_balanced(body, load, ship.rest)
+  }
+
+  claim if succeeds and result is :afloat(ship) {
+    (every position in ship.starboard.positions { curve.is_watertight(openings, position) })
+      and (every position in ship.port_side.positions { curve.is_watertight(openings, position) })
+  }
+
+  match heeling.settle(body, load) {
+    :lost(loss) => :lost(loss)
+    :afloat(upright, rest) => {
+      starboard = curve.follow(body, load, openings, upright, rest, :starboard)
+      port_side = curve.follow(body, load, openings, upright, rest, :port)
+      :afloat(Afloat { upright, rest, starboard, port_side })
+    }
+  }
+}
+
+pub table Unit  | symbol: Str | places: u8 {
+  meters        | "m"         | 3
+  degrees       | "deg"       | 2
+  meter_radians | "m rad"     | 4
+}
+
+// A design file calls each measure by its case's name.
+pub table Measure   | title: Str                | unit: Unit     | is_maximum: Bool {
+  min_gm            | "GM upright"              | :meters        | false
+  min_area_to_30    | "Area to 30 deg"          | :meter_radians | false
+  min_area_to_40    | "Area to 40 deg"          | :meter_radians | false
+  min_area_30_to_40 | "Area from 30 to 40 deg"  | :meter_radians | false
+  min_lever_from_30 | "Greatest GZ from 30 deg" | :meters        | false
+  min_peak_angle    | "Angle of greatest GZ"    | :degrees       | false
+  max_heel          | "Heel at rest"            | :degrees       | true
+  max_trim          | "Trim at rest"            | :degrees       | true
+  min_range         | "Range of stability"      | :degrees       | false
+  min_lever         | "Greatest GZ"             | :meters        | false
+  min_area          | "Area under the curve"    | :meter_radians | false
+}
+
+pub data Criterion { measure: Measure, limit: F64 }
+
+// The general criteria of the IMO's 2008 Intact Stability Code.
+pub const usual_intact: List<Criterion> = [
+  Criterion { measure: :min_gm, limit: 0.15 },
+  Criterion { measure: :min_area_to_30, limit: 0.055 },
+  Criterion { measure: :min_area_to_40, limit: 0.09 },
+  Criterion { measure: :min_area_30_to_40, limit: 0.03 },
+  Criterion { measure: :min_lever_from_30, limit: 0.2 },
+  Criterion { measure: :min_peak_angle, limit: 25.0 },
+]
+
+// A ship is only as good as her worse side.
+pub fn Afloat.measure(self, measure: Measure) -> F64 {
+  (one, other) = (@measure_on(@starboard, measure), @measure_on(@port_side, measure))
+  if measure.is_maximum { max(one, other) } else { min(one, other) }
+}
+
+fn Afloat.measure_on(self, side: Curve, measure: Measure) -> F64 {
+  match measure {
+    :min_gm => @upright.stiffness
+    :min_area_to_30 => side.area(to: 30.0)
+    :min_area_to_40 => side.area(to: 40.0)
+    :min_area_30_to_40 => side.area(from: 30.0, to: 40.0)
+    :min_lever_from_30 => side.greatest_lever(from: 30.0)
+    :min_peak_angle => side.peak_angle()
+    :max_heel => side.rest.heel.abs()
+    :max_trim => side.rest.trim().abs()
+    :min_range => side.range()
+    :min_lever => side.greatest_lever()
+    :min_area => side.area()
+  }
+}
+
+pub fn Afloat.meets(self, criterion: Criterion) -> Bool {
+  value = @measure(criterion.measure)
+  if criterion.measure.is_maximum { value <= criterion.limit } else { value >= criterion.limit }
+}
+
+// The first reason that a case fails.
+pub type Fault = lost(Loss) | no_credit(curve.End) | misses(Criterion)
+
+// Returns none if the case passes.
+pub fn Outcome.fault(self, criteria: [Criterion]) -> Fault? {
+  // However lax the criteria, a ship that's lost or that has no safe rest doesn't pass.
+  claim (result is none)
+    == (self is :afloat(ship)
+      and ship.starboard.positions.size > 0
+      and ship.port_side.positions.size > 0
+      and every criterion in criteria { ship.meets(criterion) })
+
+  match self {
+    :lost(loss) => :lost(loss)
+    :afloat(ship) if ship.starboard.positions.is_empty() => :no_credit(ship.starboard.end)
+    :afloat(ship) if ship.port_side.positions.is_empty() => :no_credit(ship.port_side.end)
+    :afloat(ship) => :misses(try criteria.first_where(criterion => not ship.meets(criterion)))
+  }
+}

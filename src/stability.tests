@@ -1,0 +1,76 @@
+import ./body { Place }
+import ./shapes { at, box, is_close }
+
+fn barge(center: Place, vents: [Place] = []) -> Outcome {
+  openings = vents.map(place => Opening { name: "vent", place, is_sealed: false })
+  assess(box(60.0, 10.0, 6.0), Load { volume: 1800.0, center }, openings)
+}
+
+test "each measure of a box, against its formula" {
+  :afloat(ship) = barge(at(30.0, 0.0, 3.0), [at(30.0, each(3.0, -3.0), 6.0)]) else panic("afloat")
+  for (measure, expected) in expected_measures() {
+    expect is_close(
+      ship.measure(measure),
+      expected,
+      if measure == :min_peak_angle { 0.05 } else { 3e-4 },
+    )
+  }
+}
+
+// How far buoyancy is below the middle of the half-sunk box. Its growth is the area under the
+// curve.
+fn depth_of_buoyancy(heel: F64) -> F64 {
+  (sin, cos) = (heel.to_radians().sin(), heel.to_radians().cos())
+  if sin / cos <= 0.6 {
+    1.5 * cos + 25.0 / 18.0 * sin * sin / cos
+  } else {
+    2.5 * sin + 0.3 * cos * cos / sin
+  }
+}
+
+fn lever(heel: F64) -> F64 {
+  (depth_of_buoyancy(heel + 0.001) - depth_of_buoyancy(heel - 0.001)) / 0.002.to_radians()
+}
+
+// The vent goes under at 45 degrees, on one side only.
+fn expected_measures() -> List<(Measure, F64)> {
+  angles = List.filled_by(1501, i => 30.0 + F64(i) / 100.0)
+  peak = angles.max_by(lever) else panic("there are angles")
+  [
+    (:min_gm, 23.0 / 18.0),
+    (:min_area_to_30, depth_of_buoyancy(30.0) - 1.5),
+    (:min_area_to_40, depth_of_buoyancy(40.0) - 1.5),
+    (:min_area_30_to_40, depth_of_buoyancy(40.0) - depth_of_buoyancy(30.0)),
+    (:min_lever_from_30, lever(peak)),
+    (:min_peak_angle, peak),
+    (:max_heel, 0.0),
+    (:max_trim, 0.0),
+    (:min_range, 45.0),
+    (:min_lever, lever(peak)),
+    (:min_area, depth_of_buoyancy(45.0) - 1.5),
+  ]
+}
+
+test "the first criterion that's missed is the fault" {
+  expect barge(at(30.0, 0.0, 3.0)).fault(usual_intact) is none
+  expect barge(at(30.0, 0.0, 4.2)).fault(usual_intact)
+    is some(:misses(Criterion { measure: :min_gm, .. }))
+  expect barge(at(30.0, 0.0, 3.0), [at(30.0, -4.0, 5.0)]).fault(usual_intact)
+    is some(:misses(Criterion { measure: :min_area_30_to_40, .. }))
+}
+
+test "a maximum applies in either direction" {
+  sign = each(1.0, -1.0)
+  (center, measure) = each(
+    (at(30.0, sign * 0.1, 3.0), Measure.max_heel),
+    (at(30.0 + sign * 7.0, 0.0, 3.0), Measure.max_trim),
+  )
+  expect barge(center).fault([Criterion { measure, limit: 5.0 }]) is none
+  expect barge(center).fault([Criterion { measure, limit: 3.0 }]) is some(:misses(_))
+}
+
+test "with no criteria, a ship still has to float with her openings dry" {
+  expect barge(at(30.0, 0.0, 4.2)).fault([]) is none
+  expect barge(at(30.0, 0.0, 6.0)).fault([]) == :lost(:capsizes)
+  expect barge(at(30.0, 0.0, 3.0), [at(30.0, 0.0, 2.0)]).fault([]) == :no_credit(:floods("vent"))
+}
