@@ -3,9 +3,19 @@ import json { Json }
 import scan
 import ./balance { Load }
 import ./body { Body, Place, Section }
+import ./curve { Opening }
 import ./outline { Outline, Point }
+import ./stability { Criterion, Measure }
 
-pub data Design { name: Text, hull: Body, mass: F64, water_density: F64, load: Load }
+pub data Design {
+  name: Text,
+  hull: Body,
+  mass: F64,
+  water_density: F64,
+  load: Load,
+  openings: List<Opening>,
+  intact_criteria: List<Criterion>,
+}
 
 pub data Invalid { reason: Text }
 
@@ -25,6 +35,8 @@ data File is Json {
   water_density: Density = 1.025,
   sections: List<SectionEntry>,
   weights: List<WeightEntry>,
+  openings: List<OpeningEntry> = [],
+  intact_criteria: Limits?,
 }
 
 type Points = List<(Meters, Meters)> where not it.is_empty(), "needs at least one point"
@@ -32,6 +44,13 @@ type Points = List<(Meters, Meters)> where not it.is_empty(), "needs at least on
 data SectionEntry is Json { x: Meters, half: Points?, outline: Points? }
 
 data WeightEntry is Json { name: Name, mass: Tonnes, x: Meters, y: Meters = 0.0, z: Meters }
+
+data OpeningEntry { name: Name, x: Meters, y: Meters = 0.0, z: Meters, is_sealed: Bool = false }
+
+OpeningEntry is Json { is_sealed as "sealed" }
+
+type Limit = F64 where it.is_finite(), "must be a finite number"
+type Limits = Map<Text, Limit>
 
 pub fn read(source: [u8]) -> Design {
   file = json.decode_strict<File>(source) catch e { fail located(e, source) }
@@ -45,8 +64,32 @@ pub fn read(source: [u8]) -> Design {
     z: file.weights.sum(weight => weight.mass * weight.z) / mass,
   }
 
-  load = Load { volume: mass / file.water_density, center }
-  Design { name: file.name, hull, mass, water_density: file.water_density, load }
+  Design {
+    name: file.name,
+    hull,
+    mass,
+    water_density: file.water_density,
+    load: Load { volume: mass / file.water_density, center },
+    openings: file.openings.map(entry => entry.opening()),
+    intact_criteria: read_criteria(file.intact_criteria, stability.usual_intact),
+  }
+}
+
+fn OpeningEntry.opening(self) -> Opening {
+  Opening { name: @name, place: Place { x: @x, y: @y, z: @z }, is_sealed: @is_sealed }
+}
+
+// A yard's own list replaces the usual one whole.
+fn read_criteria(given: Limits?, usual: [Criterion]) -> List<Criterion> {
+  limits = given else return copy usual
+  limits.map((name, limit) => {
+    measure = Measure.from_name(name) else {
+      known = Measure.all.map(measure => measure.name).join(", ")
+      fail Invalid { reason: "there's no criterion called {name}, only {known}" }
+    }
+
+    Criterion { measure, limit }
+  })
 }
 
 fn located(error: json.Error, source: [u8]) -> Invalid {

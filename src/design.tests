@@ -50,3 +50,24 @@ test "a number out of range or a misspelled member is refused, with its line" {
   expect refusal_with("water_density", "density").starts_with("line 3: ")
   expect refusal_with("Barge", each(" ", `a\nb`, `\u001b[2J`)).contains("can't be blank or hold")
 }
+
+fn barge_with(more: Str) -> Text { barge_file(1800.0, at(30.0, 0.0, 3.0), more) }
+
+test "an opening is unsealed unless it says otherwise" {
+  more = `"openings": [{"name": "a", "x": 1, "y": 2, "z": 3}, {"name": "b", "x": 4, "z": 5, "sealed": true}]`
+  expect read(barge_with(more)).openings == [
+    Opening { name: "a", place: at(1.0, 2.0, 3.0), is_sealed: false },
+    Opening { name: "b", place: at(4.0, 0.0, 5.0), is_sealed: true },
+  ]
+}
+
+test "a yard's criteria replace the usual ones" {
+  expect read(barge_with("")).intact_criteria == stability.usual_intact
+  expect read(barge_with(`"intact_criteria": {"min_range": 50}`)).intact_criteria
+    == [Criterion { measure: :min_range, limit: 50.0 }]
+  expect refusal(barge_with(`"intact_criteria": {"gm": 1}`))
+    .starts_with("there's no criterion called gm, only min_gm, ")
+  expect refusal(barge_with(`"intact_criteria": {"min_gm": 1, "min_gm": 2}`))
+    .starts_with("line 7: ")
+  expect refusal(barge_with(`"intact_criteria": {"min_gm": "NaN"}`)).starts_with("line 7: ")
+}

@@ -4,8 +4,8 @@ import io
 import system
 import ./balance { Unsolved }
 import ./design { Invalid }
-import ./heeling
 import ./report
+import ./stability
 
 // Works out how a hull floats, from a design in JSON.
 data Options {
@@ -19,12 +19,12 @@ const unsolved =
 
 fn run(options: Options) -> u8 {
   ship = design.read(io.reader_or_stdin(options.file.path()).read_all())
-  outcome = heeling.settle(ship.hull, ship.load)
+  outcome = stability.assess(ship.hull, ship.load, ship.openings)
   io.with_stdout(print => print(report.text(ship, outcome))) catch e {
     return complain(3, "the report is incomplete: {e}")
   }
 
-  if outcome is :lost(_) { 1 } else { 0 }
+  if outcome.fault(ship.intact_criteria) is none { 0 } else { 1 }
 }
 
 fn complain(exit_code: u8, message: Str) -> u8 {

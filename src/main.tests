@@ -48,3 +48,16 @@ test "a reader that goes away ends the tool with 141" with scenarios {
     expect process.wait_for_exit(1m) == 141
   })
 }
+
+test "the printed curve stops at a vent, on the vent's side" with scenarios {
+  vent = `"openings": [{"name": "Vent", "x": 9, "y": -4, "z": 5}]`
+  with_tool(() => {
+    result = run_command("-", input: barge_file(1800.0, at(30.0, 0.0, 3.0), vent))
+    (starboard, some(port_side)) = result.stdout.cut_text("to port\n") else panic("two curves")
+    expect starboard.contains("30.00  0.870") and not port_side.contains("30.00")
+    expect port_side.contains("26.57  0.727")
+    expect port_side.contains("Credit ends here: \"Vent\" goes under.\n")
+    expect port_side.contains("FAILS: min_area_30_to_40")
+    expect result.exit_code == 1
+  })
+}

@@ -1,11 +1,18 @@
 // Words the results for a terminal.
 import unicode
 import ./balance { Position }
+import ./curve { Curve, End }
 import ./design { Design }
-import ./heeling { Loss, Rest }
+import ./heeling { Loss }
+import ./stability { Afloat, Criterion, Fault, Outcome, Unit }
 
-pub fn text(design: Design, outcome: Rest) -> Text {
-  [design.name + "\n", loading(design), "Intact\n" + floating(design, outcome)].join("\n")
+pub fn text(design: Design, intact: Outcome) -> Text {
+  [
+    design.name + "\n",
+    loading(design),
+    case_in_full("Intact", design, intact, design.intact_criteria),
+    "Intact: {verdict(intact.fault(design.intact_criteria))}\n",
+  ].join("\n")
 }
 
 fn loading(design: Design) -> Text {
@@ -16,18 +23,90 @@ fn loading(design: Design) -> Text {
   ])
 }
 
-fn floating(design: Design, outcome: Rest) -> Text {
+fn case_in_full(title: Str, design: Design, outcome: Outcome, criteria: [Criterion]) -> Text {
   match outcome {
-    :lost(loss) => "  {lost(loss)}\n"
-    :afloat(upright, rest) => {
-      [aft, middle, fore] = drafts(design, rest)
-      listing([
-        ["Draft", "{meters(aft)} aft, {meters(middle)} midships, {meters(fore)} forward"],
-        ["Trim", leaning(rest.trim(), "by the bow", "by the stern")],
-        ["Heel", leaning(rest.heel, "to starboard", "to port")],
-        ["GM upright", meters(upright.stiffness)],
+    :lost(loss) => "{title}\n  {lost(loss)}\n"
+    :afloat(ship) => "{title}\n{floating(design, ship)}\n{curves(ship)}{checks(ship, criteria)}"
+  }
+}
+
+fn floating(design: Design, ship: Afloat) -> Text {
+  [aft, middle, fore] = drafts(design, ship.rest)
+  listing([
+    ["Draft", "{meters(aft)} aft, {meters(middle)} midships, {meters(fore)} forward"],
+    ["Trim", leaning(ship.rest.trim(), "by the bow", "by the stern")],
+    ["Heel", leaning(ship.rest.heel, "to starboard", "to port")],
+    ["GM upright", meters(ship.upright.stiffness)],
+  ])
+}
+
+// A ship that's the same on both sides gets one curve.
+fn curves(ship: Afloat) -> Text {
+  greatest = max(ship.starboard.greatest_lever(), ship.port_side.greatest_lever())
+  (starboard, port_side) = (plot(ship.starboard, greatest), plot(ship.port_side, greatest))
+  if starboard == port_side { return "  Righting levers, to either side\n{starboard}" }
+  "  Righting levers, to starboard\n{starboard}\n  Righting levers, to port\n{port_side}"
+}
+
+const longest_bar = 40
+
+// Shows the curve at its two ends, and at every fifth degree between them.
+fn plot(levers: Curve, greatest: F64) -> Text {
+  if levers.positions.is_empty() { return "  No credit: {ending(levers.end)}.\n" }
+
+  var rows: List<List<Text>> = [["Heel deg", "GZ m"]]
+  for i, position in levers.positions {
+    (angle, lever) = (levers.side.angle(position), levers.side.righting_lever(position))
+    if i == 0 or i == levers.positions.size - 1 or angle.floor_mod(5.0) == 0.0 {
+      bar = (F64(longest_bar) * lever / greatest).round().to_int_clamped(0, longest_bar)
+      rows.push([
+        fixed(angle, 2),
+        fixed(lever, 3),
+        "#".repeat(if greatest > 0.0 { bar } else { 0 }),
       ])
     }
+  }
+
+  listing(rows, [:right, :right]) + "  Credit ends here: {ending(levers.end)}.\n"
+}
+
+fn ending(end: End) -> Text {
+  match end {
+    :floods(opening) => "\"{opening}\" goes under"
+    :vanishes => "the lever vanishes"
+    :upends => "she goes down by one end"
+    :on_her_side => "she is on her side"
+  }
+}
+
+fn checks(ship: Afloat, criteria: [Criterion]) -> Text {
+  if criteria.is_empty() { return "" }
+
+  var rows: List<List<Text>> = [["Criterion", "Worse side", "Required"]]
+  for criterion in criteria {
+    measure = criterion.measure
+    rows.push([
+      measure.title,
+      quantity(ship.measure(measure), measure.unit),
+      requirement(criterion),
+      if ship.meets(criterion) { "ok" } else { "FAILS" },
+    ])
+  }
+
+  "\n" + listing(rows)
+}
+
+fn requirement(criterion: Criterion) -> Text {
+  bound = if criterion.measure.is_maximum { "at most" } else { "at least" }
+  "{bound} {criterion.limit} {criterion.measure.unit.symbol}"
+}
+
+fn verdict(fault: Fault?) -> Text {
+  match fault {
+    none => "ok"
+    some(:lost(loss)) => lost(loss)
+    some(:no_credit(end)) => "FAILS: no credit, as {ending(end)}"
+    some(:misses(criterion)) => "FAILS: {criterion.measure.name}"
   }
 }
 
@@ -52,7 +131,9 @@ fn leaning(angle: F64, if_positive: Str, if_negative: Str) -> Text {
   }
 }
 
-fn meters(length: F64) -> Text { "{fixed(length, 3)} m" }
+fn meters(length: F64) -> Text { quantity(length, :meters) }
+
+fn quantity(value: F64, unit: Unit) -> Text { "{fixed(value, unit.places)} {unit.symbol}" }
 
 // A value that rounds to zero has no sign.
 fn fixed(value: F64, places: u8) -> Text {
@@ -61,7 +142,7 @@ fn fixed(value: F64, places: u8) -> Text {
 }
 
 fn listing(rows: [List<Text>], alignments: [unicode.Align] = []) -> Text {
-  unicode.format_table(rows, alignments).lines().map(line => "  {line}\n").join("")
+  unicode.format_table(rows, alignments).lines().map(line => "  {line.trim_end()}\n").join("")
 }
 
 test fixed {
