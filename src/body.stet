@@ -1,5 +1,5 @@
 // A solid made of cross-sections, and the part of it that lies under a trial waterline.
-import ./outline { Outline }
+import ./outline { Outline, Point }
 
 // A place on the ship, in meters: x forward, y to starboard and z up from the baseline.
 pub data Place { x: F64, y: F64, z: F64 }
@@ -31,8 +31,19 @@ fn Span.around(values: [F64]) -> Span {
   span
 }
 
+// Its size is negative if the two don't meet.
+fn Span.overlap(self, other: Span) -> Span {
+  Span { low: max(@low, other.low), high: min(@high, other.high) }
+}
+
 // A block with its sides square to the ship's axes.
 pub data Block { x: Span, y: Span, z: Span }
+
+// Returns none if the blocks are apart or only touch.
+pub fn Block.overlap(self, other: Block) -> Block? {
+  (x, y, z) = (@x.overlap(other.x), @y.overlap(other.y), @z.overlap(other.z))
+  if x.size() > 0.0 and y.size() > 0.0 and z.size() > 0.0 { Block { x, y, z } } else { none }
+}
 
 // No place in the block is farther than this from `place`.
 pub fn Block.reach_from(self, place: Place) -> F64 {
@@ -75,6 +86,36 @@ pub fn Body.volume(self) -> F64 {
   }
 
   volume
+}
+
+// The volume of the part that's inside a block.
+pub fn Body.volume_within(self, block: Block) -> F64 {
+  Body { prisms: @prisms_within(block, 1.0), bounds: block }.volume()
+}
+
+// Takes away a share of the part that's inside a block.
+pub fn Body.subtract(edit self, block: Block, share: F64) {
+  @prisms.append(@prisms_within(block, -share))
+}
+
+fn Body.prisms_within(self, block: Block, share: F64) -> List<Prism> {
+  (low, high) =
+    (Point { y: block.y.low, z: block.z.low }, Point { y: block.y.high, z: block.z.high })
+  var parts = List<Prism>()
+  for prism in @prisms {
+    (aft, fore) = (max(prism.aft, block.x.low), min(prism.fore, block.x.high))
+    if aft < fore {
+      parts.push(Prism {
+        outline: prism.outline.within(low, high),
+        aft,
+        fore,
+        aft_share: share * prism.share_at(aft),
+        fore_share: share * prism.share_at(fore),
+      })
+    }
+  }
+
+  parts
 }
 
 // Axes that heel with the water and not with the ship: x is still along the ship, u is level and to

@@ -23,6 +23,32 @@ pub fn Outline.mirrored(half: [Point]) -> Outline? {
 
 pub fn Outline.area(self) -> F64 { signed_area(@points) }
 
+// The part between two corners of a rectangle. If that's in several pieces, lines of no thickness
+// join them.
+pub fn Outline.within(self, low: Point, high: Point) -> Outline {
+  var points = keep_where(@points, point => point.y - low.y)
+  points = keep_where(points, point => high.y - point.y)
+  points = keep_where(points, point => point.z - low.z)
+  Outline { points: keep_where(points, point => high.z - point.z) }
+}
+
+// Sutherland-Hodgman clipping. `inset` is a point's distance inside a straight boundary.
+fn keep_where(points: [Point], inset: fn(Point) -> F64) -> List<Point> {
+  var kept = List<Point>()
+  var from = points.last() else return kept
+  for to in points {
+    if (inset(from) >= 0.0) != (inset(to) >= 0.0) {
+      share = inset(from) / (inset(from) - inset(to))
+      kept.push(Point { y: from.y + (to.y - from.y) * share, z: from.z + (to.z - from.z) * share })
+    }
+
+    if inset(to) >= 0.0 { kept.push(to) }
+    from = to
+  }
+
+  kept
+}
+
 fn signed_area(points: [Point]) -> F64 {
   var area = 0.0
   var from = points.last() else return 0.0

@@ -1,5 +1,5 @@
 // Hulls and helpers that several modules' tests share.
-import ./body { Body, Place, Section }
+import ./body { Block, Body, Place, Section, Span }
 import ./outline { Outline, Point }
 
 pub fn is_close(actual: F64, expected: F64, tolerance: F64 = 1e-6) -> Bool {
@@ -7,6 +7,14 @@ pub fn is_close(actual: F64, expected: F64, tolerance: F64 = 1e-6) -> Bool {
 }
 
 pub fn at(x: F64, y: F64, z: F64) -> Place { Place { x, y, z } }
+
+pub fn block(x: (F64, F64), y: (F64, F64) = (-99.0, 99.0), z: (F64, F64) = (-99.0, 99.0)) -> Block {
+  Block {
+    x: Span { low: x.0, high: x.1 },
+    y: Span { low: y.0, high: y.1 },
+    z: Span { low: z.0, high: z.1 },
+  }
+}
 
 pub fn section(x: F64, half: [(F64, F64)]) -> Section {
   outline = Outline.mirrored(half.map(((y, z)) => Point { y, z })) else panic("a tangled outline")

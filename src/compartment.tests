@@ -1,0 +1,67 @@
+import ./balance { Load }
+import ./heeling
+import ./shapes { at, block, box, is_close, launch, section }
+
+fn room(block: Block, permeability: F64 = 1.0) -> Compartment {
+  Compartment { name: "room", block, permeability }
+}
+
+fn blocks_adjoin(hull: Body, one: Block, other: Block) -> Bool {
+  expect adjoin(hull, room(one), room(other)) == adjoin(hull, room(other), room(one))
+  adjoin(hull, room(one), room(other))
+}
+
+test "compartments adjoin across a bulkhead, a centerline wall or a deck" {
+  hull = box(60.0, 10.0, 6.0)
+  tank = block((10.0, 20.0), (0.0, 5.0), (0.0, 1.0))
+  expect blocks_adjoin(hull, tank, block((each(20.0, 20.001, 20.05), 30.0)))
+  expect blocks_adjoin(hull, tank, block((0.0, 60.0), (-5.0, 0.0)))
+  expect blocks_adjoin(hull, tank, block((19.0, 30.0), z: (1.0, 6.0)))
+}
+
+test "compartments don't adjoin across a gap, or along an edge" {
+  hull = box(60.0, 10.0, 6.0)
+  tank = block((10.0, 20.0), (0.0, 5.0), (0.0, 1.0))
+  expect not blocks_adjoin(hull, tank, block((20.06, 30.0)))
+  expect not blocks_adjoin(hull, tank, block((20.0, 30.0), z: (1.0, 6.0)))
+}
+
+test "a catamaran's two hulls don't adjoin, although their blocks touch" {
+  half = [(0.0, 3.0), (3.0, 3.0), (3.0, 0.0), (5.0, 0.0), (5.0, 4.0)]
+  hull = Body.of([section(0.0, half), section(20.0, half)])
+  left = block((0.0, 20.0), (-5.0, 0.0), (0.0, 3.0))
+  expect not blocks_adjoin(hull, left, block((0.0, 20.0), (0.0, 5.0), (0.0, 3.0)))
+  expect blocks_adjoin(hull, left, block((0.0, 20.0), z: (3.0, 4.0)))
+}
+
+type Tenths = Int where 0 <= it <= 40
+
+test "the eight parts around any point make up the hull" (x: Tenths, y: Tenths, z: Tenths) {
+  (along, across, up) = (F64(x), F64(y - 20) / 5.0, F64(z) / 10.0)
+  var total = 0.0
+  for xs in [(0.0, along), (along, 40.0)] {
+    for ys in [(-9.0, across), (across, 9.0)] {
+      for zs in [(-9.0, up), (up, 9.0)] { total += launch().volume_within(block(xs, ys, zs)) }
+    }
+  }
+
+  expect is_close(total, launch().volume())
+}
+
+test "a box with its middle flooded floats like a shorter one" {
+  // Three quarters of 20 m is lost, which leaves 45 m to carry the weight.
+  hull =
+    flood(box(60.0, 10.0, 6.0), [room(block((20.0, 30.0)), 1.0), room(block((30.0, 40.0)), 0.5)])
+  load = Load { volume: 1800.0, center: at((1800.0 - 250.0 - 175.0) / 45.0, 0.0, 3.0) }
+  :afloat(_, rest) = heeling.settle(hull, load) else panic("it should float")
+  expect is_close(rest.draft_at(0.0), 4.0) and is_close(rest.draft_at(60.0), 4.0)
+}
+
+test "a flooded wing makes the ship list toward it" {
+  sign = each(1.0, -1.0)
+  wing = block((20.0, 40.0), if sign > 0.0 { (3.0, 5.0) } else { (-5.0, -3.0) })
+  load = Load { volume: 1800.0, center: at(30.0, 0.0, 3.0) }
+  :afloat(_, rest) =
+    heeling.settle(flood(box(60.0, 10.0, 6.0), [room(wing)]), load) else panic("afloat")
+  expect 5.0 < sign * rest.heel < 20.0
+}
