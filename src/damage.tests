@@ -1,0 +1,44 @@
+import ./shapes { at, block, box, is_close }
+
+fn hold(aft: F64, fore: F64) -> Compartment {
+  Compartment { name: "hold", block: block((aft, fore)), permeability: 1.0 }
+}
+
+// One of twelve cells that fill the box: three along it, two across and two up.
+data Cell { x: Int, y: Int, z: Int }
+
+type CellNumber = Int where 0 <= it < 12
+
+fn Cell.compartment(self) -> Compartment {
+  (x, y, z) = (F64(@x) * 20.0, F64(@y) * 5.0 - 5.0, F64(@z) * 3.0)
+  Compartment {
+    name: "cell",
+    block: block((x, x + 20.0), (y, y + 5.0), (z, z + 3.0)),
+    permeability: 1.0,
+  }
+}
+
+test "cells are paired if they're one step apart, in whatever order they're listed" (
+  numbers: List<CellNumber>,
+) {
+  cells = Set.of(numbers).keys().map(n => Cell { x: n / 4, y: n / 2 % 2, z: n % 2 })
+  var expected = List<Case>()
+  for i, a in cells {
+    expected.push(:one(i))
+    for j, b in cells {
+      steps = (a.x - b.x).abs() + (a.y - b.y).abs() + (a.z - b.z).abs()
+      if i < j and steps == 1 { expected.push(:pair(i, j)) }
+    }
+  }
+
+  expect cases(box(60.0, 10.0, 6.0), cells.map(cell => cell.compartment())) == expected
+}
+
+test "each row has the outcome of its own case" {
+  holds = [hold(24.0, 36.0), hold(36.0, 60.0)]
+  load = Load { volume: 1800.0, center: at(30.0, 0.0, 3.0) }
+  [middle, both, bow] = assess(box(60.0, 10.0, 6.0), holds, load, []) else panic("three rows")
+  expect middle.outcome is :afloat(ship) and is_close(ship.rest.draft_at(0.0), 3.75)
+  expect both.case == :pair(0, 1) and both.outcome is :lost(:sinks)
+  expect bow.case == :one(1) and bow.outcome is :lost(:upends)
+}
