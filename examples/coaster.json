@@ -17,6 +17,16 @@
     {"name": "Cargo", "mass": 1050, "x": 32.5, "z": 3.7},
     {"name": "Fuel and stores", "mass": 60, "x": 12, "z": 2.5}
   ],
+  "compartments": [
+    {"name": "Aft peak", "x": [0, 4]},
+    {"name": "Engine room", "x": [4, 13], "permeability": 0.85},
+    {"name": "Hold 3", "x": [13, 21], "permeability": 0.6},
+    {"name": "Hold 2", "x": [21, 38], "y": [-4.5, 4.5], "permeability": 0.6},
+    {"name": "Wing S", "x": [21, 38], "y": [4.5, 6]},
+    {"name": "Wing P", "x": [21, 38], "y": [-6, -4.5]},
+    {"name": "Hold 1", "x": [38, 53], "permeability": 0.6},
+    {"name": "Fore peak", "x": [53, 60]}
+  ],
   "openings": [
     {"name": "Engine room vent, starboard", "x": 9, "y": 4.2, "z": 7.6},
     {"name": "Engine room vent, port", "x": 9, "y": -4.2, "z": 7.6},

@@ -2,7 +2,8 @@
 import json { Json }
 import scan
 import ./balance { Load }
-import ./body { Body, Place, Section }
+import ./body { Block, Body, Place, Section, Span }
+import ./compartment { Compartment }
 import ./curve { Opening }
 import ./outline { Outline, Point }
 import ./stability { Criterion, Measure }
@@ -13,8 +14,10 @@ pub data Design {
   mass: F64,
   water_density: F64,
   load: Load,
+  compartments: List<Compartment>,
   openings: List<Opening>,
   intact_criteria: List<Criterion>,
+  damage_criteria: List<Criterion>,
 }
 
 pub data Invalid { reason: Text }
@@ -35,8 +38,10 @@ data File is Json {
   water_density: Density = 1.025,
   sections: List<SectionEntry>,
   weights: List<WeightEntry>,
+  compartments: List<CompartmentEntry> = [],
   openings: List<OpeningEntry> = [],
   intact_criteria: Limits?,
+  damage_criteria: Limits?,
 }
 
 type Points = List<(Meters, Meters)> where not it.is_empty(), "needs at least one point"
@@ -44,6 +49,17 @@ type Points = List<(Meters, Meters)> where not it.is_empty(), "needs at least on
 data SectionEntry is Json { x: Meters, half: Points?, outline: Points? }
 
 data WeightEntry is Json { name: Name, mass: Tonnes, x: Meters, y: Meters = 0.0, z: Meters }
+
+type Extent = (Meters, Meters) where it.0 < it.1, "must run from low to high"
+type Share = F64 where 0.0 <= it <= 1.0, "must be from 0 to 1"
+
+data CompartmentEntry is Json {
+  name: Name,
+  x: Extent,
+  y: Extent?,
+  z: Extent?,
+  permeability: Share = 0.95,
+}
 
 data OpeningEntry { name: Name, x: Meters, y: Meters = 0.0, z: Meters, is_sealed: Bool = false }
 
@@ -70,10 +86,44 @@ pub fn read(source: [u8]) -> Design {
     mass,
     water_density: file.water_density,
     load: Load { volume: mass / file.water_density, center },
+    compartments: read_compartments(file.compartments, hull),
     openings: file.openings.map(entry => entry.opening()),
     intact_criteria: read_criteria(file.intact_criteria, stability.usual_intact),
+    damage_criteria: read_criteria(file.damage_criteria, stability.usual_damaged),
   }
 }
+
+fn read_compartments(entries: [CompartmentEntry], hull: Body) -> List<Compartment> {
+  var compartments = List<Compartment>()
+  for entry in entries {
+    name = entry.name
+    block = Block {
+      x: span(entry.x),
+      y: entry.y.map(span) else hull.bounds.y,
+      z: entry.z.map(span) else hull.bounds.z,
+    }
+
+    if not compartment.is_in_hull(hull, block) {
+      fail Invalid { reason: "compartment \"{name}\" is outside the hull" }
+    }
+
+    for earlier in compartments {
+      if earlier.name == name {
+        fail Invalid { reason: "two compartments are called \"{name}\"" }
+      }
+
+      if compartment.overlap(hull, earlier.block, block) {
+        fail Invalid { reason: "compartments \"{earlier.name}\" and \"{name}\" overlap" }
+      }
+    }
+
+    compartments.push(Compartment { name, block, permeability: entry.permeability })
+  }
+
+  compartments
+}
+
+fn span(extent: Extent) -> Span { Span { low: extent.0, high: extent.1 } }
 
 fn OpeningEntry.opening(self) -> Opening {
   Opening { name: @name, place: Place { x: @x, y: @y, z: @z }, is_sealed: @is_sealed }

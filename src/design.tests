@@ -1,4 +1,4 @@
-import ./shapes { at, barge_file }
+import ./shapes { at, barge_file, block }
 
 fn refusal(source: Str) -> Text {
   _ = read(source) catch e { return e.reason }
@@ -70,4 +70,29 @@ test "a yard's criteria replace the usual ones" {
   expect refusal(barge_with(`"intact_criteria": {"min_gm": 1, "min_gm": 2}`))
     .starts_with("line 7: ")
   expect refusal(barge_with(`"intact_criteria": {"min_gm": "NaN"}`)).starts_with("line 7: ")
+}
+
+fn with_compartments(entries: Str) -> Text { barge_with("\"compartments\": [{entries}]") }
+
+test "a compartment has the hull's whole breadth and depth unless it says otherwise" {
+  ship = read(with_compartments(`{"name": "a", "x": [0, 9], "z": [1, 2]}`))
+  expect ship.compartments == [
+    Compartment {
+      name: "a",
+      block: block((0.0, 9.0), (-5.0, 5.0), (1.0, 2.0)),
+      permeability: 0.95,
+    },
+  ]
+}
+
+test "compartments that can't be built are refused" {
+  (second, reason) = each(
+    (`{"name": "b", "x": [8, 20]}`, `compartments "a" and "b" overlap`),
+    (`{"name": "a", "x": [9, 20]}`, `two compartments are called "a"`),
+    (`{"name": "b", "x": [60, 70]}`, `compartment "b" is outside the hull`),
+    (`{"name": "b", "x": [9, 20], "y": [5, 6]}`, `compartment "b" is outside the hull`),
+    (`{"name": "b", "x": [20, 9]}`, "must run from low to high"),
+    (`{"name": "b", "x": [9, 20], "permeability": 95}`, "must be from 0 to 1"),
+  )
+  expect refusal(with_compartments(`{"name": "a", "x": [0, 9]}, ` + second)).ends_with(reason)
 }

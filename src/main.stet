@@ -5,11 +5,12 @@ import system
 import ./balance { Unsolved }
 import ./design { Invalid }
 import ./report
-import ./stability
+import ./survey { Survey }
 
 // Works out how a hull floats, from a design in JSON.
 data Options {
   file: cli.FileOrDash,  // the design, or - for standard input
+  curves: Bool,          // print each damaged case in full, with its curve
 }
 
 Options is cli.Cli { file as "DESIGN" }
@@ -19,12 +20,12 @@ const unsolved =
 
 fn run(options: Options) -> u8 {
   ship = design.read(io.reader_or_stdin(options.file.path()).read_all())
-  outcome = stability.assess(ship.hull, ship.load, ship.openings)
-  io.with_stdout(print => print(report.text(ship, outcome))) catch e {
+  survey = Survey.of(ship, ship.load)
+  io.with_stdout(print => print(report.text(ship, survey, options.curves))) catch e {
     return complain(3, "the report is incomplete: {e}")
   }
 
-  if outcome.fault(ship.intact_criteria) is none { 0 } else { 1 }
+  if survey.first_failure(ship) is none { 0 } else { 1 }
 }
 
 fn complain(exit_code: u8, message: Str) -> u8 {

@@ -57,7 +57,32 @@ test "the printed curve stops at a vent, on the vent's side" with scenarios {
     expect starboard.contains("30.00  0.870") and not port_side.contains("30.00")
     expect port_side.contains("26.57  0.727")
     expect port_side.contains("Credit ends here: \"Vent\" goes under.\n")
-    expect port_side.contains("FAILS: min_area_30_to_40")
+    expect port_side.contains("she FAILS intact: min_area_30_to_40")
     expect result.exit_code == 1
+  })
+}
+
+const two_holds = `
+  "compartments": [
+    {"name": "Middle", "x": [24, 36], "permeability": 1},
+    {"name": "Bow", "x": [36, 60], "permeability": 1}
+  ]
+  `
+
+test "the damage table has a row for each case, and no figures for a lost one" with scenarios {
+  with_tool(() => {
+    write_file("barge.json", barge_file(1800.0, at(30.0, 0.0, 3.0), two_holds))
+    result = run_command("barge.json")
+    (_, some(damage)) = result.stdout.cut_text("Damage\n") else panic("a damage table")
+    rows = damage.lines()[1..5].map(line => line.words().list().join(" "))
+    expect rows[0].starts_with("Middle 3.750 3.750 0.00 90.00 ") and rows[0].ends_with(" ok")
+    expect rows[1] == "Middle + Bow - - - - - - LOST: sinks"
+    expect rows[2] == "Bow - - - - - - LOST: goes down by one end"
+    expect rows[3] == ""
+    expect result.exit_code == 1 and not result.stdout.contains("Flooded: ")
+
+    in_full = run_command("barge.json --curves").stdout
+    expect in_full.contains("Flooded: Middle\n  Draft       3.750 m aft")
+    expect in_full.contains("Flooded: Middle + Bow\n  LOST: sinks\n\n")
   })
 }

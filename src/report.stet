@@ -2,17 +2,29 @@
 import unicode
 import ./balance { Position }
 import ./curve { Curve, End }
+import ./damage { Case, Row }
 import ./design { Design }
 import ./heeling { Loss }
 import ./stability { Afloat, Criterion, Fault, Outcome, Unit }
+import ./survey { Failure, Survey }
 
-pub fn text(design: Design, intact: Outcome) -> Text {
-  [
-    design.name + "\n",
-    loading(design),
-    case_in_full("Intact", design, intact, design.intact_criteria),
-    "Intact: {verdict(intact.fault(design.intact_criteria))}\n",
-  ].join("\n")
+pub fn text(design: Design, survey: Survey, shows_every_curve: Bool) -> Text {
+  var parts: List<Text> = [design.name + "\n", loading(design)]
+  parts.push(case_in_full("Intact", design, survey.intact, design.intact_criteria))
+  if shows_every_curve {
+    for row in survey.damage {
+      title = "Flooded: {case_name(design, row.case)}"
+      parts.push(case_in_full(title, design, row.outcome, design.damage_criteria))
+    }
+  }
+
+  if not survey.damage.is_empty() { parts.push(damage_table(design, survey.damage)) }
+  parts.push(match survey.first_failure(design) {
+    none => "As loaded, she meets every criterion.\n"
+    some(failure) => "As loaded, she FAILS {failing(design, failure)}.\n"
+  })
+
+  parts.join("\n")
 }
 
 fn loading(design: Design) -> Text {
@@ -101,19 +113,72 @@ fn requirement(criterion: Criterion) -> Text {
   "{bound} {criterion.limit} {criterion.measure.unit.symbol}"
 }
 
-fn verdict(fault: Fault?) -> Text {
+fn damage_table(design: Design, cases: [Row]) -> Text {
+  var rows: List<List<Text>> = [
+    ["Flooded", "Aft m", "Fwd m", "Heel deg", "Range deg", "GZ m", "Area m rad", "Result"],
+  ]
+  for row in cases {
+    figures: List<Text> = match row.outcome {
+      :afloat(ship) => damage_figures(design, ship)
+      :lost(_) => List.filled(6, "-")
+    }
+
+    result = match row.outcome.fault(design.damage_criteria) {
+      none => "ok"
+      some(:lost(loss)) => lost(loss)
+      some(fault) => "FAILS: {fault_text(fault)}"
+    }
+
+    rows.push([case_name(design, row.case)] + figures + [result])
+  }
+
+  required: List<List<Text>> =
+    design.damage_criteria.map(criterion => [criterion.measure.title, requirement(criterion)])
+  "Damage\n"
+    + listing(rows, [:left, :right, :right, :right, :right, :right, :right])
+    + if required.is_empty() { "" } else { "\n  Required of each case\n" + listing(required) }
+}
+
+fn damage_figures(design: Design, ship: Afloat) -> List<Text> {
+  [aft, _, fore] = drafts(design, ship.rest)
+  [
+    fixed(aft, 3),
+    fixed(fore, 3),
+    fixed(ship.rest.heel, 2),
+    fixed(ship.measure(:min_range), 2),
+    fixed(ship.measure(:min_lever), 3),
+    fixed(ship.measure(:min_area), 4),
+  ]
+}
+
+fn case_name(design: Design, case: Case) -> Text {
+  case.flooded(design.compartments).map(compartment => compartment.name).join(" + ")
+}
+
+fn failing(design: Design, failure: Failure) -> Text {
+  state = if failure.flooded is some(case) {
+    "with {case_name(design, case)} flooded"
+  } else {
+    "intact"
+  }
+
+  "{state}: {fault_text(failure.fault)}"
+}
+
+fn fault_text(fault: Fault) -> Text {
   match fault {
-    none => "ok"
-    some(:lost(loss)) => lost(loss)
-    some(:no_credit(end)) => "FAILS: no credit, as {ending(end)}"
-    some(:misses(criterion)) => "FAILS: {criterion.measure.name}"
+    :lost(loss) => "she {fate(loss)}"
+    :no_credit(end) => "{ending(end)} at rest"
+    :misses(criterion) => criterion.measure.name
   }
 }
 
-table lost(loss: Loss) -> Str {
-  :sinks    => "LOST: sinks"
-  :upends   => "LOST: goes down by one end"
-  :capsizes => "LOST: capsizes"
+fn lost(loss: Loss) -> Text { "LOST: {fate(loss)}" }
+
+table fate(loss: Loss) -> Str {
+  :sinks    => "sinks"
+  :upends   => "goes down by one end"
+  :capsizes => "capsizes"
 }
 
 // At the aftmost section, halfway along, and at the foremost section.

@@ -62,6 +62,15 @@ pub const usual_intact: List<Criterion> = [
   Criterion { measure: :min_peak_angle, limit: 25.0 },
 ]
 
+// Our own choice, after the figures that tankers have to meet.
+pub const usual_damaged: List<Criterion> = [
+  Criterion { measure: :max_heel, limit: 25.0 },
+  Criterion { measure: :max_trim, limit: 10.0 },
+  Criterion { measure: :min_range, limit: 20.0 },
+  Criterion { measure: :min_lever, limit: 0.1 },
+  Criterion { measure: :min_area, limit: 0.0175 },
+]
+
 // A ship is only as good as her worse side.
 pub fn Afloat.measure(self, measure: Measure) -> F64 {
   (one, other) = (@measure_on(@starboard, measure), @measure_on(@port_side, measure))
