@@ -1,5 +1,5 @@
 // The damage table: each compartment and each adjoining pair, flooded in turn.
-import cores
+import parallel
 import ./balance { Load }
 import ./body { Body }
 import ./compartment { Compartment }
@@ -76,7 +76,7 @@ pub fn assess(
     }
   }
 
-  cores.map(cases(hull, compartments), case => {
+  parallel.map(cases(hull, compartments), case => {
     damaged = compartment.flood(hull, case.flooded(compartments))
     Row { case, outcome: stability.assess(damaged, load, openings) }
   })

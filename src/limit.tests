@@ -1,0 +1,56 @@
+import ./shapes { at, barge_file }
+import ./stability { Criterion }
+
+fn barge(more: Str, y: F64 = 0.0, z: F64 = 3.0) -> Design {
+  design.read(barge_file(1800.0, at(30.0, y, z), more))
+}
+
+test "a limit on GM alone puts the center of gravity that far below the metacenter" {
+  // The metacenter is 4.2778 m up, however she happens to be loaded.
+  ship = barge(`"intact_criteria": {"min_gm": 0.5}`, z: each(-1.0, 3.0, 9.0))
+  :at(height, above, at_keel) = highest(ship) else panic("a limit")
+  expect height == 3777 and at_keel is none
+  expect above
+    == Failure { flooded: none, fault: :misses(Criterion { measure: :min_gm, limit: 0.5 }) }
+}
+
+test "a damaged case can set the limit" {
+  // With a fifth of her length flooded she draws 3.75 m, and the metacenter falls to 4.0972 m.
+  ship = barge(`
+    "intact_criteria": {"min_gm": 0.5},
+    "damage_criteria": {"min_gm": 0.5},
+    "compartments": [{"name": "Hold", "x": [24, 36], "permeability": 1}]
+    `)
+  expect highest(ship) is :at(3597, Failure { flooded: some(:one(0)), .. }, none)
+}
+
+test "no height saves a ship that sinks when she's damaged" {
+  ship = barge(`"compartments": [{"name": "Hold", "x": [5, 55]}]`)
+  expect highest(ship)
+    == :nowhere(Failing { height: 0, failure: Failure { flooded: :one(0), fault: :lost(:sinks) } })
+}
+
+test "the limit is found even if a lower center of gravity fails" {
+  // The port vent goes under at 11.3 degrees, so she needs a list to starboard to have her range.
+  more =
+    `"intact_criteria": {"min_range": 20}, "openings": [{"name": "Vent", "x": 30, "y": -5, "z": 4}]`
+  ship = barge(more, y: 0.2, z: 2.0)
+  :at(height, _, at_keel) = highest(ship) else panic("a limit")
+  expect failure_at(ship, 2000) is not none and height > 3000 and at_keel is not none
+}
+
+type Centimeters = Int where 0 <= it <= 40
+type Rise = Int where 1 <= it <= 2000
+
+test "she passes at the limit, and at no height above it" (offset: Centimeters, rise: Rise) {
+  more = `
+    "compartments": [{"name": "Wing", "x": [30, 45], "y": [2, 5]}],
+    "openings": [{"name": "Vent", "x": 50, "y": 3, "z": 7}]
+    `
+  y = F64(offset - 20) / 100.0
+  :at(height, _, _) = highest(barge(more, y)) else panic("a limit")
+  for (trial, passes) in [(height, true), (height + 1, false), (height + rise, false)] {
+    reloaded = barge(more, y, meters(trial))
+    expect (Survey.of(reloaded, reloaded.load).first_failure(reloaded) is none) == passes
+  }
+}
