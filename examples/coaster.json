@@ -28,8 +28,8 @@
     {"name": "Fore peak", "x": [53, 60]}
   ],
   "openings": [
-    {"name": "Engine room vent, starboard", "x": 9, "y": 4.2, "z": 7.6},
-    {"name": "Engine room vent, port", "x": 9, "y": -4.2, "z": 7.6},
+    {"name": "Engine room vent, starboard", "x": 9, "y": 4.2, "z": 8.4},
+    {"name": "Engine room vent, port", "x": 9, "y": -4.2, "z": 8.4},
     {"name": "Forecastle hatch", "x": 55, "z": 6.9, "sealed": true}
   ]
 }

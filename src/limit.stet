@@ -83,6 +83,10 @@ pub fn highest(design: Design) -> Limit {
   :nowhere(lowest_failing)
 }
 
+// The limit when nothing is flooded, which still tells a designer something if a damaged case is
+// lost.
+pub fn highest_intact(design: Design) -> Limit { highest(Design { ..design, compartments: [] }) }
+
 // A height at which the intact ship is lost, as she is at any greater one.
 fn height_of_loss(design: Design, keel: Millimeters) -> Millimeters {
   var rise = max(millimeters(design.hull.bounds.z.size()), 1)

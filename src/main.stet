@@ -4,7 +4,8 @@ import io
 import system
 import ./balance { Unsolved }
 import ./design { Invalid }
-import ./report
+import ./limit
+import ./report { Limits }
 import ./survey { Survey }
 
 // Works out how a hull floats, from a design in JSON.
@@ -21,7 +22,12 @@ const unsolved =
 fn run(options: Options) -> u8 {
   ship = design.read(io.reader_or_stdin(options.file.path()).read_all())
   survey = Survey.of(ship, ship.load)
-  io.with_stdout(print => print(report.text(ship, survey, options.curves))) catch e {
+  limits = Limits {
+    intact: limit.highest_intact(ship),
+    damaged: if ship.compartments.is_empty() { none } else { limit.highest(ship) },
+  }
+
+  io.with_stdout(print => print(report.text(ship, survey, limits, options.curves))) catch e {
     return complain(3, "the report is incomplete: {e}")
   }
 

@@ -86,3 +86,28 @@ test "the damage table has a row for each case, and no figures for a lost one" w
     expect in_full.contains("Flooded: Middle + Bow\n  LOST: sinks\n\n")
   })
 }
+
+test "the report gives the highest center of gravity, or says that there's none" with scenarios {
+  more = `"intact_criteria": {"min_gm": 0.5}, ` + two_holds
+  with_tool(() => {
+    lines = run_command("-", input: barge_file(1800.0, at(30.0, 0.0, 3.0), more)).stdout
+      .lines()
+      .map(line => line.words().list().join(" "))
+    expect lines.has("Intact 3.777 m Above it, she fails intact: min_gm")
+    expect lines.has(
+      "Intact and damaged none Even at 0.000 m, she fails with Middle + Bow flooded: she sinks"
+    )
+  })
+}
+
+test "the report warns when a lower center of gravity would fail" with scenarios {
+  more =
+    `"intact_criteria": {"min_range": 20}, "openings": [{"name": "Vent", "x": 30, "y": -5, "z": 4}]`
+  with_tool(() => {
+    result = run_command("-", input: barge_file(1800.0, at(30.0, 0.2, 2.0), more))
+    expect result.stdout.contains(
+      "Lower isn't always safe: at 0.000 m, she fails intact: min_range\n"
+    )
+    expect result.exit_code == 1
+  })
+}

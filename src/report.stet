@@ -5,10 +5,14 @@ import ./curve { Curve, End }
 import ./damage { Case, Row }
 import ./design { Design }
 import ./heeling { Loss }
+import ./limit { Failing, Limit }
 import ./stability { Afloat, Criterion, Fault, Outcome, Unit }
 import ./survey { Failure, Survey }
 
-pub fn text(design: Design, survey: Survey, shows_every_curve: Bool) -> Text {
+// The highest center of gravity. There's none for `damaged` if the design has no compartments.
+pub data Limits { intact: Limit, damaged: Limit? }
+
+pub fn text(design: Design, survey: Survey, limits: Limits, shows_every_curve: Bool) -> Text {
   var parts: List<Text> = [design.name + "\n", loading(design)]
   parts.push(case_in_full("Intact", design, survey.intact, design.intact_criteria))
   if shows_every_curve {
@@ -19,6 +23,7 @@ pub fn text(design: Design, survey: Survey, shows_every_curve: Bool) -> Text {
   }
 
   if not survey.damage.is_empty() { parts.push(damage_table(design, survey.damage)) }
+  parts.push(highest_center(design, limits))
   parts.push(match survey.first_failure(design) {
     none => "As loaded, she meets every criterion.\n"
     some(failure) => "As loaded, she FAILS {failing(design, failure)}.\n"
@@ -149,6 +154,31 @@ fn damage_figures(design: Design, ship: Afloat) -> List<Text> {
     fixed(ship.measure(:min_lever), 3),
     fixed(ship.measure(:min_area), 4),
   ]
+}
+
+fn highest_center(design: Design, limits: Limits) -> Text {
+  var rows = limit_rows(design, "Intact", limits.intact)
+  if limits.damaged is some(damaged) { rows += limit_rows(design, "Intact and damaged", damaged) }
+  "Highest center of gravity (KG)\n" + listing(rows)
+}
+
+fn limit_rows(design: Design, title: Str, found: Limit) -> List<List<Text>> {
+  match found {
+    :nowhere(lowest) => [[title, "none", "Even {failing_at(design, lowest)}"]]
+    :at(height, above, at_keel) => {
+      figure = meters(limit.meters(height))
+      var rows: List<List<Text>> = [[title, figure, "Above it, she fails {failing(design, above)}"]]
+      if at_keel is some(lowest) {
+        rows.push(["", "", "Lower isn't always safe: {failing_at(design, lowest)}"])
+      }
+
+      rows
+    }
+  }
+}
+
+fn failing_at(design: Design, trial: Failing) -> Text {
+  "at {meters(limit.meters(trial.height))}, she fails {failing(design, trial.failure)}"
 }
 
 fn case_name(design: Design, case: Case) -> Text {
