@@ -44,10 +44,8 @@ pub fn carries(body: Body, load: Load, immersion: Immersion, slope: F64) -> Bool
 }
 
 // Lets the body sink and trim until it balances, starting from a nearby position if there is one.
-// Returns none if it goes down by the bow or the stern.
+// Returns none if it goes down by the bow or the stern. The body has to be able to carry the load.
 pub fn float_at(body: Body, load: Load, heel: F64, near: Position?) -> Position? {
-  require load.volume < body.volume()
-
   axes = Axes.heeled(load.center, heel)
   var water = Waterline {
     axes,

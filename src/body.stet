@@ -8,7 +8,18 @@ pub data Section { x: F64, outline: Outline }
 
 // One outline drawn out along the ship. It counts for a share of its area, which changes evenly
 // from one end to the other. Between two sections, one's prism fades out as the other's fades in.
-data Prism { outline: Outline, aft: F64, fore: F64, aft_share: F64, fore_share: F64 }
+data Prism {
+  outline: Outline,
+  runs: List<Run>,
+  aft: F64,
+  fore: F64,
+  aft_share: F64,
+  fore_share: F64,
+}
+
+fn Prism.new(outline: Outline, aft: F64, fore: F64, aft_share: F64, fore_share: F64) -> Prism {
+  Prism { outline, runs: runs_of(outline), aft, fore, aft_share, fore_share }
+}
 
 fn Prism.share_at(self, x: F64) -> F64 {
   @aft_share + (@fore_share - @aft_share) * (x - @aft) / (@fore - @aft)
@@ -63,8 +74,8 @@ pub fn Body.of(sections: [Section]) -> Body {
     (behind, ahead) = (sections[i - 1], sections[i])
     (aft, fore) = (behind.x, ahead.x)
     if aft < fore {
-      prisms.push(Prism { outline: behind.outline, aft, fore, aft_share: 1.0, fore_share: 0.0 })
-      prisms.push(Prism { outline: ahead.outline, aft, fore, aft_share: 0.0, fore_share: 1.0 })
+      prisms.push(Prism(behind.outline, aft, fore, 1.0, 0.0))
+      prisms.push(Prism(ahead.outline, aft, fore, 0.0, 1.0))
     }
   }
 
@@ -105,13 +116,8 @@ fn Body.prisms_within(self, block: Block, share: F64) -> List<Prism> {
   for prism in @prisms {
     (aft, fore) = (max(prism.aft, block.x.low), min(prism.fore, block.x.high))
     if aft < fore {
-      parts.push(Prism {
-        outline: prism.outline.within(low, high),
-        aft,
-        fore,
-        aft_share: share * prism.share_at(aft),
-        fore_share: share * prism.share_at(fore),
-      })
+      part = prism.outline.within(low, high)
+      parts.push(Prism(part, aft, fore, share * prism.share_at(aft), share * prism.share_at(fore)))
     }
   }
 
@@ -167,20 +173,29 @@ pub fn Body.immerse(self, water: Waterline) -> Immersion {
 }
 
 fn Immersion.add_prism(edit self, prism: Prism, water: Waterline) {
-  last = prism.outline.points.last() else return
   ends = (water.level_at(prism.aft), water.level_at(prism.fore))
   (shallowest, deepest) = (min(ends.0, ends.1), max(ends.0, ends.1))
 
-  var drowned = Strip {}, from = water.axes.turn(last.y, last.z)
-  for point in prism.outline.points {
-    to = water.axes.turn(point.y, point.z)
-    if max(from.v, to.v) < shallowest {
-      drowned = drowned.plus(Strip.beside(from, to))
-    } else if min(from.v, to.v) < deepest and from.v != to.v {
-      @add_edge_at_surface(prism, water, from, to)
+  var drowned = Strip {}
+  for run in prism.runs {
+    height = water.axes.turn(run.center.y, run.center.z).v
+    if height - run.radius > deepest { continue }
+    if height + run.radius < shallowest {
+      drowned = drowned.plus(run.strip(water.axes))
+      continue
     }
 
-    from = to
+    var from = water.axes.turn(run.points[0].y, run.points[0].z)
+    for point in run.points[1..] {
+      to = water.axes.turn(point.y, point.z)
+      if from.v < shallowest and to.v < shallowest {
+        drowned = drowned.plus(Strip.beside(from, to))
+      } else if (from.v < deepest or to.v < deepest) and from.v != to.v {
+        @add_edge_at_surface(prism, water, from, to)
+      }
+
+      from = to
+    }
   }
 
   integrate(prism, water, prism.aft, prism.fore, (x, length) => @displaced.add(x, length, drowned))
@@ -260,6 +275,50 @@ fn Strip.beside(from: Turned, to: Turned) -> Strip {
 
 fn Strip.plus(self, other: Strip) -> Strip {
   Strip { area: @area + other.area, u: @u + other.u, v: @v + other.v }
+}
+
+// Consecutive edges of an outline, inside a circle. Most runs are wholly dry or wholly under water,
+// and then their edges needn't be visited. `bulge` is the area between the edges and their chord,
+// with its moments about the circle's center when upright.
+data Run { points: List<Point>, center: Point, radius: F64, bulge: Strip }
+
+fn runs_of(outline: Outline) -> List<Run> {
+  edges = outline.points.size
+  if edges == 0 { return [] }
+  closed = outline.points + [outline.points[0]]
+  length = edges.isqrt()
+  List.filled_by(
+    edges.ceil_div(length),
+    i => Run.of(closed[i * length..min((i + 1) * length, edges) + 1]),
+  )
+}
+
+fn Run.of(points: [Point]) -> Run {
+  require points.size >= 2
+
+  (first, last) = (points[0], points[points.size - 1])
+  center = Point { y: (first.y + last.y) / 2.0, z: (first.z + last.z) / 2.0 }
+  var radius = 0.0, bulge = Strip {}, from = Turned { u: last.y - center.y, v: last.z - center.z }
+  for point in points {
+    to = Turned { u: point.y - center.y, v: point.z - center.z }
+    radius = max(radius, to.u.hypot(to.v))
+    bulge = bulge.plus(Strip.beside(from, to))
+    from = to
+  }
+
+  // The margin keeps rounding from hiding a corner that's exactly at the surface.
+  Run { points: copy points, center, radius: radius + 1e-6, bulge }
+}
+
+// The sum of the strips beside all of its edges.
+fn Run.strip(self, axes: Axes) -> Strip {
+  (first, last) = (@points[0], @points[@points.size - 1])
+  center = axes.turn(@center.y, @center.z)
+  Strip.beside(axes.turn(first.y, first.z), axes.turn(last.y, last.z)).plus(Strip {
+    area: @bulge.area,
+    u: @bulge.area * center.u + @bulge.u * axes.cos_heel + @bulge.v * axes.sin_heel,
+    v: @bulge.area * center.v + @bulge.v * axes.cos_heel - @bulge.u * axes.sin_heel,
+  })
 }
 
 fn Displaced.add(edit self, x: F64, length: F64, strip: Strip) {

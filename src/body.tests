@@ -64,3 +64,19 @@ test "the waterplane is the rate at which volume and moments grow" (heel: Heel, 
   expect is_close((deeper.x - displaced.x) / step, plane.x, 1e-1)
   expect is_close((deeper.u - displaced.u) / step, plane.u, 1e-2)
 }
+
+test "a finely drawn round hull displaces a circle's segment" (heel: Heel, level: Tenths) {
+  // Most of its edges are in runs that are skipped or taken whole.
+  half = List.filled_by(721, i => {
+    angle = (F64(i) / 4.0).to_radians()
+    (5.0 * angle.sin().abs(), -5.0 * angle.cos())
+  })
+
+  hull = Body.of([section(0.0, half), section(1.0, half)])
+  v = F64(level) / 10.0
+  half_chord = (25.0 - v * v).sqrt()
+  displaced = hull.immerse(water(F64(heel), v, 0.0)).displaced
+  expect is_close(displaced.volume, 25.0 * (-v / 5.0).acos() + v * half_chord, 1e-3)
+  expect is_close(displaced.u, 0.0, 1e-3)
+  expect is_close(displaced.v, -2.0 / 3.0 * half_chord.powi(3), 1e-3)
+}
