@@ -1,5 +1,6 @@
 // These tests run the real main on a simulated machine.
 import server/scenarios { CommandResult, run_command, start_command, write_file }
+import ./damage
 import ./shapes { at, barge_file }
 
 fn with_tool(scene: fn()) { scenarios.run(main, autostart: false, scene) }
@@ -110,4 +111,44 @@ test "the report warns when a lower center of gravity would fail" with scenarios
     )
     expect result.exit_code == 1
   })
+}
+
+test "a loll is reported on both sides" with scenarios {
+  with_tool(() => {
+    result = run_command("-", input: barge_file(1800.0, at(30.0, 0.0, 78.0 / 18.0)))
+    expect result.stdout.contains(
+      "11.31 deg to starboard, in a loll that can flop over: 11.31 deg to port\n"
+    )
+    expect result.stdout.contains("GM upright  -0.056 m\n")
+    expect result.exit_code == 1
+  })
+}
+
+const coaster: [u8] = embed "../examples/coaster.json"
+
+test "the example's damage table floods each compartment and adjoining pair once" {
+  ship = design.read(coaster)
+  names = damage.cases(ship.hull, ship.compartments)
+    .map(case => case.flooded(ship.compartments).map(room => room.name).join("+"))
+  expect names == [
+    "Aft peak",
+    "Aft peak+Engine room",
+    "Engine room",
+    "Engine room+Hold 3",
+    "Hold 3",
+    "Hold 3+Hold 2",
+    "Hold 3+Wing S",
+    "Hold 3+Wing P",
+    "Hold 2",
+    "Hold 2+Wing S",
+    "Hold 2+Wing P",
+    "Hold 2+Hold 1",
+    "Wing S",
+    "Wing S+Hold 1",
+    "Wing P",
+    "Wing P+Hold 1",
+    "Hold 1",
+    "Hold 1+Fore peak",
+    "Fore peak",
+  ]
 }

@@ -52,9 +52,16 @@ fn floating(design: Design, ship: Afloat) -> Text {
   listing([
     ["Draft", "{meters(aft)} aft, {meters(middle)} midships, {meters(fore)} forward"],
     ["Trim", leaning(ship.rest.trim(), "by the bow", "by the stern")],
-    ["Heel", leaning(ship.rest.heel, "to starboard", "to port")],
+    ["Heel", heel(ship)],
     ["GM upright", meters(ship.upright.stiffness)],
   ])
+}
+
+fn heel(ship: Afloat) -> Text {
+  resting = leaning(ship.rest.heel, "to starboard", "to port")
+  other = if ship.rest.heel > 0.0 { ship.port_side.rest } else { ship.starboard.rest }
+  if other.heel == ship.rest.heel { return resting }
+  "{resting}, in a loll that can flop over: {leaning(other.heel, "to starboard", "to port")}"
 }
 
 // A ship that's the same on both sides gets one curve.
