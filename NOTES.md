@@ -16,3 +16,23 @@
 5. Loaded to the highest center of gravity that's printed, the ship meets every criterion, and a
    millimeter higher she doesn't.
 6. A design that makes no sense is refused with the reason, and never given numbers.
+
+## Other rules
+- A ship is let go from upright. She's lost if she sinks, or if she would roll or pitch past 89
+  degrees, even if she could float upside down or on end. A reserve of buoyancy under a millionth
+  counts as none.
+- Whatever the criteria, a case fails if it's lost or has an unsealed opening under water at rest.
+  An opening that's exactly at the surface is under.
+- Stability that returns after the lever has vanished gets no credit.
+- A lolling ship is judged from her loll on each side, and fails if either puts an opening under. If
+  nothing favors a side, her drafts are given for starboard.
+- A ship that's unstable fore and aft, with nothing to favor either end, is judged on one end only.
+- Compartments adjoin if they share some area of bulkhead or deck inside the hull. Walls drawn up to
+  5 cm apart count as one. Meeting along an edge isn't enough.
+- A design is refused if an outline crosses itself, or if compartments overlap, share a name or lie
+  outside the hull. So is one with an unknown member, a coordinate beyond 10 km, a mass that's
+  negative or over 1e12 t, or a water density outside 0.1 to 20.
+- The highest KG moves the whole weight straight up or down, and is in whole millimeters. The search
+  tries the present KG and 20 even steps from the keel to a height at which she's lost, and narrows
+  down above the highest that passes. It could miss a passing band that lies between two steps.
+- If she fails with her KG at the keel but passes higher up, the report warns of it.
