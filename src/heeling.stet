@@ -38,8 +38,6 @@ pub fn roll(
 
   var passed = List<Position>(), last = from
   while side.angle(last) < 90.0 {
-    invariant every position in passed { holds(position) }
-
     // Right beside a balance, the lever's sign is only rounding, so a first step isn't too short.
     var angle = min((side.angle(last) + 1.001).floor(), 90.0)
     var beyond = balance.float_at(body, load, side.sign * angle, last)

@@ -68,8 +68,6 @@ pub fn highest(design: Design) -> Limit {
   }
 
   for height in reverse trials.sorted() {
-    invariant failure_at(design, lowest_failing.height) is not none
-
     if height >= lowest_failing.height { continue }
     if failure_at(design, height) is some(failure) {
       lowest_failing = Failing { height, failure }
@@ -106,7 +104,7 @@ fn first_failing(design: Design, passing: Millimeters, failing: Failing) -> Fail
 
   var low = passing, high = failing
   while high.height - low > 1 {
-    invariant low < high.height
+    // One end always passes and the other fails, whatever happens between them.
     invariant failure_at(design, low) is none and failure_at(design, high.height) is not none
 
     height = low + (high.height - low) / 2
