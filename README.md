@@ -78,6 +78,7 @@ Proved, for every design that gets a report:
   adjoin, and no others. Finding which adjoin is only tested.
 - A ship that weighs as much as her remaining hull can displace is never found afloat.
 - A design passes just when every case is afloat, has a curve to both sides and meets each criterion.
+  Measuring a case against a criterion is only tested.
 - At the highest KG that's found, the design passes, and a millimeter higher it fails. That no
   still higher KG passes is only tested.
 

@@ -76,6 +76,17 @@ pub fn assess(
     }
   }
 
+  claim if succeeds {
+    every row in result {
+      stability.is_sound(
+        row.outcome,
+        compartment.flood(hull, row.case.flooded(compartments)),
+        load,
+        openings,
+      )
+    }
+  }
+
   parallel.map(cases(hull, compartments), case => {
     damaged = compartment.flood(hull, case.flooded(compartments))
     Row { case, outcome: stability.assess(damaged, load, openings) }

@@ -9,15 +9,18 @@ pub data Afloat { upright: Position, rest: Position, starboard: Curve, port_side
 // A lost case holds no position, so there are no drafts to print for it.
 pub type Outcome = afloat(Afloat) | lost(Loss)
 
-pub fn assess(body: Body, load: Load, openings: [Opening]) -> Outcome {
-  claim if succeeds and result is :afloat(ship) {
-    load.volume < body.volume() and heeling.is_balanced(body, load, ship.rest)
-  }
+// A ship that's called afloat can carry her weight and is in balance, and wherever her stability is
+// credited, her unsealed openings are dry.
+pub spec fn is_sound(outcome: Outcome, body: Body, load: Load, openings: [Opening]) -> Bool {
+  :afloat(ship) = outcome else return true
+  load.volume < body.volume()
+    and heeling.is_balanced(body, load, ship.rest)
+    and (every position in ship.starboard.positions { curve.is_watertight(openings, position) })
+    and (every position in ship.port_side.positions { curve.is_watertight(openings, position) })
+}
 
-  claim if succeeds and result is :afloat(ship) {
-    (every position in ship.starboard.positions { curve.is_watertight(openings, position) })
-      and (every position in ship.port_side.positions { curve.is_watertight(openings, position) })
-  }
+pub fn assess(body: Body, load: Load, openings: [Opening]) -> Outcome {
+  claim if succeeds { is_sound(result, body, load, openings) }
 
   match heeling.settle(body, load) {
     :lost(loss) => :lost(loss)

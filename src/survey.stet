@@ -1,5 +1,6 @@
 // Every case of a design, intact and damaged, and the verdict on them all.
 import ./balance { Load }
+import ./compartment
 import ./damage { Case, Row }
 import ./design { Design }
 import ./stability { Fault, Outcome }
@@ -7,6 +8,17 @@ import ./stability { Fault, Outcome }
 pub data Survey { intact: Outcome, damage: List<Row> }
 
 pub fn Survey.of(design: Design, load: Load) -> Survey {
+  claim if succeeds {
+    stability.is_sound(result.intact, design.hull, load, design.openings)
+  }
+
+  claim if succeeds {
+    every row in result.damage {
+      damaged = compartment.flood(design.hull, row.case.flooded(design.compartments))
+      stability.is_sound(row.outcome, damaged, load, design.openings)
+    }
+  }
+
   Survey {
     intact: stability.assess(design.hull, load, design.openings),
     damage: damage.assess(design.hull, design.compartments, load, design.openings),
