@@ -65,3 +65,13 @@ test "a flooded wing makes the ship list toward it" {
     heeling.settle(flood(box(60.0, 10.0, 6.0), [room(wing)]), load) else panic("afloat")
   expect 5.0 < sign * rest.heel < 20.0
 }
+
+test "rounding doesn't decide GM when the waterline is at a flooded tank's floor" {
+  // At the slightest heel, the tank takes part of the waterplane on the low side.
+  hull = flood(box(100.0, 10.0, 6.0), [room(block((50.0, 100.0), z: (1.5, 3.0)))])
+  load = Load { volume: 1500.0 + each(-1e-9, 0.0, 1e-9), center: at(50.0, each(1e-7, -1e-7), 4.2) }
+  :afloat(upright, rest) = heeling.settle(hull, load) else panic("it should float")
+  nudged = balance.float_at(hull, load, 0.01, none) else panic("it should float")
+  expect is_close(upright.stiffness, (nudged.lever - upright.lever) / 0.01.to_radians(), 1e-2)
+  expect upright.stiffness < 0.0 and rest.heel.abs() > 10.0
+}

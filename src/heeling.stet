@@ -80,6 +80,15 @@ pub fn is_balanced(body: Body, load: Load, position: Position) -> Bool {
     and (immersion.displaced.u / load.volume).abs() <= balance.allowed_error * body.bounds.y.size()
 }
 
+// A waterplane jumps at a flat deck or floor, so exactly upright, rounding could decide its size.
+// GM is therefore taken from the slightest heel, to whichever side is worse.
+fn float_upright(body: Body, load: Load) -> Position? {
+  upright = try balance.float_at(body, load, 0.0, none)
+  to_starboard = try balance.float_at(body, load, 1e-4, upright)
+  to_port = try balance.float_at(body, load, -1e-4, upright)
+  Position { ..upright, stiffness: min(to_starboard.stiffness, to_port.stiffness) }
+}
+
 // A sudden change of trim can leave a roll out of balance, and then she rolls again.
 const max_rolls = 20
 
@@ -93,7 +102,7 @@ pub fn settle(body: Body, load: Load) -> Rest {
   has_reserve = load.volume < capacity and capacity - load.volume > balance.allowed_error * capacity
   if not has_reserve { return :lost(:sinks) }
 
-  upright = balance.float_at(body, load, 0.0, none) else return :lost(:upends)
+  upright = float_upright(body, load) else return :lost(:upends)
   var position = upright
   for rolls in 0..max_rolls {
     is_pushed = position.lever.abs() > 1e-9 * body.bounds.y.size()

@@ -91,6 +91,7 @@ fn plot(levers: Curve, greatest: F64) -> Text {
     }
   }
 
+  rows.dedup()  // An end may fall on a fifth degree.
   listing(rows, [:right, :right]) + "  Credit ends here: {ending(levers.end)}.\n"
 }
 
