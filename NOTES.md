@@ -26,7 +26,10 @@
 - Stability that returns after the lever has vanished gets no credit.
 - A lolling ship is judged from her loll on each side, and fails if either puts an opening under. If
   nothing favors a side, her drafts are given for starboard.
-- A ship that's unstable fore and aft, with nothing to favor either end, is judged on one end only.
+- A ship that's unstable fore and aft, with nothing to favor either end, counts as going down by one
+  end. Upright she's lost, and at a heel her curve ends there.
+- GM is taken at the slightest heel to the worse side, which matters only if the waterline is exactly
+  at a flat deck or floor.
 - Compartments adjoin if they share some area of bulkhead or deck inside the hull. Walls drawn up to
   5 cm apart count as one. Meeting along an edge isn't enough.
 - A design is refused if an outline crosses itself, or if compartments overlap, share a name or lie

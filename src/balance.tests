@@ -41,3 +41,9 @@ test "stiffness is the slope of the lever, with trim left free" (heel: Heel, vol
     (floated(launch(), load, F64(heel) - 0.001), floated(launch(), load, F64(heel) + 0.001))
   expect is_close(here.stiffness, (after.lever - before.lever) / 0.002.to_radians(), 1e-3)
 }
+
+test "rounding doesn't choose an end for a box that could pitch either way" {
+  // It's wider than it's long, and its metacenter for trim is 4.46 m up.
+  load = Load { volume: 1800.0, center: at(4.0 + each(-1e-12, 0.0, 1e-12), 0.0, 4.7) }
+  expect float_at(box(8.0, 30.0, 10.0), load, 0.0, none) is none
+}

@@ -10,8 +10,9 @@ pub data Search { start: F64, reach: F64, longest_step: F64, tolerance: F64 }
 const max_steps = 2000
 
 // Moves against the sign of `f`, as a body yields to a force, to the first place where f rises
-// through zero. Returns none if it runs out of reach first. Rounding may keep f from coming within
-// the tolerance, so the caller has to check the answer.
+// through zero. Returns none if it runs out of reach first, or is poised on a falling zero, where
+// only rounding could choose a direction. Rounding may also keep f from coming within the
+// tolerance, so the caller has to check the answer.
 //
 // This is Newton's method, which falls back on halving once the zero is surrounded.
 pub fn rising_zero(search: Search, f: fn(F64) -> Sample) -> F64? {
@@ -20,6 +21,7 @@ pub fn rising_zero(search: Search, f: fn(F64) -> Sample) -> F64? {
   for _ in 0..max_steps {
     Sample { value, slope } = f(x)
     if value.abs() <= search.tolerance and slope > 0.0 { break }
+    if value.abs() <= search.tolerance and slope < 0.0 { return none }
     if value > 0.0 { above = x } else { below = x }
 
     step = if slope > 0.0 {
