@@ -69,11 +69,14 @@ pub fn follow(
 // Returns her way there, or none if she has no such second balance to look for.
 fn flop(body: Body, load: Load, upright: Position, rest: Position, side: Side) -> Roll? {
   if upright.stiffness >= 0.0 or side.angle(rest) >= 0.0 { return none }
-  climb = heeling.roll(body, load, rest, side, next => side.righting_lever(next) > 0.0)
+  negligible = heeling.negligible_lever(body)
+  climb = heeling.roll(body, load, rest, side, next => side.righting_lever(next) > negligible)
   :at(crest) = climb.stop else return none
   if crest.heel.abs() >= rest.heel.abs() { return none }
 
-  fall = heeling.roll(body, load, crest, side, next => side.righting_lever(next) < 0.0)
+  // If nothing favors a side, the true crest is upright, and the climb stopped just short of it.
+  top = if upright.lever.abs() <= negligible { upright } else { crest }
+  fall = heeling.roll(body, load, top, side, next => side.righting_lever(next) < 0.0)
   Roll { passed: climb.passed + fall.passed, stop: fall.stop }
 }
 

@@ -100,3 +100,9 @@ test "the peak is found between whole degrees" {
   peak = balance.float_at(box(60.0, 10.0, 6.0), Load { volume: 1800.0, center }, heel, none)
   expect is_close(peak?.stiffness else 1.0, 0.0, 2e-3)
 }
+
+test "a loll of under a degree is still found on both sides" {
+  side = each(Side.all)
+  center = at(30.0, each(-1e-12, 0.0, 1e-12), 77.0 / 18.0 + 25.0 / 18.0 * 0.0001)
+  expect is_close(side.angle(barge_curve(center, [], side).rest), degrees(0.01), 1e-5)
+}

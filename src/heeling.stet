@@ -89,6 +89,9 @@ fn float_upright(body: Body, load: Load) -> Position? {
   Position { ..upright, stiffness: min(to_starboard.stiffness, to_port.stiffness) }
 }
 
+// A lever as short as this may be nothing but rounding, and favors neither side.
+pub fn negligible_lever(body: Body) -> F64 { 1e-9 * body.bounds.y.size() }
+
 // A sudden change of trim can leave a roll out of balance, and then she rolls again.
 const max_rolls = 20
 
@@ -105,7 +108,7 @@ pub fn settle(body: Body, load: Load) -> Rest {
   upright = float_upright(body, load) else return :lost(:upends)
   var position = upright
   for rolls in 0..max_rolls {
-    is_pushed = position.lever.abs() > 1e-9 * body.bounds.y.size()
+    is_pushed = position.lever.abs() > negligible_lever(body)
     is_still = rolls > 0 or (not is_pushed and upright.stiffness > 0.0)
     if is_still and is_balanced(body, load, position) { return :afloat(upright, position) }
 
