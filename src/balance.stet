@@ -26,6 +26,21 @@ pub data Position {
   lever: F64,
   // How fast the lever grows with heel, in meters per radian. Upright, this is GM.
   stiffness: F64,
+  pivot: Pivot,
+}
+
+// As she heels further, the surface turns about the waterplane's center, which is at x and u, and
+// its slope changes as she trims.
+pub data Pivot { x: F64, u: F64, slope_per_radian: F64 }
+
+// How far a place is above the surface, and how fast that grows with heel, in meters per radian.
+pub fn Position.freeboard(self, place: Place) -> Sample {
+  turned = @water.axes.turn(place.y, place.z)
+  ahead = place.x - @water.axes.origin.x - @pivot.x
+  Sample {
+    value: turned.v - @water.level_at(place.x),
+    slope: @pivot.u - turned.u - @pivot.slope_per_radian * ahead,
+  }
 }
 
 // In degrees, and positive with the bow down.
@@ -76,11 +91,13 @@ pub fn float_at(body: Body, load: Load, heel: F64, near: Position?) -> Position?
 
   immersion = body.immerse(water)
   if not carries(body, load, immersion, water.slope) { fail Unsolved {} }
+  turning = Pivot.of(load, immersion, water.slope)
   Position {
     heel,
     water,
     lever: immersion.displaced.u / load.volume,
-    stiffness: heeling_stiffness(load, immersion, water.slope),
+    stiffness: heeling_stiffness(load, immersion, turning.slope_per_radian),
+    pivot: turning,
   }
 }
 
@@ -111,13 +128,20 @@ fn trimming_lever(load: Load, immersion: Immersion, slope: F64) -> F64 {
 }
 
 // The waterplane's second moments about its own center.
-data Inertia { center_x: F64 = 0.0, xx: F64 = 0.0, xu: F64 = 0.0, uu: F64 = 0.0 }
+data Inertia {
+  center_x: F64 = 0.0,
+  center_u: F64 = 0.0,
+  xx: F64 = 0.0,
+  xu: F64 = 0.0,
+  uu: F64 = 0.0,
+}
 
 fn Inertia.of(immersion: Immersion) -> Inertia {
   plane = immersion.plane
   if plane.area <= 0.0 { return Inertia {} }
   Inertia {
     center_x: plane.x / plane.area,
+    center_u: plane.u / plane.area,
     xx: plane.xx - plane.x * plane.x / plane.area,
     xu: plane.xu - plane.x * plane.u / plane.area,
     uu: plane.uu - plane.u * plane.u / plane.area,
@@ -129,10 +153,15 @@ fn trimming_stiffness(load: Load, immersion: Immersion, inertia: Inertia, slope:
   ((1.0 + slope * slope) * inertia.xx + immersion.displaced.v) / load.volume
 }
 
-// The textbook BM - BG, less what's lost because a heeling ship also changes her trim.
-fn heeling_stiffness(load: Load, immersion: Immersion, slope: F64) -> F64 {
+fn Pivot.of(load: Load, immersion: Immersion, slope: F64) -> Pivot {
   inertia = Inertia.of(immersion)
   coupling = ((1.0 + slope * slope) * inertia.xu - slope * immersion.displaced.u) / load.volume
   slope_per_radian = -coupling / trimming_stiffness(load, immersion, inertia, slope)
+  Pivot { x: inertia.center_x, u: inertia.center_u, slope_per_radian }
+}
+
+// The textbook BM - BG, less what's lost because a heeling ship also changes her trim.
+fn heeling_stiffness(load: Load, immersion: Immersion, slope_per_radian: F64) -> F64 {
+  inertia = Inertia.of(immersion)
   (inertia.uu + immersion.displaced.v + inertia.xu * slope_per_radian) / load.volume
 }
