@@ -23,6 +23,7 @@
   counts as none.
 - Whatever the criteria, a case fails if it's lost or has an unsealed opening under water at rest.
   An opening that's exactly at the surface is under.
+- An opening that dips and comes out again ends the credit, however briefly it's under.
 - Stability that returns after the lever has vanished gets no credit.
 - A lolling ship is judged from her loll on each side, and fails if either puts an opening under. If
   nothing favors a side, her drafts are given for starboard.

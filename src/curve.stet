@@ -2,6 +2,7 @@
 import ./balance { Load, Position }
 import ./body { Body, Place }
 import ./heeling { Roll, Side }
+import ./roots
 
 pub data Opening { name: Text, place: Place, is_sealed: Bool }
 
@@ -9,6 +10,19 @@ pub data Opening { name: Text, place: Place, is_sealed: Bool }
 fn Opening.lets_water_in(self, position: Position) -> Bool {
   height = position.water.axes.turn(@place.y, @place.z).v
   not @is_sealed and not (height > position.water.level_at(@place.x))
+}
+
+// Whether it could go under and come out again, between two positions in which it's dry.
+fn Opening.may_dip(self, near: Position, far: Position) -> Bool {
+  (first, second) = (near.freeboard(@place), far.freeboard(@place))
+  not @is_sealed
+    and first.value > 0.0
+    and second.value > 0.0
+    and roots.may_dip_to_zero(first, second, (far.heel - near.heel).to_radians())
+}
+
+fn any_may_dip(openings: [Opening], near: Position, far: Position) -> Bool {
+  openings.any(opening => opening.may_dip(near, far))
 }
 
 fn first_under(openings: [Opening], position: Position) -> read Opening? {
@@ -50,7 +64,7 @@ pub fn follow(
   }
 
   var start = rest, way_there: List<Position> = [rest]
-  if flop(body, load, upright, rest, side) is some(fall) {
+  if flop(body, load, openings, upright, rest, side) is some(fall) {
     :at(loll) = fall.stop else return Curve { side, rest, positions: [], end: :vanishes }
     start = loll
     way_there += fall.passed
@@ -66,17 +80,39 @@ pub fn follow(
 }
 
 // A lolling ship that's pushed past upright doesn't capsize. She flops to a loll on the other side.
-// Returns her way there, or none if she has no such second balance to look for.
-fn flop(body: Body, load: Load, upright: Position, rest: Position, side: Side) -> Roll? {
+// Returns her way there, or none if she has no such second balance to look for. If an opening
+// dips on the way, one of the positions shows it.
+fn flop(
+  body: Body,
+  load: Load,
+  openings: [Opening],
+  upright: Position,
+  rest: Position,
+  side: Side,
+) -> Roll? {
   if upright.stiffness >= 0.0 or side.angle(rest) >= 0.0 { return none }
   negligible = heeling.negligible_lever(body)
-  climb = heeling.roll(body, load, rest, side, next => side.righting_lever(next) > negligible)
+  climb = heeling.roll(
+    body,
+    load,
+    rest,
+    side,
+    next => side.righting_lever(next) > negligible,
+    (near, far) => any_may_dip(openings, near, far),
+  )
   :at(crest) = climb.stop else return none
   if crest.heel.abs() >= rest.heel.abs() { return none }
 
   // If nothing favors a side, the true crest is upright, and the climb stopped just short of it.
   top = if upright.lever.abs() <= negligible { upright } else { crest }
-  fall = heeling.roll(body, load, top, side, next => side.righting_lever(next) < 0.0)
+  fall = heeling.roll(
+    body,
+    load,
+    top,
+    side,
+    next => side.righting_lever(next) < 0.0,
+    (near, far) => any_may_dip(openings, near, far),
+  )
   Roll { passed: climb.passed + fall.passed, stop: fall.stop }
 }
 
@@ -89,9 +125,14 @@ fn resist(body: Body, load: Load, openings: [Opening], rest: Position, side: Sid
     return Curve { side, rest, positions: [], end: :floods(opening.name) }
   }
 
-  Roll { passed, stop } = heeling.roll(body, load, rest, side, next => {
-    side.righting_lever(next) > 0.0 and first_under(openings, next) is none
-  })
+  Roll { passed, stop } = heeling.roll(
+    body,
+    load,
+    rest,
+    side,
+    next => side.righting_lever(next) > 0.0 and first_under(openings, next) is none,
+    (near, far) => any_may_dip(openings, near, far),
+  )
 
   end: End = match stop {
     :at(next) if first_under(openings, next) is some(opening) => :floods(opening.name)

@@ -1,10 +1,13 @@
-import ./shapes { at, box, is_close }
+import ./shapes { at, box, is_close, section }
+
+fn curve_of(hull: Body, load: Load, openings: [Opening], side: Side) -> Curve {
+  :afloat(upright, rest) = heeling.settle(hull, load) else panic("it should float")
+  follow(hull, load, openings, upright, rest, side)
+}
 
 // A box 10 m wide and 6 m deep that floats at 3 m. Its deck edge goes under at 31 degrees.
 fn barge_curve(center: Place, openings: [Opening], side: Side) -> Curve {
-  (hull, load) = (box(60.0, 10.0, 6.0), Load { volume: 1800.0, center })
-  :afloat(upright, rest) = heeling.settle(hull, load) else panic("it should float")
-  follow(hull, load, openings, upright, rest, side)
+  curve_of(box(60.0, 10.0, 6.0), Load { volume: 1800.0, center }, openings, side)
 }
 
 fn vent(y: F64, z: F64, is_sealed: Bool = false) -> Opening {
@@ -105,4 +108,47 @@ test "a loll of under a degree is still found on both sides" {
   side = each(Side.all)
   center = at(30.0, each(-1e-12, 0.0, 1e-12), 77.0 / 18.0 + 25.0 / 18.0 * 0.0001)
   expect is_close(side.angle(barge_curve(center, [], side).rest), degrees(0.01), 1e-5)
+}
+
+test "credit ends at an opening that's under only between two whole degrees" {
+  // It's under by up to 0.13 mm, from about 35.05 to 35.95 degrees.
+  side = each(Side.all)
+  load = Load { volume: 900.0, center: at(30.0, 0.0, 2.0) }
+  curve = curve_of(box(60.0, 10.0, 6.0), load, [vent(side.sign * 1.7574, 2.3128)], side)
+  expect curve.end == :floods("vent") and is_close(curve.last_angle(), 35.05, 0.02)
+}
+
+// A V with a right angle at its keel, that floats at 3 m. Its metacenter is 4 m up, and its deck
+// edge goes under at 31 degrees.
+fn vee_curve(height: F64, opening: Opening, side: Side) -> Curve {
+  half = [(0.0, 0.0), (6.0, 6.0)]
+  hull = Body.of([section(0.0, half), section(60.0, half)])
+  curve_of(hull, Load { volume: 540.0, center: at(30.0, 0.0, height) }, [opening], side)
+}
+
+// A vent in the V that's `depth` under the surface at this heel, and rises to either side of it.
+// The wet section is a triangle, and the surface turns about the middle of its top.
+fn grazing_vent(side: Side, heel: F64, depth: F64) -> Opening {
+  angle = heel.to_radians()
+  z = 3.0 / (1.0 - angle.tan().powi(2)).sqrt()
+  vent(side.sign * (z * angle.tan() + depth * angle.sin()), z - depth * angle.cos())
+}
+
+type Hundredths = Int where 20 <= it <= 3000
+
+test "an opening that barely dips ends the credit, and one that barely clears doesn't" (
+  hundredths: Hundredths,
+) {
+  (side, heel, depth) = (each(Side.all), F64(hundredths) / 100.0, each(1e-5, 1e-8))
+  dipping = vee_curve(2.0, grazing_vent(side, heel, depth), side)
+  expect dipping.end == :floods("vent") and heel - 0.2 < dipping.last_angle() < heel
+  expect vee_curve(2.0, grazing_vent(side, heel, -depth), side).last_angle() > 31.0
+}
+
+test "a lolling ship gets no credit if an opening dips as she flops over" {
+  // She lolls at 17 degrees. She climbs back from starboard, and then falls to port.
+  side = each(Side.all)
+  dipping = vee_curve(4.2, grazing_vent(side, 9.5, 1e-6), :port)
+  expect dipping.positions.is_empty() and dipping.end == :floods("vent")
+  expect vee_curve(4.2, grazing_vent(side, 9.5, -1e-6), :port).range() > 10.0
 }

@@ -24,13 +24,22 @@ pub data Roll { passed: List<Position>, stop: Stop }
 // A roll finds the angle at which it has to stop to within this many degrees.
 const precision = 1e-9
 
-// Rolls toward a side, through each whole degree, for as long as `holds` is true.
+// An angle toward the side of a roll, and her position there unless she goes down by one end.
+data Trial { angle: F64, position: Position? }
+
+fn Trial.at(body: Body, load: Load, side: Side, angle: F64, near: Position) -> Trial {
+  Trial { angle, position: balance.float_at(body, load, side.sign * angle, near) }
+}
+
+// Rolls toward a side, through each whole degree, for as long as `holds` is true. It halves a step
+// if that's false at the step's end, or if it `may_lapse` on the way.
 pub fn roll(
   body: Body,
   load: Load,
   from: Position,
   side: Side,
   holds: fn(Position) -> Bool,
+  may_lapse: fn(Position, Position) -> Bool,
 ) -> Roll {
   claim if succeeds {
     every position in result.passed { holds(position) }
@@ -39,30 +48,25 @@ pub fn roll(
   var passed = List<Position>(), last = from
   while side.angle(last) < 90.0 {
     // Right beside a balance, the lever's sign is only rounding, so a first step isn't too short.
-    var angle = min((side.angle(last) + 1.001).floor(), 90.0)
-    var beyond = balance.float_at(body, load, side.sign * angle, last)
-    if beyond is some(position) and holds(position) {
-      passed.push(position)
-      last = position
-      continue
-    }
+    degree = min((side.angle(last) + 1.001).floor(), 90.0)
 
-    var nearest: Position? = none
-    while angle - side.angle(nearest else last) > precision {
-      invariant if nearest is some(position) { holds(position) }
-
-      middle = (angle + side.angle(nearest else last)) / 2.0
-      trial = balance.float_at(body, load, side.sign * middle, nearest else last)
-      if trial is some(position) and holds(position) {
-        nearest = position
+    // The nearest trial is on top.
+    var ahead: List<Trial> = [Trial.at(body, load, side, degree, last)]
+    while ahead.pop() is some(trial) {
+      is_short = trial.angle - side.angle(last) <= precision
+      if trial.position is some(next) and holds(next) and (is_short or not may_lapse(last, next)) {
+        passed.push(next)
+        last = next
+      } else if is_short {
+        return Roll {
+          passed,
+          stop: if trial.position is some(next) { :at(next) } else { :upended },
+        }
       } else {
-        angle = middle
-        beyond = trial
+        ahead.push(trial)
+        ahead.push(Trial.at(body, load, side, (side.angle(last) + trial.angle) / 2.0, last))
       }
     }
-
-    if nearest is some(position) { passed.push(position) }
-    return Roll { passed, stop: if beyond is some(position) { :at(position) } else { :upended } }
   }
 
   Roll { passed, stop: :on_her_side }
@@ -113,7 +117,14 @@ pub fn settle(body: Body, load: Load) -> Rest {
     if is_still and is_balanced(body, load, position) { return :afloat(upright, position) }
 
     side: Side = if is_pushed and position.lever > 0.0 { :port } else { :starboard }
-    match roll(body, load, position, side, next => side.righting_lever(next) < 0.0).stop {
+    match roll(
+      body,
+      load,
+      position,
+      side,
+      next => side.righting_lever(next) < 0.0,
+      (_, _) => false,
+    ).stop {
       :at(next) if next.heel.abs() <= balance.steepest => position = next
       :at(_) | :on_her_side => return :lost(:capsizes)
       :upended => return :lost(:upends)

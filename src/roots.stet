@@ -47,6 +47,15 @@ pub fn rising_zero(search: Search, f: fn(F64) -> Sample) -> F64? {
   x
 }
 
+// Whether a function may dip to zero between two samples. It follows each one's tangent toward the
+// other, for `reach`, which is negative if `far` is at a lower x.
+//
+// Where a curve is hollow, it's above its tangents. So if they reach all the way across, they show
+// any dip, unless the curve changes its bend twice on the way.
+pub fn may_dip_to_zero(near: Sample, far: Sample, reach: F64) -> Bool {
+  near.value + near.slope * reach <= 0.0 or far.value - far.slope * reach <= 0.0
+}
+
 fn zero_of_sine(start: F64, reach: F64) -> F64? {
   search = Search { start, reach, longest_step: 0.1, tolerance: 1e-12 }
   rising_zero(search, x => Sample { value: x.sin(), slope: x.cos() }).map(x => x.round_to(6))
