@@ -118,6 +118,21 @@ test "credit ends at an opening that's under only between two whole degrees" {
   expect curve.end == :floods("vent") and is_close(curve.last_angle(), 35.05, 0.02)
 }
 
+test "credit ends where the lever vanishes for only part of a degree" {
+  // A narrow hull under a wide deck. Her lever falls until the deck's underside meets the water.
+  half = [(3.0, 0.0), (3.0, 4.0), (6.0, 4.0), (6.0, 7.0)]
+  hull = Body.of([section(0.0, half), section(60.0, half)])
+  side = each(Side.all)
+  load = Load { volume: 120.0, center: at(30.0, 0.0, 3.494) }
+  for (heel, is_righting) in [(38.0, true), (38.25, false), (39.0, true)] {
+    position = balance.float_at(hull, load, heel, none) else panic("it should float")
+    expect (position.lever > 0.0) == is_righting
+  }
+
+  curve = curve_of(hull, load, [], side)
+  expect curve.end == :vanishes and 38.0 < curve.last_angle() < 38.25
+}
+
 // A V with a right angle at its keel, that floats at 3 m. Its metacenter is 4 m up, and its deck
 // edge goes under at 31 degrees.
 fn vee_curve(height: F64, opening: Opening, side: Side) -> Curve {

@@ -1,6 +1,7 @@
 // Rolls a ship a degree at a time, and finds where she comes to rest.
 import ./balance { Load, Position, Unsolved }
 import ./body { Body }
+import ./roots { Sample }
 
 pub table Side | sign: F64 {
   starboard    | 1.0
@@ -31,8 +32,19 @@ fn Trial.at(body: Body, load: Load, side: Side, angle: F64, near: Position) -> T
   Trial { angle, position: balance.float_at(body, load, side.sign * angle, near) }
 }
 
+// Whether the lever could turn against the sign that it has at `far`, on the way there from `near`.
+// The tangents reach only halfway, or they'd suspect every step that starts from a balance.
+fn lever_may_turn(body: Body, near: Position, far: Position) -> Bool {
+  (sign, allowance) = (1.0.copysign(far.lever), negligible_lever(body))
+  roots.may_dip_to_zero(
+    Sample { value: sign * near.lever + allowance, slope: sign * near.stiffness },
+    Sample { value: sign * far.lever + allowance, slope: sign * far.stiffness },
+    (far.heel - near.heel).to_radians() / 2.0,
+  )
+}
+
 // Rolls toward a side, through each whole degree, for as long as `holds` is true. It halves a step
-// if that's false at the step's end, or if it `may_lapse` on the way.
+// if that's false at the step's end, or if on the way it `may_lapse` or the lever may turn.
 pub fn roll(
   body: Body,
   load: Load,
@@ -54,7 +66,9 @@ pub fn roll(
     var ahead: List<Trial> = [Trial.at(body, load, side, degree, last)]
     while ahead.pop() is some(trial) {
       is_short = trial.angle - side.angle(last) <= precision
-      if trial.position is some(next) and holds(next) and (is_short or not may_lapse(last, next)) {
+      if trial.position is some(next)
+          and holds(next)
+          and (is_short or not (may_lapse(last, next) or lever_may_turn(body, last, next))) {
         passed.push(next)
         last = next
       } else if is_short {
@@ -117,14 +131,9 @@ pub fn settle(body: Body, load: Load) -> Rest {
     if is_still and is_balanced(body, load, position) { return :afloat(upright, position) }
 
     side: Side = if is_pushed and position.lever > 0.0 { :port } else { :starboard }
-    match roll(
-      body,
-      load,
-      position,
-      side,
-      next => side.righting_lever(next) < 0.0,
-      (_, _) => false,
-    ).stop {
+    fall =
+      roll(body, load, position, side, next => side.righting_lever(next) < 0.0, (_, _) => false)
+    match fall.stop {
       :at(next) if next.heel.abs() <= balance.steepest => position = next
       :at(_) | :on_her_side => return :lost(:capsizes)
       :upended => return :lost(:upends)

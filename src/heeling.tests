@@ -38,6 +38,25 @@ test "each way to be lost" {
   expect barge(at(30.0, -3.0, 4.0)) is :lost(:capsizes)
 }
 
+test "a ship isn't lost if her only balance is between two whole degrees" {
+  sign = each(1.0, -1.0)
+  expect 43.0 < sign * heel_of(barge(at(30.0, sign * 0.9025, 3.7))) < 43.53
+}
+
+// From 35 degrees on, the metacenter is on the low side of the centerline.
+type Hundredths = Int where 3500 <= it <= 8000
+
+test "a ship floats if she can only just balance, and capsizes if she just can't" (
+  hundredths: Hundredths,
+) {
+  // With her weight at the metacenter for this heel, her greatest lever is zero.
+  (sign, heel) = (each(1.0, -1.0), F64(hundredths) / 100.0)
+  cot = 1.0 / heel.to_radians().tan()
+  (y, z) = (1.9 - 0.9 * cot.powi(2), 3.0 + 0.6 * cot.powi(3))
+  expect heel - 0.5 < sign * heel_of(barge(at(30.0, sign * (y - 1e-6), z))) < heel
+  expect barge(at(30.0, sign * (y + 1e-6), z)) is :lost(:capsizes)
+}
+
 test "a slab that would float flat on its side has capsized" {
   load = Load { volume: 600.0, center: at(30.0, 0.0, 5.0) }
   expect settle(box(60.0, 2.0, 10.0), load) is :lost(:capsizes)
