@@ -160,18 +160,24 @@ pub fn Curve.greatest_lever(self, from: F64 = -90.0) -> F64 {
   greatest
 }
 
-// The area under the credited curve between two whole angles, in meter-radians.
+// The area under the credited curve between two angles, in meter-radians.
 pub fn Curve.area(self, from: F64 = -90.0, to: F64 = 90.0) -> F64 {
   var area = 0.0
   for i in 1..@positions.size {
     (near, far) = (@positions[i - 1], @positions[i])
-    if from <= @side.angle(near) and @side.angle(far) <= to {
-      width = (@side.angle(far) - @side.angle(near)).to_radians()
-      area += width * (@side.righting_lever(near) + @side.righting_lever(far)) / 2.0
+    (low, high) = (max(@side.angle(near), from), min(@side.angle(far), to))
+    if low < high {
+      area += (high - low).to_radians() * lever_between(@side, near, far, (low + high) / 2.0)
     }
   }
 
   area
+}
+
+// The righting lever at an angle, on a straight line between two positions.
+fn lever_between(side: Side, near: Position, far: Position, angle: F64) -> F64 {
+  share = (angle - side.angle(near)) / (side.angle(far) - side.angle(near))
+  side.righting_lever(near) + share * (side.righting_lever(far) - side.righting_lever(near))
 }
 
 // The angle of the greatest credited lever. Between two positions, it's where the slope runs out.

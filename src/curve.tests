@@ -87,6 +87,18 @@ test "the area under the curve is the work done in heeling" {
   expect is_close(curve.area(), 1.0, 2e-4)
 }
 
+test "an area is whole even if the curve has no point at its bounds" {
+  // She rests a hair short of 30 degrees, so her curve's first step goes to 31.
+  side = each(Side.all)
+  for heel in [29.998, 29.9995] {
+    slope = heel.to_radians().tan()
+    offset = slope * (23.0 / 18.0 + 25.0 / 18.0 * slope * slope)
+    curve = barge_curve(at(30.0, side.sign * offset, 3.0), [], side)
+    expect is_close(curve.area(from: 30.0, to: 40.0), curve.area(to: 40.0), 1e-8)
+    expect is_close(curve.area(to: 35.5) + curve.area(from: 35.5), curve.area(), 1e-12)
+  }
+}
+
 test "no area is credited beyond an opening" {
   cos = 0.5.atan().cos()
   work = 23.0 / 18.0 * (1.0 - cos) + 25.0 / 18.0 * (1.0 / cos + cos - 2.0)
