@@ -58,9 +58,27 @@ pub fn carries(body: Body, load: Load, immersion: Immersion, slope: F64) -> Bool
     and trimming_lever(load, immersion, slope).abs() <= allowed_error * body.bounds.x.size()
 }
 
+// The position is a real one for this ship: the water is at its heel and carries her, and its lever
+// is the one that the water gives.
+pub spec fn is_floating(body: Body, load: Load, position: Position) -> Bool {
+  -90.0 <= position.heel <= 90.0 and is_carried(body, load, position)
+}
+
+spec fn is_carried(body: Body, load: Load, position: Position) -> Bool {
+  opaque
+  immersion = body.immerse(position.water)
+  identical(position.water.axes, Axes.heeled(load.center, position.heel))
+    and carries(body, load, immersion, position.water.slope)
+    and identical(position.lever, immersion.displaced.u / load.volume)
+}
+
 // Lets the body sink and trim until it balances, starting from a nearby position if there is one.
 // Returns none if it goes down by the bow or the stern. The body has to be able to carry the load.
 pub fn float_at(body: Body, load: Load, heel: F64, near: Position?) -> Position? {
+  claim if succeeds and result is some(position) and -90.0 <= heel <= 90.0 {
+    identical(position.heel, heel) and is_floating(body, load, position)
+  }
+
   axes = Axes.heeled(load.center, heel)
   var water = Waterline {
     axes,
@@ -89,6 +107,8 @@ pub fn float_at(body: Body, load: Load, heel: F64, near: Position?) -> Position?
     }
   })
 
+  // Only the level and the slope are the search's to choose.
+  water = Waterline { ..water, axes }
   immersion = body.immerse(water)
   if not carries(body, load, immersion, water.slope) { fail Unsolved {} }
   turning = Pivot.of(load, immersion, water.slope)

@@ -49,6 +49,35 @@ pub type Curve {
   pub readonly positions: List<Position>,
   pub readonly end: End,
 }
+  claim if @positions.size > 0 { identical(@positions[0], @rest) }
+  claim heeling.is_unbroken(@side, @positions)
+  claim every i in 1..@positions.size { @side.righting_lever(@positions[i]) > 0.0 }
+
+// She floats in each of these positions, with her unsealed openings dry.
+pub spec fn is_dry_in(body: Body, load: Load, openings: [Opening], way: [Position]) -> Bool {
+  every position in way {
+    balance.is_floating(body, load, position) and is_watertight(openings, position)
+  }
+}
+
+// The credit isn't cut short: what's said to end it is found just beyond its last position.
+pub spec fn ends_as_it_says(curve: Curve, body: Body, load: Load, openings: [Opening]) -> Bool {
+  opaque
+  last = curve.positions.last() else return true
+  match curve.end {
+    :floods(_) | :vanishes => any next: Position {
+      heeling.is_just_beyond(curve.side, last, next.heel)
+        and balance.is_floating(body, load, next)
+        and if curve.end is :vanishes {
+          not (curve.side.righting_lever(next) > 0.0)
+        } else {
+          not is_watertight(openings, next)
+        }
+    }
+    :upends => heeling.upends_beyond(body, load, curve.side, last)
+    :on_her_side => curve.side.angle(last) == 90.0
+  }
+}
 
 // Traces the curve toward one side, for a ship that `settle` found afloat.
 pub fn follow(
@@ -59,15 +88,19 @@ pub fn follow(
   rest: Position,
   side: Side,
 ) -> Curve {
+  proved require balance.is_floating(body, load, upright) and balance.is_floating(body, load, rest)
+
   claim if succeeds {
-    every position in result.positions { is_watertight(openings, position) }
+    result.side == side and is_dry_in(body, load, openings, result.positions)
   }
+
+  claim if succeeds { ends_as_it_says(result, body, load, openings) }
 
   var start = rest, way_there: List<Position> = [rest]
   if flop(body, load, openings, upright, rest, side) is some(fall) {
     :at(loll) = fall.stop else return Curve { side, rest, positions: [], end: :vanishes }
     start = loll
-    way_there += fall.passed
+    way_there = fall.passed
   }
 
   for position in way_there {
@@ -90,6 +123,12 @@ fn flop(
   rest: Position,
   side: Side,
 ) -> Roll? {
+  proved require balance.is_floating(body, load, upright) and balance.is_floating(body, load, rest)
+
+  claim if succeeds and result is some(way) and way.stop is :at(loll) {
+    balance.is_floating(body, load, loll)
+  }
+
   if upright.stiffness >= 0.0 or side.angle(rest) >= 0.0 { return none }
   negligible = heeling.negligible_lever(body)
   climb = heeling.roll(
@@ -117,9 +156,12 @@ fn flop(
 }
 
 fn resist(body: Body, load: Load, openings: [Opening], rest: Position, side: Side) -> Curve {
-  claim if succeeds {
-    every position in result.positions { is_watertight(openings, position) }
-  }
+  proved require balance.is_floating(body, load, rest)
+
+  claim if succeeds { result.side == side and identical(result.rest, rest) }
+  claim if succeeds { is_dry_in(body, load, openings, result.positions) }
+  claim if succeeds { ends_as_it_says(result, body, load, openings) }
+  claim if succeeds { (result.positions.size > 0) == is_watertight(openings, rest) }
 
   if first_under(openings, rest) is some(opening) {
     return Curve { side, rest, positions: [], end: :floods(opening.name) }
@@ -141,7 +183,7 @@ fn resist(body: Body, load: Load, openings: [Opening], rest: Position, side: Sid
     :on_her_side => :on_her_side
   }
 
-  Curve { side, rest, positions: [rest] + passed, end }
+  Curve { side, rest, positions: passed, end }
 }
 
 // The angle at which the credit ends.

@@ -3,6 +3,8 @@ import ./balance { Load, Position, Unsolved }
 import ./body { Body }
 import ./roots { Sample }
 
+part proofs/heeling
+
 pub table Side | sign: F64 {
   starboard    | 1.0
   port         | -1.0
@@ -19,16 +21,56 @@ pub type Stop =
   | upended       // she lost her balance fore and aft
   | on_her_side   // she reached 90 degrees
 
-// The positions that a roll passed through after its start, and why it went no further.
+// The positions that a roll passed through, beginning with its start, and why it went no further.
 pub data Roll { passed: List<Position>, stop: Stop }
 
 // A roll finds the angle at which it has to stop to within this many degrees.
 const precision = 1e-9
 
+// A step is at most about a degree long.
+pub spec fn is_near(one: Position, other: Position) -> Bool {
+  opaque
+  (other.heel - one.heel).abs() <= 1.002
+}
+
+// Each position is a step further toward the side than the one before it.
+pub spec fn is_unbroken(side: Side, way: [Position]) -> Bool {
+  every i in 1..way.size {
+    side.angle(way[i - 1]) < side.angle(way[i]) and is_near(way[i - 1], way[i])
+  }
+}
+
+// The heel is further toward the side, by no more than a billionth of a degree.
+pub spec fn is_just_beyond(side: Side, last: Position, heel: F64) -> Bool {
+  opaque
+  side.angle(last) < side.sign * heel <= 90.0 and side.sign * heel - side.angle(last) <= 1e-9
+}
+
+// Just beyond this position, the search for a trim finds none.
+pub spec fn upends_beyond(body: Body, load: Load, side: Side, last: Position) -> Bool {
+  any heel: F64 {
+    is_just_beyond(side, last, heel) and balance.float_at(body, load, heel, last) returns none
+  }
+}
+
 // An angle toward the side of a roll, and her position there unless she goes down by one end.
 data Trial { angle: F64, position: Position? }
 
+spec fn Trial.is_real(self, body: Body, load: Load, side: Side) -> Bool {
+  opaque
+  if @position is some(position) {
+    side.angle(position) == @angle and balance.is_floating(body, load, position)
+  }
+}
+
 fn Trial.at(body: Body, load: Load, side: Side, angle: F64, near: Position) -> Trial {
+  proved require -90.0 <= angle <= 90.0
+
+  claim if succeeds {
+    identical(result.angle, angle) and result.is_real(body, load, side)
+  }
+
+  proof sign_undoes_itself(side, angle)
   Trial { angle, position: balance.float_at(body, load, side.sign * angle, near) }
 }
 
@@ -53,32 +95,94 @@ pub fn roll(
   holds: fn(Position) -> Bool,
   may_lapse: fn(Position, Position) -> Bool,
 ) -> Roll {
+  proved require balance.is_floating(body, load, from)
+
   claim if succeeds {
-    every position in result.passed { holds(position) }
+    result.passed.size > 0
+      and identical(result.passed[0], from)
+      and is_unbroken(side, result.passed)
   }
 
-  var passed = List<Position>(), last = from
+  claim if succeeds {
+    every position in result.passed { balance.is_floating(body, load, position) }
+  }
+
+  claim if succeeds {
+    every i in 1..result.passed.size { holds(result.passed[i]) }
+  }
+
+  // It stops only where it has to.
+  claim if succeeds and result.passed.last() is some(end) {
+    match result.stop {
+      :at(next) => not holds(next)
+        and balance.is_floating(body, load, next)
+        and is_just_beyond(side, end, next.heel)
+      :upended => upends_beyond(body, load, side, end)
+      :on_her_side => side.angle(end) == 90.0
+    }
+  }
+
+  var passed: List<Position> = [from], last = from
   while side.angle(last) < 90.0 {
+    invariant passed.size > 0
+      and identical(passed[0], from)
+      and identical(passed[passed.size - 1], last)
+    invariant is_unbroken(side, passed)
+    invariant -90.0 <= side.angle(last) <= 90.0
+    invariant every position in passed { balance.is_floating(body, load, position) }
+    invariant every i in 1..passed.size { holds(passed[i]) }
+
     // Right beside a balance, the lever's sign is only rounding, so a first step isn't too short.
     degree = min((side.angle(last) + 1.001).floor(), 90.0)
+    spec start = side.angle(last)
+    prove start < degree <= 90.0 and degree - start <= 1.0015
 
     // The nearest trial is on top.
     var ahead: List<Trial> = [Trial.at(body, load, side, degree, last)]
     while ahead.pop() is some(trial) {
+      invariant passed.size > 0
+        and identical(passed[0], from)
+        and identical(passed[passed.size - 1], last)
+      invariant is_unbroken(side, passed)
+      invariant start <= side.angle(last) <= 90.0
+      invariant every position in passed { balance.is_floating(body, load, position) }
+      invariant every i in 1..passed.size { holds(passed[i]) }
+
+      invariant every each in ahead {
+        side.angle(last) < each.angle <= degree and each.is_real(body, load, side)
+      }
+
+      invariant every i in 0..ahead.size {
+        every j in 0..i { ahead[i].angle < ahead[j].angle }
+      }
+
+      prove trial.is_real(body, load, side) and side.angle(last) < trial.angle <= degree
+      prove every each in ahead { trial.angle < each.angle }
       is_short = trial.angle - side.angle(last) <= precision
       if trial.position is some(next)
           and holds(next)
           and (is_short or not (may_lapse(last, next) or lever_may_turn(body, last, next))) {
+        prove side.angle(next) == trial.angle
+          and -90.0 <= next.heel <= 90.0
+          and balance.is_floating(body, load, next)
+        proof step_is_near(side, last, next, start, degree)
         passed.push(next)
         last = next
-      } else if is_short {
-        return Roll {
-          passed,
-          stop: if trial.position is some(next) { :at(next) } else { :upended },
-        }
-      } else {
+      } else if not is_short {
+        proof middle_is_between(side.angle(last), trial.angle)
         ahead.push(trial)
         ahead.push(Trial.at(body, load, side, (side.angle(last) + trial.angle) / 2.0, last))
+      } else if trial.position is some(next) {
+        prove side.angle(next) == trial.angle
+        proof short_step_is_just_beyond(side, last, next.heel, trial.angle)
+        return Roll { passed, stop: :at(next) }
+      } else {
+        // That search may have started too far away to find her trim.
+        again = Trial.at(body, load, side, trial.angle, last)
+        proof sign_undoes_itself(side, trial.angle)
+        proof short_step_is_just_beyond(side, last, side.sign * trial.angle, trial.angle)
+        if again.position is none { return Roll { passed, stop: :upended } }
+        ahead.push(again)
       }
     }
   }
@@ -101,6 +205,10 @@ pub fn is_balanced(body: Body, load: Load, position: Position) -> Bool {
 // A waterplane jumps at a flat deck or floor, so exactly upright, rounding could decide its size.
 // GM is therefore taken from the slightest heel, to whichever side is worse.
 fn float_upright(body: Body, load: Load) -> Position? {
+  claim if succeeds and result is some(position) {
+    position.heel == 0.0 and balance.is_floating(body, load, position)
+  }
+
   upright = try balance.float_at(body, load, 0.0, none)
   to_starboard = try balance.float_at(body, load, 1e-4, upright)
   to_port = try balance.float_at(body, load, -1e-4, upright)
@@ -116,6 +224,12 @@ const max_rolls = 20
 // Lets the ship go from upright. If she could loll to either side, she goes to starboard.
 pub fn settle(body: Body, load: Load) -> Rest {
   claim if succeeds and result is :afloat(_, rest) { is_balanced(body, load, rest) }
+  claim if succeeds and result is :afloat(upright, rest) {
+    upright.heel == 0.0
+      and balance.is_floating(body, load, upright)
+      and balance.is_floating(body, load, rest)
+  }
+
   claim if succeeds and result is :afloat(_, _) { load.volume < body.volume() }
 
   // With nothing in reserve, she could hang at any depth.
@@ -126,6 +240,8 @@ pub fn settle(body: Body, load: Load) -> Rest {
   upright = float_upright(body, load) else return :lost(:upends)
   var position = upright
   for rolls in 0..max_rolls {
+    invariant balance.is_floating(body, load, position)
+
     is_pushed = position.lever.abs() > negligible_lever(body)
     is_still = rolls > 0 or (not is_pushed and upright.stiffness > 0.0)
     if is_still and is_balanced(body, load, position) { return :afloat(upright, position) }

@@ -12,11 +12,20 @@ pub type Outcome = afloat(Afloat) | lost(Loss)
 // A ship that's called afloat can carry her weight and is in balance, and wherever her stability is
 // credited, her unsealed openings are dry.
 pub spec fn is_sound(outcome: Outcome, body: Body, load: Load, openings: [Opening]) -> Bool {
+  opaque
   :afloat(ship) = outcome else return true
   load.volume < body.volume()
     and heeling.is_balanced(body, load, ship.rest)
-    and (every position in ship.starboard.positions { curve.is_watertight(openings, position) })
-    and (every position in ship.port_side.positions { curve.is_watertight(openings, position) })
+    and balance.is_floating(body, load, ship.rest)
+    and ship.starboard.side == :starboard
+    and ship.port_side.side == :port
+    and is_earned(ship.starboard, body, load, openings)
+    and is_earned(ship.port_side, body, load, openings)
+}
+
+spec fn is_earned(levers: Curve, body: Body, load: Load, openings: [Opening]) -> Bool {
+  curve.is_dry_in(body, load, openings, levers.positions)
+    and curve.ends_as_it_says(levers, body, load, openings)
 }
 
 pub fn assess(body: Body, load: Load, openings: [Opening]) -> Outcome {

@@ -1,0 +1,35 @@
+// Facts about rounding, which the proof of a roll needs.
+part of heeling
+
+proof fn sign_undoes_itself(side: Side, angle: F64) {
+  require -90.0 <= angle <= 90.0
+
+  claim side.sign * (side.sign * angle) == angle and -90.0 <= side.sign * angle <= 90.0
+
+  prove identical(-1.0 * (-1.0 * angle), angle)
+  prove identical(1.0 * (1.0 * angle), angle)
+  prove side.sign == 1.0 or side.sign == -1.0
+}
+
+proof fn middle_is_between(low: F64, high: F64) {
+  require -90.0 <= low < high <= 90.0, not (high - low <= precision)
+
+  claim low < (low + high) / 2.0 < high
+}
+
+proof fn short_step_is_just_beyond(side: Side, last: Position, heel: F64, angle: F64) {
+  require side.sign * heel == angle
+  require -90.0 <= side.angle(last) < angle <= 90.0, angle - side.angle(last) <= precision
+
+  claim is_just_beyond(side, last, heel)
+}
+
+proof fn step_is_near(side: Side, last: Position, next: Position, start: F64, degree: F64) {
+  require -90.0 <= last.heel <= 90.0, -90.0 <= next.heel <= 90.0
+  require -90.0 <= start <= side.angle(last) < side.angle(next) <= degree <= 90.0
+  require degree - start <= 1.0015
+
+  claim is_near(last, next)
+
+  prove side.angle(next) - side.angle(last) <= 1.0019
+}
