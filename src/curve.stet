@@ -1,7 +1,7 @@
 // The curve of righting levers, as far as it earns credit.
 import ./balance { Load, Position }
 import ./body { Body, Place }
-import ./heeling { Roll, Side }
+import ./heeling { Roll, Side, Way }
 import ./roots
 
 pub data Opening { name: Text, place: Place, is_sealed: Bool }
@@ -60,6 +60,21 @@ pub spec fn is_dry_in(body: Body, load: Load, openings: [Opening], way: [Positio
   }
 }
 
+// She can get from one position to the other with her unsealed openings dry at each step.
+pub spec fn is_dry_between(
+  body: Body,
+  load: Load,
+  openings: [Opening],
+  from: Position,
+  to: Position,
+) -> Bool {
+  opaque
+  any way: Way {
+    heeling.leads(body, load, way.positions, from, to)
+      and is_dry_in(body, load, openings, way.positions)
+  }
+}
+
 // The credit isn't cut short: what's said to end it is found just beyond its last position.
 pub spec fn ends_as_it_says(curve: Curve, body: Body, load: Load, openings: [Opening]) -> Bool {
   opaque
@@ -89,12 +104,23 @@ pub fn follow(
   side: Side,
 ) -> Curve {
   proved require balance.is_floating(body, load, upright) and balance.is_floating(body, load, rest)
+  proved require upright.heel == 0.0
 
   claim if succeeds {
     result.side == side and is_dry_in(body, load, openings, result.positions)
   }
 
   claim if succeeds { ends_as_it_says(result, body, load, openings) }
+
+  // A curve doesn't begin on the far side of an opening that goes under.
+  claim if succeeds and result.positions.size > 0 {
+    is_dry_between(body, load, openings, rest, result.rest)
+  }
+
+  // A ship that's stable upright is credited from her rest, unless an opening is under there.
+  claim if succeeds and upright.stiffness >= 0.0 {
+    identical(result.rest, rest) and (result.positions.size > 0) == is_watertight(openings, rest)
+  }
 
   var start = rest, way_there: List<Position> = [rest]
   if flop(body, load, openings, upright, rest, side) is some(fall) {
@@ -109,6 +135,11 @@ pub fn follow(
     }
   }
 
+  prove every position in way_there { is_watertight(openings, position) }
+  spec way = Way { positions: way_there + [start] }
+  prove heeling.leads(body, load, way.positions, rest, start)
+  prove if is_watertight(openings, start) { is_dry_in(body, load, openings, way.positions) }
+  prove if is_watertight(openings, start) { is_dry_between(body, load, openings, rest, start) }
   resist(body, load, openings, start, side)
 }
 
@@ -124,10 +155,13 @@ fn flop(
   side: Side,
 ) -> Roll? {
   proved require balance.is_floating(body, load, upright) and balance.is_floating(body, load, rest)
+  proved require upright.heel == 0.0
 
   claim if succeeds and result is some(way) and way.stop is :at(loll) {
-    balance.is_floating(body, load, loll)
+    heeling.leads(body, load, way.passed + [loll], rest, loll)
   }
+
+  claim if succeeds and upright.stiffness >= 0.0 { result is none }
 
   if upright.stiffness >= 0.0 or side.angle(rest) >= 0.0 { return none }
   negligible = heeling.negligible_lever(body)
@@ -143,7 +177,7 @@ fn flop(
   if crest.heel.abs() >= rest.heel.abs() { return none }
 
   // If nothing favors a side, the true crest is upright, and the climb stopped just short of it.
-  top = if upright.lever.abs() <= negligible { upright } else { crest }
+  top = if upright.lever.abs() <= negligible and crest.heel.abs() < 1.0 { upright } else { crest }
   fall = heeling.roll(
     body,
     load,
@@ -152,6 +186,13 @@ fn flop(
     next => side.righting_lever(next) < 0.0,
     (near, far) => any_may_dip(openings, near, far),
   )
+  proof heeling.just_beyond_is_near(side, climb.passed[climb.passed.size - 1], crest, upright)
+  prove if fall.stop is :at(loll) { heeling.is_near(fall.passed[fall.passed.size - 1], loll) } by {
+    if fall.stop is :at(loll) {
+      heeling.just_beyond_is_near(side, fall.passed[fall.passed.size - 1], loll, upright)
+    }
+  }
+
   Roll { passed: climb.passed + fall.passed, stop: fall.stop }
 }
 

@@ -40,6 +40,18 @@ pub spec fn is_unbroken(side: Side, way: [Position]) -> Bool {
   }
 }
 
+// Positions that she passes through in turn.
+pub spec data Way { positions: List<Position> }
+
+// These lead from one position to another in short steps, and she floats in each.
+pub spec fn leads(body: Body, load: Load, way: [Position], from: Position, to: Position) -> Bool {
+  way.size > 0
+    and identical(way[0], from)
+    and identical(way[way.size - 1], to)
+    and (every position in way { balance.is_floating(body, load, position) })
+    and (every i in 1..way.size { is_near(way[i - 1], way[i]) })
+}
+
 // The heel is further toward the side, by no more than a billionth of a degree.
 pub spec fn is_just_beyond(side: Side, last: Position, heel: F64) -> Bool {
   opaque

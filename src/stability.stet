@@ -19,13 +19,21 @@ pub spec fn is_sound(outcome: Outcome, body: Body, load: Load, openings: [Openin
     and balance.is_floating(body, load, ship.rest)
     and ship.starboard.side == :starboard
     and ship.port_side.side == :port
-    and is_earned(ship.starboard, body, load, openings)
-    and is_earned(ship.port_side, body, load, openings)
+    and is_earned(ship.starboard, ship.rest, body, load, openings)
+    and is_earned(ship.port_side, ship.rest, body, load, openings)
 }
 
-spec fn is_earned(levers: Curve, body: Body, load: Load, openings: [Opening]) -> Bool {
+spec fn is_earned(
+  levers: Curve,
+  rest: Position,
+  body: Body,
+  load: Load,
+  openings: [Opening],
+) -> Bool {
   curve.is_dry_in(body, load, openings, levers.positions)
     and curve.ends_as_it_says(levers, body, load, openings)
+    and (levers.positions.size == 0
+      or curve.is_dry_between(body, load, openings, rest, levers.rest))
 }
 
 pub fn assess(body: Body, load: Load, openings: [Opening]) -> Outcome {

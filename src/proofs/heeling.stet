@@ -33,3 +33,13 @@ proof fn step_is_near(side: Side, last: Position, next: Position, start: F64, de
 
   prove side.angle(next) - side.angle(last) <= 1.0019
 }
+
+pub proof fn just_beyond_is_near(side: Side, last: Position, next: Position, upright: Position) {
+  require -90.0 <= last.heel <= 90.0, -90.0 <= next.heel <= 90.0
+  require is_just_beyond(side, last, next.heel)
+
+  claim is_near(last, next)
+  claim if upright.heel == 0.0 and next.heel.abs() < 1.0 { is_near(last, upright) }
+
+  prove (next.heel - last.heel).abs() <= 1e-6
+}
