@@ -228,26 +228,87 @@ fn resist(body: Body, load: Load, openings: [Opening], rest: Position, side: Sid
 }
 
 // The angle at which the credit ends.
-pub fn Curve.last_angle(self) -> F64 { @side.angle(@positions.last() else @rest) }
+pub fn Curve.last_angle(self) -> F64 {
+  claim identical(
+    result,
+    @side.angle(if @positions.size > 0 { @positions[@positions.size - 1] } else { @rest }),
+  )
+
+  @side.angle(@positions.last() else @rest)
+}
 
 // The degrees through which she resists.
-pub fn Curve.range(self) -> F64 { @last_angle() - @side.angle(@rest) }
+pub fn Curve.range(self) -> F64 {
+  claim if @positions.last() is some(last) {
+    identical(result, @side.angle(last) - @side.angle(@positions[0]))
+  } else {
+    not (result > 0.0)
+  }
+
+  @last_angle() - @side.angle(@rest)
+}
 
 // The greatest lever at this angle or beyond, which is zero if none is credited there.
 pub fn Curve.greatest_lever(self, from: F64 = -90.0) -> F64 {
+  claim if result > 0.0 {
+    any position in @positions {
+      @side.angle(position) >= from and @side.righting_lever(position) == result
+    }
+  }
+
+  claim every position in @positions {
+    not (@side.angle(position) >= from and @side.righting_lever(position) > result)
+  }
+
   var greatest = 0.0
-  for position in @positions {
+  for i, position in @positions {
+    invariant if greatest > 0.0 {
+      any seen in @positions {
+        @side.angle(seen) >= from and @side.righting_lever(seen) == greatest
+      }
+    }
+
+    invariant every j in 0..i {
+      not (@side.angle(@positions[j]) >= from and @side.righting_lever(@positions[j]) > greatest)
+    }
+
     if @side.angle(position) >= from { greatest = max(greatest, @side.righting_lever(position)) }
   }
 
   greatest
 }
 
+// The parts of the curve's first steps that lie between two angles, each as a trapezoid.
+spec fn Curve.trapezoids(self, steps: Int, from: F64, to: F64) -> F64 {
+  if not (0 < steps < @positions.size) { return 0.0 }
+  (near, far) = (@positions[steps - 1], @positions[steps])
+  (low, high) = (max(@side.angle(near), from), min(@side.angle(far), to))
+  share = ((low + high) / 2.0 - @side.angle(near)) / (@side.angle(far) - @side.angle(near))
+  height =
+    @side.righting_lever(near) + share * (@side.righting_lever(far) - @side.righting_lever(near))
+  earlier = @trapezoids(steps - 1, from, to)
+  if low < high { earlier + (high - low).to_radians() * height } else { earlier }
+}
+
 // The area under the credited curve between two angles, in meter-radians.
 pub fn Curve.area(self, from: F64 = -90.0, to: F64 = 90.0) -> F64 {
+  // Asking for more than the curve has adds nothing.
+  claim identical(
+    result,
+    @trapezoids(@positions.size - 1, from, if to > @last_angle() { @last_angle() } else { to }),
+  )
+  claim if from >= @last_angle() { result == 0.0 }
+
+  spec end = @last_angle()
+  spec until = if to > end { end } else { to }
   var area = 0.0
   for i in 1..@positions.size {
+    invariant identical(area, @trapezoids(i - 1, from, until))
+    invariant if from >= end { area == 0.0 }
+
     (near, far) = (@positions[i - 1], @positions[i])
+    proof heeling.last_is_farthest(@side, @positions, i)
+    prove identical(min(@side.angle(far), to), min(@side.angle(far), until))
     (low, high) = (max(@side.angle(near), from), min(@side.angle(far), to))
     if low < high {
       area += (high - low).to_radians() * lever_between(@side, near, far, (low + high) / 2.0)
@@ -265,9 +326,12 @@ fn lever_between(side: Side, near: Position, far: Position, angle: F64) -> F64 {
 
 // The angle of the greatest credited lever. Between two positions, it's where the slope runs out.
 pub fn Curve.peak_angle(self) -> F64 {
+  claim not (result > @last_angle())
+
   highest =
     @positions.find_max_by(position => @side.righting_lever(position)) else return @last_angle()
   peak = @positions[highest]
+  proof heeling.last_is_farthest(@side, @positions, highest)
   neighbor = @positions.get(if peak.stiffness > 0.0 { highest + 1 } else { highest - 1 }) else peak
   if peak.stiffness * neighbor.stiffness >= 0.0 { return @side.angle(peak) }
 
@@ -277,5 +341,5 @@ pub fn Curve.peak_angle(self) -> F64 {
   sag = (peak.stiffness + neighbor.stiffness) / 2.0 - mean_slope
   even = peak.stiffness / fall
   share = (even - 6.0 * sag * even * (1.0 - even) / fall).clamp(0.0, 1.0)
-  @side.angle(peak) + share * (@side.angle(neighbor) - @side.angle(peak))
+  min(@side.angle(peak) + share * (@side.angle(neighbor) - @side.angle(peak)), @last_angle())
 }

@@ -114,6 +114,14 @@ fn Afloat.measure_on(self, side: Curve, measure: Measure) -> F64 {
 }
 
 pub fn Afloat.meets(self, criterion: Criterion) -> Bool {
+  claim result == every side in [@starboard, @port_side] {
+    if criterion.measure is :max_heel | :max_trim {
+      @measure_on(side, criterion.measure) <= criterion.limit
+    } else {
+      @measure_on(side, criterion.measure) >= criterion.limit
+    }
+  }
+
   value = @measure(criterion.measure)
   if criterion.measure.is_maximum { value <= criterion.limit } else { value >= criterion.limit }
 }

@@ -1,4 +1,4 @@
-// Facts about rounding, which the proof of a roll needs.
+// Lemmas for the proofs about rolls. Most are about rounding.
 part of heeling
 
 proof fn sign_undoes_itself(side: Side, angle: F64) {
@@ -42,4 +42,13 @@ pub proof fn just_beyond_is_near(side: Side, last: Position, next: Position, upr
   claim if upright.heel == 0.0 and next.heel.abs() < 1.0 { is_near(last, upright) }
 
   prove (next.heel - last.heel).abs() <= 1e-6
+}
+
+pub proof fn last_is_farthest(side: Side, way: [Position], i: Int) {
+  require is_unbroken(side, way), 0 <= i < way.size
+
+  claim i == way.size - 1 or side.angle(way[i]) < side.angle(way[way.size - 1])
+  decreases way.size - i
+
+  if i < way.size - 1 { last_is_farthest(side, way, i + 1) }
 }
