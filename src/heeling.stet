@@ -221,6 +221,8 @@ fn float_upright(body: Body, load: Load) -> Position? {
     position.heel == 0.0 and balance.is_floating(body, load, position)
   }
 
+  claim if succeeds and result is none { upends_upright(body, load) }
+
   upright = try balance.float_at(body, load, 0.0, none)
   to_starboard = try balance.float_at(body, load, 1e-4, upright)
   to_port = try balance.float_at(body, load, -1e-4, upright)
@@ -229,6 +231,59 @@ fn float_upright(body: Body, load: Load) -> Position? {
 
 // A lever as short as this may be nothing but rounding, and favors neither side.
 pub fn negligible_lever(body: Body) -> F64 { 1e-9 * body.bounds.y.size() }
+
+// She's lost only for the reason that's given.
+pub spec fn is_lost(body: Body, load: Load, loss: Loss) -> Bool {
+  opaque
+  capacity = body.volume()
+  has_reserve = load.volume < capacity and capacity - load.volume > 1e-6 * capacity
+  match loss {
+    :sinks => not has_reserve
+    :capsizes => has_reserve and any way: Way {
+      is_fall(body, load, way.positions)
+        and not (way.positions[way.positions.size - 1].heel.abs() <= 89.0)
+    }
+    :upends => has_reserve
+      and (upends_upright(body, load) or any way: Way {
+        is_fall(body, load, way.positions)
+          and falls_until_upended(body, load, way.positions[way.positions.size - 1])
+      })
+  }
+}
+
+// From upright, she passes through these in short steps, and her lever resists none of them.
+spec fn is_fall(body: Body, load: Load, way: [Position]) -> Bool {
+  way.size > 0
+    and way[0].heel == 0.0
+    and (every position in way { balance.is_floating(body, load, position) })
+    and (every i in 1..way.size { falls_to(body, way[i - 1], way[i]) })
+}
+
+spec fn falls_to(body: Body, last: Position, next: Position) -> Bool {
+  opaque
+  is_near(last, next) and any side: Side {
+    side.angle(last) < side.angle(next) and yields(body, last, side)
+  }
+}
+
+spec fn yields(body: Body, position: Position, side: Side) -> Bool {
+  side.righting_lever(position) <= 0.0 or not (position.lever.abs() > 1e-9 * body.bounds.y.size())
+}
+
+spec fn falls_until_upended(body: Body, load: Load, last: Position) -> Bool {
+  any side: Side {
+    yields(body, last, side) and upends_beyond(body, load, side, last)
+  }
+}
+
+// The search for a trim finds none, when she's upright or at the slightest heel.
+spec fn upends_upright(body: Body, load: Load) -> Bool {
+  balance.float_at(body, load, 0.0, none) returns found
+    and if found is some(upright) {
+      balance.float_at(body, load, 1e-4, upright) returns none
+        or balance.float_at(body, load, -1e-4, upright) returns none
+    }
+}
 
 // A sudden change of trim can leave a roll out of balance, and then she rolls again.
 const max_rolls = 20
@@ -243,6 +298,7 @@ pub fn settle(body: Body, load: Load) -> Rest {
   }
 
   claim if succeeds and result is :afloat(_, _) { load.volume < body.volume() }
+  claim if succeeds and result is :lost(loss) { is_lost(body, load, loss) }
 
   // With nothing in reserve, she could hang at any depth.
   capacity = body.volume()
@@ -251,7 +307,10 @@ pub fn settle(body: Body, load: Load) -> Rest {
 
   upright = float_upright(body, load) else return :lost(:upends)
   var position = upright
+  spec var way = Way { positions: [upright] }
   for rolls in 0..max_rolls {
+    invariant is_fall(body, load, way.positions)
+      and identical(way.positions[way.positions.size - 1], position)
     invariant balance.is_floating(body, load, position)
 
     is_pushed = position.lever.abs() > negligible_lever(body)
@@ -261,6 +320,17 @@ pub fn settle(body: Body, load: Load) -> Rest {
     side: Side = if is_pushed and position.lever > 0.0 { :port } else { :starboard }
     fall =
       roll(body, load, position, side, next => side.righting_lever(next) < 0.0, (_, _) => false)
+    prove yields(body, position, side)
+    prove every passed in fall.passed { yields(body, passed, side) }
+    proof fall_goes_on(body, load, side, way.positions, fall.passed)
+    spec way = Way { positions: way.positions + fall.passed[1..] }
+    spec end = fall.passed[fall.passed.size - 1]
+    prove if fall.stop is :upended { falls_until_upended(body, load, end) }
+    if fall.stop is :at(next) {
+      proof fall_stops(body, load, side, way.positions, next)
+      spec way = Way { positions: way.positions + [next] }
+    }
+
     match fall.stop {
       :at(next) if next.heel.abs() <= balance.steepest => position = next
       :at(_) | :on_her_side => return :lost(:capsizes)

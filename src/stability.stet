@@ -10,10 +10,10 @@ pub data Afloat { upright: Position, rest: Position, starboard: Curve, port_side
 pub type Outcome = afloat(Afloat) | lost(Loss)
 
 // A ship that's called afloat can carry her weight and is in balance, and wherever her stability is
-// credited, her unsealed openings are dry.
+// credited, her unsealed openings are dry. One that's called lost was found to be.
 pub spec fn is_sound(outcome: Outcome, body: Body, load: Load, openings: [Opening]) -> Bool {
   opaque
-  :afloat(ship) = outcome else return true
+  :afloat(ship) = outcome else return outcome is :lost(loss) and heeling.is_lost(body, load, loss)
   load.volume < body.volume()
     and heeling.is_balanced(body, load, ship.rest)
     and balance.is_floating(body, load, ship.rest)

@@ -52,3 +52,26 @@ pub proof fn last_is_farthest(side: Side, way: [Position], i: Int) {
 
   if i < way.size - 1 { last_is_farthest(side, way, i + 1) }
 }
+
+proof fn fall_goes_on(body: Body, load: Load, side: Side, way: [Position], more: [Position]) {
+  require is_fall(body, load, way), more.size > 0, identical(more[0], way[way.size - 1])
+  require is_unbroken(side, more)
+  require every position in more {
+    balance.is_floating(body, load, position) and yields(body, position, side)
+  }
+
+  claim is_fall(body, load, way + more[1..])
+  claim identical((way + more[1..])[way.size + more.size - 2], more[more.size - 1])
+
+  prove every i in 1..more.size { falls_to(body, more[i - 1], more[i]) }
+}
+
+proof fn fall_stops(body: Body, load: Load, side: Side, way: [Position], next: Position) {
+  require is_fall(body, load, way), yields(body, way[way.size - 1], side)
+  require balance.is_floating(body, load, next), is_just_beyond(side, way[way.size - 1], next.heel)
+
+  claim is_fall(body, load, way + [next])
+
+  just_beyond_is_near(side, way[way.size - 1], next, next)
+  prove falls_to(body, way[way.size - 1], next)
+}
