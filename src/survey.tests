@@ -1,13 +1,15 @@
 // Checks whole designs against a slow model, which adds up thin slats of hull one at a time.
 import ./balance { Position }
 import ./body { Place }
+import ./heeling { Loss }
 import ./shapes { at, is_close }
 
 type Percent = Int where 0 <= it <= 100
 
-// A tapering hull with flared sides, a tank to one side and a vent. `hand` is 1, or -1 for its
-// mirror.
-data Trial {
+// A tapering hull with flared sides, a tank to one side and a vent.
+data Trial { tonnes: F64, center: Place, tank_fore: F64, tank_roof: F64 }
+
+data Draw {
   mass: Percent,
   x: Percent,
   y: Percent,
@@ -16,18 +18,19 @@ data Trial {
   tank_top: Percent,
 }
 
-fn Trial.tonnes(self) -> F64 { 200.0 + 3.0 * F64(@mass) }
-
-fn Trial.center(self) -> Place {
-  at(15.0 + F64(@x) / 25.0, F64(@y - 50) / 200.0, 1.5 + F64(@z) / 50.0)
+// Most of these float.
+fn Draw.trial(self) -> Trial {
+  Trial {
+    tonnes: 200.0 + 3.0 * F64(@mass),
+    center: at(15.0 + F64(@x) / 25.0, F64(@y - 50) / 200.0, 1.5 + F64(@z) / 50.0),
+    tank_fore: 6.0 + F64(@tank_end / 4),
+    tank_roof: 1.0 + F64(@tank_top / 25),
+  }
 }
 
-fn Trial.tank_fore(self) -> F64 { 6.0 + F64(@tank_end / 4) }
-
-fn Trial.tank_roof(self) -> F64 { 1.0 + F64(@tank_top / 25) }
-
+// `hand` is 1, or -1 for its mirror.
 fn Trial.design(self, hand: F64) -> Design {
-  center = @center()
+  center = @center
   source = """
     \{
       "name": "Trial",
@@ -37,10 +40,10 @@ fn Trial.design(self, hand: F64) -> Design {
         \{"x": 40, "half": [[0, 0], [2, 4]]}
       ],
       "weights": [
-        \{"name": "all", "mass": {@tonnes()}, "x": {center.x}, "y": {hand * center.y}, "z": {center.z}}
+        \{"name": "all", "mass": {@tonnes}, "x": {center.x}, "y": {hand * center.y}, "z": {center.z}}
       ],
       "compartments": [\{
-        "name": "Tank", "permeability": 0.8, "x": [5, {@tank_fore()}], "z": [0, {@tank_roof()}],
+        "name": "Tank", "permeability": 0.8, "x": [5, {@tank_fore}], "z": [0, {@tank_roof}],
         "y": {if hand > 0.0 { "[1, 9]" } else { "[-9, -1]" }}
       }],
       "openings": [\{"name": "Vent", "x": 12, "y": {hand * 2.0}, "z": 5}]
@@ -86,8 +89,8 @@ fn add_up(trial: Trial, is_flooded: Bool, surface: Surface) -> Sums {
         bottom = max(4.0 * (y.abs() - at_keel) / (at_deck - at_keel), 0.0)
         top = min(surface.height(x, y), 4.0)
         sums.add_slat(x, y, bottom, top, area)
-        if is_flooded and 5.0 < x < trial.tank_fore() and y > 1.0 {
-          sums.add_slat(x, y, bottom, min(top, trial.tank_roof()), -0.8 * area)
+        if is_flooded and 5.0 < x < trial.tank_fore and y > 1.0 {
+          sums.add_slat(x, y, bottom, min(top, trial.tank_roof), -0.8 * area)
         }
       }
     }
@@ -96,25 +99,90 @@ fn add_up(trial: Trial, is_flooded: Bool, surface: Surface) -> Sums {
   sums
 }
 
-fn expect_balance(trial: Trial, is_flooded: Bool, position: Position, lever: F64) {
-  surface = Surface.of(position)
+// The tonnes that are displaced, and how far ahead and to starboard of the weight they push.
+data Buoyancy { tonnes: F64, trimming: F64, heeling: F64 }
+
+fn buoyancy(trial: Trial, is_flooded: Bool, surface: Surface) -> Buoyancy {
   sums = add_up(trial, is_flooded, surface)
-  center = trial.center()
-  ahead = sums.x / sums.volume - center.x
-  across = sums.y / sums.volume - center.y
-  above = sums.z / sums.volume - center.z
+  ahead = sums.x / sums.volume - trial.center.x
+  across = sums.y / sums.volume - trial.center.y
+  above = sums.z / sums.volume - trial.center.z
   (sin, cos) = (surface.heel.sin(), surface.heel.cos())
   trim_slope = (surface.fore_draft - surface.aft_draft) / 40.0 * cos
-
-  expect is_close(sums.volume * 1.025 / trial.tonnes(), 1.0, 1e-3)
-  expect is_close(ahead + trim_slope * (above * cos - across * sin), 0.0, 5e-3)
-  expect is_close(across * cos + above * sin, lever, 1e-3)
+  Buoyancy {
+    tonnes: sums.volume * 1.025,
+    trimming: ahead + trim_slope * (above * cos - across * sin),
+    heeling: across * cos + above * sin,
+  }
 }
 
-test "the model agrees with the drafts and the levers, and finds the vent dry" (trial: Trial) {
+fn expect_balance(trial: Trial, is_flooded: Bool, position: Position, lever: F64) {
+  found = buoyancy(trial, is_flooded, Surface.of(position))
+  expect is_close(found.tonnes / trial.tonnes, 1.0, 1e-3)
+  expect is_close(found.trimming, 0.0, 5e-3)
+  expect is_close(found.heeling, lever, 1e-3)
+}
+
+// The model's own trimming lever, with the ship held at a heel and a trim, in degrees.
+fn trimming_lever(trial: Trial, is_flooded: Bool, heel: F64, trim: F64) -> F64 {
+  cos = heel.to_radians().cos()
+  rise = 20.0 * trim.to_radians().tan() / cos
+  var high = rise.abs() + 7.0 / cos, low = -high, lever = 0.0
+  for _ in 0..14 {
+    draft = (low + high) / 2.0
+    surface = Surface { aft_draft: draft - rise, fore_draft: draft + rise, heel: heel.to_radians() }
+    found = buoyancy(trial, is_flooded, surface)
+    if found.tonnes < trial.tonnes { low = draft } else { high = draft }
+    lever = found.trimming
+  }
+
+  lever
+}
+
+// From this trim until she's almost on end, the model finds nothing that would stop her.
+fn expect_upending(trial: Trial, is_flooded: Bool, heel: F64, trim: F64) {
+  expect [1.0, -1.0].any(sign => {
+    [0.02, 0.1, 0.3, 0.6, 0.9].all(share => {
+      sign * trimming_lever(trial, is_flooded, heel, trim + share * (sign * 89.0 - trim)) < 5e-3
+    })
+  })
+}
+
+// Lets her fall a tenth of a degree at a time, and has the model check the way.
+fn expect_loss(trial: Trial, is_flooded: Bool, loss: Loss) {
+  drowned = Surface { aft_draft: 9.0, fore_draft: 9.0, heel: 0.0 }
+  reserve = buoyancy(trial, is_flooded, drowned).tonnes / trial.tonnes - 1.0
+  expect if loss == :sinks { reserve < 1e-3 } else { reserve > -1e-3 }
+  if loss == :sinks { return }
+
+  ship = trial.design(1.0)
+  hull = compartment.flood(ship.hull, if is_flooded { ship.compartments } else { [] })
+  var position = balance.float_at(hull, ship.load, 0.0, none) else {
+    expect loss == :upends
+    return expect_upending(trial, is_flooded, 0.0, 0.0)
+  }
+
+  sign = if position.lever > 1e-8 { -1.0 } else { 1.0 }
+  for tenths in 1..=890 {
+    heel = sign * F64(tenths) / 10.0
+    position = balance.float_at(hull, ship.load, heel, position) else {
+      expect loss == :upends
+      return expect_upending(trial, is_flooded, heel, position.trim())
+    }
+
+    expect sign * position.lever < 0.0
+    if [200, 400, 600].has(tenths) { expect_balance(trial, is_flooded, position, position.lever) }
+  }
+
+  expect loss == :capsizes
+}
+
+test "the model agrees with the drafts and the levers, and finds the vent dry" (draw: Draw) {
+  trial = draw.trial()
   ship = trial.design(1.0)
   survey = Survey.of(ship, ship.load)
   for (is_flooded, outcome) in [(false, survey.intact), (true, survey.damage[0].outcome)] {
+    if outcome is :lost(loss) { expect_loss(trial, is_flooded, loss) }
     :afloat(afloat) = outcome else continue
     expect_balance(trial, is_flooded, afloat.rest, 0.0)
     for position in afloat.starboard.positions + afloat.port_side.positions {
@@ -127,7 +195,43 @@ test "the model agrees with the drafts and the levers, and finds the vent dry" (
   }
 }
 
-test "a design and its mirror image measure the same" (trial: Trial) {
+type Strain = overloaded | bow_heavy | stern_heavy | top_heavy
+
+// Near the limit of what she can bear, and mostly beyond it.
+fn Trial.strained(self, strain: Strain) -> Trial {
+  Place { x, y, z } = @center
+  match strain {
+    :overloaded => Trial { ..self, tonnes: @tonnes + 700.0 }
+    :bow_heavy => Trial { ..self, tonnes: @tonnes + 200.0, center: at(x + 9.0, y, z) }
+    :stern_heavy => Trial { ..self, tonnes: @tonnes + 200.0, center: at(x - 7.0, y, z) }
+    :top_heavy => Trial { ..self, center: at(x, 3.0 * y, z + 1.5) }
+  }
+}
+
+test "the model finds no balance for a ship that's called lost" (draw: Draw, strain: Strain) {
+  trial = draw.trial().strained(strain)
+  ship = trial.design(1.0)
+  survey = Survey.of(ship, ship.load)
+  for (is_flooded, outcome) in [(false, survey.intact), (true, survey.damage[0].outcome)] {
+    if outcome is :lost(loss) { expect_loss(trial, is_flooded, loss) }
+  }
+}
+
+test "the model confirms each way to be lost" {
+  (tonnes, center, loss) = each(
+    (1120.0, at(17.0, 0.0, 2.0), Loss.sinks),
+    (700.0, at(27.0, 0.0, 2.5), Loss.upends),
+    (400.0, at(17.0, 0.5, 5.0), Loss.capsizes),
+  )
+  trial = Trial { tonnes, center, tank_fore: 20.0, tank_roof: 3.0 }
+  ship = trial.design(1.0)
+  survey = Survey.of(ship, ship.load)
+  expect survey.intact == :lost(loss) and survey.damage[0].outcome == :lost(loss)
+  expect_loss(trial, each(false, true), loss)
+}
+
+test "a design and its mirror image measure the same" (draw: Draw) {
+  trial = draw.trial()
   (ship, mirror) = (trial.design(1.0), trial.design(-1.0))
   match (
     Survey.of(ship, ship.load).damage[0].outcome,
