@@ -24,6 +24,8 @@ pub fn cases(hull: Body, compartments: [Compartment]) -> List<Case> {
       == if is_called_for(case, hull, compartments) { 1 } else { 0 }
   }
 
+  claim (result.size == 0) == (compartments.size == 0)
+
   var found = List<Case>()
   for i in 0..compartments.size {
     invariant every case: Case {
@@ -86,6 +88,8 @@ pub fn assess(
       )
     }
   }
+
+  claim if succeeds { (result.size == 0) == (compartments.size == 0) }
 
   parallel.map(cases(hull, compartments), case => {
     damaged = compartment.flood(hull, case.flooded(compartments))

@@ -3,7 +3,7 @@ import ./balance { Load }
 import ./body { Place }
 import ./design { Design }
 import ./heeling
-import ./stability
+import ./stability { Fault }
 import ./survey { Failure, Survey }
 
 // A height above the baseline. The search is in whole millimeters, so that the figure that's
@@ -28,7 +28,19 @@ pub type Limit =
 
 // The same weight at another height.
 fn load_at(design: Design, height: Millimeters) -> Load {
+  claim identical(result.volume, design.load.volume)
+  claim identical(result.center, Place {
+    x: design.load.center.x,
+    y: design.load.center.y,
+    z: F64(height) / 1000.0,
+  })
+
   Load { ..design.load, center: Place { ..design.load.center, z: meters(height) } }
+}
+
+fn intact_fault(design: Design, height: Millimeters) -> Fault? {
+  stability.assess(design.hull, load_at(design, height), design.openings)
+    .fault(design.intact_criteria)
 }
 
 // Solves every case afresh, so the changes in list and trim are counted.
@@ -37,23 +49,39 @@ fn failure_at(design: Design, height: Millimeters) -> Failure? {
     (result is none) == (survey.first_failure(design) is none)
   }
 
-  load = load_at(design, height)
-
-  // Most heights that are too great fail intact, which saves flooding anything.
-  if stability.assess(design.hull, load, design.openings).fault(design.intact_criteria)
-      is some(fault) {
-    return Failure { flooded: none, fault }
+  claim if succeeds and design.compartments.size == 0 {
+    intact_fault(design, height) returns _
+      and (result is none) == (intact_fault(design, height) is none)
   }
 
-  Survey.of(design, load).first_failure(design)
+  // Most heights that are too great fail intact, which saves flooding anything.
+  if intact_fault(design, height) is some(fault) { return Failure { flooded: none, fault } }
+  Survey.of(design, load_at(design, height)).first_failure(design)
+}
+
+spec fn passes_at(design: Design, height: Millimeters) -> Bool {
+  failure_at(design, height) returns _ and failure_at(design, height) returns none
+}
+
+spec fn fails_at(design: Design, height: Millimeters, why: Failure) -> Bool {
+  failure_at(design, height) returns _
+    and failure_at(design, height) returns some(failure)
+    and identical(failure, why)
 }
 
 // Lower isn't always better, so the search steps down from the top before it halves.
 const steps_down = 20
 
-pub fn highest(design: Design) -> Limit {
-  claim if succeeds and result is :at(limit, _, _) {
-    failure_at(design, limit) is none and failure_at(design, limit + 1) is not none
+// From the keel up to a height at which she's lost, in even steps, and her present height too.
+fn trial_heights(design: Design) -> List<Millimeters> {
+  claim if succeeds { result.size > 0 and result.is_sorted() }
+  claim if succeeds {
+    (keel, top) = (result[0], result[result.size - 1])
+    as_loaded = millimeters(design.load.center.z)
+    keel == min(millimeters(design.hull.bounds.z.low), as_loaded)
+      and heeling.settle(design.hull, load_at(design, top)) is :lost(_)
+      and (every step in 0..20 { result.has(keel + (top - keel) * step / 20) })
+      and (as_loaded >= top or result.has(as_loaded))
   }
 
   as_loaded = millimeters(design.load.center.z)
@@ -61,13 +89,48 @@ pub fn highest(design: Design) -> Limit {
   top = height_of_loss(design, keel)
   var trials = List.filled_by(steps_down, step => keel + (top - keel) * step / steps_down)
   if as_loaded < top { trials.push(as_loaded) }
+  trials.push(top)
+  prove trials[0] == keel and every height in trials { keel <= height <= top }
+  trials.sorted()
+}
 
+pub fn highest(design: Design) -> Limit {
+  claim if succeeds and result is :at(limit, above, _) {
+    passes_at(design, limit) and fails_at(design, limit + 1, above)
+  }
+
+  // No trial that passes is above the limit, so there's no limit only if every trial fails.
+  claim if succeeds {
+    every height in trial_heights(design) {
+      (result is :at(limit, _, _) and height <= limit)
+        or (failure_at(design, height) returns _ and failure_at(design, height) is not none)
+    }
+  }
+
+  // She's said to fail at the keel just when she does, and for that reason.
+  claim if succeeds {
+    keel = trial_heights(design)[0]
+    match result {
+      :nowhere(lowest) | :at(_, _, some(lowest)) =>
+        lowest.height == keel and fails_at(design, keel, lowest.failure)
+      :at(_, _, none) => passes_at(design, keel)
+    }
+  }
+
+  trials = trial_heights(design)
+  (keel, top) = (trials[0], trials[trials.size - 1])
   var lowest_failing = Failing {
     height: top,
     failure: failure_at(design, top) else panic("she's lost"),
   }
 
-  for height in reverse trials.sorted() {
+  for i, height in reverse trials {
+    invariant lowest_failing.height == if i == trials.size { top } else { trials[i] }
+    invariant fails_at(design, lowest_failing.height, lowest_failing.failure)
+    invariant every j in i..trials.size {
+      (failure_at(design, trials[j]) returns _ and failure_at(design, trials[j]) is not none)
+    }
+
     if height >= lowest_failing.height { continue }
     if failure_at(design, height) is some(failure) {
       lowest_failing = Failing { height, failure }
@@ -81,12 +144,49 @@ pub fn highest(design: Design) -> Limit {
   :nowhere(lowest_failing)
 }
 
+fn undivided(design: Design) -> Design { Design { ..design, compartments: [] } }
+
 // The limit when nothing is flooded, which still tells a designer something if a damaged case is
 // lost.
-pub fn highest_intact(design: Design) -> Limit { highest(Design { ..design, compartments: [] }) }
+pub fn highest_intact(design: Design) -> Limit {
+  claim if succeeds and result is :at(limit, _, _) {
+    intact_fault(design, limit) is none and intact_fault(design, limit + 1) is not none
+  }
+
+  claim if succeeds {
+    every height in trial_heights(undivided(design)) {
+      (result is :at(limit, _, _) and height <= limit) or intact_fault(design, height) is not none
+    }
+  }
+
+  found = highest(undivided(design))
+  if found is :at(limit, _, _) {
+    proof only_intact_counts(design, limit)
+    proof only_intact_counts(design, limit + 1)
+  }
+
+  prove every height in trial_heights(undivided(design)) {
+    (found is :at(limit, _, _) and height <= limit) or intact_fault(design, height) is not none
+  } by {
+    only_intact_counts(design, height)
+  }
+
+  found
+}
+
+proof fn only_intact_counts(design: Design, height: Millimeters) {
+  claim if failure_at(undivided(design), height) returns failure {
+    intact_fault(design, height) returns _
+      and (failure is none) == (intact_fault(design, height) is none)
+  }
+}
 
 // A height at which the intact ship is lost, as she is at any greater one.
 fn height_of_loss(design: Design, keel: Millimeters) -> Millimeters {
+  claim if succeeds {
+    result > keel and heeling.settle(design.hull, load_at(design, result)) is :lost(_)
+  }
+
   var rise = max(millimeters(design.hull.bounds.z.size()), 1)
   while heeling.settle(design.hull, load_at(design, keel + rise)) is not :lost(_) { rise *= 2 }
   keel + rise
@@ -95,17 +195,20 @@ fn height_of_loss(design: Design, keel: Millimeters) -> Millimeters {
 // Halves the gap between a height that passes and a greater one that fails.
 fn first_failing(design: Design, passing: Millimeters, failing: Failing) -> Failing {
   proved require passing < failing.height
-  proved require failure_at(design, passing) is none
-  proved require failure_at(design, failing.height) is not none
+  proved require passes_at(design, passing)
+  proved require fails_at(design, failing.height, failing.failure)
 
   claim if succeeds {
-    failure_at(design, result.height - 1) is none and failure_at(design, result.height) is not none
+    passing < result.height
+      and passes_at(design, result.height - 1)
+      and fails_at(design, result.height, result.failure)
   }
 
   var low = passing, high = failing
   while high.height - low > 1 {
     // One end always passes and the other fails, whatever happens between them.
-    invariant failure_at(design, low) is none and failure_at(design, high.height) is not none
+    invariant passes_at(design, low) and fails_at(design, high.height, high.failure)
+    invariant passing <= low < high.height
 
     height = low + (high.height - low) / 2
     if failure_at(design, height) is some(failure) {

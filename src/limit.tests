@@ -54,3 +54,36 @@ test "she passes at the limit, and at no height above it" (offset: Centimeters, 
     expect (Survey.of(reloaded, reloaded.load).first_failure(reloaded) is none) == passes
   }
 }
+
+test "the intact limit leaves out damage, and is the highest at which she passes" (
+  offset: Centimeters,
+  rise: Rise,
+) {
+  vent = `"openings": [{"name": "Vent", "x": 50, "y": 3, "z": 7}]`
+  fatal_hold = `, "compartments": [{"name": "Hold", "x": [5, 55]}]`
+  y = F64(offset - 20) / 100.0
+  :at(height, above, _) = highest_intact(barge(vent + fatal_hold, y)) else panic("a limit")
+  expect above.flooded is none
+  for (trial, passes) in [(height, true), (height + 1, false), (height + rise, false)] {
+    reloaded = barge(vent, y, meters(trial))
+    expect (Survey.of(reloaded, reloaded.load).first_failure(reloaded) is none) == passes
+  }
+}
+
+test "there's no intact limit if no height meets a criterion" {
+  // Her metacenter is 4.2778 m up, and she's tried down to the keel, or lower if she's loaded so.
+  (z, lowest) = each((3.0, 0), (-0.5, -500))
+  missed = Failure { flooded: none, fault: :misses(Criterion { measure: :min_gm, limit: 5.0 }) }
+  expect highest_intact(barge(`"intact_criteria": {"min_gm": 5}`, z: z))
+    == :nowhere(Failing { height: lowest, failure: missed })
+}
+
+test "a limit is found where only the keel passes" {
+  expect highest_intact(barge(`"intact_criteria": {"min_gm": 4.277}`)) is :at(0, _, none)
+}
+
+test "a limit is found far above the deck" {
+  // At a draft of 0.1 m, her metacenter is 83.383 m up.
+  ship = design.read(barge_file(60.0, at(30.0, 0.0, 3.0), `"intact_criteria": {"min_gm": 1}`))
+  expect highest_intact(ship) is :at(82_383, _, none)
+}

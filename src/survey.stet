@@ -19,6 +19,16 @@ pub fn Survey.of(design: Design, load: Load) -> Survey {
     }
   }
 
+  // Each compartment and each adjoining pair has exactly one row, and there are no others.
+  claim if succeeds {
+    every case: Case {
+      result.damage.count(row => row.case == case)
+        == if damage.is_called_for(case, design.hull, design.compartments) { 1 } else { 0 }
+    }
+  }
+
+  claim if succeeds { (result.damage.size == 0) == (design.compartments.size == 0) }
+
   Survey {
     intact: stability.assess(design.hull, load, design.openings),
     damage: damage.assess(design.hull, design.compartments, load, design.openings),
