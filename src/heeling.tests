@@ -1,4 +1,4 @@
-import ./body { Place }
+import ./body { Axes, Place, Waterline }
 import ./shapes { at, box, is_close, launch }
 
 // At a draft of 3 m, this box has its metacenter 77/18 m above the keel.
@@ -29,6 +29,21 @@ test "a ship that's unstable upright lolls" {
 
 test "a ship with no GM at all still floats" {
   expect is_close(heel_of(barge(at(30.0, 0.0, 77.0 / 18.0))), 0.0, 0.01)
+}
+
+test "a position that's just out of balance isn't accepted" {
+  (hull, load) = (box(60.0, 10.0, 6.0), Load { volume: 1800.0, center: at(30.0, 0.0, 3.0) })
+  (share, is_accepted) = each((0.9e-6, true), (-0.9e-6, true), (1.1e-6, false), (-1.1e-6, false))
+  other = each(
+    Load { ..load, volume: 1800.0 * (1.0 + share) },
+    Load { ..load, center: at(30.0 + 60.0 * share, 0.0, 3.0) },
+    Load { ..load, center: at(30.0, 10.0 * share, 3.0) },
+  )
+
+  // The water stays where it is for the first load.
+  :afloat(_, rest) = settle(hull, load) else panic("it should float")
+  water = Waterline { ..rest.water, axes: Axes.heeled(other.center, 0.0) }
+  expect is_balanced(hull, other, Position { ..rest, water }) == is_accepted
 }
 
 test "each way to be lost" {

@@ -20,6 +20,18 @@ const unsolved =
   "rounding prevents a balance: check the weights' units, and keep the origin near the hull"
 
 fn run(options: Options) -> u8 {
+  // What's reported is for the design that was read, as it's loaded.
+  claim before report.text(reported, surveyed, found, _) {
+    design.read returned reported
+      and Survey.of(reported, reported.load) returned surveyed
+      and limit.highest_intact(reported) returned found.intact
+      and if found.damaged is some(damaged) {
+        limit.highest(reported) returned damaged
+      } else {
+        reported.compartments.is_empty()
+      }
+  }
+
   ship = design.read(io.reader_or_stdin(options.file.path()).read_all())
   survey = Survey.of(ship, ship.load)
   limits = Limits {

@@ -124,6 +124,73 @@ test "a loll is reported on both sides" with scenarios {
   })
 }
 
+// The report on a design, with one space between the words of each line.
+fn report_lines(source: Str) -> List<Text> {
+  run_command("-", input: source).stdout.lines().map(line => line.words().list().join(" "))
+}
+
+test "a listing ship's drafts are those of her rest, and not of her upright" with scenarios {
+  // At rest her wet section is a triangle 6 m along the bottom and 5 m up the side. Upright she'd
+  // draw 1.5 m. With a fifth of her flooded, it's the same at four fifths of the weight.
+  center = at(30.0, 3.0 - 5.0 / 18.0, 2.0)
+  hold = `"compartments": [{"name": "Hold", "x": [24, 36], "permeability": 1}]`
+  with_tool(() => {
+    intact = report_lines(barge_file(900.0, center))
+    expect intact.has("Draft 0.833 m aft, 0.833 m midships, 0.833 m forward")
+    expect intact.has("Heel 39.81 deg to starboard")
+    expect report_lines(barge_file(720.0, center, hold)).any(
+      line => line.starts_with("Hold 0.833 0.833 39.81 ") and line.ends_with(" FAILS: max_heel")
+    )
+  })
+}
+
+test "a row's figures stop at a vent, on the worse side" with scenarios {
+  // Flooded, she draws 3.75 m. With wall sides, GM is 1.097 m and BM 2.222 m, so at the vent's
+  // slope of 0.25 the lever is 0.283 m and the work done is 0.0338 m rad.
+  more = `
+    "compartments": [{"name": "Hold", "x": [24, 36], "permeability": 1}],
+    "openings": [{"name": "Vent", "x": 9, "y": Y, "z": 5}]
+    `.replace("Y", each("5", "-5"))
+  with_tool(() => {
+    lines = report_lines(barge_file(1800.0, at(30.0, 0.0, 3.0), more))
+    expect lines.has("Hold 3.750 3.750 0.00 14.04 0.283 0.0338 FAILS: min_range")
+  })
+}
+
+test "a ship with a vent under water has drafts and no credit, and fails any criteria"
+    with scenarios {
+  more = `
+    "compartments": [{"name": "Hold", "x": [24, 36], "permeability": 1}],
+    "openings": [{"name": "Vent", "x": 9, "z": 2}],
+    "intact_criteria": {}, "damage_criteria": {}
+    `
+  with_tool(() => {
+    lines = report_lines(barge_file(1800.0, at(30.0, 0.0, 3.0), more))
+    expect lines.has("Draft 3.000 m aft, 3.000 m midships, 3.000 m forward")
+    expect lines.has(`No credit: "Vent" goes under.`)
+    expect lines.has(`Hold 3.750 3.750 0.00 0.00 0.000 0.0000 FAILS: "Vent" goes under at rest`)
+    expect lines.has(`As loaded, she FAILS intact: "Vent" goes under at rest.`)
+  })
+}
+
+test "loaded to the KG that's printed she passes, and a millimeter higher she fails"
+    with scenarios {
+  (title, more) = each(
+    ("Intact", ""),
+    ("Intact and damaged", `"compartments": [{"name": "Hold", "x": [6, 18], "y": [0, 5]}]`),
+  )
+  with_tool(() => {
+    line = report_lines(barge_file(1500.0, at(30.0, 0.0, 3.0), more))
+        .last_where(line => line.starts_with("{title} "))
+      else panic("a limit")
+    height = line.trim_prefix("{title} ").cut(' ').0.to_float() else panic("a figure")
+    for (z, exit_code) in [(height, 0), (height + 0.001, 1)] {
+      expect run_command("-", input: barge_file(1500.0, at(30.0, 0.0, z), more)).exit_code
+        == exit_code
+    }
+  })
+}
+
 const coaster: [u8] = embed "../examples/coaster.json"
 
 test "the example's damage table floods each compartment and adjoining pair once" {

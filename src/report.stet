@@ -127,10 +127,26 @@ fn requirement(criterion: Criterion) -> Text {
 }
 
 fn damage_table(design: Design, cases: [Row]) -> Text {
-  var rows: List<List<Text>> = [
-    ["Flooded", "Aft m", "Fwd m", "Heel deg", "Range deg", "GZ m", "Area m rad", "Result"],
+  heading: List<Text> = [
+    "Flooded", "Aft m", "Fwd m", "Heel deg", "Range deg", "GZ m", "Area m rad", "Result",
   ]
-  for row in cases {
+  rows = [heading] + damage_rows(design, cases)
+  required: List<List<Text>> =
+    design.damage_criteria.map(criterion => [criterion.measure.title, requirement(criterion)])
+  "Damage\n"
+    + listing(rows, [:left, :right, :right, :right, :right, :right, :right])
+    + if required.is_empty() { "" } else { "\n  Required of each case\n" + listing(required) }
+}
+
+fn damage_rows(design: Design, cases: [Row]) -> List<List<Text>> {
+  // Each case has one line under its own name, and a lost one has no figures.
+  claim result.size == cases.size
+  claim every i, row in cases { shows(design, row, result[i]) }
+
+  var rows = List<List<Text>>()
+  for i, row in cases {
+    invariant rows.size == i and every j in 0..i { shows(design, cases[j], rows[j]) }
+
     figures: List<Text> = match row.outcome {
       :afloat(ship) => damage_figures(design, ship)
       :lost(_) => List.filled(6, "-")
@@ -145,11 +161,15 @@ fn damage_table(design: Design, cases: [Row]) -> Text {
     rows.push([case_name(design, row.case)] + figures + [result])
   }
 
-  required: List<List<Text>> =
-    design.damage_criteria.map(criterion => [criterion.measure.title, requirement(criterion)])
-  "Damage\n"
-    + listing(rows, [:left, :right, :right, :right, :right, :right, :right])
-    + if required.is_empty() { "" } else { "\n  Required of each case\n" + listing(required) }
+  rows
+}
+
+spec fn shows(design: Design, row: Row, cells: [Text]) -> Bool {
+  cells.size == 8
+    and cells[0] == case_name(design, row.case)
+    and if row.outcome is :lost(loss) {
+      (every i in 1..7 { cells[i] == "-" }) and cells[7] == lost(loss)
+    }
 }
 
 fn damage_figures(design: Design, ship: Afloat) -> List<Text> {
