@@ -68,12 +68,37 @@ OpeningEntry is Json { is_sealed as "sealed" }
 type Limit = F64 where it.is_finite(), "must be a finite number"
 type Limits = Map<Text, Limit>
 
+// Each is in the hull, and no two share a name or any of the hull.
+spec fn can_be_built(compartments: [Compartment], hull: Body) -> Bool {
+  every i, one in compartments {
+    compartment.is_in_hull(hull, one.block) and 0.0 <= one.permeability <= 1.0 and every j in 0..i {
+      compartments[j].name != one.name
+        and not compartment.overlap(hull, compartments[j].block, one.block)
+    }
+  }
+}
+
 pub fn read(source: [u8]) -> Design {
+  claim if succeeds { result.mass > 0.0 and result.hull.volume() > 1e-9 }
+  claim if succeeds {
+    0.1 <= result.water_density <= 20.0
+      and identical(result.load.volume, result.mass / result.water_density)
+  }
+
+  claim if succeeds { can_be_built(result.compartments, result.hull) }
+
+  // No compartment or opening is left out, and an opening is sealed only if the file says so.
+  claim if succeeds and json.decode_strict<File>(source) returns written {
+    result.compartments.size == written.compartments.size
+      and result.openings.size == written.openings.size
+      and every i, entry in written.openings { result.openings[i].is_sealed == entry.is_sealed }
+  }
+
   file = json.decode_strict<File>(source) catch e { fail located(e, source) }
   hull = read_hull(file.sections)
 
   mass = file.weights.sum(weight => weight.mass)
-  if mass <= 0.0 { fail Invalid { reason: "the weights add up to nothing" } }
+  if not (mass > 0.0) { fail Invalid { reason: "the weights add up to nothing" } }
   center = Place {
     x: file.weights.sum(weight => weight.mass * weight.x) / mass,
     y: file.weights.sum(weight => weight.mass * weight.y) / mass,
@@ -94,8 +119,12 @@ pub fn read(source: [u8]) -> Design {
 }
 
 fn read_compartments(entries: [CompartmentEntry], hull: Body) -> List<Compartment> {
+  claim if succeeds { result.size == entries.size and can_be_built(result, hull) }
+
   var compartments = List<Compartment>()
-  for entry in entries {
+  for i, entry in entries {
+    invariant compartments.size == i and can_be_built(compartments, hull)
+
     name = entry.name
     block = Block {
       x: span(entry.x),
@@ -148,6 +177,8 @@ fn located(error: json.Error, source: [u8]) -> Invalid {
 }
 
 fn read_hull(entries: [SectionEntry]) -> Body {
+  claim if succeeds { result.volume() > 1e-9 }
+
   if entries.size < 2 {
     fail Invalid { reason: "a hull needs at least two sections" }
   }
@@ -162,7 +193,7 @@ fn read_hull(entries: [SectionEntry]) -> Body {
   }
 
   hull = Body.of(sections)
-  if hull.volume() <= body.negligible_volume {
+  if not (hull.volume() > body.negligible_volume) {
     fail Invalid { reason: "the sections enclose no volume" }
   }
 

@@ -1,3 +1,5 @@
+import math { tau }
+
 fn points(pairs: [(Int, Int)]) -> List<Point> {
   pairs.map(((y, z)) => Point { y: F64(y), z: F64(z) })
 }
@@ -31,4 +33,53 @@ test "an outline that crosses itself is refused" {
   // This one crosses at a corner, and the next goes around twice.
   expect area_through([(0, 0), (2, 2), (4, 4), (0, 4), (2, 2), (4, 0)]) is none
   expect area_through([(0, 0), (4, 0), (4, 3), (0, 0), (4, 0), (4, 3)]) is none
+}
+
+type Coordinate = Int where 0 <= it <= 4
+type Corners = List<(Coordinate, Coordinate)> where it.size <= 7
+
+// How many times the corners go counterclockwise around a point that's on no edge.
+fn winding(corners: [Point], y: F64, z: F64) -> Int {
+  var turned = 0.0
+  for i, from in corners {
+    to = corners[(i + 1) % corners.size]
+    (a, b) = (Point { y: from.y - y, z: from.z - z }, Point { y: to.y - y, z: to.z - z })
+    turned += (a.y * b.z - a.z * b.y).atan2(a.y * b.y + a.z * b.z)
+  }
+
+  (turned / tau).round().to_int() else panic("a few turns")
+}
+
+// Whether no edge touches another, except its neighbors at their corners.
+fn is_simple(corners: [(Int, Int)]) -> Bool {
+  n = corners.size
+  for i in 0..n {
+    for j in 0..n {
+      (a, b, c, d) = (corners[i], corners[(i + 1) % n], corners[j], corners[(j + 1) % n])
+      is_apart = side_of(a, b, c) * side_of(a, b, d) > 0 or side_of(c, d, a) * side_of(c, d, b) > 0
+      if i != j and (i + 1) % n != j and (j + 1) % n != i and not is_apart { return false }
+    }
+  }
+
+  true
+}
+
+fn side_of(a: (Int, Int), b: (Int, Int), point: (Int, Int)) -> Int {
+  (b.0 - a.0) * (point.1 - a.1) - (b.1 - a.1) * (point.0 - a.0)
+}
+
+test "a simple outline is accepted, and none that counts a place twice or backward" (
+  corners: Corners,
+) {
+  pairs: List<(Int, Int)> = corners.map(((y, z)) => (Int(y), Int(z)))
+  outline = Outline.through(points(pairs)) else {
+    expect not is_simple(pairs)
+    return
+  }
+
+  for row in 0..20 {
+    for column in 0..20 {
+      expect winding(outline.points, F64(column) / 5.0 + 0.0731, F64(row) / 5.0 + 0.1117) is 0 | 1
+    }
+  }
 }
