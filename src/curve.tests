@@ -145,6 +145,14 @@ test "credit ends where the lever vanishes for only part of a degree" {
   expect curve.end == :vanishes and 38.0 < curve.last_angle() < 38.25
 }
 
+test "credit ends where a short box loses her stability fore and aft" {
+  load = Load { volume: 210.0, center: at(3.5, 0.0, 2.5) }
+  curve = curve_of(box(7.0, 10.0, 6.0), load, [], each(Side.all))
+  (sin, cos) = (curve.last_angle().to_radians().sin(), curve.last_angle().to_radians().cos())
+  (bm, bg) = (49.0 / 60.0 / sin, 2.5 * sin + 0.3 * cos * cos / sin - 0.5 * cos)
+  expect curve.end == :upends and is_close(bm, bg)
+}
+
 // A V with a right angle at its keel, that floats at 3 m. Its metacenter is 4 m up, and its deck
 // edge goes under at 31 degrees.
 fn vee_curve(height: F64, opening: Opening, side: Side) -> Curve {

@@ -72,6 +72,13 @@ test "a ship floats if she can only just balance, and capsizes if she just can't
   expect barge(at(30.0, sign * (y + 1e-6), z)) is :lost(:capsizes)
 }
 
+test "a ship can go down by one end partway through a roll" {
+  // She's stable fore and aft until she has rolled over 40 degrees.
+  (hull, load) = (box(12.0, 10.0, 6.0), Load { volume: 360.0, center: at(6.0, 0.0, 4.9) })
+  expect balance.float_at(hull, load, 40.0, none) is some(position) and position.lever < 0.0
+  expect settle(hull, load) is :lost(:upends)
+}
+
 test "a slab that would float flat on its side has capsized" {
   load = Load { volume: 600.0, center: at(30.0, 0.0, 5.0) }
   expect settle(box(60.0, 2.0, 10.0), load) is :lost(:capsizes)
