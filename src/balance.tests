@@ -58,3 +58,19 @@ test "rounding doesn't choose an end for a box that could pitch either way" {
   load = Load { volume: 1800.0, center: at(4.0 + each(-1e-12, 0.0, 1e-12), 0.0, 4.7) }
   expect float_at(box(8.0, 30.0, 10.0), load, 0.0, none) is none
 }
+
+type Hundredths = Int where 3500 <= it <= 8000
+
+test "a box finds its trim if it can only just balance, and none if it just can't" (
+  hundredths: Hundredths,
+) {
+  // With its weight at the metacenter for this trim, its greatest trimming lever is zero.
+  (sign, trim) = (each(1.0, -1.0), F64(hundredths) / 100.0)
+  cot = 1.0 / trim.to_radians().tan()
+  (ahead, z) = (1.9 - 0.9 * cot.powi(2), 3.0 + 0.6 * cot.powi(3))
+  hull = box(10.0, 60.0, 6.0)
+  inside = Load { volume: 1800.0, center: at(5.0 + sign * (ahead - 1e-6), 0.0, z) }
+  expect trim - 0.5 < sign * floated(hull, inside, 0.0).trim() < trim
+  outside = Load { volume: 1800.0, center: at(5.0 + sign * (ahead + 1e-6), 0.0, z) }
+  expect float_at(hull, outside, 0.0, none) is none
+}

@@ -75,3 +75,20 @@ test "rounding doesn't decide GM when the waterline is at a flooded tank's floor
   expect is_close(upright.stiffness, (nudged.lever - upright.lever) / 0.01.to_radians(), 1e-2)
   expect upright.stiffness < 0.0 and rest.heel.abs() > 10.0
 }
+
+test "GM is taken to the worse side when the waterline is at one wing's floor" {
+  wing = block((0.0, 100.0), each((3.0, 5.0), (-5.0, -3.0)), (1.5, 3.0))
+  hull = flood(box(100.0, 10.0, 6.0), [room(wing)])
+  load = Load { volume: 1500.0, center: at(50.0, 0.0, 2.0) }
+  :afloat(upright, _) = heeling.settle(hull, load) else panic("it should float")
+
+  // Toward the wing, the waterplane is 8 m wide, and not 10 m.
+  expect is_close(upright.stiffness, 0.75 + 512.0 / 12.0 / 15.0 - 2.0, 1e-3)
+}
+
+test "compartments don't adjoin at a step, where the hull is on only one side of their wall" {
+  (low, tall) = ([(5.0, 0.0), (5.0, 2.0)], [(5.0, 0.0), (5.0, 6.0)])
+  hull = Body.of([section(0.0, low), section(10.0, low), section(10.0, tall), section(20.0, tall)])
+  expect not blocks_adjoin(hull, block((0.0, 10.0)), block((10.0, 20.0), z: (3.0, 6.0)))
+  expect blocks_adjoin(hull, block((0.0, 10.0)), block((10.0, 20.0), z: (1.0, 6.0)))
+}

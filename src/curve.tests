@@ -69,6 +69,17 @@ test "a lolling ship resists from her loll on each side" {
   expect is_close(curve.range(), degrees(0.5) - degrees(0.2))
 }
 
+test "a ship with a list and no GM resists from her list, if she has no second balance" {
+  // Her lever stays righting to port, all the way through upright and on to the vent.
+  offset = 0.4 * (25.0 / 18.0 * 0.16 - 25.0 / 18.0 * 0.04)
+  center = at(30.0, offset, lolling)
+  expect is_close(
+    barge_curve(center, [vent(-4.0, 5.0)], :port).range(),
+    degrees(0.4) + degrees(0.5),
+  )
+  expect barge_curve(center, [], :port).range() > 45.0
+}
+
 test "a lolling ship gets no credit on a side where her loll puts an opening under" {
   side = each(Side.all)
   curve = barge_curve(at(30.0, 0.0, lolling), [vent(side.sign * 5.0, each(2.9, 3.5))], side)

@@ -43,7 +43,8 @@ test "sections that make no hull are refused" {
 
 test "a number out of range or a misspelled member is refused, with its line" {
   expect refusal_with("1800", "0") == "the weights add up to nothing"
-  expect refusal_with("1800", each("-1", "1e13", `"NaN"`)).starts_with(`line 6: "weights[0].mass"`)
+  expect refusal_with("1800", each("-1", "-0.001", "1e13", `"NaN"`))
+    .starts_with(`line 6: "weights[0].mass"`)
   expect refusal_with("[5, 6]", "[5, 1e9]").contains("must be within 10,000 m of the origin")
   expect refusal_with(`"water_density": 1`, `"water_density": 1025`)
     .contains("must be from 0.1 to 20")
@@ -70,6 +71,21 @@ test "a yard's criteria replace the usual ones" {
   expect refusal(barge_with(`"intact_criteria": {"min_gm": 1, "min_gm": 2}`))
     .starts_with("line 7: ")
   expect refusal(barge_with(`"intact_criteria": {"min_gm": "NaN"}`)).starts_with("line 7: ")
+}
+
+test "the usual criteria are those that README.md lists" {
+  listed = read(barge_with(`
+    "intact_criteria": {
+      "min_gm": 0.15, "min_area_to_30": 0.055, "min_area_to_40": 0.09, "min_area_30_to_40": 0.03,
+      "min_lever_from_30": 0.2, "min_peak_angle": 25
+    },
+    "damage_criteria": {
+      "max_heel": 25, "max_trim": 10, "min_range": 20, "min_lever": 0.1, "min_area": 0.0175
+    }
+    `))
+  usual = read(barge_with(""))
+  expect usual.intact_criteria == listed.intact_criteria
+  expect usual.damage_criteria == listed.damage_criteria
 }
 
 fn with_compartments(entries: Str) -> Text { barge_with("\"compartments\": [{entries}]") }

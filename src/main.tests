@@ -144,6 +144,26 @@ test "a listing ship's drafts are those of her rest, and not of her upright" wit
   })
 }
 
+test "a damaged case has its own trim, side and criteria in the report" with scenarios {
+  more = `
+    "compartments": [{"name": "Wing", "x": [0, 12], "y": [-5, -3]}],
+    "damage_criteria": {"max_heel": 1, "min_range": 20}
+    `
+  with_tool(() => {
+    result = run_command("- --curves", input: barge_file(1800.0, at(30.0, 0.0, 3.0), more))
+    (_, some(damaged)) = result.stdout.cut_text("Flooded: Wing\n") else panic("a damaged case")
+    lines = damaged.lines().map(line => line.words().list().join(" "))
+    ["Draft", aft, _, _, _, _, _, fore, ..] = lines[0].words().list() else panic("drafts")
+    ["Heel", heel, "deg", "to", "port"] = lines[2].words().list() else panic("a list to port")
+    expect (aft.to_float() else 0.0) > 3.0 and (fore.to_float() else 9.0) < 3.0
+    expect lines[1].ends_with("by the stern")
+    expect lines.has("Heel at rest {heel} deg at most 1 deg FAILS")
+    expect lines.any(line => line.starts_with("Range of stability ") and line.ends_with(" ok"))
+    expect lines.any(line => line.starts_with("Wing {aft} {fore} -{heel} "))
+    expect result.exit_code == 1
+  })
+}
+
 test "a row's figures stop at a vent, on the worse side" with scenarios {
   // Flooded, she draws 3.75 m. With wall sides, GM is 1.097 m and BM 2.222 m, so at the vent's
   // slope of 0.25 the lever is 0.283 m and the work done is 0.0338 m rad.

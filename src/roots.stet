@@ -75,3 +75,12 @@ test "a zero is found past a stretch with no slope" {
 
   expect ramp == 1.25
 }
+
+test "the tangent from either end can show a dip, in either direction" {
+  sign = each(1.0, -1.0)
+  level = Sample { value: 1.0, slope: 0.0 }
+  (falling, rising) = (Sample { value: 1.0, slope: -sign }, Sample { value: 1.0, slope: sign })
+  expect may_dip_to_zero(falling, level, sign) and may_dip_to_zero(level, rising, sign)
+  expect not may_dip_to_zero(falling, rising, 0.9 * sign)
+  expect not may_dip_to_zero(rising, falling, sign)
+}

@@ -1,5 +1,5 @@
 import ./body { Place }
-import ./shapes { at, box, is_close }
+import ./shapes { at, block, box, is_close }
 
 fn barge(center: Place, vents: [Place] = []) -> Outcome {
   openings = vents.map(place => Opening { name: "vent", place, is_sealed: false })
@@ -73,4 +73,36 @@ test "with no criteria, a ship still has to float with her openings dry" {
   expect barge(at(30.0, 0.0, 4.2)).fault([]) is none
   expect barge(at(30.0, 0.0, 6.0)).fault([]) == :lost(:capsizes)
   expect barge(at(30.0, 0.0, 3.0), [at(30.0, 0.0, 2.0)]).fault([]) == :no_credit(:floods("vent"))
+}
+
+test "a listing ship's area and greatest lever count from her rest" {
+  // The vent is just dry at her list of 11.3 degrees, and goes under as she passes 2.9 degrees.
+  sign = each(1.0, -1.0)
+  offset = 0.2 * (23.0 / 18.0 + 25.0 / 18.0 * 0.04)
+  vent = at(30.0, -5.0 * sign, 2.75)
+  :afloat(ship) = barge(at(30.0, sign * offset, 3.0), [vent]) else panic("afloat")
+  (rest, end) = (0.2.atan(), 0.05.atan())
+  work = depth_of_buoyancy(end.to_degrees())
+    - depth_of_buoyancy(rest.to_degrees())
+    + offset * (rest.sin() - end.sin())
+  expect is_close(ship.measure(:min_area), work, 1e-5)
+  expect is_close(ship.measure(:min_lever), offset * end.cos() - lever(end.to_degrees()))
+}
+
+test "a lever short of 30 degrees doesn't count as one from 30" {
+  :afloat(ship) = barge(at(30.0, 0.0, 3.0), [at(30.0, 5.0, 5.88)]) else panic("afloat")
+  expect 29.9 < ship.measure(:min_range) < 30.0 and ship.measure(:min_lever_from_30) == 0.0
+}
+
+test "the heel at rest is the greater of two lolls, and the trim is that at rest" {
+  // The flooded wing is above the water when she's upright, and she goes to starboard. When she
+  // flops to port, it makes her heel further, and trim.
+  var hull = box(60.0, 10.0, 6.0)
+  hull.subtract(block((0.0, 6.0), (-5.0, -3.0), (3.2, 6.0)), 1.0)
+  :afloat(ship) = assess(hull, Load { volume: 1800.0, center: at(30.0, 0.0, 78.0 / 18.0) }, [])
+    else panic("afloat")
+  flopped = ship.port_side.rest
+  expect is_close(ship.rest.heel, 0.2.atan().to_degrees()) and flopped.heel < -15.0
+  expect ship.measure(:max_heel) == -flopped.heel
+  expect ship.measure(:max_trim) == -flopped.trim() and flopped.trim() < -0.01
 }
