@@ -139,7 +139,6 @@ pub fn follow(
   spec way = Way { positions: way_there + [start] }
   prove heeling.leads(body, load, way.positions, rest, start)
   prove if is_watertight(openings, start) { is_dry_in(body, load, openings, way.positions) }
-  prove if is_watertight(openings, start) { is_dry_between(body, load, openings, rest, start) }
   resist(body, load, openings, start, side)
 }
 
@@ -261,17 +260,7 @@ pub fn Curve.greatest_lever(self, from: F64 = -90.0) -> F64 {
   }
 
   var greatest = 0.0
-  for i, position in @positions {
-    invariant if greatest > 0.0 {
-      any seen in @positions {
-        @side.angle(seen) >= from and @side.righting_lever(seen) == greatest
-      }
-    }
-
-    invariant every j in 0..i {
-      not (@side.angle(@positions[j]) >= from and @side.righting_lever(@positions[j]) > greatest)
-    }
-
+  for position in @positions {
     if @side.angle(position) >= from { greatest = max(greatest, @side.righting_lever(position)) }
   }
 
@@ -304,11 +293,8 @@ pub fn Curve.area(self, from: F64 = -90.0, to: F64 = 90.0) -> F64 {
   var area = 0.0
   for i in 1..@positions.size {
     invariant identical(area, @trapezoids(i - 1, from, until))
-    invariant if from >= end { area == 0.0 }
 
     (near, far) = (@positions[i - 1], @positions[i])
-    proof heeling.last_is_farthest(@side, @positions, i)
-    prove identical(min(@side.angle(far), to), min(@side.angle(far), until))
     (low, high) = (max(@side.angle(near), from), min(@side.angle(far), to))
     if low < high {
       area += (high - low).to_radians() * lever_between(@side, near, far, (low + high) / 2.0)

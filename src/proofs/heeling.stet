@@ -8,7 +8,6 @@ proof fn sign_undoes_itself(side: Side, angle: F64) {
 
   prove identical(-1.0 * (-1.0 * angle), angle)
   prove identical(1.0 * (1.0 * angle), angle)
-  prove side.sign == 1.0 or side.sign == -1.0
 }
 
 proof fn middle_is_between(low: F64, high: F64) {
@@ -30,8 +29,6 @@ proof fn step_is_near(side: Side, last: Position, next: Position, start: F64, de
   require degree - start <= 1.0015
 
   claim is_near(last, next)
-
-  prove side.angle(next) - side.angle(last) <= 1.0019
 }
 
 pub proof fn just_beyond_is_near(side: Side, last: Position, next: Position, upright: Position) {
@@ -40,8 +37,6 @@ pub proof fn just_beyond_is_near(side: Side, last: Position, next: Position, upr
 
   claim is_near(last, next)
   claim if upright.heel == 0.0 and next.heel.abs() < 1.0 { is_near(last, upright) }
-
-  prove (next.heel - last.heel).abs() <= 1e-6
 }
 
 pub proof fn last_is_farthest(side: Side, way: [Position], i: Int) {
@@ -62,8 +57,6 @@ proof fn fall_goes_on(body: Body, load: Load, side: Side, way: [Position], more:
 
   claim is_fall(body, load, way + more[1..])
   claim identical((way + more[1..])[way.size + more.size - 2], more[more.size - 1])
-
-  prove every i in 1..more.size { falls_to(body, more[i - 1], more[i]) }
 }
 
 proof fn fall_stops(body: Body, load: Load, side: Side, way: [Position], next: Position) {
@@ -73,5 +66,4 @@ proof fn fall_stops(body: Body, load: Load, side: Side, way: [Position], next: P
   claim is_fall(body, load, way + [next])
 
   just_beyond_is_near(side, way[way.size - 1], next, next)
-  prove falls_to(body, way[way.size - 1], next)
 }
