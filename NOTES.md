@@ -21,9 +21,11 @@
 - A ship is let go from upright. She's lost if she sinks, or if she would roll or pitch past 89
   degrees, even if she could float upside down or on end. A reserve of buoyancy under a millionth
   counts as none.
+- A ship that balances isn't lost, even if her lever is righting for only part of a degree.
 - Whatever the criteria, a case fails if it's lost or has an unsealed opening under water at rest.
   An opening that's exactly at the surface is under.
-- An opening that dips and comes out again ends the credit, however briefly it's under.
+- An opening that dips and comes out again ends the credit, even if it's under for only part of
+  a degree.
 - Stability that returns after the lever has vanished gets no credit.
 - A lolling ship is judged from her loll on each side, and fails if either puts an opening under. If
   nothing favors a side, her drafts are given for starboard.
@@ -39,4 +41,5 @@
 - The highest KG moves the whole weight straight up or down, and is in whole millimeters. The search
   tries the present KG and 20 even steps from the keel to a height at which she's lost, and narrows
   down above the highest that passes. It could miss a passing band that lies between two steps.
+- If rounding prevents a balance at any heel or KG that's tried, the design gets no report.
 - If she fails with her KG at the keel but passes higher up, the report warns of it.

@@ -71,21 +71,56 @@ program's own, and aren't any authority's rule.
 
 ## What's proved, and what isn't
 
-Proved, for every design that gets a report:
-- At every point of a curve, every unsealed opening is above the water. The points are at most about
-  a degree apart. Working out areas and ranges from them is only tested.
-- The damage table has exactly one row for each compartment and for each pair that's found to
-  adjoin, and no others. Finding which adjoin is only tested.
-- A ship that weighs as much as her remaining hull can displace is never found afloat.
-- A design passes just when every case is afloat, has a curve to both sides and meets each criterion.
-  Measuring a case against a criterion is only tested.
-- At the highest KG that's found, the design passes, and a millimeter higher it fails. That no
-  still higher KG passes is only tested.
+The proofs cover every design that gets a report. They take the clipping as given: that it finds the
+right volume and center of buoyancy under a waterline is only tested.
 
-Checked on every run: at the drafts that are printed, buoyancy equals weight and acts through the
-center of gravity, to a millionth of the weight and of the hull's size. If rounding prevents that,
-the command says so and prints no report.
+**Openings**
+- Proved: a curve's points run in order from rest, at most about a degree apart. At each, she's
+  floating with every unsealed opening above the water, and after the first her lever is righting.
+  If a lolling ship's curve begins on her other side, each step of the way there is dry too.
+- Proved: a curve that has any points ends at 90 degrees, or within a billionth of a degree of where
+  an opening is under, the lever has vanished or no trim is found.
+- Proved: the range, the areas, the greatest lever and its angle take in nothing past the last point.
+- Only tested: what happens between two points. A step is halved while the slopes at its ends show
+  that an opening may dip or the lever may turn. That could miss a dip if the opening's height
+  changes its bend twice within a degree, or if it's within the solver's rounding, about 0.001 mm.
 
-Only tested: the clipping and its integrals, that a ship reported as lost has no balance to settle
-into, reading a design, and the report's wording. The tests compare with formulas for boxes, a
-cylinder and a Wigley hull, with a slow model of a damaged hull, and with mirror images.
+**Lost cases**
+- Proved: a ship that weighs as much as her remaining hull can displace is never found afloat, and
+  one is said to sink only if her reserve of buoyancy is a millionth or less.
+- Proved: one is said to capsize only if her lever gave way at each step from upright to past 89
+  degrees, and to go down by one end only if no trim was found upright or on such a fall.
+- Proved: a lost case's line in the damage table has no figures.
+- Only tested: that no balance lies between two of those steps, and that the search for a trim finds
+  one if there is one.
+
+**The damage table**
+- Proved: it has exactly one case for each compartment and for each pair that's found to adjoin, and
+  no others, and each case is made into one line under its own name.
+- Only tested: finding which adjoin, taking a case's compartments out of the hull, and laying the
+  lines out.
+
+**The verdict and the highest KG**
+- Proved: a design passes just when every case is afloat, has a curve to both sides and meets each
+  criterion on both. Which figure each criterion reads from a case is only tested.
+- Proved: at each highest KG that's found, intact and with damage, she passes, and a millimeter
+  higher she fails. She fails at every trial height above it, and the answer is "none" only if she
+  fails at them all. The trials are 20 even steps from the keel to a height at which she's lost,
+  and her present KG, rounded down to a millimeter, if it's below that height.
+- Only tested: that no KG between or above the trials passes.
+
+**The design**
+- Proved: one that's accepted has some weight and some volume. Each of its compartments is in the
+  hull, and no two overlap or share a name. No compartment or opening is dropped, and an opening is
+  sealed just when the file says so. The report is given the results for that design, as loaded.
+- Checked as it's read: the range of each number.
+- Only tested: the other refusals, such as for an outline that crosses itself, that a good design is
+  accepted, and the report's figures and wording.
+
+**Balance** is checked on every run. At the drafts that are printed, buoyancy equals weight and acts
+through the center of gravity, to a millionth of the weight and of the hull's size. If rounding
+prevents that, the command says so and prints no report. It's proved that no ship is found afloat
+without that check. Turning her waterline into drafts is only tested.
+
+The tests compare with formulas for boxes, a V, a cylinder and a Wigley hull, with mirror images,
+and with a slow model of a damaged hull, both afloat and lost.
