@@ -1,4 +1,3 @@
-import arrays
 import ./shapes { at, box, is_close, launch }
 
 fn floated(body: Body, load: Load, heel: F64) -> Position {
@@ -45,8 +44,9 @@ test "stiffness is the slope of the lever, with trim left free" (heel: Heel, vol
 
 test "a freeboard has the slope that heeling gives it" (heel: Heel, volume: Volume) {
   load = Load { volume: F64(volume), center: at(16.0, 0.2, 2.0) }
-  [before, here, after] =
-    arrays.map([-0.001, 0.0, 0.001], step => floated(launch(), load, F64(heel) + step))
+  here = floated(launch(), load, F64(heel))
+  (before, after) =
+    (floated(launch(), load, F64(heel) - 0.001), floated(launch(), load, F64(heel) + 0.001))
   for place in [at(0.0, 3.0, 4.0), at(38.0, -1.0, 5.0)] {
     rise = after.freeboard(place).value - before.freeboard(place).value
     expect is_close(here.freeboard(place).slope, rise / 0.002.to_radians(), 1e-3)
