@@ -87,3 +87,12 @@ test "a limit is found far above the deck" {
   ship = design.read(barge_file(60.0, at(30.0, 0.0, 3.0), `"intact_criteria": {"min_gm": 1}`))
   expect highest_intact(ship) is :at(82_383, _, none)
 }
+
+test "a limit is found where she passes only between two trial heights" {
+  // Her list gives her the range from 3.01 m up, and is too great above 3.186 m.
+  more = `
+    "intact_criteria": {"min_range": 20, "max_heel": 10},
+    "openings": [{"name": "Vent", "x": 30, "y": -5, "z": 4}]
+    `
+  expect highest(barge(more, y: 0.2, z: each(3.08, 2.0))) is :at(3186, _, some(_))
+}
