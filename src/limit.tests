@@ -1,3 +1,4 @@
+import ./curve { Opening }
 import ./shapes { at, barge_file }
 import ./stability { Criterion }
 
@@ -95,4 +96,30 @@ test "a limit is found where she passes only between two trial heights" {
     "openings": [{"name": "Vent", "x": 30, "y": -5, "z": 4}]
     `
   expect highest(barge(more, y: 0.2, z: each(3.08, 2.0))) is :at(3186, _, some(_))
+}
+
+type Height = Int where 0 <= it <= 3500
+
+test "the limit is never below a height at which she passes" (height: Height, is_damaged: Bool) {
+  // The criteria ask for just what she has at this height. Lower, she lacks range to her high side.
+  // Higher, she either lists too far, or lacks range to her low side.
+  (sign, has_low_vent) = (each(1.0, -1.0), each(false, true))
+  hold = `"compartments": [{"name": "Hold", "x": [24, 36], "permeability": 1}]`
+  var ship = Design { ..barge(hold, sign * 0.05), intact_criteria: [], damage_criteria: [] }
+  survey = Survey.of(ship, load_at(ship, height))
+  :afloat(afloat) = (if is_damaged { survey.damage[0].outcome } else { survey.intact })
+    else panic("it should float")
+  (list, draft) = (afloat.rest.heel.abs(), afloat.rest.draft_at(30.0))
+  for side in if has_low_vent { [-1.0, 1.0][..] } else { [-1.0][..] } {
+    place = at(30.0, sign * side * 5.0, draft + 5.0 * (15.0 + side * list).to_radians().tan())
+    ship.openings.push(Opening { name: "Vent", place, is_sealed: false })
+  }
+
+  criteria: List<Criterion> = [
+    Criterion { measure: :min_range, limit: 15.0 - 1e-3 },
+    Criterion { measure: :max_heel, limit: if has_low_vent { 90.0 } else { list + 1e-3 } },
+  ]
+  if is_damaged { ship.damage_criteria = criteria } else { ship.intact_criteria = criteria }
+  expect Survey.of(ship, load_at(ship, height)).first_failure(ship) is none
+  expect highest(ship) is :at(limit, _, _) and limit >= height
 }
