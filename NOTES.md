@@ -39,7 +39,8 @@
   outside the hull. So is one with an unknown member, a coordinate beyond 10 km, a mass that's
   negative or over 1e12 t, or a water density outside 0.1 to 20.
 - The highest KG moves the whole weight straight up or down, and is in whole millimeters. The search
-  tries the present KG and 20 even steps from the keel to a height at which she's lost, and narrows
-  down above the highest that passes. It could miss a passing band that lies between two steps.
+  tries the present KG and 20 even steps from the keel to a height at which she's lost. From the top
+  down, it halves each gap unless a case has the same fault at both ends. So it could miss a passing
+  band that has the same fault above and below it.
 - If rounding prevents a balance at any heel or KG that's tried, the design gets no report.
 - If she fails with her KG at the keel but passes higher up, the report warns of it.

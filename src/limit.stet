@@ -1,6 +1,7 @@
 // Finds the highest center of gravity at which a design meets every criterion.
 import ./balance { Load }
 import ./body { Place }
+import ./compartment
 import ./design { Design }
 import ./heeling
 import ./stability { Fault }
@@ -69,7 +70,7 @@ spec fn fails_at(design: Design, height: Millimeters, why: Failure) -> Bool {
     and identical(failure, why)
 }
 
-// Lower isn't always better, so the search steps down from the top before it halves.
+// Lower isn't always better, so the search steps down from the top.
 const steps_down = 20
 
 // From the keel up to a height at which she's lost, in even steps, and her present height too.
@@ -132,12 +133,10 @@ pub fn highest(design: Design) -> Limit {
     }
 
     if height >= lowest_failing.height { continue }
-    if failure_at(design, height) is some(failure) {
-      lowest_failing = Failing { height, failure }
-    } else {
-      above = first_failing(design, height, lowest_failing)
+    lowest_failing = descend(design, lowest_failing, height, failure_at(design, height))
+    if lowest_failing.height > height {
       at_keel = failure_at(design, keel).map(failure => Failing { height: keel, failure })
-      return :at(above.height - 1, above.failure, at_keel)
+      return :at(lowest_failing.height - 1, lowest_failing.failure, at_keel)
     }
   }
 
@@ -192,31 +191,40 @@ fn height_of_loss(design: Design, keel: Millimeters) -> Millimeters {
   keel + rise
 }
 
-// Halves the gap between a height that passes and a greater one that fails.
-fn first_failing(design: Design, passing: Millimeters, failing: Failing) -> Failing {
-  proved require passing < failing.height
-  proved require passes_at(design, passing)
-  proved require fails_at(design, failing.height, failing.failure)
+// Goes down from a height that fails, as far as `floor`, and stops just above one that passes. It
+// halves each gap unless she fails alike at both ends, since she may pass between two faults.
+fn descend(design: Design, from: Failing, floor: Millimeters, at_floor: Failure?) -> Failing {
+  proved require floor < from.height and fails_at(design, from.height, from.failure)
+  proved require if at_floor is some(failure) {
+    fails_at(design, floor, failure)
+  } else {
+    passes_at(design, floor)
+  }
 
   claim if succeeds {
-    passing < result.height
-      and passes_at(design, result.height - 1)
+    floor <= result.height <= from.height
       and fails_at(design, result.height, result.failure)
+      and (result.height == floor or passes_at(design, result.height - 1))
   }
 
-  var low = passing, high = failing
-  while high.height - low > 1 {
-    // One end always passes and the other fails, whatever happens between them.
-    invariant passes_at(design, low) and fails_at(design, high.height, high.failure)
-    invariant passing <= low < high.height
-
-    height = low + (high.height - low) / 2
-    if failure_at(design, height) is some(failure) {
-      high = Failing { height, failure }
-    } else {
-      low = height
-    }
+  gap = from.height - floor
+  if at_floor is some(failure) and (gap == 1 or fails_alike(design, failure, floor, from.height)) {
+    return Failing { height: floor, failure }
   }
 
-  high
+  if gap == 1 { return from }
+  middle = floor + gap / 2
+  reached = descend(design, from, middle, failure_at(design, middle))
+  if reached.height > middle { reached } else { descend(design, reached, floor, at_floor) }
+}
+
+// Whether the case that fails at one height has a fault in common at the other.
+fn fails_alike(design: Design, failure: Failure, one: Millimeters, other: Millimeters) -> Bool {
+  flooded = failure.flooded.map(case => case.flooded(design.compartments)) else []
+  hull = compartment.flood(design.hull, flooded)
+  stability.share_a_fault(
+    stability.assess(hull, load_at(design, one), design.openings),
+    stability.assess(hull, load_at(design, other), design.openings),
+    if flooded.is_empty() { design.intact_criteria } else { design.damage_criteria },
+  )
 }

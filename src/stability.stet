@@ -2,7 +2,7 @@
 import ./balance { Load, Position }
 import ./body { Body }
 import ./curve { Curve, Opening }
-import ./heeling { Loss }
+import ./heeling { Loss, Side }
 
 pub data Afloat { upright: Position, rest: Position, starboard: Curve, port_side: Curve }
 
@@ -72,6 +72,10 @@ pub table Measure   | title: Str                | unit: Unit     | is_maximum: B
 
 pub data Criterion { measure: Measure, limit: F64 }
 
+fn Criterion.allows(self, value: F64) -> Bool {
+  if @measure.is_maximum { value <= @limit } else { value >= @limit }
+}
+
 // The general criteria of the IMO's 2008 Intact Stability Code.
 pub const usual_intact: List<Criterion> = [
   Criterion { measure: :min_gm, limit: 0.15 },
@@ -122,8 +126,7 @@ pub fn Afloat.meets(self, criterion: Criterion) -> Bool {
     }
   }
 
-  value = @measure(criterion.measure)
-  if criterion.measure.is_maximum { value <= criterion.limit } else { value >= criterion.limit }
+  criterion.allows(@measure(criterion.measure))
 }
 
 // The first reason that a case fails.
@@ -144,4 +147,23 @@ pub fn Outcome.fault(self, criteria: [Criterion]) -> Fault? {
     :afloat(ship) if ship.port_side.positions.is_empty() => :no_credit(ship.port_side.end)
     :afloat(ship) => :misses(try criteria.first_where(criterion => not ship.meets(criterion)))
   }
+}
+
+// Whether both are lost, or on the same side both have no credit or miss the same criterion.
+pub fn share_a_fault(one: Outcome, other: Outcome, criteria: [Criterion]) -> Bool {
+  (:afloat(first), :afloat(second)) = (one, other) else return one is :lost(_) and other is :lost(_)
+  Side.all.any(side => {
+    (first.curve_to(side).positions.is_empty() and second.curve_to(side).positions.is_empty())
+      or criteria.any(criterion => first.misses(side, criterion) and second.misses(side, criterion))
+  })
+}
+
+fn Afloat.curve_to(self, side: Side) -> read Curve {
+  if side == :starboard { @starboard } else { @port_side }
+}
+
+// Whether she has a curve to this side, and it falls short.
+fn Afloat.misses(self, side: Side, criterion: Criterion) -> Bool {
+  levers = @curve_to(side)
+  not levers.positions.is_empty() and not criterion.allows(@measure_on(levers, criterion.measure))
 }
