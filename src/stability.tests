@@ -106,3 +106,7 @@ test "the heel at rest is the greater of two lolls, and the trim is that at rest
   expect ship.measure(:max_heel) == -flopped.heel
   expect ship.measure(:max_trim) == -flopped.trim() and flopped.trim() < -0.01
 }
+
+test "a vent that's exactly at the waterline is under" {
+  expect barge(at(30.0, 0.0, 3.3), [at(3.0, 0.0, 3.0)]).fault([]) == :no_credit(:floods("vent"))
+}
