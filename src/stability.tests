@@ -110,3 +110,23 @@ test "the heel at rest is the greater of two lolls, and the trim is that at rest
 test "a vent that's exactly at the waterline is under" {
   expect barge(at(30.0, 0.0, 3.3), [at(3.0, 0.0, 3.0)]).fault([]) == :no_credit(:floods("vent"))
 }
+
+type Percent = Int where 0 <= it <= 100
+
+test "rounding never decides whether a vent is under at rest" (
+  weight: Percent,
+  height: Percent,
+  x: Percent,
+  y: Percent,
+) {
+  // A box floats at this draft and slope if its weight is straight above the buoyancy.
+  (draft, slope, z) = (1.0 + F64(weight) / 25.0, each(0.0, 0.02, -0.01), F64(height) / 25.0)
+  buoyancy = at(30.0 + 300.0 * slope / draft, 0.0, draft / 2.0 + 150.0 * slope * slope / draft)
+  load = Load { volume: 600.0 * draft, center: at(buoyancy.x - slope * (z - buoyancy.z), 0.0, z) }
+  for (above, passes) in [(0.0, false), (1e-5, true)] {
+    place = at(0.6 * F64(x), F64(y - 50) / 10.0, draft + slope * 0.6 * F64(x - 50) + above)
+    outcome =
+      assess(box(60.0, 10.0, 6.0), load, [Opening { name: "vent", place, is_sealed: false }])
+    expect (outcome.fault([]) is none) == passes
+  }
+}
