@@ -23,7 +23,7 @@
   counts as none.
 - A ship that balances isn't lost, even if her lever is righting for only part of a degree.
 - Whatever the criteria, a case fails if it's lost or has an unsealed opening under water at rest.
-  An opening that's exactly at the surface is under.
+  An opening that's exactly at the surface is under, and at rest so is one within 0.001 mm of it.
 - An opening that dips and comes out again ends the credit, even if it's under for only part of
   a degree.
 - Stability that returns after the lever has vanished gets no credit.

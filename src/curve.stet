@@ -12,6 +12,11 @@ fn Opening.lets_water_in(self, position: Position) -> Bool {
   not @is_sealed and not (height > position.water.level_at(@place.x))
 }
 
+// A waterline is known only to about a micrometer, so an opening that's nearer may be at it.
+fn Opening.is_awash(self, position: Position) -> Bool {
+  @lets_water_in(position) or (not @is_sealed and position.freeboard(@place).value <= 1e-6)
+}
+
 // Whether it could go under and come out again, between two positions in which it's dry.
 fn Opening.may_dip(self, near: Position, far: Position) -> Bool {
   (first, second) = (near.freeboard(@place), far.freeboard(@place))
@@ -35,6 +40,13 @@ pub spec fn is_watertight(openings: [Opening], position: Position) -> Bool {
     opening.is_sealed
       or position.water.axes.turn(opening.place.y, opening.place.z).v
         > position.water.level_at(opening.place.x)
+  }
+}
+
+// Every unsealed opening is above the surface by more than rounding could account for.
+spec fn is_safe_rest(openings: [Opening], position: Position) -> Bool {
+  is_watertight(openings, position) and every opening in openings {
+    opening.is_sealed or not (position.freeboard(opening.place).value <= 1e-6)
   }
 }
 
@@ -117,9 +129,9 @@ pub fn follow(
     is_dry_between(body, load, openings, rest, result.rest)
   }
 
-  // A ship that's stable upright is credited from her rest, unless an opening is under there.
+  // A ship that's stable upright is credited from her rest, unless an opening is awash there.
   claim if succeeds and upright.stiffness >= 0.0 {
-    identical(result.rest, rest) and (result.positions.size > 0) == is_watertight(openings, rest)
+    identical(result.rest, rest) and (result.positions.size > 0) == is_safe_rest(openings, rest)
   }
 
   var start = rest, way_there: List<Position> = [rest]
@@ -201,9 +213,9 @@ fn resist(body: Body, load: Load, openings: [Opening], rest: Position, side: Sid
   claim if succeeds { result.side == side and identical(result.rest, rest) }
   claim if succeeds { is_dry_in(body, load, openings, result.positions) }
   claim if succeeds { ends_as_it_says(result, body, load, openings) }
-  claim if succeeds { (result.positions.size > 0) == is_watertight(openings, rest) }
+  claim if succeeds { (result.positions.size > 0) == is_safe_rest(openings, rest) }
 
-  if first_under(openings, rest) is some(opening) {
+  if openings.first_where(each => each.is_awash(rest)) is some(opening) {
     return Curve { side, rest, positions: [], end: :floods(opening.name) }
   }
 
