@@ -198,3 +198,13 @@ test "a lolling ship gets no credit if an opening dips as she flops over" {
   expect dipping.positions.is_empty() and dipping.end == :floods("vent")
   expect vee_curve(4.2, grazing_vent(side, 9.5, -1e-6), :port).range() > 10.0
 }
+
+test "credit ends where she lurches fore and aft" {
+  // Just past 25 degrees of heel, her trim runs away from about 25 degrees to 82. The vent is dry
+  // before and after, and 0.8 m under on the way.
+  side = each(Side.all)
+  opening = Opening { name: "vent", place: at(1.5, side.sign * 10.0, 5.6), is_sealed: false }
+  load = Load { volume: 160.0, center: at(4.9, 0.0, 3.0) }
+  curve = curve_of(box(10.0, 20.0, 8.0), load, [opening], side)
+  expect 25.0 < curve.last_angle() < 26.0
+}
