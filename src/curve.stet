@@ -63,6 +63,7 @@ pub type Curve {
 }
   claim if @positions.size > 0 { identical(@positions[0], @rest) }
   claim heeling.is_unbroken(@side, @positions)
+  claim heeling.is_steady(@positions)
   claim every i in 1..@positions.size { @side.righting_lever(@positions[i]) > 0.0 }
 
 // She floats in each of these positions, with her unsealed openings dry.

@@ -40,6 +40,11 @@ pub spec fn is_unbroken(side: Side, way: [Position]) -> Bool {
   }
 }
 
+// Her trim changes by at most a degree at each step, so no swing fore and aft is left out.
+pub spec fn is_steady(way: [Position]) -> Bool {
+  every i in 1..way.size { (way[i].trim() - way[i - 1].trim()).abs() <= 1.0 }
+}
+
 // Positions that she passes through in turn.
 pub spec data Way { positions: List<Position> }
 
