@@ -31,6 +31,8 @@
   nothing favors a side, her drafts are given for starboard.
 - A ship that's unstable fore and aft, with nothing to favor either end, counts as going down by one
   end. Upright she's lost, and at a heel her curve ends there.
+- A curve ends where she lurches, which is where her trim jumps by over a degree. If she would lurch
+  as she flops from one loll to the other, she gets no credit on that side.
 - GM is taken at the slightest heel to the worse side, which matters only if the waterline is exactly
   at a flat deck or floor.
 - Compartments adjoin if they share some area of bulkhead or deck inside the hull. Walls drawn up to

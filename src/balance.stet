@@ -1,6 +1,6 @@
 // Floats a body that's held at one angle of heel, and is free to sink and to trim.
 import ./body { Axes, Body, Immersion, Place, Waterline }
-import ./roots { Sample, Search }
+import ./roots { Found, Sample, Search }
 
 // The ship's weight, as the cubic meters of water that weigh the same, and its center of gravity.
 pub data Load { volume: F64, center: Place }
@@ -86,26 +86,7 @@ pub fn float_at(body: Body, load: Load, heel: F64, near: Position?) -> Position?
     slope: near?.water.slope else 0.0,
   }
 
-  var pivot = 0.0
-  search = Search {
-    start: water.slope.atan(),
-    reach: steepest.to_radians(),
-    longest_step: 1.0.to_radians(),
-    tolerance: target_error * body.bounds.x.size(),
-  }
-
-  _ = try roots.rising_zero(search, trim => {
-    // Turning about the waterplane's center nearly keeps the volume, which saves work.
-    slope = trim.tan()
-    water = Waterline { axes, level: water.level - (slope - water.slope) * pivot, slope }
-    afloat = sink(body, load, edit water)
-    inertia = Inertia.of(afloat)
-    pivot = inertia.center_x
-    Sample {
-      value: trimming_lever(load, afloat, slope),
-      slope: trimming_stiffness(load, afloat, inertia, slope) * (1.0 + slope * slope),
-    }
-  })
+  if not find_trim(body, load, edit water) { return none }
 
   // Only the level and the slope are the search's to choose.
   water = Waterline { ..water, axes }
@@ -119,6 +100,51 @@ pub fn float_at(body: Body, load: Load, heel: F64, near: Position?) -> Position?
     stiffness: heeling_stiffness(load, immersion, turning.slope_per_radian),
     pivot: turning,
   }
+}
+
+// Moves the waterline to a stable trim. Returns false if she goes down by one end.
+fn find_trim(body: Body, load: Load, edit water: Waterline) -> Bool {
+  found = pitch(body, load, edit water)
+  if found is not :poised { return found is :rising(_) }
+
+  // Where a balance has only just been lost, the lever touches zero, and she goes on past it.
+  (bow, stern) = (Nudge.of(body, load, water, 0.1), Nudge.of(body, load, water, -0.1))
+  if bow.lever * stern.lever <= 0.0 { return false }
+  water = if bow.lever < 0.0 { bow.water } else { stern.water }
+  pitch(body, load, edit water) is :rising(_)
+}
+
+// A waterline that's trimmed a little further, and the trimming lever there.
+data Nudge { water: Waterline, lever: F64 }
+
+fn Nudge.of(body: Body, load: Load, from: Waterline, degrees: F64) -> Nudge {
+  var water = Waterline { ..from, slope: (from.slope.atan() + degrees.to_radians()).tan() }
+  afloat = sink(body, load, edit water)
+  Nudge { water, lever: trimming_lever(load, afloat, water.slope) }
+}
+
+// Lets the trimming lever turn the waterline, until there's no lever left.
+fn pitch(body: Body, load: Load, edit water: Waterline) -> Found {
+  var pivot = 0.0
+  search = Search {
+    start: water.slope.atan(),
+    reach: steepest.to_radians(),
+    longest_step: 1.0.to_radians(),
+    tolerance: target_error * body.bounds.x.size(),
+  }
+
+  roots.rising_zero(search, trim => {
+    // Turning about the waterplane's center nearly keeps the volume, which saves work.
+    slope = trim.tan()
+    water = Waterline { ..water, level: water.level - (slope - water.slope) * pivot, slope }
+    afloat = sink(body, load, edit water)
+    inertia = Inertia.of(afloat)
+    pivot = inertia.center_x
+    Sample {
+      value: trimming_lever(load, afloat, slope),
+      slope: trimming_stiffness(load, afloat, inertia, slope) * (1.0 + slope * slope),
+    }
+  })
 }
 
 // Raises or lowers the waterline until it displaces the load.

@@ -51,7 +51,7 @@ spec fn is_safe_rest(openings: [Opening], position: Position) -> Bool {
 }
 
 // Why no more stability is credited.
-pub type End = floods(opening: Text) | vanishes | upends | on_her_side
+pub type End = floods(opening: Text) | vanishes | pitches | upends | on_her_side
 
 // The positions run from rest toward one side, at most a degree apart. There are none if she can't
 // even rest there safely. Only this module makes a curve, so there's no other to take credit from.
@@ -93,13 +93,13 @@ pub spec fn ends_as_it_says(curve: Curve, body: Body, load: Load, openings: [Ope
   opaque
   last = curve.positions.last() else return true
   match curve.end {
-    :floods(_) | :vanishes => any next: Position {
+    :floods(_) | :vanishes | :pitches => any next: Position {
       heeling.is_just_beyond(curve.side, last, next.heel)
         and balance.is_floating(body, load, next)
-        and if curve.end is :vanishes {
-          not (curve.side.righting_lever(next) > 0.0)
-        } else {
-          not is_watertight(openings, next)
+        and match curve.end {
+          :vanishes => not (curve.side.righting_lever(next) > 0.0)
+          :pitches => not heeling.keeps_trim(last, next)
+          else => not is_watertight(openings, next)
         }
     }
     :upends => heeling.upends_beyond(body, load, curve.side, last)
@@ -137,6 +137,7 @@ pub fn follow(
 
   var start = rest, way_there: List<Position> = [rest]
   if flop(body, load, openings, upright, rest, side) is some(fall) {
+    if fall.stop is :lurched(_) { return Curve { side, rest, positions: [], end: :pitches } }
     :at(loll) = fall.stop else return Curve { side, rest, positions: [], end: :vanishes }
     start = loll
     way_there = fall.passed
@@ -185,6 +186,7 @@ fn flop(
     next => side.righting_lever(next) > negligible,
     (near, far) => any_may_dip(openings, near, far),
   )
+  if climb.stop is :lurched(next) and next.heel.abs() < rest.heel.abs() { return climb }
   :at(crest) = climb.stop else return none
   if crest.heel.abs() >= rest.heel.abs() { return none }
 
@@ -232,6 +234,7 @@ fn resist(body: Body, load: Load, openings: [Opening], rest: Position, side: Sid
   end: End = match stop {
     :at(next) if first_under(openings, next) is some(opening) => :floods(opening.name)
     :at(_) => :vanishes
+    :lurched(_) => :pitches
     :upended => :upends
     :on_her_side => :on_her_side
   }

@@ -1,4 +1,4 @@
-import ./shapes { at, box, is_close, section }
+import ./shapes { at, block, box, is_close, section }
 
 fn curve_of(hull: Body, load: Load, openings: [Opening], side: Side) -> Curve {
   :afloat(upright, rest) = heeling.settle(hull, load) else panic("it should float")
@@ -200,11 +200,26 @@ test "a lolling ship gets no credit if an opening dips as she flops over" {
 }
 
 test "credit ends where she lurches fore and aft" {
-  // Just past 25 degrees of heel, her trim runs away from about 25 degrees to 82. The vent is dry
+  // Between 25 and 26 degrees of heel, her trim runs away from 23 degrees to 82. The vent is dry
   // before and after, and 0.8 m under on the way.
   side = each(Side.all)
   opening = Opening { name: "vent", place: at(1.5, side.sign * 10.0, 5.6), is_sealed: false }
-  load = Load { volume: 160.0, center: at(4.9, 0.0, 3.0) }
-  curve = curve_of(box(10.0, 20.0, 8.0), load, [opening], side)
-  expect 25.0 < curve.last_angle() < 26.0
+  (hull, load) = (box(10.0, 20.0, 8.0), Load { volume: 160.0, center: at(4.9, 0.0, 3.0) })
+  (open, closed) = (curve_of(hull, load, [opening], side), curve_of(hull, load, [], side))
+  expect open.end == :floods("vent") and closed.end == :pitches
+  expect 25.0 < open.last_angle() < closed.last_angle() < 26.0
+}
+
+test "a lolling ship that lurches on her way still floats, but has no credit for flopping over" {
+  // A short catamaran with a tall deckhouse, and one hull flooded.
+  (low, tall) = (
+    [(0.0, 4.0), (1.0, 4.0), (1.0, 0.0), (2.0, 0.0), (2.0, 8.0)],
+    [(0.0, 4.0), (1.0, 4.0), (1.0, 0.0), (2.0, 0.0), (2.0, 12.0)],
+  )
+  stations = [(0.0, low), (2.5, low), (2.5, tall), (7.5, tall), (7.5, low), (10.0, low)]
+  var hull = Body.of(stations.map(((x, half)) => section(x, half)))
+  hull.subtract(block((0.0, 10.0), (0.0, 2.0), (0.0, 2.0)), 1.0)
+  hull.subtract(block((0.0, 10.0), (0.0, 2.0), (2.0, 4.0)), each(0.0, 0.95))
+  curve = curve_of(hull, Load { volume: 160.0, center: at(4.8, 0.0, 6.0) }, [], :port)
+  expect curve.positions.is_empty() and curve.end == :pitches
 }

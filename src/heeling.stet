@@ -17,9 +17,10 @@ pub fn Side.angle(self, position: Position) -> F64 { @sign * position.heel }
 pub fn Side.righting_lever(self, position: Position) -> F64 { @sign * position.lever }
 
 pub type Stop =
-  | at(Position)  // the first position in which the roll's condition no longer holds
-  | upended       // she lost her balance fore and aft
-  | on_her_side   // she reached 90 degrees
+  | at(Position)       // the first position in which the roll's condition no longer holds
+  | lurched(Position)  // she lost her balance fore and aft, and found this one at another trim
+  | upended            // she lost it, and found no other
+  | on_her_side        // she reached 90 degrees
 
 // The positions that a roll passed through, beginning with its start, and why it went no further.
 pub data Roll { passed: List<Position>, stop: Stop }
@@ -102,8 +103,11 @@ fn lever_may_turn(body: Body, near: Position, far: Position) -> Bool {
   )
 }
 
+pub fn keeps_trim(near: Position, far: Position) -> Bool { (far.trim() - near.trim()).abs() <= 1.0 }
+
 // Rolls toward a side, through each whole degree, for as long as `holds` is true. It halves a step
-// if that's false at the step's end, or if on the way it `may_lapse` or the lever may turn.
+// if that's false at the step's end, if on the way it `may_lapse` or the lever may turn, or if her
+// trim changes by over a degree.
 pub fn roll(
   body: Body,
   load: Load,
@@ -118,6 +122,7 @@ pub fn roll(
     result.passed.size > 0
       and identical(result.passed[0], from)
       and is_unbroken(side, result.passed)
+      and is_steady(result.passed)
   }
 
   claim if succeeds {
@@ -134,6 +139,9 @@ pub fn roll(
       :at(next) => not holds(next)
         and balance.is_floating(body, load, next)
         and is_just_beyond(side, end, next.heel)
+      :lurched(next) => not keeps_trim(end, next)
+        and balance.is_floating(body, load, next)
+        and is_just_beyond(side, end, next.heel)
       :upended => upends_beyond(body, load, side, end)
       :on_her_side => side.angle(end) == 90.0
     }
@@ -144,7 +152,7 @@ pub fn roll(
     invariant passed.size > 0
       and identical(passed[0], from)
       and identical(passed[passed.size - 1], last)
-    invariant is_unbroken(side, passed)
+    invariant is_unbroken(side, passed) and is_steady(passed)
     invariant -90.0 <= side.angle(last) <= 90.0
     invariant every position in passed { balance.is_floating(body, load, position) }
     invariant every i in 1..passed.size { holds(passed[i]) }
@@ -160,7 +168,7 @@ pub fn roll(
       invariant passed.size > 0
         and identical(passed[0], from)
         and identical(passed[passed.size - 1], last)
-      invariant is_unbroken(side, passed)
+      invariant is_unbroken(side, passed) and is_steady(passed)
       invariant start <= side.angle(last) <= 90.0
       invariant every position in passed { balance.is_floating(body, load, position) }
       invariant every i in 1..passed.size { holds(passed[i]) }
@@ -177,6 +185,7 @@ pub fn roll(
       prove every each in ahead { trial.angle < each.angle }
       is_short = trial.angle - side.angle(last) <= precision
       if trial.position is some(next)
+          and keeps_trim(last, next)
           and holds(next)
           and (is_short or not (may_lapse(last, next) or lever_may_turn(body, last, next))) {
         prove side.angle(next) == trial.angle
@@ -189,7 +198,7 @@ pub fn roll(
         proof middle_is_between(side.angle(last), trial.angle)
         ahead.push(trial)
         ahead.push(Trial.at(body, load, side, (side.angle(last) + trial.angle) / 2.0, last))
-      } else if trial.position is some(next) {
+      } else if trial.position is some(next) and keeps_trim(last, next) {
         prove side.angle(next) == trial.angle
         proof short_step_is_just_beyond(side, last, next.heel, trial.angle)
         return Roll { passed, stop: :at(next) }
@@ -198,7 +207,10 @@ pub fn roll(
         again = Trial.at(body, load, side, trial.angle, last)
         proof sign_undoes_itself(side, trial.angle)
         proof short_step_is_just_beyond(side, last, side.sign * trial.angle, trial.angle)
-        if again.position is none { return Roll { passed, stop: :upended } }
+        found = again.position else return Roll { passed, stop: :upended }
+        prove side.angle(found) == trial.angle
+        proof short_step_is_just_beyond(side, last, found.heel, trial.angle)
+        if not keeps_trim(last, found) { return Roll { passed, stop: :lurched(found) } }
         ahead.push(again)
       }
     }
@@ -290,7 +302,7 @@ spec fn upends_upright(body: Body, load: Load) -> Bool {
     }
 }
 
-// A sudden change of trim can leave a roll out of balance, and then she rolls again.
+// A lurch can leave her out of balance, and then she rolls again.
 const max_rolls = 20
 
 // Lets the ship go from upright. If she could loll to either side, she goes to starboard.
@@ -331,14 +343,14 @@ pub fn settle(body: Body, load: Load) -> Rest {
     spec way = Way { positions: way.positions + fall.passed[1..] }
     spec end = fall.passed[fall.passed.size - 1]
     prove if fall.stop is :upended { falls_until_upended(body, load, end) }
-    if fall.stop is :at(next) {
+    if fall.stop is :at(next) | :lurched(next) {
       proof fall_stops(body, load, side, way.positions, next)
       spec way = Way { positions: way.positions + [next] }
     }
 
     match fall.stop {
-      :at(next) if next.heel.abs() <= balance.steepest => position = next
-      :at(_) | :on_her_side => return :lost(:capsizes)
+      :at(next) | :lurched(next) if next.heel.abs() <= balance.steepest => position = next
+      :at(_) | :lurched(_) | :on_her_side => return :lost(:capsizes)
       :upended => return :lost(:upends)
     }
   }

@@ -99,6 +99,7 @@ fn ending(end: End) -> Text {
   match end {
     :floods(opening) => "\"{opening}\" goes under"
     :vanishes => "the lever vanishes"
+    :pitches => "she is unstable fore and aft"
     :upends => "she goes down by one end"
     :on_her_side => "she is on her side"
   }

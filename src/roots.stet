@@ -9,19 +9,23 @@ pub data Search { start: F64, reach: F64, longest_step: F64, tolerance: F64 }
 // Enough to cross any search's range, and then halve an interval down to a float's precision.
 const max_steps = 2000
 
+pub type Found =
+  | rising(F64)  // a stable balance
+  | poised       // the last place that was tried is a zero, but the function is falling there
+  | out_of_reach
+
 // Moves against the sign of `f`, as a body yields to a force, to the first place where f rises
-// through zero. Returns none if it runs out of reach first, or is poised on a falling zero, where
-// only rounding could choose a direction. Rounding may also keep f from coming within the
-// tolerance, so the caller has to check the answer.
+// through zero. It stops on a falling zero, where only rounding could choose a direction. Rounding
+// may also keep f from coming within the tolerance, so the caller has to check the answer.
 //
 // This is Newton's method, which falls back on halving once the zero is surrounded.
-pub fn rising_zero(search: Search, f: fn(F64) -> Sample) -> F64? {
+pub fn rising_zero(search: Search, f: fn(F64) -> Sample) -> Found {
   var x = search.start, previous_error = F64.infinity()
   var below = -F64.infinity(), above = F64.infinity()
   for _ in 0..max_steps {
     Sample { value, slope } = f(x)
     if value.abs() <= search.tolerance and slope > 0.0 { break }
-    if value.abs() <= search.tolerance and slope < 0.0 { return none }
+    if value.abs() <= search.tolerance and slope < 0.0 { return :poised }
     if value > 0.0 { above = x } else { below = x }
 
     step = if slope > 0.0 {
@@ -36,7 +40,7 @@ pub fn rising_zero(search: Search, f: fn(F64) -> Sample) -> F64? {
       if not is_converging { next = (below + above) / 2.0 }
       if next == below or next == above { break }
     } else if next == x {
-      if x.abs() == search.reach { return none }
+      if x.abs() == search.reach { return :out_of_reach }
       break
     }
 
@@ -44,7 +48,7 @@ pub fn rising_zero(search: Search, f: fn(F64) -> Sample) -> F64? {
     previous_error = value.abs()
   }
 
-  x
+  :rising(x)
 }
 
 // Whether a function may dip to zero between two samples. It follows each one's tangent toward the
@@ -56,15 +60,17 @@ pub fn may_dip_to_zero(near: Sample, far: Sample, reach: F64) -> Bool {
   near.value + near.slope * reach <= 0.0 or far.value - far.slope * reach <= 0.0
 }
 
-fn zero_of_sine(start: F64, reach: F64) -> F64? {
+fn zero_of_sine(start: F64, reach: F64) -> Found {
   search = Search { start, reach, longest_step: 0.1, tolerance: 1e-12 }
-  rising_zero(search, x => Sample { value: x.sin(), slope: x.cos() }).map(x => x.round_to(6))
+  found = rising_zero(search, x => Sample { value: x.sin(), slope: x.cos() })
+  if found is :rising(x) { :rising(x.round_to(6)) } else { found }
 }
 
 test "the search goes downhill to a rising zero, or runs out of reach" {
-  expect zero_of_sine(3.0, 10.0) == 0.0
-  expect zero_of_sine(3.3, 10.0) == 6.283185
-  expect zero_of_sine(3.3, 6.0) is none
+  expect zero_of_sine(3.0, 10.0) == :rising(0.0)
+  expect zero_of_sine(3.3, 10.0) == :rising(6.283185)
+  expect zero_of_sine(3.3, 6.0) == :out_of_reach
+  expect zero_of_sine(180.0.to_radians(), 10.0) == :poised
 }
 
 test "a zero is found past a stretch with no slope" {
@@ -73,7 +79,7 @@ test "a zero is found past a stretch with no slope" {
     Sample { value: x.clamp(1.0, 2.0) - 1.25, slope: if 1.0 < x < 2.0 { 1.0 } else { 0.0 } }
   })
 
-  expect ramp == 1.25
+  expect ramp == :rising(1.25)
 }
 
 test "the tangent from either end can show a dip, in either direction" {
