@@ -1,5 +1,5 @@
 import ./body { Axes, Place, Waterline }
-import ./shapes { at, box, is_close, launch }
+import ./shapes { at, block, box, is_close, launch }
 
 // At a draft of 3 m, this box has its metacenter 77/18 m above the keel.
 fn barge(center: Place, volume: F64 = 1800.0) -> Rest {
@@ -93,4 +93,25 @@ test "any load either settles or is lost" (weight: Percent, x: Percent, y: Perce
     :afloat(_, rest) => expect is_close(rest.lever, 0.0) and rest.stiffness > 0.0
     :lost(loss) => expect (loss == :sinks) == (weight == 100)
   }
+}
+
+test "a pontoon that could pitch either way isn't lost" {
+  // Fore and aft, BM is 16/15 m and GM is -1/30 m, so she balances at a slope of 0.25.
+  load = Load { volume: 1200.0, center: at(4.0, 0.0, 3.6) }
+  expect settle(box(8.0, 30.0, 10.0), load) is :afloat(_, rest)
+    and is_close(rest.draft_at(0.0), 4.0)
+    and is_close(rest.draft_at(8.0), 6.0)
+}
+
+test "a ship that could roll either way isn't lost if she lolls to one side" {
+  // The flooded space is above the water when she's upright, and on her high side as she lolls.
+  sign = each(1.0, -1.0)
+  var hull = box(60.0, 10.0, 6.0)
+  hull.subtract(
+    block((0.0, 60.0), if sign > 0.0 { (-5.0, 0.0) } else { (0.0, 5.0) }, (3.1, 6.0)),
+    1.0,
+  )
+  load = Load { volume: 1800.0, center: at(30.0, 0.0, 78.0 / 18.0) }
+  expect settle(hull, load) is :afloat(_, rest)
+    and is_close(rest.heel, sign * 0.2.atan().to_degrees())
 }
