@@ -115,3 +115,31 @@ test "a ship that could roll either way isn't lost if she lolls to one side" {
   expect settle(hull, load) is :afloat(_, rest)
     and is_close(rest.heel, sign * 0.2.atan().to_degrees())
 }
+
+test "a tie never loses a ship that the slightest push would float" (
+  length: Percent,
+  weight: Percent,
+  z: Percent,
+) {
+  // She has a little less than no GM in one direction. What's flooded is dry when she's upright.
+  (long, draft) = (6.0 + F64(length) / 10.0, 1.5 + F64(weight) / 40.0)
+  height = draft / 2.0 + min(long, 10.0).powi(2) / 12.0 / draft + F64(z + 1) / 300.0
+  dry = (draft + 0.1, 6.0)
+  var hull = box(long, 10.0, 6.0)
+  hull.subtract(
+    each(
+      block((0.0, long), (0.0, 5.0), dry),
+      block((0.0, long), (-5.0, 0.0), dry),
+      block((0.0, long / 2.0), z: dry),
+      block((long / 2.0, long), z: dry),
+    ),
+    1.0,
+  )
+
+  load = Load { volume: long * 10.0 * draft, center: at(long / 2.0, 0.0, height) }
+  if settle(hull, load) is :lost(_) {
+    for (ahead, y) in [(1e-6, 0.0), (-1e-6, 0.0), (0.0, 1e-6), (0.0, -1e-6)] {
+      expect settle(hull, Load { ..load, center: at(long / 2.0 + ahead, y, height) }) is :lost(_)
+    }
+  }
+}
