@@ -28,9 +28,11 @@
   a degree.
 - Stability that returns after the lever has vanished gets no credit.
 - A lolling ship is judged from her loll on each side, and fails if either puts an opening under. If
-  nothing favors a side, her drafts are given for starboard.
-- A ship that's unstable fore and aft, with nothing to favor either end, counts as going down by one
-  end. Upright she's lost, and at a heel her curve ends there.
+  nothing favors a side, her drafts are given for starboard, or for port if she'd be lost to
+  starboard.
+- If she's unstable fore and aft, with nothing to favor either end, her drafts are given bow down, or
+  stern down if she'd go down by the bow. She gets no credit from that heel on, so if it comes at or
+  before her rest, she fails.
 - A curve ends where she lurches, which is where her trim jumps by over a degree. If she would lurch
   as she flops from one loll to the other, she gets no credit on that side.
 - GM is taken at the slightest heel to the worse side, which matters only if the waterline is exactly

@@ -27,6 +27,8 @@ pub data Position {
   // How fast the lever grows with heel, in meters per radian. Upright, this is GM.
   stiffness: F64,
   pivot: Pivot,
+  // On her way here she could as well have pitched toward the other end.
+  is_toss_up: Bool,
 }
 
 // As she heels further, the surface turns about the waterplane's center, which is at x and u, and
@@ -86,7 +88,8 @@ pub fn float_at(body: Body, load: Load, heel: F64, near: Position?) -> Position?
     slope: near?.water.slope else 0.0,
   }
 
-  if not find_trim(body, load, edit water) { return none }
+  trim = find_trim(body, load, edit water)
+  if trim == :upended { return none }
 
   // Only the level and the slope are the search's to choose.
   water = Waterline { ..water, axes }
@@ -99,19 +102,33 @@ pub fn float_at(body: Body, load: Load, heel: F64, near: Position?) -> Position?
     lever: immersion.displaced.u / load.volume,
     stiffness: heeling_stiffness(load, immersion, turning.slope_per_radian),
     pivot: turning,
+    is_toss_up: trim == :toss_up or (near?.is_toss_up else false),
   }
 }
 
-// Moves the waterline to a stable trim. Returns false if she goes down by one end.
-fn find_trim(body: Body, load: Load, edit water: Waterline) -> Bool {
-  found = pitch(body, load, edit water)
-  if found is not :poised { return found is :rising(_) }
+type Trim = found | toss_up | upended
+
+// Moves the waterline to a stable trim. If she could pitch either way, the bow is tried first.
+fn find_trim(body: Body, load: Load, edit water: Waterline) -> Trim {
+  match pitch(body, load, edit water) {
+    :rising(_) => return :found
+    :out_of_reach => return :upended
+    :poised => {}
+  }
 
   // Where a balance has only just been lost, the lever touches zero, and she goes on past it.
   (bow, stern) = (Nudge.of(body, load, water, 0.1), Nudge.of(body, load, water, -0.1))
-  if bow.lever * stern.lever <= 0.0 { return false }
-  water = if bow.lever < 0.0 { bow.water } else { stern.water }
-  pitch(body, load, edit water) is :rising(_)
+  if bow.lever * stern.lever > 0.0 {
+    water = if bow.lever < 0.0 { bow.water } else { stern.water }
+    return if pitch(body, load, edit water) is :rising(_) { :found } else { :upended }
+  }
+
+  for nudge in [bow, stern] {
+    water = nudge.water
+    if pitch(body, load, edit water) is :rising(_) { return :toss_up }
+  }
+
+  :upended
 }
 
 // A waterline that's trimmed a little further, and the trimming lever there.

@@ -43,9 +43,9 @@ pub spec fn is_watertight(openings: [Opening], position: Position) -> Bool {
   }
 }
 
-// Every unsealed opening is above the surface by more than rounding could account for.
+// Her trim is certain, and every unsealed opening is above the surface by more than rounding.
 spec fn is_safe_rest(openings: [Opening], position: Position) -> Bool {
-  is_watertight(openings, position) and every opening in openings {
+  not position.is_toss_up and is_watertight(openings, position) and every opening in openings {
     opening.is_sealed or not (position.freeboard(opening.place).value <= 1e-6)
   }
 }
@@ -98,7 +98,7 @@ pub spec fn ends_as_it_says(curve: Curve, body: Body, load: Load, openings: [Ope
         and balance.is_floating(body, load, next)
         and match curve.end {
           :vanishes => not (curve.side.righting_lever(next) > 0.0)
-          :pitches => not heeling.keeps_trim(last, next)
+          :pitches => next.is_toss_up or not heeling.keeps_trim(last, next)
           else => not is_watertight(openings, next)
         }
     }
@@ -130,7 +130,7 @@ pub fn follow(
     is_dry_between(body, load, openings, rest, result.rest)
   }
 
-  // A ship that's stable upright is credited from her rest, unless an opening is awash there.
+  // A ship that's stable upright is credited from her rest, if that's a safe one.
   claim if succeeds and upright.stiffness >= 0.0 {
     identical(result.rest, rest) and (result.positions.size > 0) == is_safe_rest(openings, rest)
   }
@@ -222,17 +222,25 @@ fn resist(body: Body, load: Load, openings: [Opening], rest: Position, side: Sid
     return Curve { side, rest, positions: [], end: :floods(opening.name) }
   }
 
+  // After a toss-up, her openings have been tried with only one of her ends down.
+  if rest.is_toss_up { return Curve { side, rest, positions: [], end: :pitches } }
+
   Roll { passed, stop } = heeling.roll(
     body,
     load,
     rest,
     side,
-    next => side.righting_lever(next) > 0.0 and first_under(openings, next) is none,
+    next => {
+      side.righting_lever(next) > 0.0
+        and not next.is_toss_up
+        and first_under(openings, next) is none
+    },
     (near, far) => any_may_dip(openings, near, far),
   )
 
   end: End = match stop {
     :at(next) if first_under(openings, next) is some(opening) => :floods(opening.name)
+    :at(next) if next.is_toss_up => :pitches
     :at(_) => :vanishes
     :lurched(_) => :pitches
     :upended => :upends

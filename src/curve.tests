@@ -161,7 +161,13 @@ test "credit ends where a short box loses her stability fore and aft" {
   curve = curve_of(box(7.0, 10.0, 6.0), load, [], each(Side.all))
   (sin, cos) = (curve.last_angle().to_radians().sin(), curve.last_angle().to_radians().cos())
   (bm, bg) = (49.0 / 60.0 / sin, 2.5 * sin + 0.3 * cos * cos / sin - 0.5 * cos)
-  expect curve.end == :upends and is_close(bm, bg)
+  expect curve.end == :pitches and is_close(bm, bg)
+}
+
+test "a pontoon that could rest with either end down gets no credit" {
+  load = Load { volume: 1200.0, center: at(4.0, 0.0, 3.6) }
+  curve = curve_of(box(8.0, 30.0, 10.0), load, [], each(Side.all))
+  expect curve.positions.is_empty() and curve.end == :pitches
 }
 
 // A V with a right angle at its keel, that floats at 3 m. Its metacenter is 4 m up, and its deck

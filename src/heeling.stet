@@ -249,11 +249,15 @@ fn float_upright(body: Body, load: Load) -> Position? {
 // A lever as short as this may be nothing but rounding, and favors neither side.
 pub fn negligible_lever(body: Body) -> F64 { 1e-9 * body.bounds.y.size() }
 
+spec fn can_carry(body: Body, load: Load) -> Bool {
+  capacity = body.volume()
+  load.volume < capacity and capacity - load.volume > 1e-6 * capacity
+}
+
 // She's lost only for the reason that's given.
 pub spec fn is_lost(body: Body, load: Load, loss: Loss) -> Bool {
   opaque
-  capacity = body.volume()
-  has_reserve = load.volume < capacity and capacity - load.volume > 1e-6 * capacity
+  has_reserve = can_carry(body, load)
   match loss {
     :sinks => not has_reserve
     :capsizes => has_reserve and any way: Way {
@@ -305,7 +309,7 @@ spec fn upends_upright(body: Body, load: Load) -> Bool {
 // A lurch can leave her out of balance, and then she rolls again.
 const max_rolls = 20
 
-// Lets the ship go from upright. If she could loll to either side, she goes to starboard.
+// Lets the ship go from upright. If she could roll to either side, starboard is tried first.
 pub fn settle(body: Body, load: Load) -> Rest {
   claim if succeeds and result is :afloat(_, rest) { is_balanced(body, load, rest) }
   claim if succeeds and result is :afloat(upright, rest) {
@@ -323,6 +327,24 @@ pub fn settle(body: Body, load: Load) -> Rest {
   if not has_reserve { return :lost(:sinks) }
 
   upright = float_upright(body, load) else return :lost(:upends)
+  outcome = let_go(body, load, upright, :starboard)
+  is_tie = upright.lever.abs() <= negligible_lever(body)
+  if is_tie and outcome is :lost(_) { let_go(body, load, upright, :port) } else { outcome }
+}
+
+// She rolls to the favored side if nothing pushes her.
+fn let_go(body: Body, load: Load, upright: Position, favored: Side) -> Rest {
+  proved require upright.heel == 0.0 and balance.is_floating(body, load, upright)
+  proved require can_carry(body, load)
+
+  claim if succeeds and result is :afloat(start, rest) {
+    identical(start, upright)
+      and is_balanced(body, load, rest)
+      and balance.is_floating(body, load, rest)
+  }
+
+  claim if succeeds and result is :lost(loss) { is_lost(body, load, loss) }
+
   var position = upright
   spec var way = Way { positions: [upright] }
   for rolls in 0..max_rolls {
@@ -334,7 +356,14 @@ pub fn settle(body: Body, load: Load) -> Rest {
     is_still = rolls > 0 or (not is_pushed and upright.stiffness > 0.0)
     if is_still and is_balanced(body, load, position) { return :afloat(upright, position) }
 
-    side: Side = if is_pushed and position.lever > 0.0 { :port } else { :starboard }
+    side: Side = if not is_pushed {
+      favored
+    } else if position.lever > 0.0 {
+      :port
+    } else {
+      :starboard
+    }
+
     fall =
       roll(body, load, position, side, next => side.righting_lever(next) < 0.0, (_, _) => false)
     prove yields(body, position, side)

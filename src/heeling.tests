@@ -73,10 +73,12 @@ test "a ship floats if she can only just balance, and capsizes if she just can't
 }
 
 test "a ship can go down by one end partway through a roll" {
-  // She's stable fore and aft until she has rolled over 40 degrees.
-  (hull, load) = (box(12.0, 10.0, 6.0), Load { volume: 360.0, center: at(6.0, 0.0, 4.9) })
-  expect balance.float_at(hull, load, 40.0, none) is some(position) and position.lever < 0.0
-  expect settle(hull, load) is :lost(:upends)
+  // She still has a trim at this heel. With her weight amidships, she has one all the way over.
+  (x, heel, loss) = each((6.3, 10.0, Loss.upends), (6.0, 40.0, Loss.capsizes))
+  (hull, load) = (box(12.0, 10.0, 6.0), Load { volume: 360.0, center: at(x, 0.0, 4.9) })
+  expect float_upright(hull, load) is not none
+  expect balance.float_at(hull, load, heel, none) is some(position) and position.lever < 0.0
+  expect settle(hull, load) == :lost(loss)
 }
 
 test "a slab that would float flat on its side has capsized" {
