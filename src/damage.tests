@@ -42,3 +42,8 @@ test "each row has the outcome of its own case" {
   expect both.case == :pair(0, 1) and both.outcome is :lost(:sinks)
   expect bow.case == :one(1) and bow.outcome is :lost(:upends)
 }
+
+test "holds with a thin cofferdam between them aren't a pair" {
+  rooms = [hold(10.0, 30.0), hold(30.0, 30.05), hold(30.05, 50.0)]
+  expect cases(box(60.0, 10.0, 6.0), rooms) == [:one(0), :pair(0, 1), :one(1), :pair(1, 2), :one(2)]
+}
