@@ -18,10 +18,7 @@ fn Cell.compartment(self) -> Compartment {
   }
 }
 
-test "cells are paired if they're one step apart, in whatever order they're listed" (
-  numbers: List<CellNumber>,
-) {
-  cells = Set.of(numbers).keys().map(n => Cell { x: n / 4, y: n / 2 % 2, z: n % 2 })
+fn cases_of_cells(cells: [Cell]) -> List<Case> {
   var expected = List<Case>()
   for i, a in cells {
     expected.push(:one(i))
@@ -31,7 +28,14 @@ test "cells are paired if they're one step apart, in whatever order they're list
     }
   }
 
-  expect cases(box(60.0, 10.0, 6.0), cells.map(cell => cell.compartment())) == expected
+  expected
+}
+
+test "cells are paired if they're one step apart, in whatever order they're listed" (
+  numbers: List<CellNumber>,
+) {
+  cells = Set.of(numbers).keys().map(n => Cell { x: n / 4, y: n / 2 % 2, z: n % 2 })
+  expect cases(box(60.0, 10.0, 6.0), cells.map(cell => cell.compartment())) == cases_of_cells(cells)
 }
 
 test "each row has the outcome of its own case" {
@@ -46,4 +50,20 @@ test "each row has the outcome of its own case" {
 test "holds with a thin cofferdam between them aren't a pair" {
   rooms = [hold(10.0, 30.0), hold(30.0, 30.05), hold(30.05, 50.0)]
   expect cases(box(60.0, 10.0, 6.0), rooms) == [:one(0), :pair(0, 1), :one(1), :pair(1, 2), :one(2)]
+}
+
+type Millimeters = Int where 1 <= it <= 80
+
+test "in a hull that's all compartments, only neighbors are paired, however thin" (
+  thickness: Millimeters,
+) {
+  // Three layers each way, of which the middle one is thin.
+  walls = [0.0, 2.0, 2.0 + F64(thickness) / 1000.0, 5.0]
+  cells = List.filled_by(27, n => Cell { x: n / 9, y: n / 3 % 3, z: n % 3 })
+  rooms = cells.map(cell => {
+    [x, y, z] = [cell.x, cell.y, cell.z].map(i => (walls[i], walls[i + 1])) else panic("three axes")
+    Compartment { name: "cell", block: block(x, y, z), permeability: 1.0 }
+  })
+
+  expect cases(box(5.0, 10.0, 5.0), rooms) == cases_of_cells(cells)
 }
