@@ -38,7 +38,8 @@
 - GM is taken at the slightest heel to the worse side, which matters only if the waterline is exactly
   at a flat deck or floor.
 - Compartments adjoin if they share some area of bulkhead or deck inside the hull. Walls drawn up to
-  5 cm apart count as one. Meeting along an edge isn't enough.
+  5 cm apart count as one, unless other compartments fill the gap. Meeting along an edge isn't
+  enough.
 - A design is refused if an outline crosses itself, or if compartments overlap, share a name or lie
   outside the hull. So is one with an unknown member, a coordinate beyond 10 km, a mass that's
   negative or over 1e12 t, or a water density outside 0.1 to 20.

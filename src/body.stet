@@ -47,6 +47,12 @@ fn Span.overlap(self, other: Span) -> Span {
   Span { low: max(@low, other.low), high: min(@high, other.high) }
 }
 
+// What the two have in common, or else what parts them.
+fn Span.between(self, other: Span) -> Span {
+  common = @overlap(other)
+  Span.around([common.low, common.high])
+}
+
 // A block with its sides square to the ship's axes.
 pub data Block { x: Span, y: Span, z: Span }
 
@@ -54,6 +60,11 @@ pub data Block { x: Span, y: Span, z: Span }
 pub fn Block.overlap(self, other: Block) -> Block? {
   (x, y, z) = (@x.overlap(other.x), @y.overlap(other.y), @z.overlap(other.z))
   if x.size() > 0.0 and y.size() > 0.0 and z.size() > 0.0 { Block { x, y, z } } else { none }
+}
+
+// The space between two blocks that face each other.
+pub fn Block.gap_to(self, other: Block) -> Block {
+  Block { x: @x.between(other.x), y: @y.between(other.y), z: @z.between(other.z) }
 }
 
 // No place in the block is farther than this from `place`.

@@ -19,11 +19,20 @@ pub fn overlap(hull: Body, one: Block, other: Block) -> Bool {
 type Axis = x | y | z
 
 // Whether two compartments share a bulkhead or a deck inside the hull. An edge isn't enough.
-pub fn adjoin(hull: Body, one: Compartment, other: Compartment) -> Bool {
-  Axis.all.any(axis => {
+pub fn adjoin(hull: Body, one: Compartment, other: Compartment, among: [Compartment]) -> Bool {
+  are_close = Axis.all.any(axis => {
     overlap(hull, thickened(one.block, axis), other.block)
       and overlap(hull, one.block, thickened(other.block, axis))
   })
+
+  are_close and not is_filled(hull, one.block.gap_to(other.block), among)
+}
+
+// Whether there are compartments in a gap, and they take up all of the hull that's there.
+fn is_filled(hull: Body, gap: Block, compartments: [Compartment]) -> Bool {
+  parts = compartments.filter_map(compartment => compartment.block.overlap(gap))
+  left_over = hull.volume_within(gap) - parts.sum(part => hull.volume_within(part))
+  not parts.is_empty() and left_over <= body.negligible_volume
 }
 
 // Reaches through the walls at both ends of an axis, and a millimeter into whatever is beyond.

@@ -6,9 +6,10 @@ fn room(block: Block, permeability: F64 = 1.0) -> Compartment {
   Compartment { name: "room", block, permeability }
 }
 
-fn blocks_adjoin(hull: Body, one: Block, other: Block) -> Bool {
-  expect adjoin(hull, room(one), room(other)) == adjoin(hull, room(other), room(one))
-  adjoin(hull, room(one), room(other))
+fn blocks_adjoin(hull: Body, one: Block, other: Block, more: [Block] = []) -> Bool {
+  rooms = [room(one), room(other)] + more.map(each => room(each))
+  expect adjoin(hull, rooms[0], rooms[1], rooms) == adjoin(hull, rooms[1], rooms[0], rooms)
+  adjoin(hull, rooms[0], rooms[1], rooms)
 }
 
 test "compartments adjoin across a bulkhead, a centerline wall or a deck" {
@@ -24,6 +25,13 @@ test "compartments don't adjoin across a gap, or along an edge" {
   tank = block((10.0, 20.0), (0.0, 5.0), (0.0, 1.0))
   expect not blocks_adjoin(hull, tank, block((20.06, 30.0)))
   expect not blocks_adjoin(hull, tank, block((20.0, 30.0), z: (1.0, 6.0)))
+}
+
+test "thin compartments part two holds only if they cover the whole bulkhead" {
+  (aft, fore) = (block((10.0, 20.0)), block((20.04, 30.0)))
+  (lower, upper) = (block((20.0, 20.04), z: (0.0, 3.0)), block((20.0, 20.04), z: (3.0, 9.0)))
+  expect blocks_adjoin(launch(), aft, fore, [each(lower, upper)])
+  expect not blocks_adjoin(launch(), aft, fore, [lower, upper])
 }
 
 test "a catamaran's two hulls don't adjoin, although their blocks touch" {

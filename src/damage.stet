@@ -12,8 +12,8 @@ pub type Case = one(Size) | pair(Size, Size)
 pub spec fn is_called_for(case: Case, hull: Body, compartments: [Compartment]) -> Bool {
   match case {
     :one(i) => i < compartments.size
-    :pair(i, j) =>
-      i < j < compartments.size and compartment.adjoin(hull, compartments[i], compartments[j])
+    :pair(i, j) => i < j < compartments.size
+      and compartment.adjoin(hull, compartments[i], compartments[j], compartments)
   }
 }
 
@@ -40,7 +40,9 @@ pub fn cases(hull: Body, compartments: [Compartment]) -> List<Case> {
           == if is_called_for(case, hull, compartments) and place(case) < (i, j) { 1 } else { 0 }
       }
 
-      if compartment.adjoin(hull, compartments[i], compartments[j]) { found.push(:pair(i, j)) }
+      if compartment.adjoin(hull, compartments[i], compartments[j], compartments) {
+        found.push(:pair(i, j))
+      }
     }
   }
 

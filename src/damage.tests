@@ -52,7 +52,8 @@ test "holds with a thin cofferdam between them aren't a pair" {
   expect cases(box(60.0, 10.0, 6.0), rooms) == [:one(0), :pair(0, 1), :one(1), :pair(1, 2), :one(2)]
 }
 
-type Millimeters = Int where 1 <= it <= 80
+// A design with a compartment of only one cubic millimeter is refused.
+type Millimeters = Int where 2 <= it <= 80
 
 test "in a hull that's all compartments, only neighbors are paired, however thin" (
   thickness: Millimeters,
