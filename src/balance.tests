@@ -76,3 +76,14 @@ test "a box finds its trim if it can only just balance, and none if it just can'
   outside = Load { volume: 1800.0, center: at(5.0 + sign * (ahead + 1e-6), 0.0, z) }
   expect float_at(hull, outside, 0.0, none) is none
 }
+
+test "a box finds a trim that's stable for only part of a degree" {
+  // With wall sides, the offset that holds a slope t is t * (GM + BM * t * t / 2). Its deck goes
+  // under at a slope of 0.033.
+  load = Load {
+    volume: 13_500.0,
+    center: at(15.0 + 0.032 * (0.05 + 25.0 * 0.032 * 0.032), 0.0, 50.7),
+  }
+
+  expect is_close(floated(box(30.0, 300.0, 2.0), load, 0.0).water.slope, 0.032)
+}
