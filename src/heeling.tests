@@ -145,3 +145,22 @@ test "a tie never loses a ship that the slightest push would float" (
     }
   }
 }
+
+test "a tender box rests just short of her deck edge, in heel or in trim" (
+  freeboard: Percent,
+  stiffness: Percent,
+  margin: Percent,
+) {
+  // With wall sides, her lever grows ever faster until the deck goes under, and then soon
+  // collapses.
+  draft = 1.9 - F64(freeboard) / 100.0
+  (bm, gm) = (75.0 / draft, F64(stiffness + 1) / 1000.0)
+  slope = each(1.0, -1.0) * (2.0 - draft) / 15.0 * (1.0 - F64(margin) / 1000.0)
+  (offset, z) = (slope * (gm + bm / 2.0 * slope * slope), draft / 2.0 + bm - gm)
+  (hull, center) = each(
+    (box(300.0, 30.0, 2.0), at(150.0, offset, z)),
+    (box(30.0, 300.0, 2.0), at(15.0 + offset, 0.0, z)),
+  )
+  expect settle(hull, Load { volume: 9000.0 * draft, center }) is :afloat(_, rest)
+    and is_close(rest.heel + rest.trim(), slope.atan().to_degrees(), 1e-3)
+}
