@@ -79,11 +79,10 @@ test "a box finds its trim if it can only just balance, and none if it just can'
 
 test "a box finds a trim that's stable for only part of a degree" {
   // With wall sides, the offset that holds a slope t is t * (GM + BM * t * t / 2). Its deck goes
-  // under at a slope of 0.033.
-  load = Load {
-    volume: 13_500.0,
-    center: at(15.0 + 0.032 * (0.05 + 25.0 * 0.032 * 0.032), 0.0, 50.7),
-  }
-
-  expect is_close(floated(box(30.0, 300.0, 2.0), load, 0.0).water.slope, 0.032)
+  // under just past that slope. In the second case, a step lands right on the unstable balance.
+  (draft, gm, slope) = each((1.5, 0.05, 0.032), (1.92, 0.0011, 0.08 / 15.0 * 0.994))
+  bm = 75.0 / draft
+  center = at(15.0 + slope * (gm + bm / 2.0 * slope * slope), 0.0, draft / 2.0 + bm - gm)
+  position = floated(box(30.0, 300.0, 2.0), Load { volume: 9000.0 * draft, center }, 0.0)
+  expect is_close(position.water.slope, slope)
 }

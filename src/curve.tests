@@ -24,7 +24,7 @@ test "a curve ends where the lever vanishes, or else at 90 degrees" {
 
   stiff = barge_curve(at(30.0, 0.0, 2.0), [], side)
   expect stiff.end == :on_her_side and stiff.range() == 90.0
-  expect is_close(side.righting_lever(stiff.positions[90]), 1.0)
+  expect is_close(side.righting_lever(stiff.positions[stiff.positions.size - 1]), 1.0)
 }
 
 type Centimeters = Int where 1 <= it <= 500

@@ -93,13 +93,13 @@ fn Trial.at(body: Body, load: Load, side: Side, angle: F64, near: Position) -> T
 }
 
 // Whether the lever could turn against the sign that it has at `far`, on the way there from `near`.
-// The tangents reach only halfway, or they'd suspect every step that starts from a balance.
+// The allowance keeps a step that starts from a balance from being halved down into rounding.
 fn lever_may_turn(body: Body, near: Position, far: Position) -> Bool {
   (sign, allowance) = (1.0.copysign(far.lever), negligible_lever(body))
   roots.may_dip_to_zero(
     Sample { value: sign * near.lever + allowance, slope: sign * near.stiffness },
     Sample { value: sign * far.lever + allowance, slope: sign * far.stiffness },
-    (far.heel - near.heel).to_radians() / 2.0,
+    (far.heel - near.heel).to_radians(),
   )
 }
 

@@ -153,9 +153,9 @@ test "a tender box rests just short of her deck edge, in heel or in trim" (
 ) {
   // With wall sides, her lever grows ever faster until the deck goes under, and then soon
   // collapses.
-  draft = 1.9 - F64(freeboard) / 100.0
-  (bm, gm) = (75.0 / draft, F64(stiffness + 1) / 1000.0)
-  slope = each(1.0, -1.0) * (2.0 - draft) / 15.0 * (1.0 - F64(margin) / 1000.0)
+  draft = 1.92 - F64(freeboard) / 100.0
+  (bm, gm) = (75.0 / draft, 1e-4 + F64(stiffness) / 1000.0)
+  slope = each(1.0, -1.0) * min(draft, 2.0 - draft) / 15.0 * (0.995 - F64(margin) / 1000.0)
   (offset, z) = (slope * (gm + bm / 2.0 * slope * slope), draft / 2.0 + bm - gm)
   (hull, center) = each(
     (box(300.0, 30.0, 2.0), at(150.0, offset, z)),
@@ -163,4 +163,12 @@ test "a tender box rests just short of her deck edge, in heel or in trim" (
   )
   expect settle(hull, Load { volume: 9000.0 * draft, center }) is :afloat(_, rest)
     and is_close(rest.heel + rest.trim(), slope.atan().to_degrees(), 1e-3)
+}
+
+test "a ship isn't lost if her only balance is in the first half of a degree" {
+  // Her deck goes under at a slope of 0.0053.
+  (bm, gm, slope) = (75.0 / 1.92, 1e-4, 0.004)
+  center = at(150.0, slope * (gm + bm / 2.0 * slope * slope), 0.96 + bm - gm)
+  rest = settle(box(300.0, 30.0, 2.0), Load { volume: 17_280.0, center })
+  expect is_close(heel_of(rest), slope.atan().to_degrees(), 1e-4)
 }

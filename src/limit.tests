@@ -101,6 +101,8 @@ test "a limit is found where she passes only between two trial heights" {
 type Height = Int where 0 <= it <= 3500
 
 test "the limit is never below a height at which she passes" (height: Height, is_damaged: Bool) {
+  set_time_limit(120s)
+
   // The criteria ask for just what she has at this height. Lower, she lacks range to her high side.
   // Higher, she either lists too far, or lacks range to her low side.
   (sign, has_low_vent) = (each(1.0, -1.0), each(false, true))

@@ -25,7 +25,18 @@ pub fn rising_zero(search: Search, f: fn(F64) -> Sample) -> Found {
   for _ in 0..max_steps {
     Sample { value, slope } = f(x)
     if value.abs() <= search.tolerance and slope > 0.0 { break }
-    if value.abs() <= search.tolerance and slope < 0.0 { return :poised }
+
+    // If the tangent here crosses zero within the last step, that may have passed over a balance.
+    (behind, ahead) = if value > 0.0 { (above, below) } else { (below, above) }
+    if behind.is_finite()
+        and not ahead.is_finite()
+        and value.abs() + slope * (x - behind).abs() < 0.0 {
+      x = (behind + x) / 2.0
+      continue
+    }
+
+    // Once f has had both signs, there's a rising zero between them.
+    if value.abs() <= search.tolerance and slope < 0.0 and not ahead.is_finite() { return :poised }
     if value > 0.0 { above = x } else { below = x }
 
     step = if slope > 0.0 {
