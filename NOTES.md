@@ -7,6 +7,15 @@
   makes no exception, so every unsealed opening counts in every case.
 - **Is a ship lost if she balances with an unsealed opening under water?** She has a floating
   balance, so her drafts are printed. She is credited with no stability, and fails.
+- **Should the hull be lofted between sections?** Their areas are blended, so a straight rake that's
+  drawn only at its ends gets too little draft, with no warning. Lofting would need a rule for which
+  points of two outlines are joined.
+- **Should a ship that could pitch either way get credit?** She gets none past the tie, while one
+  whose weight is a micrometer forward is judged bow down only. Both could be judged with each end
+  down, as a loll is on each side.
+- **Does an opening count if it's under only between upright and her list?** She's judged from her
+  rest, so it ends just the curve that leads back through upright. It could deny all credit.
+- **Should a gap of over 5 cm between compartments be refused?** They're silently not a pair.
 
 ## Rules that must always hold
 1. Drafts are printed only for a position in which buoyancy balances weight.
@@ -35,6 +44,8 @@
   before her rest, she fails.
 - A curve ends where she lurches, which is where her trim jumps by over a degree. If she would lurch
   as she flops from one loll to the other, she gets no credit on that side.
+- She goes down by one end if she has no trim at a heel of 0.0001 degrees, even with one upright.
+- Criteria are judged on unrounded figures, so one that prints as its limit may fail.
 - GM is taken at the slightest heel to the worse side, which matters only if the waterline is exactly
   at a flat deck or floor.
 - Compartments adjoin if they share some area of bulkhead or deck inside the hull. Walls drawn up to

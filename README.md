@@ -9,7 +9,8 @@ compartment and each adjoining pair flooded. It prints the drafts, the curve of 
     tmp/main examples/coaster.json --curves    # also each damaged case in full, with its curve
 
 It exits with 0 if the ship as loaded meets every criterion, 1 if she doesn't, 2 if the design can't
-be used, and 3 if the report can't be written. A design named `-` is read from standard input.
+be used, and 3 if the report can't be written, or 141 if that's because a pipe was closed.
+A design named `-` is read from standard input.
 
 ## A design
 
@@ -64,9 +65,11 @@ program's own, and aren't any authority's rule.
 - Drafts are heights above the baseline on the centerline, at the first section, the last, and
   halfway between. In the damage table, a positive heel is to starboard.
 - A curve runs from rest to each side, with trim left free. It ends where an unsealed opening goes
-  under, the lever vanishes, the ship goes down by one end, or she reaches 90 degrees.
+  under, the lever vanishes, the ship turns unstable fore and aft or goes down by one end, or she
+  reaches 90 degrees.
 - Between sections, immersed area and its moments are blended evenly, as in the trapezoidal rule.
   So draw sections close together where the shape changes fast: sparse ones can overstate stability.
+  A 60 m barge with 10 m rakes, drawn only at their ends, is given a draft of 3.0 m and not 3.3 m.
 - Flooding is by lost buoyancy. Weights don't shift, so allow for slack tanks by raising their `z`.
 
 ## What's proved, and what isn't
@@ -75,11 +78,12 @@ The proofs cover every design that gets a report. They take the clipping as give
 right volume and center of buoyancy under a waterline is only tested.
 
 **Openings**
-- Proved: a curve's points run in order from rest, at most about a degree apart. At each, she's
-  floating with every unsealed opening above the water, and after the first her lever is righting.
-  If a lolling ship's curve begins on her other side, each step of the way there is dry too.
+- Proved: a curve's points run in order from rest, at most about a degree apart in heel and in trim.
+  At each, she's floating with every unsealed opening above the water, and after the first her lever
+  is righting. If a lolling ship's curve begins on her other side, each step of heel on the way
+  there is dry too.
 - Proved: a curve that has any points ends at 90 degrees, or within a billionth of a degree of where
-  an opening is under, the lever has vanished or no trim is found.
+  an opening is under, the lever has vanished, or the search for a trim finds none, a jump or a tie.
 - Proved: the range, the areas, the greatest lever and its angle take in nothing past the last point.
 - Only tested: what happens between two points. A step is halved while the slopes at its ends show
   that an opening may dip or the lever may turn. That could miss a dip if the opening's height
@@ -92,7 +96,7 @@ right volume and center of buoyancy under a waterline is only tested.
   degrees, and to go down by one end only if no trim was found upright or on such a fall.
 - Proved: a lost case's line in the damage table has no figures.
 - Only tested: that no balance lies between two of those steps, and that the search for a trim finds
-  one if there is one.
+  one if there is one. So is trying both ways when nothing favors a side or an end.
 
 **The damage table**
 - Proved: it has exactly one case for each compartment and for each pair that's found to adjoin, and
@@ -102,12 +106,13 @@ right volume and center of buoyancy under a waterline is only tested.
 
 **The verdict and the highest KG**
 - Proved: a design passes just when every case is afloat, has a curve to both sides and meets each
-  criterion on both. Which figure each criterion reads from a case is only tested.
+  criterion on both. GM, and which figure each criterion reads from a case, are only tested.
 - Proved: at each highest KG that's found, intact and with damage, she passes, and a millimeter
   higher she fails. She fails at every trial height above it, and the answer is "none" only if she
   fails at them all. The trials are 20 even steps from the keel to a height at which she's lost,
   and her present KG, rounded down to a millimeter, if it's below that height.
-- Only tested: that no KG between or above the trials passes.
+- Only tested: that no KG between or above the trials passes. The search looks between two heights
+  unless a case has the same fault at both.
 
 **The design**
 - Proved: one that's accepted has some weight and some volume. Each of its compartments is in the
