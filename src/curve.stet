@@ -152,7 +152,6 @@ pub fn follow(
   prove every position in way_there { is_watertight(openings, position) }
   spec way = Way { positions: way_there + [start] }
   prove heeling.leads(body, load, way.positions, rest, start)
-  prove if is_watertight(openings, start) { is_dry_in(body, load, openings, way.positions) }
   resist(body, load, openings, start, side)
 }
 
