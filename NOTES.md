@@ -1,20 +1,9 @@
 # Notes
 
 ## Open questions
-- **What are the yard's criteria?** SPEC.md gives none. A design file may list its own, and
-  README.md gives the ones that apply when it doesn't.
-- **Does a vent count when its own compartment is already flooded?** Some rules let it off. SPEC.md
-  makes no exception, so every unsealed opening counts in every case.
-- **Is a ship lost if she balances with an unsealed opening under water?** She has a floating
-  balance, so her drafts are printed. She is credited with no stability, and fails.
 - **Should the hull be lofted between sections?** Their areas are blended, so a straight rake that's
   drawn only at its ends gets too little draft, with no warning. Lofting would need a rule for which
   points of two outlines are joined.
-- **Should a ship that could pitch either way get credit?** She gets none past the tie, while one
-  whose weight is a micrometer forward is judged bow down only. Both could be judged with each end
-  down, as a loll is on each side.
-- **Does an opening count if it's under only between upright and her list?** She's judged from her
-  rest, so it ends just the curve that leads back through upright. It could deny all credit.
 - **Should a gap of over 5 cm between compartments be refused?** They're silently not a pair.
 
 ## Rules that must always hold
@@ -27,6 +16,11 @@
 6. A design that makes no sense is refused with the reason, and never given numbers.
 
 ## Other rules
+- A design that lists no criteria is judged by the defaults in README.md.
+- Every unsealed opening counts in every case, even if its own compartment is flooded.
+- A ship that balances with an unsealed opening under isn't lost. She has drafts, gets no credit,
+  and fails.
+- An opening that's under only between upright and her list ends just the curve that leads there.
 - A ship is let go from upright. She's lost if she sinks, or if she would roll or pitch past 89
   degrees, even if she could float upside down or on end. A reserve of buoyancy under a millionth
   counts as none.
@@ -40,7 +34,7 @@
   nothing favors a side, her drafts are given for starboard, or for port if she'd be lost to
   starboard.
 - If she's unstable fore and aft, with nothing to favor either end, her drafts are given bow down, or
-  stern down if she'd go down by the bow. She gets no credit from that heel on, so if it comes at or
+  stern down if she'd go down by the bow. She gets no credit past that tie, so if it comes at or
   before her rest, she fails.
 - A curve ends where she lurches, which is where her trim jumps by over a degree. If she would lurch
   as she flops from one loll to the other, she gets no credit on that side.
