@@ -1,4 +1,4 @@
-import ./shapes { at, box, is_close, launch }
+import ./shapes { at, box, is_close, launch, section }
 
 fn floated(body: Body, load: Load, heel: F64) -> Position {
   float_at(body, load, heel, none) else panic("it should float")
@@ -85,4 +85,31 @@ test "a box finds a trim that's stable for only part of a degree" {
   center = at(15.0 + slope * (gm + bm / 2.0 * slope * slope), 0.0, draft / 2.0 + bm - gm)
   position = floated(box(30.0, 300.0, 2.0), Load { volume: 9000.0 * draft, center }, 0.0)
   expect is_close(position.water.slope, slope)
+}
+
+// 10 m by 40 m by 4 m. A house stands a meter above her deck, and gives her a second stable trim.
+fn pontoon_with_a_house() -> Body {
+  low = [(20.0, 0.0), (20.0, 4.0)]
+  tall = [(20.0, 0.0), (20.0, 4.0), (1.0, 4.0), (1.0, 5.0), (20.0, 5.0), (20.0, 8.0)]
+  Body.of([section(0.0, low), section(2.0, low), section(2.0, tall), section(10.0, tall)])
+}
+
+test "a pontoon with two stable trims rests at the first" {
+  (hull, load) = (pontoon_with_a_house(), Load { volume: 1280.0, center: at(5.001, 0.0, 4.23) })
+  first = floated(hull, load, 0.0)
+  expect is_close(first.trim(), 8.94, 0.005)
+
+  pushed = Position { ..first, water: Waterline { ..first.water, slope: 0.6 } }
+  expect float_at(hull, load, 0.0, pushed) is some(second) and is_close(second.trim(), 34.9, 0.005)
+}
+
+type Percent = Int where 0 <= it <= 100
+
+test "nothing resists her on the way to her trim" (ahead: Percent, height: Percent) {
+  center = at(5.001 + F64(ahead) / 20_000.0, 0.0, 4.19 + F64(height) / 2500.0)
+  (hull, load) = (pontoon_with_a_house(), Load { volume: 1280.0, center })
+  rest = floated(hull, load, 0.0)
+  for step in 1..=100 {
+    expect Nudge.of(hull, load, rest.water, -rest.trim() * F64(step) / 100.0).lever < 0.0
+  }
 }
