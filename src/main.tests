@@ -129,6 +129,32 @@ fn report_lines(source: Str) -> List<Text> {
   run_command("-", input: source).stdout.lines().map(line => line.words().list().join(" "))
 }
 
+test "a scuttle that's dry at the printed heel goes under as she flops over" with scenarios {
+  scuttle = `"openings": [{"name": "Scuttle", "x": 30, "y": -5, "z": 4}]`
+  with_tool(() => {
+    lines = report_lines(barge_file(1800.0, at(30.0, 0.0, 4.4), scuttle))
+    expect lines.has("Heel 16.52 deg to starboard, in a loll that can flop over: 16.52 deg to port")
+    expect lines.has(`No credit: "Scuttle" goes under.`)
+    expect lines.has(`As loaded, she FAILS intact: "Scuttle" goes under as she flops over.`)
+  })
+}
+
+test "the damage table and the highest KG say when she flops over" with scenarios {
+  more = `
+    "compartments": [{"name": "Hold", "x": [24, 36], "permeability": 1}],
+    "openings": [{"name": "Scuttle", "x": 30, "y": -5, "z": 4}],
+    "intact_criteria": {}, "damage_criteria": {}
+    `
+  fault = `"Scuttle" goes under as she flops over`
+  with_tool(() => {
+    lines = report_lines(barge_file(1800.0, at(30.0, 0.0, 4.2), more))
+    expect lines.any(line => line.starts_with("Hold ") and line.ends_with(" FAILS: {fault}"))
+    expect lines.has("Intact 4.333 m Above it, she fails intact: {fault}")
+    expect lines.has("Intact and damaged 4.099 m Above it, she fails with Hold flooded: {fault}")
+    expect lines.has("As loaded, she FAILS with Hold flooded: {fault}.")
+  })
+}
+
 test "a listing ship's drafts are those of her rest, and not of her upright" with scenarios {
   // At rest her wet section is a triangle 6 m along the bottom and 5 m up the side. Upright she'd
   // draw 1.5 m. With a fifth of her flooded, it's the same at four fifths of the weight.
