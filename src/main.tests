@@ -155,6 +155,39 @@ test "the damage table and the highest KG say when she flops over" with scenario
   })
 }
 
+type Percent = Int where 0 <= it <= 100
+
+test "what's said to happen at rest does, and any other loss of credit is put down to a flop" (
+  height: Percent,
+  left: Percent,
+  right: Percent,
+) with scenarios {
+  // She lolls to the side of her weight. With wall sides, the surface turns about her centerline.
+  center = at(30.0, each(1e-4, -1e-4), 4.3 + F64(height) / 250.0)
+  (port_z, starboard_z) = (3.1 + F64(left) / 25.0, 3.1 + F64(right) / 25.0)
+  more = """
+    "intact_criteria": \{},
+    "openings": [
+      \{"name": "P", "x": 30, "y": -5, "z": {port_z}},
+      \{"name": "S", "x": 30, "y": 5, "z": {starboard_z}}
+    ]
+    """
+  source = barge_file(1800.0, center, more)
+  ship = design.read(source)
+  :afloat(afloat) = Survey.of(ship, ship.load).intact else panic("it should float")
+  (low, low_z) = if center.y > 0.0 { ("S", starboard_z) } else { ("P", port_z) }
+  is_under = low_z <= 3.0 + 5.0 * afloat.rest.heel.abs().to_radians().tan()
+  has_credit = not (afloat.starboard.positions.is_empty() or afloat.port_side.positions.is_empty())
+  with_tool(() => {
+    verdict = report_lines(source).last() else panic("a verdict")
+    if is_under {
+      expect verdict == "As loaded, she FAILS intact: \"{low}\" goes under at rest."
+    } else {
+      expect verdict.ends_with(if has_credit { "every criterion." } else { "as she flops over." })
+    }
+  })
+}
+
 test "a listing ship's drafts are those of her rest, and not of her upright" with scenarios {
   // At rest her wet section is a triangle 6 m along the bottom and 5 m up the side. Upright she'd
   // draw 1.5 m. With a fifth of her flooded, it's the same at four fifths of the weight.
