@@ -33,6 +33,8 @@
 - A lolling ship is judged from her loll on each side, and fails if either puts an opening under. If
   nothing favors a side, her drafts are given for starboard, or for port if she'd be lost to
   starboard.
+- A side's credit is said to be lost "at rest" only if her printed rest is unsafe, and then that's
+  the fault that's named. Otherwise it's lost "as she flops over".
 - If she's unstable fore and aft, with nothing to favor either end, her drafts are given bow down, or
   stern down if she'd go down by the bow. She gets no credit past that tie, so if it comes at or
   before her rest, she fails.

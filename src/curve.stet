@@ -44,7 +44,7 @@ pub spec fn is_watertight(openings: [Opening], position: Position) -> Bool {
 }
 
 // Her trim is certain, and every unsealed opening is above the surface by more than rounding.
-spec fn is_safe_rest(openings: [Opening], position: Position) -> Bool {
+pub spec fn is_safe_rest(openings: [Opening], position: Position) -> Bool {
   not position.is_toss_up and is_watertight(openings, position) and every opening in openings {
     opening.is_sealed or not (position.freeboard(opening.place).value <= 1e-6)
   }
@@ -130,8 +130,8 @@ pub fn follow(
     is_dry_between(body, load, openings, rest, result.rest)
   }
 
-  // A ship that's stable upright is credited from her rest, if that's a safe one.
-  claim if succeeds and upright.stiffness >= 0.0 {
+  // Unless she may flop over to this side, she's credited from her rest, if that's a safe one.
+  claim if succeeds and (upright.stiffness >= 0.0 or side.angle(rest) >= 0.0) {
     identical(result.rest, rest) and (result.positions.size > 0) == is_safe_rest(openings, rest)
   }
 
@@ -173,7 +173,7 @@ fn flop(
     heeling.leads(body, load, way.passed + [loll], rest, loll)
   }
 
-  claim if succeeds and upright.stiffness >= 0.0 { result is none }
+  claim if succeeds and (upright.stiffness >= 0.0 or side.angle(rest) >= 0.0) { result is none }
 
   if upright.stiffness >= 0.0 or side.angle(rest) >= 0.0 { return none }
   negligible = heeling.negligible_lever(body)

@@ -227,7 +227,8 @@ fn failing(design: Design, failure: Failure) -> Text {
 fn fault_text(fault: Fault) -> Text {
   match fault {
     :lost(loss) => "she {fate(loss)}"
-    :no_credit(end) => "{ending(end)} at rest"
+    :unsafe_rest(end) => "{ending(end)} at rest"
+    :unsafe_flop(end) => "{ending(end)} as she flops over"
     :misses(criterion) => criterion.measure.name
   }
 }

@@ -39,6 +39,11 @@ spec fn is_earned(
 pub fn assess(body: Body, load: Load, openings: [Opening]) -> Outcome {
   claim if succeeds { is_sound(result, body, load, openings) }
 
+  // She's said to fail at rest just when that rest isn't safe.
+  claim if succeeds and result is :afloat(ship) {
+    (ship.lack_of_credit() is some(:unsafe_rest(_))) == not curve.is_safe_rest(openings, ship.rest)
+  }
+
   match heeling.settle(body, load) {
     :lost(loss) => :lost(loss)
     :afloat(upright, rest) => {
@@ -130,7 +135,11 @@ pub fn Afloat.meets(self, criterion: Criterion) -> Bool {
 }
 
 // The first reason that a case fails.
-pub type Fault = lost(Loss) | no_credit(curve.End) | misses(Criterion)
+pub type Fault =
+  | lost(Loss)
+  | unsafe_rest(curve.End)  // she gets no credit where she's printed as resting
+  | unsafe_flop(curve.End)  // she's safe there, but not at her other loll or on the way to it
+  | misses(Criterion)
 
 // Returns none if the case passes.
 pub fn Outcome.fault(self, criteria: [Criterion]) -> Fault? {
@@ -143,10 +152,22 @@ pub fn Outcome.fault(self, criteria: [Criterion]) -> Fault? {
 
   match self {
     :lost(loss) => :lost(loss)
-    :afloat(ship) if ship.starboard.positions.is_empty() => :no_credit(ship.starboard.end)
-    :afloat(ship) if ship.port_side.positions.is_empty() => :no_credit(ship.port_side.end)
+    :afloat(ship) if ship.lack_of_credit() is some(fault) => fault
     :afloat(ship) => :misses(try criteria.first_where(criterion => not ship.meets(criterion)))
   }
+}
+
+// The curve to her low side always begins at her rest, so only the other can be lost in a flop.
+fn Afloat.lack_of_credit(self) -> Fault? {
+  (low, high): (Side, Side) = if @rest.heel < 0.0 {
+    (:port, :starboard)
+  } else {
+    (:starboard, :port)
+  }
+
+  if @curve_to(low).positions.is_empty() { return :unsafe_rest(@curve_to(low).end) }
+  if @curve_to(high).positions.is_empty() { return :unsafe_flop(@curve_to(high).end) }
+  none
 }
 
 // Whether both are lost, or on the same side both have no credit or miss the same criterion.

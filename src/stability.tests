@@ -72,7 +72,22 @@ test "a maximum applies in either direction" {
 test "with no criteria, a ship still has to float with her openings dry" {
   expect barge(at(30.0, 0.0, 4.2)).fault([]) is none
   expect barge(at(30.0, 0.0, 6.0)).fault([]) == :lost(:capsizes)
-  expect barge(at(30.0, 0.0, 3.0), [at(30.0, 0.0, 2.0)]).fault([]) == :no_credit(:floods("vent"))
+  expect barge(at(30.0, 0.0, 3.0), [at(30.0, 0.0, 2.0)]).fault([]) == :unsafe_rest(:floods("vent"))
+}
+
+test "a fault at rest is the one that's given, though a flop would bring another" {
+  // She lolls 16.5 degrees to the side of her weight, where the first vent is only just awash.
+  sign = each(1.0, -1.0)
+  center = at(30.0, sign * 1e-4, 4.4)
+  :afloat(ship) = barge(center) else panic("afloat")
+  awash = at(30.0, sign * 5.0, 3.0 + 5.0 * ship.rest.heel.abs().to_radians().tan() + 5e-7)
+  openings = [
+    Opening { name: "low", place: awash, is_sealed: false },
+    Opening { name: "high", place: at(30.0, -sign * 5.0, 4.0), is_sealed: false },
+  ]
+  (hull, load) = (box(60.0, 10.0, 6.0), Load { volume: 1800.0, center })
+  expect assess(hull, load, openings).fault([]) == :unsafe_rest(:floods("low"))
+  expect assess(hull, load, openings[1..]).fault([]) == :unsafe_flop(:floods("high"))
 }
 
 test "a listing ship's area and greatest lever count from her rest" {
@@ -108,7 +123,7 @@ test "the heel at rest is the greater of two lolls, and the trim is that at rest
 }
 
 test "a vent that's exactly at the waterline is under" {
-  expect barge(at(30.0, 0.0, 3.3), [at(3.0, 0.0, 3.0)]).fault([]) == :no_credit(:floods("vent"))
+  expect barge(at(30.0, 0.0, 3.3), [at(3.0, 0.0, 3.0)]).fault([]) == :unsafe_rest(:floods("vent"))
 }
 
 type Percent = Int where 0 <= it <= 100
