@@ -88,6 +88,30 @@ test "the damage table has a row for each case, and no figures for a lost one" w
   })
 }
 
+// A barge in sea water, that sinks if both of her holds are flooded.
+fn barge_with_fore_hold_from(x: F64) -> Text {
+  holds = """
+    "compartments": [\{"name": "Aft hold", "x": [18, 30]}, \{"name": "Fore hold", "x": [{x}, 44]}]
+    """
+  barge_file(2200.0, at(30.0, 0.0, 3.0), holds).replace(`"water_density": 1,`, "")
+}
+
+test "a slip of 6 cm between two holds is refused, and half a meter parts them" with scenarios {
+  with_tool(() => {
+    expect report_lines(barge_with_fore_hold_from(30.0))
+      .has("Aft hold + Fore hold - - - - - - LOST: sinks")
+
+    reason = `compartments "Aft hold" and "Fore hold" have a gap of 60 mm between them`
+    expect run_command("-", input: barge_with_fore_hold_from(30.06))
+      == CommandResult { exit_code: 2, stderr: "hull: {reason}\n" }
+
+    apart = report_lines(barge_with_fore_hold_from(30.5))
+    expect apart.has("Aft hold 4.968 3.914 0.00 90.00 0.513 0.5194 ok")
+    expect apart.has("Fore hold 3.844 5.355 0.00 90.00 0.460 0.4664 ok")
+    expect apart.has("As loaded, she meets every criterion.")
+  })
+}
+
 test "the report gives the highest center of gravity, or says that there's none" with scenarios {
   more = `"intact_criteria": {"min_gm": 0.5}, ` + two_holds
   with_tool(() => {
