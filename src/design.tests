@@ -1,3 +1,4 @@
+import ./damage
 import ./shapes { at, barge_file, block }
 
 fn refusal(source: Str) -> Text {
@@ -111,4 +112,40 @@ test "compartments that can't be built are refused" {
     (`{"name": "b", "x": [9, 20], "permeability": 95}`, "must be from 0 to 1"),
   )
   expect refusal(with_compartments(`{"name": "a", "x": [0, 9]}, ` + second)).ends_with(reason)
+}
+
+type Axis = x | y | z
+
+// Two compartments that face each other along an axis, with the first one's wall at `wall`.
+fn facing(axis: Axis, wall: F64, apart: F64, is_swapped: Bool = false) -> Text {
+  length = if axis == :x { "" } else { `"x": [10, 20], ` }
+  one = "\{\"name\": \"a\", {length}\"{axis.name}\": [-9, {wall}]}"
+  other = "\{\"name\": \"b\", {length}\"{axis.name}\": [{wall + apart}, 9]}"
+  with_compartments(if is_swapped { "{other}, {one}" } else { "{one}, {other}" })
+}
+
+// Walls that are this many tenths of a millimeter apart are a pair, are refused, or are parted.
+fn expect_no_hidden_pair(axis: Axis, wall: F64, tenths: Int, is_swapped: Bool) {
+  source = facing(axis, wall, F64(tenths) / 10_000.0, is_swapped)
+  if 505 <= tenths < 4995 {
+    reason = refusal(source)
+    expect reason.contains("gap") and reason.contains(`"a"`) and reason.contains(`"b"`)
+  } else {
+    ship = read(source)
+    expect damage.cases(ship.hull, ship.compartments).has(:pair(0, 1)) == (tenths < 505)
+  }
+}
+
+type Centimeters = Int where 10 <= it <= 440
+type Tenths = Int where 0 <= it <= 6000
+
+test "walls under half a meter apart make a pair, or else the design is refused" (
+  axis: Axis,
+  wall: Centimeters,
+  tenths: Tenths,
+  is_swapped: Bool,
+) {
+  for apart in [tenths, 500, 504, 505, 510, 4990, 4994, 4995, 5000] {
+    expect_no_hidden_pair(axis, F64(wall) / 100.0, apart, is_swapped)
+  }
 }
