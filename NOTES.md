@@ -4,7 +4,8 @@
 - **Should the hull be lofted between sections?** Their areas are blended, so a straight rake that's
   drawn only at its ends gets too little draft, with no warning. Lofting would need a rule for which
   points of two outlines are joined.
-- **Should a gap of over 5 cm between compartments be refused?** They're silently not a pair.
+- **Should a gap that's only partly filled be refused?** Any compartment in a narrow gap lets the
+  design through, however little of it that takes up. The two on either side are then not a pair.
 
 ## Rules that must always hold
 1. Drafts are printed only for a position in which buoyancy balances weight.
@@ -47,6 +48,8 @@
 - Compartments adjoin if they share some area of bulkhead or deck inside the hull. Walls drawn up to
   5 cm apart count as one, unless other compartments fill the gap. Meeting along an edge isn't
   enough.
+- A gap's width is rounded to the nearest millimeter, with a half going up. Open water, as between
+  a catamaran's hulls, isn't a gap.
 - A design is refused if an outline crosses itself, or if compartments overlap, share a name or lie
   outside the hull. So is one with an unknown member, a coordinate beyond 10 km, a mass that's
   negative or over 1e12 t, or a water density outside 0.1 to 20.

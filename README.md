@@ -60,6 +60,9 @@ Units are meters, tonnes and degrees. x runs forward, y to starboard, and z up f
 The intact defaults follow the general criteria of the IMO's 2008 code. The damage defaults are this
 program's own, and aren't any authority's rule.
 
+Compartments whose walls are up to 5 cm apart adjoin, and from 50 cm they don't. A gap between those
+may be a slip that hides a pair, so the design is refused unless there's a compartment in it.
+
 ## How to read the report
 
 - Drafts are heights above the baseline on the centerline, at the first section, the last, and

@@ -7,6 +7,9 @@ pub data Compartment { name: Text, block: Block, permeability: F64 }
 // Compartments whose walls are drawn up to this many meters apart still share one bulkhead.
 const wall_thickness = 0.05
 
+// From this many meters, a gap between two compartments is taken to be meant.
+const clearly_apart = 0.5
+
 pub fn is_in_hull(hull: Body, block: Block) -> Bool {
   hull.volume_within(block) > body.negligible_volume
 }
@@ -20,12 +23,33 @@ type Axis = x | y | z
 
 // Whether two compartments share a bulkhead or a deck inside the hull. An edge isn't enough.
 pub fn adjoin(hull: Body, one: Compartment, other: Compartment, among: [Compartment]) -> Bool {
-  are_close = Axis.all.any(axis => {
-    overlap(hull, thickened(one.block, axis), other.block)
-      and overlap(hull, one.block, thickened(other.block, axis))
-  })
+  Axis.all.any(axis => meet_across(hull, one.block, other.block, axis, wall_thickness))
+    and not is_filled(hull, one.block.gap_to(other.block), among)
+}
 
-  are_close and not is_filled(hull, one.block.gap_to(other.block), among)
+// The millimeters of empty hull that keep two compartments from adjoining, if that's so little that
+// it may be a slip.
+pub fn narrow_gap(hull: Body, one: Block, other: Block, among: [Compartment]) -> F64? {
+  gap = one.gap_to(other)
+  for (axis, width) in [(Axis.x, gap.x.size()), (Axis.y, gap.y.size()), (Axis.z, gap.z.size())] {
+    if millimeters(wall_thickness) < millimeters(width) < millimeters(clearly_apart)
+        and meet_across(hull, one, other, axis, width)
+        and is_in_hull(hull, gap)
+        and not among.any(compartment => overlap(hull, compartment.block, gap)) {
+      return millimeters(width)
+    }
+  }
+
+  none
+}
+
+// A half rounds up, even if subtracting has left it a hair short.
+fn millimeters(length: F64) -> F64 { (length * 1000.0 + 1e-6).round() }
+
+// Whether each block reaches some of the other's hull, through a wall that's square to the axis.
+fn meet_across(hull: Body, one: Block, other: Block, axis: Axis, wall: F64) -> Bool {
+  overlap(hull, thickened(one, axis, wall), other)
+    and overlap(hull, one, thickened(other, axis, wall))
 }
 
 // Whether there are compartments in a gap, and they take up all of the hull that's there.
@@ -36,16 +60,16 @@ fn is_filled(hull: Body, gap: Block, compartments: [Compartment]) -> Bool {
 }
 
 // Reaches through the walls at both ends of an axis, and a millimeter into whatever is beyond.
-fn thickened(block: Block, axis: Axis) -> Block {
+fn thickened(block: Block, axis: Axis, wall: F64) -> Block {
   match axis {
-    :x => Block { ..block, x: widened(block.x) }
-    :y => Block { ..block, y: widened(block.y) }
-    :z => Block { ..block, z: widened(block.z) }
+    :x => Block { ..block, x: widened(block.x, wall) }
+    :y => Block { ..block, y: widened(block.y, wall) }
+    :z => Block { ..block, z: widened(block.z, wall) }
   }
 }
 
-fn widened(span: Span) -> Span {
-  reach = wall_thickness + 0.001
+fn widened(span: Span, wall: F64) -> Span {
+  reach = wall + 0.001
   Span { low: span.low - reach, high: span.high + reach }
 }
 

@@ -34,6 +34,26 @@ test "thin compartments part two holds only if they cover the whole bulkhead" {
   expect not blocks_adjoin(launch(), aft, fore, [lower, upper])
 }
 
+test "a gap counts only if it's empty, and is all that keeps two compartments from adjoining" {
+  hull = box(60.0, 10.0, 6.0)
+  (tank, hold) = (block((10.0, 20.0), z: (0.0, 3.0)), block((20.3, 30.0)))
+  (above, within) = (block((20.0, 20.3), z: (3.0, 6.0)), block((20.0, 20.3), z: (2.0, 6.0)))
+  expect narrow_gap(hull, tank, hold, [room(tank), room(hold), room(above)]) == 300.0
+  expect narrow_gap(hull, tank, hold, [room(within)]) is none
+
+  // Closed up, these would meet only along an edge, or outside the hull.
+  expect narrow_gap(hull, tank, block((20.3, 30.0), z: (each(3.0, 3.3), 6.0)), []) is none
+  expect narrow_gap(launch(), block((0.0, 20.0), (4.5, 9.0)), hold, []) is none
+}
+
+test "a slot of open water between two hulls isn't a gap" {
+  half = [(0.0, 3.0), (0.1, 3.0), (0.1, 0.0), (5.0, 0.0), (5.0, 4.0)]
+  hull = Body.of([section(0.0, half), section(20.0, half)])
+  (top, width) = each((3.0, none), (4.0, some(200.0)))
+  (left, right) = (block((0.0, 20.0), (-5.0, -0.1), (0.0, top)), block((0.0, 20.0), (0.1, 5.0)))
+  expect narrow_gap(hull, left, right, []) == width
+}
+
 test "a catamaran's two hulls don't adjoin, although their blocks touch" {
   half = [(0.0, 3.0), (3.0, 3.0), (3.0, 0.0), (5.0, 0.0), (5.0, 4.0)]
   hull = Body.of([section(0.0, half), section(20.0, half)])

@@ -78,6 +78,15 @@ spec fn can_be_built(compartments: [Compartment], hull: Body) -> Bool {
   }
 }
 
+// No narrow gap keeps a pair out of the damage table.
+spec fn has_no_narrow_gap(compartments: [Compartment], hull: Body) -> Bool {
+  every i, one in compartments {
+    every j in 0..i {
+      compartment.narrow_gap(hull, compartments[j].block, one.block, compartments) is none
+    }
+  }
+}
+
 pub fn read(source: [u8]) -> Design {
   claim if succeeds { result.mass > 0.0 and result.hull.volume() > 1e-9 }
   claim if succeeds {
@@ -86,6 +95,7 @@ pub fn read(source: [u8]) -> Design {
   }
 
   claim if succeeds { can_be_built(result.compartments, result.hull) }
+  claim if succeeds { has_no_narrow_gap(result.compartments, result.hull) }
 
   // No compartment or opening is left out, and an opening is sealed only if the file says so.
   claim if succeeds and json.decode_strict<File>(source) returns written {
@@ -120,6 +130,7 @@ pub fn read(source: [u8]) -> Design {
 
 fn read_compartments(entries: [CompartmentEntry], hull: Body) -> List<Compartment> {
   claim if succeeds { result.size == entries.size and can_be_built(result, hull) }
+  claim if succeeds { has_no_narrow_gap(result, hull) }
 
   var compartments = List<Compartment>()
   for i, entry in entries {
@@ -149,7 +160,21 @@ fn read_compartments(entries: [CompartmentEntry], hull: Body) -> List<Compartmen
     compartments.push(Compartment { name, block, permeability: entry.permeability })
   }
 
+  refuse_narrow_gaps(compartments, hull)
   compartments
+}
+
+fn refuse_narrow_gaps(compartments: [Compartment], hull: Body) {
+  claim succeeds == has_no_narrow_gap(compartments, hull)
+
+  for i, later in compartments {
+    for earlier in compartments[..i] {
+      if compartment.narrow_gap(hull, earlier.block, later.block, compartments) is some(width) {
+        both = "compartments \"{earlier.name}\" and \"{later.name}\""
+        fail Invalid { reason: "{both} have a gap of {width} mm between them" }
+      }
+    }
+  }
 }
 
 fn span(extent: Extent) -> Span { Span { low: extent.0, high: extent.1 } }
