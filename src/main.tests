@@ -294,6 +294,67 @@ test "loaded to the KG that's printed she passes, and a millimeter higher she fa
   })
 }
 
+// A design in sea water, with more members after its weight.
+fn ship_file(sections: Str, mass: F64, x: F64, z: F64, more: Str = "") -> Text {
+  weight = "\{\"name\": \"all\", \"mass\": {mass}, \"x\": {x}, \"z\": {z}}"
+  rest = if more.is_empty() { "" } else { ", {more}" }
+  "\{\"name\": \"Ship\", \"sections\": [{sections}], \"weights\": [{weight}]{rest}}"
+}
+
+const wedge_bow = `
+  {"x": 0, "half": [[5, 0], [5, 6]]},
+  {"x": 45, "half": [[5, 0], [5, 6]]},
+  {"x": 60, "half": [[0, 0], [0, 6]]}
+  `
+
+test "a wedge bow that's drawn only at its ends has its true GM, and fails" with scenarios {
+  with_tool(() => {
+    lines = report_lines(ship_file(wedge_bow, 1600.0, 26.4, 4.0))
+    expect lines.has("Draft 2.983 m aft, 2.972 m midships, 2.961 m forward")
+    expect lines.has("GM upright 0.089 m") and lines.has("58.10 0.000")
+    expect lines.has("Area to 30 deg 0.0390 m rad at least 0.055 m rad FAILS")
+    expect lines.last_items(3) == [
+      "Intact 3.880 m Above it, she fails intact: min_area_to_30",
+      "",
+      "As loaded, she FAILS intact: min_gm.",
+    ]
+  })
+}
+
+test "rakes that are drawn only at their ends give the true draft" with scenarios {
+  rakes = `
+    {"x": 0, "half": [[5, 6], [5, 6]]},
+    {"x": 10, "half": [[5, 0], [5, 6]]},
+    {"x": 50, "half": [[5, 0], [5, 6]]},
+    {"x": 60, "half": [[5, 6], [5, 6]]}
+    `
+  with_tool(() => {
+    lines = report_lines(ship_file(rakes, 1537.5, 30.0, 3.5))
+    expect lines.has("Draft 3.297 m aft, 3.297 m midships, 3.297 m forward")
+    expect lines.has("GM upright 1.048 m") and lines.has("81.03 0.000")
+    expect lines.last_items(3) == [
+      "Intact 4.347 m Above it, she fails intact: min_area_to_30",
+      "",
+      "As loaded, she meets every criterion.",
+    ]
+  })
+}
+
+test "compartments are cut from the joined hull" with scenarios {
+  more = `
+    "compartments": [{"name": "Hold", "x": [40, 51]}, {"name": "Peak", "x": [51, 60], "y": [0, 5]}]
+    `
+  with_tool(() => {
+    lines = report_lines(ship_file(wedge_bow, 1600.0, 26.4, 3.4, more))
+    expect lines.has("Hold 1.919 6.470 0.00 71.95 0.475 0.3519 ok")
+    expect lines.has("Hold + Peak 1.134 8.592 3.34 61.40 0.289 0.1953 ok")
+    expect lines.has("Peak 2.809 3.367 2.16 74.23 0.732 0.5131 ok")
+    expect lines.has(
+      "Intact and damaged 3.771 m Above it, she fails with Hold + Peak flooded: min_lever"
+    )
+  })
+}
+
 const coaster: [u8] = embed "../examples/coaster.json"
 
 test "the example's damage table floods each compartment and adjoining pair once" {
