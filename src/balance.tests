@@ -1,4 +1,4 @@
-import ./shapes { at, box, is_close, launch, section }
+import ./shapes { at, block, box, is_close, launch, section }
 
 fn floated(body: Body, load: Load, heel: F64) -> Position {
   float_at(body, load, heel, none) else panic("it should float")
@@ -112,4 +112,51 @@ test "nothing resists her on the way to her trim" (ahead: Percent, height: Perce
   for step in 1..=100 {
     expect Nudge.of(hull, load, rest.water, -rest.trim() * F64(step) / 100.0).lever < 0.0
   }
+}
+
+// A half with a keel, a chine and a deck edge. Between two of them, the plating mostly twists.
+data Chined { keel: Percent, rise: Percent, chine: Percent, deck: Percent }
+
+fn Chined.half(self) -> List<(F64, F64)> {
+  keel = F64(@keel) / 50.0
+  [
+    (0.0, keel),
+    (1.0 + F64(@chine) / 20.0, keel + F64(@rise) / 40.0),
+    (1.0 + F64(@deck) / 20.0, 6.0),
+  ]
+}
+
+data Wing { aft: Percent, wall: Percent, roof: Percent }
+
+test "a section on the straight lines between two others changes no figure" (
+  aft: Chined,
+  fore: Chined,
+  place: Percent,
+  weight: Percent,
+  wing: Wing?,
+  heel: Heel,
+) {
+  (behind, ahead, along) = (aft.half(), fore.half(), (F64(place) + 0.5) / 101.0)
+  between = List.filled_by(3, i => {
+    (from, to) = (behind[i], ahead[i])
+    (from.0 + (to.0 - from.0) * along, from.1 + (to.1 - from.1) * along)
+  })
+
+  var plain = Body.of([section(0.0, behind), section(60.0, ahead)])
+  var divided =
+    Body.of([section(0.0, behind), section(60.0 * along, between), section(60.0, ahead)])
+  load = Load { volume: plain.volume() * F64(weight + 1) / 250.0, center: at(30.0, 0.0, 1.0) }
+  if wing is some(Wing { aft: x, wall, roof }) {
+    start = F64(x) / 2.0
+    flooded = block((start, start + 10.0), (F64(wall) / 20.0, 9.0), (0.0, F64(roof + 1) / 20.0))
+    plain.subtract(flooded, 0.95)
+    divided.subtract(flooded, 0.95)
+  }
+
+  (one, other) = (floated(plain, load, 0.0), floated(divided, load, 0.0))
+  for x in [0.0, 60.0] { expect is_close(one.draft_at(x), other.draft_at(x), 1e-3) }
+  expect is_close(one.stiffness, other.stiffness, 1e-3)
+  (lever, other_lever) =
+    (floated(plain, load, F64(heel)).lever, floated(divided, load, F64(heel)).lever)
+  expect is_close(lever, other_lever, 1e-3)
 }

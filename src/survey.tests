@@ -6,8 +6,8 @@ import ./shapes { at, is_close }
 
 type Percent = Int where 0 <= it <= 100
 
-// A tapering hull with flared sides, a tank to one side and a vent.
-data Trial { tonnes: F64, center: Place, tank_fore: F64, tank_roof: F64 }
+// A tapering hull with flared sides, a tank to one side and a vent. The sides twist toward the bow.
+data Trial { tonnes: F64, center: Place, tank_fore: F64, tank_roof: F64, is_blended: Bool }
 
 data Draw {
   mass: Percent,
@@ -16,6 +16,7 @@ data Draw {
   z: Percent,
   tank_end: Percent,
   tank_top: Percent,
+  is_blended: Bool,
 }
 
 // Most of these float.
@@ -25,18 +26,20 @@ fn Draw.trial(self) -> Trial {
     center: at(15.0 + F64(@x) / 25.0, F64(@y - 50) / 200.0, 1.5 + F64(@z) / 50.0),
     tank_fore: 6.0 + F64(@tank_end / 4),
     tank_roof: 1.0 + F64(@tank_top / 25),
+    is_blended: @is_blended,
   }
 }
 
 // `hand` is 1, or -1 for its mirror.
 fn Trial.design(self, hand: F64) -> Design {
   center = @center
+  unmatched_point = if @is_blended { ", [5, 4]" } else { "" }
   source = """
     \{
       "name": "Trial",
       "sections": [
         \{"x": 0, "half": [[3, 0], [4, 4]]},
-        \{"x": 20, "half": [[4, 0], [5, 4]]},
+        \{"x": 20, "half": [[4, 0], [5, 4]{unmatched_point}]},
         \{"x": 40, "half": [[0, 0], [2, 4]]}
       ],
       "weights": [
@@ -78,15 +81,36 @@ fn Sums.add_slat(edit self, x: F64, y: F64, bottom: F64, top: F64, area: F64) {
   @z += volume * (bottom + top) / 2.0
 }
 
+// A section's half breadths, and the share of its area that counts.
+data Slice { at_keel: F64, at_deck: F64, share: F64 }
+
+fn Trial.slices_at(self, x: F64) -> List<Slice> {
+  (aft, fore, along) = if x < 20.0 {
+    ((3.0, 4.0), (4.0, 5.0), x / 20.0)
+  } else {
+    ((4.0, 5.0), (0.0, 2.0), x / 20.0 - 1.0)
+  }
+
+  if @is_blended {
+    return [
+      Slice { at_keel: aft.0, at_deck: aft.1, share: 1.0 - along },
+      Slice { at_keel: fore.0, at_deck: fore.1, share: along },
+    ]
+  }
+
+  (at_keel, at_deck) = (aft.0 + (fore.0 - aft.0) * along, aft.1 + (fore.1 - aft.1) * along)
+  [Slice { at_keel, at_deck, share: 1.0 }]
+}
+
 fn add_up(trial: Trial, is_flooded: Bool, surface: Surface) -> Sums {
   var sums = Sums {}
-  for (station, at_keel, at_deck) in [(0.0, 3.0, 4.0), (20.0, 4.0, 5.0), (40.0, 0.0, 2.0)] {
-    for i in 0..160 {
-      x = (F64(i) + 0.5) / 4.0
-      area = max(1.0 - (x - station).abs() / 20.0, 0.0) / 4.0 / 20.0
+  for i in 0..160 {
+    x = (F64(i) + 0.5) / 4.0
+    for slice in trial.slices_at(x) {
+      area = slice.share / 4.0 / 20.0
       for j in -100..100 {
         y = (F64(j) + 0.5) / 20.0
-        bottom = max(4.0 * (y.abs() - at_keel) / (at_deck - at_keel), 0.0)
+        bottom = max(4.0 * (y.abs() - slice.at_keel) / (slice.at_deck - slice.at_keel), 0.0)
         top = min(surface.height(x, y), 4.0)
         sums.add_slat(x, y, bottom, top, area)
         if is_flooded and 5.0 < x < trial.tank_fore and y > 1.0 {
@@ -223,7 +247,7 @@ test "the model confirms each way to be lost" {
     (700.0, at(27.0, 0.0, 2.5), Loss.upends),
     (400.0, at(17.0, 0.5, 5.0), Loss.capsizes),
   )
-  trial = Trial { tonnes, center, tank_fore: 20.0, tank_roof: 3.0 }
+  trial = Trial { tonnes, center, tank_fore: 20.0, tank_roof: 3.0, is_blended: each(false, true) }
   ship = trial.design(1.0)
   survey = Survey.of(ship, ship.load)
   expect survey.intact == :lost(loss) and survey.damage[0].outcome == :lost(loss)
