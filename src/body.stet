@@ -53,6 +53,13 @@ fn Span.between(self, other: Span) -> Span {
   Span.around([common.low, common.high])
 }
 
+// What's left on each side of a span that's inside this one.
+fn Span.without(self, inner: Span) -> List<Span> {
+  [Span { low: @low, high: inner.low }, Span { low: inner.high, high: @high }].filter(
+    span => span.size() > 0.0
+  )
+}
+
 // A block with its sides square to the ship's axes.
 pub data Block { x: Span, y: Span, z: Span }
 
@@ -60,6 +67,15 @@ pub data Block { x: Span, y: Span, z: Span }
 pub fn Block.overlap(self, other: Block) -> Block? {
   (x, y, z) = (@x.overlap(other.x), @y.overlap(other.y), @z.overlap(other.z))
   if x.size() > 0.0 and y.size() > 0.0 and z.size() > 0.0 { Block { x, y, z } } else { none }
+}
+
+// What's left of the block once another is taken out of it.
+pub fn Block.without(self, other: Block) -> List<Block> {
+  hole = @overlap(other) else return [self]
+  (ends, sides, layers) = (@x.without(hole.x), @y.without(hole.y), @z.without(hole.z))
+  ends.map(x => Block { ..self, x })
+    + sides.map(y => Block { x: hole.x, y, z: @z })
+    + layers.map(z => Block { ..hole, z })
 }
 
 // The space between two blocks that face each other.

@@ -1,4 +1,4 @@
-import ./shapes { at, box, is_close, launch, section }
+import ./shapes { at, block, box, is_close, launch, section }
 
 fn water(heel: F64, level: F64, slope: F64) -> Waterline {
   Waterline { axes: Axes.heeled(at(0.0, 0.0, 0.0), heel), level, slope }
@@ -79,4 +79,14 @@ test "a finely drawn round hull displaces a circle's segment" (heel: Heel, level
   expect is_close(displaced.volume, 25.0 * (-v / 5.0).acos() + v * half_chord, 1e-3)
   expect is_close(displaced.u, 0.0, 1e-3)
   expect is_close(displaced.v, -2.0 / 3.0 * half_chord.powi(3), 1e-3)
+}
+
+test "a block without another keeps just what's outside it" (x: Tenths, y: Tenths, z: Tenths) {
+  whole = block((0.0, 4.0), (0.0, 3.0), (0.0, 2.0))
+  [xs, ys, zs] = [x, y, z].map(low => (F64(low) / 10.0, F64(low) / 10.0 + 2.5)) else panic("three")
+  (hole, hull) = (block(xs, ys, zs), box(9.0, 9.0, 9.0))
+  left = whole.without(hole)
+  taken = whole.overlap(hole).map(common => hull.volume_within(common)) else 0.0
+  expect is_close(left.sum(part => hull.volume_within(part)) + taken, 24.0)
+  expect left.all(part => part.overlap(hole) is none)
 }

@@ -55,8 +55,9 @@ fn meet_across(hull: Body, one: Block, other: Block, axis: Axis, wall: F64) -> B
 // Whether there are compartments in a gap, and they take up all of the hull that's there.
 fn is_filled(hull: Body, gap: Block, compartments: [Compartment]) -> Bool {
   parts = compartments.filter_map(compartment => compartment.block.overlap(gap))
-  left_over = hull.volume_within(gap) - parts.sum(part => hull.volume_within(part))
-  not parts.is_empty() and left_over <= body.negligible_volume
+  var left_over: List<Block> = [gap]
+  for part in parts { left_over = left_over.flat_map(block => block.without(part)) }
+  not parts.is_empty() and not left_over.any(block => is_in_hull(hull, block))
 }
 
 // Reaches through the walls at both ends of an axis, and a millimeter into whatever is beyond.
