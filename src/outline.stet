@@ -2,6 +2,11 @@
 
 pub data Point { y: F64, z: F64 }
 
+// A share of the way to another point.
+pub fn Point.toward(self, other: Point, share: F64) -> Point {
+  Point { y: @y + (other.y - @y) * share, z: @z + (other.z - @z) * share }
+}
+
 // A closed polygon that runs counterclockwise when y points right and z up. It may enclose nothing,
 // as at a stem.
 pub type Outline { pub readonly points: List<Point> }
@@ -38,8 +43,7 @@ fn keep_where(points: [Point], inset: fn(Point) -> F64) -> List<Point> {
   var from = points.last() else return kept
   for to in points {
     if (inset(from) >= 0.0) != (inset(to) >= 0.0) {
-      share = inset(from) / (inset(from) - inset(to))
-      kept.push(Point { y: from.y + (to.y - from.y) * share, z: from.z + (to.z - from.z) * share })
+      kept.push(from.toward(to, inset(from) / (inset(from) - inset(to))))
     }
 
     if inset(to) >= 0.0 { kept.push(to) }

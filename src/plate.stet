@@ -1,0 +1,152 @@
+// The surface that one edge of an outline sweeps out, on its straight way to the next section.
+import ./outline { Point }
+
+pub data Edge { from: Point, to: Point }
+
+// A plate is flat if its two edges are parallel, and twisted otherwise. Its seams are the lines
+// that their ends run along. A place along it goes from 0 at its aft end to 1 at its fore end.
+pub data Plate { aft: F64, fore: F64, behind: Edge, ahead: Edge }
+
+// Something that changes evenly along a plate.
+pub data Ramp { aft: F64, fore: F64 }
+
+pub fn Ramp.at(self, along: F64) -> F64 { @aft + (@fore - @aft) * along }
+
+// Where it changes its sign, or 0 if it doesn't.
+fn Ramp.crossing(self) -> F64 {
+  if @aft * @fore < 0.0 { @aft / (@aft - @fore) } else { 0.0 }
+}
+
+// How far beyond a plane each seam of a plate is.
+pub data Depths { from: Ramp, to: Ramp }
+
+// Three lengths of the plate, in each of which neither seam crosses the plane. Some may be empty.
+pub fn Depths.lengths(self) -> [(F64, F64); 3] {
+  (one, other) = (@from.crossing(), @to.crossing())
+  (first, second) = (min(one, other), max(one, other))
+  [(0.0, first), (first, second), (second, 1.0)]
+}
+
+// How far apart the seams are, across the plane.
+pub fn Depths.spread_at(self, along: F64) -> F64 { (@from.at(along) - @to.at(along)).abs() }
+
+// How far from its start the edge meets the plane, as a share of its length.
+pub fn Depths.share_at(self, along: F64) -> F64 {
+  (from, to) = (@from.at(along).abs(), @to.at(along).abs())
+  if from > 0.0 { from / (from + to) } else { 0.0 }
+}
+
+pub fn Plate.x_at(self, along: F64) -> F64 { Ramp { aft: @aft, fore: @fore }.at(along) }
+
+pub fn Plate.edge_at(self, along: F64) -> Edge {
+  if along == 1.0 { return @ahead }
+  Edge { from: @behind.from.toward(@ahead.from, along), to: @behind.to.toward(@ahead.to, along) }
+}
+
+// A point that's repeated in both outlines sweeps out nothing.
+pub fn Plate.has_area(self) -> Bool {
+  @aft < @fore and (@behind.from != @behind.to or @ahead.from != @ahead.to)
+}
+
+// One side of a compartment: a wall at some y, or a floor or a roof at some z. `outward` is 1
+// or -1.
+data Wall { is_level: Bool, at: F64, outward: F64 }
+
+fn Wall.depth_of(self, point: Point) -> F64 {
+  @outward * ((if @is_level { point.z } else { point.y }) - @at)
+}
+
+fn Wall.onto(self, point: Point) -> Point {
+  if @is_level { Point { y: point.y, z: @at } } else { Point { y: @at, z: point.z } }
+}
+
+fn Wall.press(self, edge: Edge) -> Edge {
+  Edge {
+    from: if @depth_of(edge.from) > 0.0 { @onto(edge.from) } else { edge.from },
+    to: if @depth_of(edge.to) > 0.0 { @onto(edge.to) } else { edge.to },
+  }
+}
+
+// The plate from aft to fore, with whatever is outside a rectangle pressed flat onto its sides. A
+// hull's plates then enclose just the part of her that's inside.
+pub fn Plate.within(self, aft: F64, fore: F64, low: Point, high: Point) -> List<Plate> {
+  (start, end) = (max(aft, @aft), min(fore, @fore))
+  if not (start < end) { return [] }
+  [behind, ahead] =
+    [start, end].map(x => @edge_at((x - @aft) / (@fore - @aft))) else panic("two ends")
+  var plates: List<Plate> = [Plate { aft: start, fore: end, behind, ahead }]
+
+  // In this order, a compartment and its mirror image are cut alike.
+  sides = [
+    Wall { is_level: false, at: low.y, outward: -1.0 },
+    Wall { is_level: false, at: high.y, outward: 1.0 },
+  ].sorted_by(wall => wall.at.abs())
+  decks = [
+    Wall { is_level: true, at: low.z, outward: -1.0 },
+    Wall { is_level: true, at: high.z, outward: 1.0 },
+  ]
+  for wall in sides + decks { plates = plates.flat_map(plate => plate.pressed_by(wall)) }
+  plates
+}
+
+fn Plate.pressed_by(self, wall: Wall) -> List<Plate> {
+  depths = Depths {
+    from: Ramp { aft: wall.depth_of(@behind.from), fore: wall.depth_of(@ahead.from) },
+    to: Ramp { aft: wall.depth_of(@behind.to), fore: wall.depth_of(@ahead.to) },
+  }
+
+  var pieces = List<Plate>()
+  for (start, end) in depths.lengths() {
+    if start == end { continue }
+    middle = (start + end) / 2.0
+    if depths.from.at(middle) * depths.to.at(middle) < 0.0 {
+      pieces += Cut { plate: self, wall, depths }.pieces(start, end)
+    } else {
+      pieces.push(@piece(start, end, wall.press(@edge_at(start)), wall.press(@edge_at(end))))
+    }
+  }
+
+  pieces.filter(piece => piece.has_area())
+}
+
+fn Plate.piece(self, start: F64, end: F64, behind: Edge, ahead: Edge) -> Plate {
+  Plate { aft: @x_at(start), fore: @x_at(end), behind, ahead }
+}
+
+// A plate that has one seam on each side of a wall.
+data Cut { plate: Plate, wall: Wall, depths: Depths }
+
+// A wall meets a twisted plate in a curve. Straight pieces follow that to within this many meters.
+const cut_tolerance = 5e-5
+
+// Splits a length of the plate where it meets the wall, and halves it while that line is bent.
+fn Cut.pieces(self, start: F64, end: F64) -> List<Plate> {
+  middle = (start + end) / 2.0
+  (first, last) = (@point_at(start, middle), @point_at(end, middle))
+  if end - start > 1e-9
+      and @error(first.toward(last, 0.5), @point_at(middle, middle)) > cut_tolerance {
+    return @pieces(start, middle) + @pieces(middle, end)
+  }
+
+  (behind, ahead) = (@wall.press(@plate.edge_at(start)), @wall.press(@plate.edge_at(end)))
+  [
+    @plate.piece(start, end, Edge { ..behind, to: first }, Edge { ..ahead, to: last }),
+    @plate.piece(start, end, Edge { ..behind, from: first }, Edge { ..ahead, from: last }),
+  ]
+}
+
+// Where the edge meets the wall. One that lies in the wall is divided as the edge nearby is.
+fn Cut.point_at(self, along: F64, nearby: F64) -> Point {
+  is_in_wall = @depths.spread_at(along) <= 1e-9 * @depths.spread_at(nearby)
+  edge = @plate.edge_at(along)
+  @wall.onto(edge.from.toward(edge.to, @depths.share_at(if is_in_wall { nearby } else { along })))
+}
+
+// On a plate that's almost level, a small error in height moves the waterline a long way.
+fn Cut.error(self, straight: Point, curved: Point) -> F64 {
+  Plate { behind, ahead, .. } = @plate
+  breadth = max((behind.to.y - behind.from.y).abs(), (ahead.to.y - ahead.from.y).abs())
+  rise = max((behind.to.z - behind.from.z).abs(), (ahead.to.z - ahead.from.z).abs())
+  leverage = breadth / max(rise, cut_tolerance)
+  (curved.y - straight.y).abs() + (curved.z - straight.z).abs() * max(leverage, 1.0)
+}
