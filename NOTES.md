@@ -1,9 +1,12 @@
 # Notes
 
 ## Open questions
-- **Should the hull be lofted between sections?** Their areas are blended, so a straight rake that's
-  drawn only at its ends gets too little draft, with no warning. Lofting would need a rule for which
-  points of two outlines are joined.
+- **Should halves be joined if they'd turn inside out?** That happens when only one of them runs
+  from deck to keel, and their outline needn't cross itself halfway. Part of the hull would then
+  have negative buoyancy, so they're blended.
+- **Should a stretch be blended if its outline crosses itself, but not halfway along?** It's joined,
+  and the crossed part counts against her buoyancy. A section that's added on its lines can then
+  bring the crossing to light, as a warning or a refusal, in spite of rule 7.
 - **Should a gap that's only partly filled be refused?** Any compartment in a narrow gap lets the
   design through, however little of it that takes up. The two on either side are then not a pair.
 
@@ -15,6 +18,9 @@
 5. Loaded to the highest center of gravity that's printed, the ship meets every criterion, and a
    millimeter higher she doesn't.
 6. A design that makes no sense is refused with the reason, and never given numbers.
+7. Adding a section that lies on the straight lines of a joined stretch changes no figure, beyond
+   rounding and the allowance for twist.
+8. A hull made only of unchanging stretches and steps has the same figures, joined or blended.
 
 ## Other rules
 - A design that lists no criteria is judged by the defaults in README.md.

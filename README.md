@@ -63,6 +63,20 @@ program's own, and aren't any authority's rule.
 Compartments whose walls are up to 5 cm apart adjoin, and from 50 cm they don't. A gap between those
 may be a slip that hides a pair, so the design is refused unless there's a compartment in it.
 
+## Between sections
+
+A stretch is the hull between two neighboring sections at different x.
+
+- If both are a `half` with the same number of points, they're **joined**: each point runs in a
+  straight line to the one in the same place in the other list. Repeated points count.
+  Compartments are cut from this same hull.
+- Flat plating gives exact figures. Twisted plating may put a draft, GM or lever out by a centimeter
+  at most.
+- Any other stretch is **blended**: the two sections' immersed areas and moments are mixed evenly,
+  as in the trapezoidal rule. So is one whose joined outline would cross itself halfway along, or
+  turn inside out. Blending can overstate stability: a 60 m barge with a 15 m wedge bow gets a GM
+  that's 0.2 m too high.
+
 ## How to read the report
 
 - Drafts are heights above the baseline on the centerline, at the first section, the last, and
@@ -70,9 +84,6 @@ may be a slip that hides a pair, so the design is refused unless there's a compa
 - A curve runs from rest to each side, with trim left free. It ends where an unsealed opening goes
   under, the lever vanishes, the ship turns unstable fore and aft or goes down by one end, or she
   reaches 90 degrees.
-- Between sections, immersed area and its moments are blended evenly, as in the trapezoidal rule.
-  So draw sections close together where the shape changes fast: sparse ones can overstate stability.
-  A 60 m barge with 10 m rakes, drawn only at their ends, is given a draft of 3.0 m and not 3.3 m.
 - Flooding is by lost buoyancy. Weights don't shift, so allow for slack tanks by raising their `z`.
 
 ## What's proved, and what isn't

@@ -1,5 +1,8 @@
 // A solid made of cross-sections, and the part of it that lies under a trial waterline.
 import ./outline { Outline, Point }
+import ./plate { Depths, Edge, Plate, Ramp }
+
+part plating
 
 // A place on the ship, in meters: x forward, y to starboard and z up from the baseline.
 pub data Place { x: F64, y: F64, z: F64 }
@@ -7,7 +10,8 @@ pub data Place { x: F64, y: F64, z: F64 }
 pub data Section { x: F64, outline: Outline }
 
 // One outline drawn out along the ship. It counts for a share of its area, which changes evenly
-// from one end to the other. Between two sections, one's prism fades out as the other's fades in.
+// from one end to the other. Where two sections are blended, one's prism fades out as the other's
+// fades in.
 data Prism {
   outline: Outline,
   runs: List<Run>,
@@ -83,6 +87,11 @@ pub fn Block.gap_to(self, other: Block) -> Block {
   Block { x: @x.between(other.x), y: @y.between(other.y), z: @z.between(other.z) }
 }
 
+// The two opposite corners of its cross-section.
+fn Block.corners(self) -> (Point, Point) {
+  (Point { y: @y.low, z: @z.low }, Point { y: @y.high, z: @z.high })
+}
+
 // No place in the block is farther than this from `place`.
 pub fn Block.reach_from(self, place: Place) -> F64 {
   to_middle = (@x.middle() - place.x).hypot(@y.middle() - place.y).hypot(@z.middle() - place.z)
@@ -92,15 +101,21 @@ pub fn Block.reach_from(self, place: Place) -> F64 {
 // A volume as small as this cubic millimeter may be nothing but rounding.
 pub const negligible_volume = 1e-9
 
-pub type Body { prisms: List<Prism>, pub readonly bounds: Block }
+pub type Body { prisms: List<Prism>, platings: List<Plating>, pub readonly bounds: Block }
 
 // The sections run from aft to fore. Two at the same x make a step, as at the end of a deckhouse.
 pub fn Body.of(sections: [Section]) -> Body {
-  var prisms = List<Prism>()
+  var prisms = List<Prism>(), plates = List<Plate>()
   for i in 1..sections.size {
     (behind, ahead) = (sections[i - 1], sections[i])
     (aft, fore) = (behind.x, ahead.x)
-    if aft < fore {
+    if not (aft < fore) { continue }
+
+    // Prisms are exact for an outline that doesn't change.
+    if behind.outline != ahead.outline
+        and behind.outline.joined_to(ahead.outline) is some((from, to)) {
+      plates += plates_between(aft, fore, from, to)
+    } else {
       prisms.push(Prism(behind.outline, aft, fore, 1.0, 0.0))
       prisms.push(Prism(ahead.outline, aft, fore, 0.0, 1.0))
     }
@@ -113,7 +128,7 @@ pub fn Body.of(sections: [Section]) -> Body {
     z: Span.around(points.map(point => point.z)),
   }
 
-  Body { prisms, bounds }
+  Body { prisms, platings: [Plating { plates, share: 1.0 }], bounds }
 }
 
 pub fn Body.volume(self) -> F64 {
@@ -123,22 +138,29 @@ pub fn Body.volume(self) -> F64 {
     volume += prism.outline.area() * (prism.fore - prism.aft) * share
   }
 
-  volume
+  volume + @platings.sum(plating => plating.volume())
 }
 
 // The volume of the part that's inside a block.
-pub fn Body.volume_within(self, block: Block) -> F64 {
-  Body { prisms: @prisms_within(block, 1.0), bounds: block }.volume()
-}
+pub fn Body.volume_within(self, block: Block) -> F64 { @within(block, 1.0).volume() }
 
 // Takes away a share of the part that's inside a block.
 pub fn Body.subtract(edit self, block: Block, share: F64) {
-  @prisms.append(@prisms_within(block, -share))
+  Body { prisms, platings, .. } = take @within(block, -share)
+  @prisms.append(prisms)
+  @platings.append(platings)
+}
+
+fn Body.within(self, block: Block, share: F64) -> Body {
+  Body {
+    prisms: @prisms_within(block, share),
+    platings: @platings.map(plating => plating.within(block, share)),
+    bounds: block,
+  }
 }
 
 fn Body.prisms_within(self, block: Block, share: F64) -> List<Prism> {
-  (low, high) =
-    (Point { y: block.y.low, z: block.z.low }, Point { y: block.y.high, z: block.z.high })
+  (low, high) = block.corners()
   var parts = List<Prism>()
   for prism in @prisms {
     (aft, fore) = (max(prism.aft, block.x.low), min(prism.fore, block.x.high))
@@ -196,6 +218,7 @@ pub data Immersion { displaced: Displaced = Displaced {}, plane: Waterplane = Wa
 pub fn Body.immerse(self, water: Waterline) -> Immersion {
   var immersion = Immersion {}
   for prism in @prisms { immersion.add_prism(prism, water) }
+  for plating in @platings { immersion.add_plating(plating, water) }
   immersion
 }
 

@@ -1,4 +1,4 @@
-import ./shapes { at, block, box, is_close, launch, section }
+import ./shapes { at, block, box, is_close, launch, pyramid, section }
 
 fn water(heel: F64, level: F64, slope: F64) -> Waterline {
   Waterline { axes: Axes.heeled(at(0.0, 0.0, 0.0), heel), level, slope }
@@ -40,6 +40,41 @@ test "area changes evenly between sections, and two at one x make a step" {
   stem = section(30.0, [(0.0, 0.0), (0.0, 6.0)])
   hull = Body.of([section(0.0, low), section(10.0, low), section(10.0, tall), stem])
   expect is_close(hull.volume(), 10.0 * 20.0 + 20.0 * 60.0 / 2.0)
+}
+
+test "flat plating gives exact figures" {
+  // The first 20 m are under, and ahead of them the wet section is a V that's 2 m deep.
+  Immersion { displaced, plane } = pyramid().immerse(water(0.0, 2.0, 0.0))
+  expect is_close(pyramid().volume(), 16.0 * 40.0 / 3.0, 1e-11)
+  expect is_close(displaced.volume, 80.0 / 3.0 + 80.0, 1e-11)
+  expect is_close(displaced.x, 80.0 / 3.0 * 15.0 + 80.0 * 30.0, 1e-11)
+  expect is_close(displaced.v, 80.0 / 3.0 + 80.0 * 4.0 / 3.0, 1e-11)
+  expect is_close(plane.area, 80.0, 1e-11) and is_close(plane.uu, 20.0 * 64.0 / 12.0, 1e-11)
+}
+
+test "twisted plating has the waterline that its straight lines give" {
+  // A V whose deck edge rises from the keel to 6 m. Past where that's dry, its waterline at a
+  // height h has a half breadth of 50 * h / x.
+  hull = Body.of([section(0.0, [(0.0, 0.0), (5.0, 0.0)]), section(60.0, [(0.0, 0.0), (5.0, 6.0)])])
+  height = each(0.001, 0.1, 3.0)
+  (dry_from, plane) = (10.0 * height, hull.immerse(water(0.0, height, 0.0)).plane)
+  expect is_close(plane.area / (100.0 * height * (60.0 / dry_from).ln()), 1.0)
+  inertia = (50.0 * height).powi(3) / 3.0 * (dry_from.powi(-2) - 60.0.powi(-2))
+  expect is_close(plane.uu / inertia, 1.0, 1e-5)
+}
+
+test "a point that's repeated decides which is joined to which" {
+  // The two are the same box. In between, the bilge is cut off by a triangle of 15 * s * (1 - s).
+  (behind, ahead) = (
+    [(0.0, 0.0), (5.0, 0.0), (5.0, 6.0), (5.0, 6.0)],
+    [(0.0, 0.0), (0.0, 0.0), (5.0, 0.0), (5.0, 6.0)],
+  )
+  expect is_close(Body.of([section(0.0, behind), section(10.0, ahead)]).volume(), 600.0 - 50.0)
+}
+
+test "halves that both run from deck to keel are joined too" {
+  hull = Body.of([section(0.0, [(0.0, 0.0), (0.0, 0.0)]), section(40.0, [(4.0, 4.0), (0.0, 0.0)])])
+  expect is_close(hull.volume(), pyramid().volume())
 }
 
 type Heel = Int where -90 <= it <= 90

@@ -1,6 +1,6 @@
 import ./balance { Load }
 import ./heeling
-import ./shapes { at, block, box, is_close, launch, section }
+import ./shapes { at, block, box, is_close, launch, pyramid, section }
 
 fn room(block: Block, permeability: F64 = 1.0) -> Compartment {
   Compartment { name: "room", block, permeability }
@@ -32,6 +32,16 @@ test "thin compartments part two holds only if they cover the whole bulkhead" {
   (lower, upper) = (block((20.0, 20.04), z: (0.0, 3.0)), block((20.0, 20.04), z: (3.0, 9.0)))
   expect blocks_adjoin(launch(), aft, fore, [each(lower, upper)])
   expect not blocks_adjoin(launch(), aft, fore, [lower, upper])
+}
+
+test "a thin layer in several parts keeps two holds apart, where it cuts twisted plating" {
+  (lower, upper) = (block((0.0, 30.0), z: (0.0, 0.7)), block((0.0, 30.0), z: (0.74, 9.0)))
+  layer = [(0.0, 21.0), (21.0, 30.0)].flat_map(x => {
+    [block(x, (-9.0, 2.5), (0.7, 0.74)), block(x, (2.5, 9.0), (0.7, 0.74))]
+  })
+
+  expect not blocks_adjoin(launch(), lower, upper, layer)
+  expect blocks_adjoin(launch(), lower, upper, layer[1..])
 }
 
 test "a gap counts only if it's empty, and is all that keeps two compartments from adjoining" {
@@ -66,14 +76,27 @@ type Tenths = Int where 0 <= it <= 40
 
 test "the eight parts around any point make up the hull" (x: Tenths, y: Tenths, z: Tenths) {
   (along, across, up) = (F64(x), F64(y - 20) / 5.0, F64(z) / 10.0)
+
+  // A cut through twisted plating is followed to 0.05 mm, which is a few liters here.
+  (hull, tolerance) = each((launch(is_blended: true), 1e-6), (pyramid(), 1e-6), (launch(), 5e-3))
   var total = 0.0
   for xs in [(0.0, along), (along, 40.0)] {
     for ys in [(-9.0, across), (across, 9.0)] {
-      for zs in [(-9.0, up), (up, 9.0)] { total += launch().volume_within(block(xs, ys, zs)) }
+      for zs in [(-9.0, up), (up, 9.0)] { total += hull.volume_within(block(xs, ys, zs)) }
     }
   }
 
-  expect is_close(total, launch().volume())
+  expect is_close(total, hull.volume(), tolerance)
+}
+
+test "a block that's beside the plating isn't in the hull" {
+  beside = each(
+    block((0.0, 40.0), (4.0, 9.0)),
+    block((0.0, 20.0), z: (2.0, 9.0)),
+    block((0.0, 40.0), (2.0, 9.0), (-9.0, 2.0)),
+  )
+  expect not is_in_hull(pyramid(), beside)
+  expect is_in_hull(pyramid(), block((0.0, 40.0), (1.99, 9.0), (-9.0, 2.0)))
 }
 
 test "a box with its middle flooded floats like a shorter one" {

@@ -8,8 +8,8 @@ pub fn Point.toward(self, other: Point, share: F64) -> Point {
 }
 
 // A closed polygon that runs counterclockwise when y points right and z up. It may enclose nothing,
-// as at a stem.
-pub type Outline { pub readonly points: List<Point> }
+// as at a stem. It keeps the half that it was drawn as, if it was.
+pub type Outline { pub readonly points: List<Point>, half: List<Point>? = none }
 
 // Lines that are closer than this, in meters, touch and don't cross.
 const touching = 1e-9
@@ -23,7 +23,40 @@ pub fn Outline.through(points: [Point]) -> Outline? {
 
 // Completes a starboard half with its mirror image.
 pub fn Outline.mirrored(half: [Point]) -> Outline? {
-  Outline.through(half + half.reversed().map(point => Point { y: -point.y, z: point.z }))
+  Outline { ..try Outline.through(with_mirror_image(half)), half: copy half }
+}
+
+fn with_mirror_image(half: [Point]) -> List<Point> {
+  half + half.reversed().map(point => Point { y: -point.y, z: point.z })
+}
+
+// The points of two outlines, listed so that each runs straight to the one in the same place.
+// Returns none unless both are halves with as many points, and make a solid when they're joined.
+pub fn Outline.joined_to(self, other: Outline) -> (List<Point>, List<Point>)? {
+  (some(first), some(second)) = (@half, other.half) else return none
+  if first.size != second.size { return none }
+
+  var behind = with_mirror_image(first), ahead = with_mirror_image(second)
+  if signed_area(behind) + signed_area(halfway(behind, ahead)) + signed_area(ahead) < 0.0 {
+    behind.reverse()
+    ahead.reverse()
+  }
+
+  if crosses_itself(halfway(behind, ahead)) or turns_inside_out(behind, ahead) { return none }
+  (behind, ahead)
+}
+
+fn halfway(behind: [Point], ahead: [Point]) -> List<Point> {
+  List.filled_by(behind.size, i => behind[i].toward(ahead[i], 0.5))
+}
+
+// Whether the area is negative anywhere on the way, as when only one half runs from deck to keel.
+// At a share s of the way, it's first * (1 - s)^2 + 2 * mixed * s * (1 - s) + last * s^2.
+fn turns_inside_out(behind: [Point], ahead: [Point]) -> Bool {
+  allowance = 1e-6  // A square millimeter may be nothing but rounding.
+  (first, last) = (signed_area(behind) + allowance, signed_area(ahead) + allowance)
+  mixed = 2.0 * (signed_area(halfway(behind, ahead)) + allowance) - (first + last) / 2.0
+  first < 0.0 or last < 0.0 or mixed < -(first * last).sqrt()
 }
 
 pub fn Outline.area(self) -> F64 { signed_area(@points) }

@@ -35,6 +35,33 @@ test "an outline that crosses itself is refused" {
   expect area_through([(0, 0), (4, 0), (4, 3), (0, 0), (4, 0), (4, 3)]) is none
 }
 
+fn are_joined(behind: [(Int, Int)], ahead: [(Int, Int)]) -> Bool {
+  [one, other] = [behind, ahead].map(half => Outline.mirrored(points(half)) else panic("tangled"))
+    else panic("two")
+  expect (one.joined_to(other) is none) == (other.joined_to(one) is none)
+  one.joined_to(other) is not none
+}
+
+test "only halves with as many points are joined" {
+  expect are_joined([(5, 0), (5, 6)], [(0, 0), (0, 6)])
+  expect are_joined([(5, 6), (5, 6)], [(0, 0), (0, 6)])
+  expect not are_joined([(5, 0), (5, 6)], [(0, 0), (0, 6), (0, 6)])
+
+  half = Outline.mirrored(points([(5, 0), (5, 6)])) else panic("a box")
+  expect Outline.through(half.points) is some(whole) and whole.joined_to(half) is none
+}
+
+test "halves aren't joined if they would cross halfway, or turn inside out" {
+  // One has a fin that points up, and the other a fin that points down.
+  finned = [(2, 0), (6, 4), (2, 2), (2, 6)]
+  expect not are_joined(finned, [(2, 0), (2, 4), (6, 2), (2, 6)])
+  expect are_joined(finned, [(2, 0), (6, 1), (2, 4), (2, 6)])
+  expect not are_joined(
+    [(5, 0), (5, 6)],
+    each([(5, 6), (5, 0)], [(4, 5), (4, 1)], [(0, 6), (0, 0)]),
+  )
+}
+
 type Coordinate = Int where 0 <= it <= 4
 type Corners = List<(Coordinate, Coordinate)> where it.size <= 7
 

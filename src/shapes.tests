@@ -26,14 +26,21 @@ pub fn box(length: F64, beam: F64, depth: F64) -> Body {
   Body.of([section(0.0, half), section(length, half)])
 }
 
-// 40 m long, with a transom, a hard chine, flared sides and a sharp stem.
-pub fn launch() -> Body {
+// 40 m long, with a transom, a hard chine, flared sides and a sharp stem. Her bow is blended, and
+// the rest is twisted plating, unless a repeated point makes it all blended.
+pub fn launch(is_blended: Bool = false) -> Body {
+  repeated: List<(F64, F64)> = if is_blended { [(4.0, 4.0)] } else { [] }
   Body.of([
     section(0.0, [(0.0, 1.0), (3.0, 1.5), (3.5, 4.0)]),
-    section(15.0, [(0.0, 0.0), (3.5, 0.5), (4.0, 4.0)]),
+    section(15.0, [(0.0, 0.0), (3.5, 0.5), (4.0, 4.0)] + repeated),
     section(30.0, [(0.0, 0.0), (2.0, 1.0), (3.0, 4.5)]),
     section(40.0, [(0.0, 1.0), (0.0, 5.0)]),
   ])
+}
+
+// Flat plating from a point on the baseline to a V that's 40 m ahead, 8 m wide and 4 m deep.
+pub fn pyramid() -> Body {
+  Body.of([section(0.0, [(0.0, 0.0), (0.0, 0.0)]), section(40.0, [(0.0, 0.0), (4.0, 4.0)])])
 }
 
 // The design of a box 60 m by 10 m by 6 m in fresh water, with more members after its weight.

@@ -1,0 +1,148 @@
+// The joined stretches of a body, and the part of them that lies under a trial waterline.
+part of body
+
+// Plates that close up around each cross-section. What they enclose counts for a share.
+data Plating { plates: List<Plate>, share: F64 }
+
+// One plate for each edge of two outlines, whose points are listed in step.
+fn plates_between(aft: F64, fore: F64, behind: [Point], ahead: [Point]) -> List<Plate> {
+  require behind.size == ahead.size
+
+  plates = List.filled_by(behind.size, i => {
+    next = (i + 1) % behind.size
+    Plate {
+      aft,
+      fore,
+      behind: Edge { from: behind[i], to: behind[next] },
+      ahead: Edge { from: ahead[i], to: ahead[next] },
+    }
+  })
+
+  plates.filter(plate => plate.has_area())
+}
+
+fn Plating.volume(self) -> F64 {
+  // Measured from one of its own corners, plating that's pressed flat on a wall has exactly none.
+  corner = @plates.first()?.behind.from else return 0.0
+  axes = Axes.heeled(Place { x: 0.0, y: corner.y, z: corner.z }, 0.0)
+  var whole = Displaced {}
+  for plate in @plates { whole.add_drowned(Heeled.of(plate, @share, axes), 0.0, 1.0) }
+  whole.volume
+}
+
+fn Plating.within(self, block: Block, share: F64) -> Plating {
+  (low, high) = block.corners()
+  plates = @plates.flat_map(plate => plate.within(block.x.low, block.x.high, low, high))
+  Plating { plates, share: share * @share }
+}
+
+fn Immersion.add_plating(edit self, plating: Plating, water: Waterline) {
+  for plate in plating.plates {
+    @add_plate(Heeled.of(plate, plating.share, water.axes), water)
+  }
+}
+
+// A plate in a waterline's axes.
+data Heeled { x: Ramp, from: Seam, to: Seam, share: F64 }
+
+data Seam { u: Ramp, v: Ramp }
+
+fn Heeled.of(plate: Plate, share: F64, axes: Axes) -> Heeled {
+  Heeled {
+    x: Ramp { aft: plate.aft - axes.origin.x, fore: plate.fore - axes.origin.x },
+    from: Seam.of(plate.behind.from, plate.ahead.from, axes),
+    to: Seam.of(plate.behind.to, plate.ahead.to, axes),
+    share,
+  }
+}
+
+fn Seam.of(behind: Point, ahead: Point, axes: Axes) -> Seam {
+  (aft, fore) = (axes.turn(behind.y, behind.z), axes.turn(ahead.y, ahead.z))
+  Seam { u: Ramp { aft: aft.u, fore: fore.u }, v: Ramp { aft: aft.v, fore: fore.v } }
+}
+
+fn Seam.at(self, along: F64) -> Turned { Turned { u: @u.at(along), v: @v.at(along) } }
+
+fn Seam.depth(self, levels: Ramp) -> Ramp {
+  Ramp { aft: levels.aft - @v.aft, fore: levels.fore - @v.fore }
+}
+
+// Four-point Gauss quadrature. Three are exact for a flat plate, and the fourth is for twist.
+const plate_points = [
+  (0.06943184420297371, 0.17392742256872693),
+  (0.33000947820757187, 0.32607257743127307),
+  (0.6699905217924281, 0.32607257743127307),
+  (0.9305681557970263, 0.17392742256872693),
+]
+
+// Gives `add` each sample's place along the plate, and the length that the sample counts for.
+inline fn Heeled.integrate(self, start: F64, end: F64, add: fn(F64, F64)) {
+  length = (end - start).abs() * (@x.fore - @x.aft) * @share
+  for (fraction, weight) in plate_points { add(start + (end - start) * fraction, length * weight) }
+}
+
+fn Immersion.add_plate(edit self, plate: Heeled, water: Waterline) {
+  levels = Ramp {
+    aft: water.level + water.slope * plate.x.aft,
+    fore: water.level + water.slope * plate.x.fore,
+  }
+
+  depths = Depths { from: plate.from.depth(levels), to: plate.to.depth(levels) }
+  for (start, end) in depths.lengths() {
+    if start == end { continue }
+    middle = (start + end) / 2.0
+    match (depths.from.at(middle) > 0.0, depths.to.at(middle) > 0.0) {
+      (true, true) => @displaced.add_drowned(plate, start, end)
+      (true, false) => @add_at_surface(plate, depths, start, end, 1.0)
+      (false, true) => @add_at_surface(plate, depths, start, end, -1.0)
+      (false, false) => {}
+    }
+  }
+}
+
+fn Displaced.add_drowned(edit self, plate: Heeled, start: F64, end: F64) {
+  plate.integrate(start, end, (along, length) => {
+    @add(plate.x.at(along), length, Strip.beside(plate.from.at(along), plate.to.at(along)))
+  })
+}
+
+// Adds a length of plate that has one seam under water. `sign` is 1 if its edge rises from that.
+//
+// On a flat plate the waterline is straight, and the quadrature is exact. On a twisted one it bends
+// most where the seams' depths are closest, so the steps shorten that way. Each takes a third off
+// the spread, which keeps the error to a few millionths.
+fn Immersion.add_at_surface(
+  edit self,
+  plate: Heeled,
+  depths: Depths,
+  start: F64,
+  end: F64,
+  sign: F64,
+) {
+  (wide, narrow) = if depths.spread_at(start) < depths.spread_at(end) {
+    (end, start)
+  } else {
+    (start, end)
+  }
+
+  (widest, narrowest) = (depths.spread_at(wide), depths.spread_at(narrow))
+  var reached = wide, spread = widest / 1.5
+  while spread > max(narrowest, 1e-6 * widest) {
+    next = narrow + (wide - narrow) * (spread - narrowest) / (widest - narrowest)
+    @add_step(plate, depths, reached, next, sign)
+    reached = next
+    spread /= 1.5
+  }
+
+  @add_step(plate, depths, reached, narrow, sign)
+}
+
+fn Immersion.add_step(edit self, plate: Heeled, depths: Depths, start: F64, end: F64, sign: F64) {
+  plate.integrate(start, end, (along, length) => {
+    (from, to, share) = (plate.from.at(along), plate.to.at(along), depths.share_at(along))
+    surface = Turned { u: from.u + (to.u - from.u) * share, v: from.v + (to.v - from.v) * share }
+    x = plate.x.at(along)
+    @displaced.add(x, sign * length, Strip.beside(if sign > 0.0 { from } else { to }, surface))
+    @plane.add(x, sign * length, surface.u)
+  })
+}
