@@ -2,7 +2,7 @@
 import ./outline { Outline, Point }
 import ./plate { Depths, Edge, Plate, Ramp }
 
-part plating
+part patch, plating
 
 // A place on the ship, in meters: x forward, y to starboard and z up from the baseline.
 pub data Place { x: F64, y: F64, z: F64 }
@@ -49,6 +49,10 @@ fn Span.around(values: [F64]) -> Span {
 // Its size is negative if the two don't meet.
 fn Span.overlap(self, other: Span) -> Span {
   Span { low: max(@low, other.low), high: min(@high, other.high) }
+}
+
+fn Span.union(self, other: Span) -> Span {
+  Span { low: min(@low, other.low), high: max(@high, other.high) }
 }
 
 // What the two have in common, or else what parts them.
@@ -128,7 +132,11 @@ pub fn Body.of(sections: [Section]) -> Body {
     z: Span.around(points.map(point => point.z)),
   }
 
-  Body { prisms, platings: [Plating { plates, share: 1.0 }], bounds }
+  Body {
+    prisms,
+    platings: if Plating.of(plates, 1.0) is some(plating) { [plating] } else { [] },
+    bounds,
+  }
 }
 
 pub fn Body.volume(self) -> F64 {
@@ -154,7 +162,7 @@ pub fn Body.subtract(edit self, block: Block, share: F64) {
 fn Body.within(self, block: Block, share: F64) -> Body {
   Body {
     prisms: @prisms_within(block, share),
-    platings: @platings.map(plating => plating.within(block, share)),
+    platings: @platings.filter_map(plating => plating.within(block, share)),
     bounds: block,
   }
 }

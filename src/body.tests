@@ -100,6 +100,33 @@ test "the waterplane is the rate at which volume and moments grow" (heel: Heel, 
   expect is_close((deeper.u - displaced.u) / step, plane.u, 1e-2)
 }
 
+test "plates that are taken in patches add up as they do one by one" (
+  heel: Heel,
+  level: Tenths,
+  slope: Tenths,
+) {
+  surface = Waterline {
+    axes: Axes.heeled(at(16.0, 0.2, 2.0), F64(heel)),
+    level: F64(level) / 10.0,
+    slope: F64(slope) / 100.0,
+  }
+
+  var hull = launch()
+  hull.subtract(block((9.0, 28.0), (1.0, 9.0), (0.3, 3.0)), 0.8)
+  for plating in hull.platings {
+    var quick = Immersion {}, slow = Immersion {}
+    quick.add_plating(plating, surface)
+    for each in plating.plates {
+      slow.add_plate(Heeled.of(each, plating.share, surface.axes), surface)
+    }
+
+    (one, other) = (quick.displaced, slow.displaced)
+    expect is_close(one.volume, other.volume) and is_close(one.x, other.x)
+    expect is_close(one.u, other.u) and is_close(one.v, other.v)
+    expect quick.plane == slow.plane
+  }
+}
+
 test "a finely drawn round hull displaces a circle's segment" (heel: Heel, level: Tenths) {
   // Most of its edges are in runs that are skipped or taken whole.
   half = List.filled_by(721, i => {

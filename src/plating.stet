@@ -2,7 +2,16 @@
 part of body
 
 // Plates that close up around each cross-section. What they enclose counts for a share.
-data Plating { plates: List<Plate>, share: F64 }
+data Plating { plates: List<Plate>, share: F64, corner: Place, whole: Patch }
+
+// Returns none if there are no plates.
+fn Plating.of(plates: [Plate], share: F64) -> Plating? {
+  // Measured from one of its own corners, plating that's pressed flat on a wall has no volume at
+  // all.
+  first = try plates.first()
+  corner = Place { x: first.aft, y: first.behind.from.y, z: first.behind.from.z }
+  Plating { plates: copy plates, share, corner, whole: Patch.of(plates, 0, plates.size, corner) }
+}
 
 // One plate for each edge of two outlines, whose points are listed in step.
 fn plates_between(aft: F64, fore: F64, behind: [Point], ahead: [Point]) -> List<Plate> {
@@ -21,24 +30,43 @@ fn plates_between(aft: F64, fore: F64, behind: [Point], ahead: [Point]) -> List<
   plates.filter(plate => plate.has_area())
 }
 
-fn Plating.volume(self) -> F64 {
-  // Measured from one of its own corners, plating that's pressed flat on a wall has exactly none.
-  corner = @plates.first()?.behind.from else return 0.0
-  axes = Axes.heeled(Place { x: 0.0, y: corner.y, z: corner.z }, 0.0)
-  var whole = Displaced {}
-  for plate in @plates { whole.add_drowned(Heeled.of(plate, @share, axes), 0.0, 1.0) }
-  whole.volume
-}
+fn Plating.volume(self) -> F64 { @share * @whole.side.y }
 
-fn Plating.within(self, block: Block, share: F64) -> Plating {
+fn Plating.within(self, block: Block, share: F64) -> Plating? {
   (low, high) = block.corners()
   plates = @plates.flat_map(plate => plate.within(block.x.low, block.x.high, low, high))
-  Plating { plates, share: share * @share }
+  Plating.of(plates, share * @share)
 }
 
 fn Immersion.add_plating(edit self, plating: Plating, water: Waterline) {
-  for plate in plating.plates {
-    @add_plate(Heeled.of(plate, plating.share, water.axes), water)
+  var drowned = Shadow {}
+  @add_patch(plating, plating.whole, water, edit drowned)
+  @displaced.add_shadow(drowned, plating.corner, plating.share, water.axes)
+}
+
+// Clips the plates that are at the surface, and leaves those that are under it to `drowned`.
+fn Immersion.add_patch(
+  edit self,
+  plating: Plating,
+  patch: Patch,
+  water: Waterline,
+  edit drowned: Shadow,
+) {
+  (axes, bounds) = (water.axes, patch.bounds)
+  depth = water.level_at(bounds.x.middle()) - axes.turn(bounds.y.middle(), bounds.z.middle()).v
+  height = bounds.x.size() * water.slope.abs()
+    + bounds.y.size() * axes.sin_heel.abs()
+    + bounds.z.size() * axes.cos_heel.abs()
+
+  // The margin keeps rounding from hiding a corner that's exactly at the surface.
+  reach = height / 2.0 + 1e-6
+  if depth < -reach { return }
+  if depth > reach {
+    drowned = drowned.plus(patch.side, axes.cos_heel).plus(patch.plan, -axes.sin_heel)
+  } else if patch.halves.is_empty() {
+    @add_plate(Heeled.of(plating.plates[patch.first], plating.share, axes), water)
+  } else {
+    for half in patch.halves { @add_patch(plating, half, water, edit drowned) }
   }
 }
 
