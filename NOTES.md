@@ -21,6 +21,7 @@
 7. Adding a section that lies on the straight lines of a joined stretch changes no figure, beyond
    rounding and the allowance for twist.
 8. A hull made only of unchanging stretches and steps has the same figures, joined or blended.
+9. No report rests on a blended stretch without saying so.
 
 ## Other rules
 - A design that lists no criteria is judged by the defaults in README.md.
@@ -54,6 +55,8 @@
 - Compartments adjoin if they share some area of bulkhead or deck inside the hull. Walls drawn up to
   5 cm apart count as one, unless other compartments fill the gap. Meeting along an edge isn't
   enough.
+- Two outlines that link the same points into different shapes count as blended. So do two of the
+  same shape, if one has a point that the other lacks. Stretches within a nanometer are equally long.
 - A gap's width is rounded to the nearest millimeter, with a half going up. Open water, as between
   a catamaran's hulls, isn't a gap.
 - A design is refused if an outline crosses itself, or if compartments overlap, share a name or lie

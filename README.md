@@ -76,6 +76,13 @@ A stretch is the hull between two neighboring sections at different x.
   as in the trapezoidal rule. So is one whose joined outline would cross itself halfway along, or
   turn inside out. Blending can overstate stability: a 60 m barge with a 15 m wedge bow gets a GM
   that's 0.2 m too high.
+- If any are blended, a warning just before the verdict counts them and names the longest. It
+  doesn't change the exit code, and leaves out a stretch whose two outlines have the same points.
+
+To be rid of the warning, draw both sections as a `half`, from keel to deck, and repeat points in
+the shorter list until they're equally long, so that keel meets keel and chine meets chine. If they
+would cross halfway, match the points differently or add a section. Where the shape really does
+change at once, make a step. A section that isn't symmetrical can't be joined.
 
 ## How to read the report
 

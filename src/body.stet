@@ -105,23 +105,36 @@ pub fn Block.reach_from(self, place: Place) -> F64 {
 // A volume as small as this cubic millimeter may be nothing but rounding.
 pub const negligible_volume = 1e-9
 
-pub type Body { prisms: List<Prism>, platings: List<Plating>, pub readonly bounds: Block }
+// The hull between two neighboring sections at different x. It isn't blended if they're joined, or
+// if they're the same.
+pub data Stretch { x: Span, is_blended: Bool }
+
+pub type Body {
+  prisms: List<Prism>,
+  platings: List<Plating>,
+  pub readonly bounds: Block,
+  pub readonly stretches: List<Stretch> = [],
+}
 
 // The sections run from aft to fore. Two at the same x make a step, as at the end of a deckhouse.
 pub fn Body.of(sections: [Section]) -> Body {
-  var prisms = List<Prism>(), plates = List<Plate>()
+  var prisms = List<Prism>(), plates = List<Plate>(), stretches = List<Stretch>()
   for i in 1..sections.size {
     (behind, ahead) = (sections[i - 1], sections[i])
     (aft, fore) = (behind.x, ahead.x)
     if not (aft < fore) { continue }
 
+    x = Span { low: aft, high: fore }
+
     // Prisms are exact for an outline that doesn't change.
     if behind.outline != ahead.outline
         and behind.outline.joined_to(ahead.outline) is some((from, to)) {
       plates += plates_between(aft, fore, from, to)
+      stretches.push(Stretch { x, is_blended: false })
     } else {
       prisms.push(Prism(behind.outline, aft, fore, 1.0, 0.0))
       prisms.push(Prism(ahead.outline, aft, fore, 0.0, 1.0))
+      stretches.push(Stretch { x, is_blended: not behind.outline.is_same_as(ahead.outline) })
     }
   }
 
@@ -136,6 +149,7 @@ pub fn Body.of(sections: [Section]) -> Body {
     prisms,
     platings: if Plating.of(plates, 1.0) is some(plating) { [plating] } else { [] },
     bounds,
+    stretches,
   }
 }
 

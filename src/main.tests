@@ -355,6 +355,70 @@ test "compartments are cut from the joined hull" with scenarios {
   })
 }
 
+test "a bow whose points don't match is blended, with a warning before the verdict" with scenarios {
+  sections = wedge_bow.replace("[0, 0], [0, 6]", "[0, 0], [0, 3], [0, 6]")
+  with_tool(() => {
+    result = run_command("-", input: ship_file(sections, 1600.0, 26.4, 3.4))
+    expect result.exit_code == 0 and result.stdout.contains("GM upright  0.889 m\n")
+    expect result.stdout.lines().last_items(5) == [
+      "  Intact  4.095 m  Above it, she fails intact: min_area_to_30",
+      "",
+      "Warning: sections are blended in 1 of 2 stretches, the longest from x 45.000 to 60.000 m.",
+      "",
+      "As loaded, she meets every criterion.",
+    ]
+  })
+}
+
+// Ways to draw a section. The first three are the same box.
+table Drawn       | member: Str {
+  box_half        | `"half": [[5, 0], [5, 6]]`
+  box_with_repeat | `"half": [[5, 0], [5, 0], [5, 6]]`
+  box_whole       | `"outline": [[-5, 6], [5, 6], [5, 0], [-5, 0]]`
+  vee             | `"half": [[0, 0], [5, 6]]`
+  chined          | `"half": [[0, 0], [4, 1], [5, 6]]`
+}
+
+fn is_blended(one: Drawn, other: Drawn) -> Bool {
+  joins = [(Drawn.box_half, Drawn.vee), (Drawn.box_with_repeat, Drawn.chined)]
+  not (one == other
+    or max(Int(one), Int(other)) < 3
+    or joins.has((one, other))
+    or joins.has((other, one)))
+}
+
+// A length of 0 makes a step.
+type Length = Int where 0 <= it <= 3
+type Stretches = List<(Length, Drawn)> where it.size <= 6
+
+test "the warning counts just the blended stretches, and names the aftmost of the longest" (
+  stretches: Stretches,
+) with scenarios {
+  // Each length is so many times 3.3 m, so those that are equal differ by rounding.
+  var sections = "\{\"x\": -20, {Drawn.box_half.member}}, \{\"x\": 0, {Drawn.box_half.member}}"
+  var last = Drawn.box_half, x = 0, total = 1, blended = List<(Int, Int)>()
+  for (length, drawn) in stretches {
+    if length > 0 { total += 1 }
+    if length > 0 and is_blended(last, drawn) { blended.push((x, x + 33 * length)) }
+    x += 33 * length
+    last = drawn
+    sections += ", \{\"x\": {F64(x) / 10.0}, {drawn.member}}"
+  }
+
+  var expected = List<Text>()
+  if blended.min_by(((aft, fore)) => (aft - fore, aft)) is some((aft, fore)) {
+    (from, to) = ((F64(aft) / 10.0).to_fixed(3), (F64(fore) / 10.0).to_fixed(3))
+    count = "{blended.size} of {total} stretches"
+    expected.push("Warning: sections are blended in {count}, the longest from x {from} to {to} m.")
+  }
+
+  // She's warned of even though she sinks.
+  with_tool(() => {
+    lines = report_lines(ship_file(sections, 9000.0, 0.0, 3.0))
+    expect lines.filter(line => line.starts_with("Warning")) == expected
+  })
+}
+
 const coaster: [u8] = embed "../examples/coaster.json"
 
 test "the example's damage table floods each compartment and adjoining pair once" {

@@ -61,6 +61,33 @@ fn turns_inside_out(behind: [Point], ahead: [Point]) -> Bool {
 
 pub fn Outline.area(self) -> F64 { signed_area(@points) }
 
+// Whether they have the same points, wherever each list starts and whichever points it repeats. The
+// same points make another shape if they're linked another way, so that has to match too.
+pub fn Outline.is_same_as(self, other: Outline) -> Bool {
+  are_empty = @area() == 0.0 and other.area() == 0.0
+  @corners() == other.corners() and (are_empty or @edges() == other.edges())
+}
+
+// Each once, and in order of y and z.
+fn Outline.corners(self) -> List<(F64, F64)> {
+  var corners = @points.map(point => point.key()).sorted_by(key => key)
+  corners.dedup()
+  corners
+}
+
+// Likewise in order, without any that's traced back again and so bounds nothing.
+fn Outline.edges(self) -> List<((F64, F64), (F64, F64))> {
+  all = List.filled_by(@points.size, i => (@points[i].key(), @points[(i + 1) % @points.size].key()))
+  var edges = all
+    .filter(edge => all.count(each => each == edge) > all.count(each => each == (edge.1, edge.0)))
+    .sorted_by(key => key)
+  edges.dedup()
+  edges
+}
+
+// Adding zero makes a mirrored -0 sort as 0.
+fn Point.key(self) -> (F64, F64) { (@y + 0.0, @z + 0.0) }
+
 // The part between two corners of a rectangle. If that's in several pieces, lines of no thickness
 // join them.
 pub fn Outline.within(self, low: Point, high: Point) -> Outline {

@@ -35,9 +35,10 @@ test "an outline that crosses itself is refused" {
   expect area_through([(0, 0), (4, 0), (4, 3), (0, 0), (4, 0), (4, 3)]) is none
 }
 
+fn half(pairs: [(Int, Int)]) -> Outline { Outline.mirrored(points(pairs)) else panic("tangled") }
+
 fn are_joined(behind: [(Int, Int)], ahead: [(Int, Int)]) -> Bool {
-  [one, other] = [behind, ahead].map(half => Outline.mirrored(points(half)) else panic("tangled"))
-    else panic("two")
+  (one, other) = (half(behind), half(ahead))
   expect (one.joined_to(other) is none) == (other.joined_to(one) is none)
   one.joined_to(other) is not none
 }
@@ -47,8 +48,7 @@ test "only halves with as many points are joined" {
   expect are_joined([(5, 6), (5, 6)], [(0, 0), (0, 6)])
   expect not are_joined([(5, 0), (5, 6)], [(0, 0), (0, 6), (0, 6)])
 
-  half = Outline.mirrored(points([(5, 0), (5, 6)])) else panic("a box")
-  expect Outline.through(half.points) is some(whole) and whole.joined_to(half) is none
+  expect whole([(5, 0), (5, 6), (-5, 6), (-5, 0)]).joined_to(half([(5, 0), (5, 6)])) is none
 }
 
 test "halves aren't joined if they would cross halfway, or turn inside out" {
@@ -60,6 +60,21 @@ test "halves aren't joined if they would cross halfway, or turn inside out" {
     [(5, 0), (5, 6)],
     each([(5, 6), (5, 0)], [(4, 5), (4, 1)], [(0, 6), (0, 0)]),
   )
+}
+
+fn whole(pairs: [(Int, Int)]) -> Outline { Outline.through(points(pairs)) else panic("tangled") }
+
+test "outlines are the same if they have the same points, linked into the same shape" {
+  vee = whole([(5, 6), (0, 0), (-5, 6), (0, 6)])
+  expect half([(0, 0), (5, 6), (0, 6)]).is_same_as(vee)
+  expect half([(0, 0), (5, 6), (0, 6), each((0, 6), (0, 0))]).is_same_as(vee)
+  expect not half([(0, 0), (5, 6)]).is_same_as(vee)
+  expect half([(0, 0), (0, 3), (0, 6)]).is_same_as(whole([(0, 0), (0, 3), (0, 6)]))
+  expect not half([(0, 0)]).is_same_as(whole([(0, 3)]))
+
+  // One has a notch in its starboard side, and the other in its port side.
+  notched = whole([(-5, 0), (5, 0), (0, 3), (5, 6), (-5, 6)])
+  expect not notched.is_same_as(whole([(-5, 0), (5, 0), (5, 6), (-5, 6), (0, 3)]))
 }
 
 type Coordinate = Int where 0 <= it <= 4

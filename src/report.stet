@@ -1,6 +1,7 @@
 // Words the results for a terminal.
 import unicode
 import ./balance { Position }
+import ./body { Stretch }
 import ./curve { Curve, End }
 import ./damage { Case, Row }
 import ./design { Design }
@@ -13,6 +14,20 @@ import ./survey { Failure, Survey }
 pub data Limits { intact: Limit, damaged: Limit? }
 
 pub fn text(design: Design, survey: Survey, limits: Limits, shows_every_curve: Bool) -> Text {
+  paragraphs(design, survey, limits, shows_every_curve).join("\n")
+}
+
+fn paragraphs(
+  design: Design,
+  survey: Survey,
+  limits: Limits,
+  shows_every_curve: Bool,
+) -> List<Text> {
+  // If any stretch is blended, the report says so just before its verdict.
+  claim if design.hull.stretches.any(stretch => stretch.is_blended) {
+    result.size >= 2 and result[result.size - 2] == blending_warning(design.hull.stretches)
+  }
+
   var parts: List<Text> = [design.name + "\n", loading(design)]
   parts.push(case_in_full("Intact", design, survey.intact, design.intact_criteria))
   if shows_every_curve {
@@ -24,12 +39,13 @@ pub fn text(design: Design, survey: Survey, limits: Limits, shows_every_curve: B
 
   if not survey.damage.is_empty() { parts.push(damage_table(design, survey.damage)) }
   parts.push(highest_center(design, limits))
+  if blending_warning(design.hull.stretches) is some(warning) { parts.push(warning) }
   parts.push(match survey.first_failure(design) {
     none => "As loaded, she meets every criterion.\n"
     some(failure) => "As loaded, she FAILS {failing(design, failure)}.\n"
   })
 
-  parts.join("\n")
+  parts
 }
 
 fn loading(design: Design) -> Text {
@@ -204,6 +220,20 @@ fn limit_rows(design: Design, title: Str, found: Limit) -> List<List<Text>> {
       rows
     }
   }
+}
+
+// Names the longest blended stretch, or the aftmost of those that differ only by rounding.
+fn blending_warning(stretches: [Stretch]) -> Text? {
+  claim (result is none) == every stretch in stretches { not stretch.is_blended }
+
+  blended = stretches.filter(stretch => stretch.is_blended)
+  var longest = (try blended.first()).x
+  for stretch in blended {
+    if stretch.x.size() > longest.size() + 1e-9 { longest = stretch.x }
+  }
+
+  "Warning: sections are blended in {blended.size} of {stretches.size} stretches, "
+    + "the longest from x {fixed(longest.low, 3)} to {meters(longest.high)}.\n"
 }
 
 fn failing_at(design: Design, trial: Failing) -> Text {
