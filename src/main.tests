@@ -419,6 +419,20 @@ test "the warning counts just the blended stretches, and names the aftmost of th
   })
 }
 
+test "a pontoon is reported at the first stable trim that she comes to" with scenarios {
+  low = `"half": [[20, 0], [20, 4]]`
+  tall = `"half": [[20, 0], [20, 4], [1, 4], [1, 5], [20, 5], [20, 8]]`
+  sections = [(0, low), (2, low), (2, tall), (10, tall)].map(((x, half)) => "\{\"x\": {x}, {half}}")
+  more = `"water_density": 1, "intact_criteria": {"max_trim": 10}`
+  with_tool(() => {
+    lines = report_lines(ship_file(sections.join(", "), 1280.0, 5.001, 4.23, more))
+    expect lines.has("Draft 2.414 m aft, 3.200 m midships, 3.986 m forward")
+    expect lines.has("Trim 8.94 deg by the bow")
+    expect lines.has("Intact 4.231 m Above it, she fails intact: max_trim")
+    expect lines.has("As loaded, she meets every criterion.")
+  })
+}
+
 const coaster: [u8] = embed "../examples/coaster.json"
 
 test "the example's damage table floods each compartment and adjoining pair once" {
