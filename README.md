@@ -82,7 +82,8 @@ A stretch is the hull between two neighboring sections at different x.
 To be rid of the warning, draw both sections as a `half`, from keel to deck, and repeat points in
 the shorter list until they're equally long, so that keel meets keel and chine meets chine. If they
 would cross halfway, match the points differently or add a section. Where the shape really does
-change at once, make a step. A section that isn't symmetrical can't be joined.
+change at once, make a step. A section that isn't symmetrical can't be joined. The example coaster
+has halves of different lengths, and so gets the warning.
 
 ## How to read the report
 
@@ -91,12 +92,20 @@ change at once, make a step. A section that isn't symmetrical can't be joined.
 - A curve runs from rest to each side, with trim left free. It ends where an unsealed opening goes
   under, the lever vanishes, the ship turns unstable fore and aft or goes down by one end, or she
   reaches 90 degrees.
+- A lolling ship that's safe at her printed rest may still fail "as she flops over", which is at her
+  loll on the other side or on the way there.
 - Flooding is by lost buoyancy. Weights don't shift, so allow for slack tanks by raising their `z`.
 
 ## What's proved, and what isn't
 
 The proofs cover every design that gets a report. They take the clipping as given: that it finds the
 right volume and center of buoyancy under a waterline is only tested.
+
+**Sections**
+- Proved: if any stretch is found to be blended, the report's last paragraph but one is the warning.
+- Only tested: finding which are joined or blended, the warning's figures, that flat plating is
+  exact and twisted plating within a centimeter, and that a section on a joined stretch's straight
+  lines changes no figure.
 
 **Openings**
 - Proved: a curve's points run in order from rest, at most about a degree apart in heel and in trim.
@@ -132,6 +141,9 @@ right volume and center of buoyancy under a waterline is only tested.
   higher she fails. She fails at every trial height above it, and the answer is "none" only if she
   fails at them all. The trials are 20 even steps from the keel to a height at which she's lost,
   and her present KG, rounded down to a millimeter, if it's below that height.
+- Proved: a case's credit is put down as lost at rest just when her printed rest has an unsealed
+  opening under or comes after a tie fore and aft. The wording, and which opening it names, are only
+  tested.
 - Only tested: that no KG between or above the trials passes. The search looks between two heights
   unless a case has the same fault at both.
 
@@ -139,6 +151,8 @@ right volume and center of buoyancy under a waterline is only tested.
 - Proved: one that's accepted has some weight and some volume. Each of its compartments is in the
   hull, and no two overlap or share a name. No compartment or opening is dropped, and an opening is
   sealed just when the file says so. The report is given the results for that design, as loaded.
+- Proved: every two compartments of an accepted design were tried for a narrow gap, and none was
+  found. Finding one is only tested.
 - Checked as it's read: the range of each number.
 - Only tested: the other refusals, such as for an outline that crosses itself, that a good design is
   accepted, and the report's figures and wording.
@@ -148,5 +162,6 @@ through the center of gravity, to a millionth of the weight and of the hull's si
 prevents that, the command says so and prints no report. It's proved that no ship is found afloat
 without that check. Turning her waterline into drafts is only tested.
 
-The tests compare with formulas for boxes, a V, a cylinder and a Wigley hull, with mirror images,
-and with a slow model of a damaged hull, both afloat and lost.
+The tests compare with formulas for boxes, a V, a pyramid, a twisted V, a cylinder and a Wigley
+hull, with mirror images, and with a slow model of a damaged hull, joined and blended, both afloat
+and lost.
