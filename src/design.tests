@@ -136,7 +136,8 @@ fn expect_no_hidden_pair(axis: Axis, wall: F64, tenths: Int, is_swapped: Bool) {
   }
 }
 
-type Centimeters = Int where 10 <= it <= 440
+// Further out, the second compartment could be outside the hull.
+type Centimeters = Int where 10 <= it <= 439
 type Tenths = Int where 0 <= it <= 6000
 
 test "walls under half a meter apart make a pair, or else the design is refused" (
