@@ -102,7 +102,7 @@ The proofs cover every design that gets a report. They take the clipping as give
 right volume and center of buoyancy under a waterline is only tested.
 
 **Sections**
-- Proved: if any stretch is found to be blended, the report's last paragraph but one is the warning.
+- Proved: if any stretch is found to be blended, the warning is the paragraph before the last.
 - Only tested: finding which are joined or blended, the warning's figures, that flat plating is
   exact and twisted plating within a centimeter, and that a section on a joined stretch's straight
   lines changes no figure.
@@ -137,13 +137,12 @@ right volume and center of buoyancy under a waterline is only tested.
 **The verdict and the highest KG**
 - Proved: a design passes just when every case is afloat, has a curve to both sides and meets each
   criterion on both. GM, and which figure each criterion reads from a case, are only tested.
+- Proved: her printed rest is found unsafe just when it has an unsealed opening under, or comes at
+  or after a tie fore and aft. Turning that into "at rest" or "as she flops over" is only tested.
 - Proved: at each highest KG that's found, intact and with damage, she passes, and a millimeter
   higher she fails. She fails at every trial height above it, and the answer is "none" only if she
   fails at them all. The trials are 20 even steps from the keel to a height at which she's lost,
   and her present KG, rounded down to a millimeter, if it's below that height.
-- Proved: a case's credit is put down as lost at rest just when her printed rest has an unsealed
-  opening under or comes after a tie fore and aft. The wording, and which opening it names, are only
-  tested.
 - Only tested: that no KG between or above the trials passes. The search looks between two heights
   unless a case has the same fault at both.
 
