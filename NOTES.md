@@ -1,14 +1,10 @@
 # Notes
 
 ## Open questions
-- **Should halves be joined if they'd turn inside out?** That happens when only one of them runs
-  from deck to keel, and their outline needn't cross itself halfway. Part of the hull would then
-  have negative buoyancy, so they're blended.
-- **Should a stretch be blended if its outline crosses itself, but not halfway along?** It's joined,
-  and the crossed part counts against her buoyancy. A section that's added on its lines can then
-  bring the crossing to light, as a warning or a refusal, in spite of rule 7.
-- **Should a gap that's only partly filled be refused?** Any compartment in a narrow gap lets the
-  design through, however little of it that takes up. The two on either side are then not a pair.
+- **Should a slight loll fore and aft cost all credit?** A tank that's nearly as long as the ship,
+  of a liquid that's denser than the sea, can leave her unstable at no trim, even if it's almost
+  full or almost empty and she only trims a hair. If nothing favors an end, that's a tie, and she
+  fails.
 
 ## Rules that must always hold
 1. Drafts are printed only for a position in which buoyancy balances weight.
@@ -19,9 +15,12 @@
    millimeter higher she doesn't.
 6. A design that makes no sense is refused with the reason, and never given numbers.
 7. Adding a section that lies on the straight lines of a joined stretch changes no figure, beyond
-   rounding and the allowance for twist.
+   rounding and the allowance for twist, unless the stretch crosses itself.
 8. A hull made only of unchanging stretches and steps has the same figures, joined or blended.
 9. No report rests on a blended stretch without saying so.
+10. No liquid is gained or lost as she heels or trims. It leaves only when its own tank is flooded.
+11. Until it's flooded, a full tank floats her exactly as a solid weight at its center would.
+12. A design with no liquid pays nothing for tanks, in its report or in time.
 
 ## Other rules
 - A design that lists no criteria is judged by the defaults in README.md.
@@ -50,21 +49,34 @@
   as she flops from one loll to the other, she gets no credit on that side.
 - She goes down by one end if she has no trim at a heel of 0.0001 degrees, even with one upright.
 - Criteria are judged on unrounded figures, so one that prints as its limit may fail.
-- GM is taken at the slightest heel to the worse side, which matters only if the waterline is exactly
-  at a flat deck or floor.
+- GM is taken at the slightest heel to the worse side, which matters only if the waterline or a
+  liquid's surface is at a flat deck or floor, to about a hundredth of a millimeter.
+- A tank's liquid lies under one surface, parallel to the sea, even if the tank is in separate
+  pieces. In a blended stretch, the tank is blended as the hull is.
+- A tank with a fill or a permeability of 0 holds nothing. Any other is listed, however little it
+  holds, and only a fill of exactly 1 is full.
+- The Tanks table and the "Free surface" line are for no heel and no trim. GM counts the surfaces as
+  they lie at her real trim. If a surface is exactly at a ledge, the table gives the greater moment.
+- A flooded tank loses all of its liquid, even if it's above the sea.
 - Compartments adjoin if they share some area of bulkhead or deck inside the hull. Walls drawn up to
   5 cm apart count as one, unless other compartments fill the gap. Meeting along an edge isn't
   enough.
 - Two outlines that link the same points into different shapes count as blended. So do two of the
   same shape, if one has a point that the other lacks. Stretches within a nanometer are equally long.
+- Halves that would turn inside out are blended, with the warning.
+- A stretch that crosses itself, but not halfway along, is joined, and the crossed part counts
+  against her buoyancy. Adding a section there may bring a warning or a refusal.
+- Any compartment in a narrow gap shows that the gap is meant, however little of it that takes up.
 - A gap's width is rounded to the nearest millimeter, with a half going up. Open water, as between
   a catamaran's hulls, isn't a gap.
 - A design is refused if an outline crosses itself, or if compartments overlap, share a name or lie
   outside the hull. So is one with an unknown member, a coordinate beyond 10 km, a mass that's
   negative or over 1e12 t, or a water density outside 0.1 to 20.
-- The highest KG moves the whole weight straight up or down, and is in whole millimeters. The search
-  tries the present KG and 20 even steps from the keel to a height at which she's lost. From the top
-  down, it halves each gap unless a case has the same fault at both ends. So it could miss a passing
-  band that has the same fault above and below it.
+- KG is the whole intact ship's, with her liquids as they lie at no heel and no trim. The highest KG
+  moves only `weights`, straight up or down, even if that takes them below the keel.
+- The highest KG is in whole millimeters. The search tries the present KG and 20 even steps from the
+  keel to a height at which she's lost. From the top down, it halves each gap unless a case has the
+  same fault at both ends. So it could miss a passing band that has the same fault above and below
+  it.
 - If rounding prevents a balance at any heel or KG that's tried, the design gets no report.
 - If she fails with her KG at the keel but passes higher up, the report warns of it.

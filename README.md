@@ -62,6 +62,8 @@ program's own, and aren't any authority's rule.
 
 Compartments whose walls are up to 5 cm apart adjoin, and from 50 cm they don't. A gap between those
 may be a slip that hides a pair, so the design is refused unless there's a compartment in it.
+That has a limit: any compartment there shows that the gap is meant, however little of it that takes
+up, and the two on either side are then not a pair.
 
 ## Between sections
 
@@ -76,6 +78,8 @@ A stretch is the hull between two neighboring sections at different x.
   as in the trapezoidal rule. So is one whose joined outline would cross itself halfway along, or
   turn inside out. Blending can overstate stability: a 60 m barge with a 15 m wedge bow gets a GM
   that's 0.2 m too high.
+- Only the halfway outline is tried for a crossing. A stretch that crosses itself somewhere else is
+  joined, and adding a section there may bring a warning or a refusal.
 - If any are blended, a warning just before the verdict counts them and names the longest. It
   doesn't change the exit code, and leaves out a stretch whose two outlines have the same points.
 
