@@ -1,5 +1,5 @@
 // Floats a body that's held at one angle of heel, and is free to sink and to trim.
-import ./body { Axes, Body, Immersion, Place, Waterline }
+import ./body { Axes, Body, Immersion, Inertia, Place, Waterline }
 import ./roots { Found, Sample, Search }
 
 // The ship's weight, as the cubic meters of water that weigh the same, and its center of gravity.
@@ -155,7 +155,7 @@ fn pitch(body: Body, load: Load, edit water: Waterline) -> Found {
     slope = trim.tan()
     water = Waterline { ..water, level: water.level - (slope - water.slope) * pivot, slope }
     afloat = sink(body, load, edit water)
-    inertia = Inertia.of(afloat)
+    inertia = afloat.plane.inertia()
     pivot = inertia.center_x
     Sample {
       value: trimming_lever(load, afloat, slope),
@@ -166,49 +166,13 @@ fn pitch(body: Body, load: Load, edit water: Waterline) -> Found {
 
 // Raises or lowers the waterline until it displaces the load.
 fn sink(body: Body, load: Load, edit water: Waterline) -> Immersion {
-  reach = body.bounds.reach_from(load.center) * (1.0 + water.slope.abs())
-  search = Search {
-    start: water.level.clamp(-reach, reach),
-    reach,
-    longest_step: reach / 8.0,
-    tolerance: target_error * load.volume,
-  }
-
-  // The last trial is the answer, and `float_at` checks it.
-  var immersion = Immersion {}
-  _ = roots.rising_zero(search, level => {
-    water.level = level
-    immersion = body.immerse(water)
-    Sample { value: immersion.displaced.volume - load.volume, slope: immersion.plane.area }
-  })
-
-  immersion
+  // `float_at` checks the answer.
+  body.fill_to(load.volume, target_error * load.volume, edit water)
 }
 
 // How far buoyancy acts ahead of the weight, measured along the ship.
 fn trimming_lever(load: Load, immersion: Immersion, slope: F64) -> F64 {
   (immersion.displaced.x + slope * immersion.displaced.v) / load.volume
-}
-
-// The waterplane's second moments about its own center.
-data Inertia {
-  center_x: F64 = 0.0,
-  center_u: F64 = 0.0,
-  xx: F64 = 0.0,
-  xu: F64 = 0.0,
-  uu: F64 = 0.0,
-}
-
-fn Inertia.of(immersion: Immersion) -> Inertia {
-  plane = immersion.plane
-  if plane.area <= 0.0 { return Inertia {} }
-  Inertia {
-    center_x: plane.x / plane.area,
-    center_u: plane.u / plane.area,
-    xx: plane.xx - plane.x * plane.x / plane.area,
-    xu: plane.xu - plane.x * plane.u / plane.area,
-    uu: plane.uu - plane.u * plane.u / plane.area,
-  }
 }
 
 // How fast the trimming lever grows with the waterline's slope.
@@ -217,7 +181,7 @@ fn trimming_stiffness(load: Load, immersion: Immersion, inertia: Inertia, slope:
 }
 
 fn Pivot.of(load: Load, immersion: Immersion, slope: F64) -> Pivot {
-  inertia = Inertia.of(immersion)
+  inertia = immersion.plane.inertia()
   coupling = ((1.0 + slope * slope) * inertia.xu - slope * immersion.displaced.u) / load.volume
   slope_per_radian = -coupling / trimming_stiffness(load, immersion, inertia, slope)
   Pivot { x: inertia.center_x, u: inertia.center_u, slope_per_radian }
@@ -225,6 +189,6 @@ fn Pivot.of(load: Load, immersion: Immersion, slope: F64) -> Pivot {
 
 // The textbook BM - BG, less what's lost because a heeling ship also changes her trim.
 fn heeling_stiffness(load: Load, immersion: Immersion, slope_per_radian: F64) -> F64 {
-  inertia = Inertia.of(immersion)
+  inertia = immersion.plane.inertia()
   (inertia.uu + immersion.displaced.v + inertia.xu * slope_per_radian) / load.volume
 }

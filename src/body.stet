@@ -1,6 +1,7 @@
 // A solid made of cross-sections, and the part of it that lies under a trial waterline.
 import ./outline { Outline, Point }
 import ./plate { Depths, Edge, Plate, Ramp }
+import ./roots { Sample, Search }
 
 part patch, plating
 
@@ -230,6 +231,26 @@ pub data Waterplane {
   uu: F64 = 0.0,
 }
 
+// A waterplane's second moments about its own center.
+pub data Inertia {
+  center_x: F64 = 0.0,
+  center_u: F64 = 0.0,
+  xx: F64 = 0.0,
+  xu: F64 = 0.0,
+  uu: F64 = 0.0,
+}
+
+pub fn Waterplane.inertia(self) -> Inertia {
+  if @area <= 0.0 { return Inertia {} }
+  Inertia {
+    center_x: @x / @area,
+    center_u: @u / @area,
+    xx: @xx - @x * @x / @area,
+    xu: @xu - @x * @u / @area,
+    uu: @uu - @u * @u / @area,
+  }
+}
+
 pub data Immersion { displaced: Displaced = Displaced {}, plane: Waterplane = Waterplane {} }
 
 // Clips every section against the waterline.
@@ -241,6 +262,28 @@ pub fn Body.immerse(self, water: Waterline) -> Immersion {
   var immersion = Immersion {}
   for prism in @prisms { immersion.add_prism(prism, water) }
   for plating in @platings { immersion.add_plating(plating, water) }
+  immersion
+}
+
+// Raises or lowers a waterline until this volume is under it, or all of the body if that's less.
+// Rounding may keep it from coming within the tolerance, so the caller has to check the answer.
+pub fn Body.fill_to(self, volume: F64, tolerance: F64, edit water: Waterline) -> Immersion {
+  reach = @bounds.reach_from(water.axes.origin) * (1.0 + water.slope.abs())
+  search = Search {
+    start: water.level.clamp(-reach, reach),
+    reach,
+    longest_step: reach / 8.0,
+    tolerance,
+  }
+
+  // The last trial is the answer.
+  var immersion = Immersion {}
+  _ = roots.rising_zero(search, level => {
+    water.level = level
+    immersion = @immerse(water)
+    Sample { value: immersion.displaced.volume - volume, slope: immersion.plane.area }
+  })
+
   immersion
 }
 
