@@ -97,6 +97,8 @@ fn Block.corners(self) -> (Point, Point) {
   (Point { y: @y.low, z: @z.low }, Point { y: @y.high, z: @z.high })
 }
 
+pub fn Block.middle(self) -> Place { Place { x: @x.middle(), y: @y.middle(), z: @z.middle() } }
+
 // No place in the block is farther than this from `place`.
 pub fn Block.reach_from(self, place: Place) -> F64 {
   to_middle = (@x.middle() - place.x).hypot(@y.middle() - place.y).hypot(@z.middle() - place.z)
@@ -166,6 +168,11 @@ pub fn Body.volume(self) -> F64 {
 
 // The volume of the part that's inside a block.
 pub fn Body.volume_within(self, block: Block) -> F64 { @within(block, 1.0).volume() }
+
+// The part that's inside a block, as a body of its own.
+pub fn Body.part_within(self, block: Block) -> Body {
+  @within(@bounds.overlap(block) else block, 1.0)
+}
 
 // Takes away a share of the part that's inside a block.
 pub fn Body.subtract(edit self, block: Block, share: F64) {

@@ -1,6 +1,8 @@
 // Hulls and helpers that several modules' tests share.
 import ./body { Block, Body, Place, Section, Span }
+import ./compartment { Compartment }
 import ./outline { Outline, Point }
+import ./tank { Liquid, Tank }
 
 pub fn is_close(actual: F64, expected: F64, tolerance: F64 = 1e-6) -> Bool {
   (actual - expected).abs() <= tolerance
@@ -41,6 +43,12 @@ pub fn launch(is_blended: Bool = false) -> Body {
 // Flat plating from a point on the baseline to a V that's 40 m ahead, 8 m wide and 4 m deep.
 pub fn pyramid() -> Body {
   Body.of([section(0.0, [(0.0, 0.0), (0.0, 0.0)]), section(40.0, [(0.0, 0.0), (4.0, 4.0)])])
+}
+
+// Liquid in the part of a hull that's inside a block, with nothing else in its way.
+pub fn tank_in(hull: Body, block: Block, density: F64, fill: F64, name: Str = "tank") -> Tank {
+  Tank.of(hull, Compartment { name, block, permeability: 1.0 }, Liquid { density, fill })
+    else panic("it should hold something")
 }
 
 // The design of a box 60 m by 10 m by 6 m in fresh water, with more members after its weight.
