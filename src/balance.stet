@@ -1,9 +1,11 @@
 // Floats a body that's held at one angle of heel, and is free to sink and to trim.
-import ./body { Axes, Body, Immersion, Inertia, Place, Waterline }
+import ./body { Axes, Body, Displaced, Immersion, Inertia, Place, Waterline }
 import ./roots { Found, Sample, Search }
+import ./tank { Tank }
 
 // The ship's weight, as the cubic meters of water that weigh the same, and its center of gravity.
-pub data Load { volume: F64, center: Place }
+// Both include the liquid in her tanks, as it lies at no heel and no trim.
+pub data Load { volume: F64, center: Place, tanks: List<Tank> = [] }
 
 // A ship that would roll or pitch past this many degrees no longer floats the right way up.
 pub const steepest = 89.0
@@ -20,8 +22,10 @@ pub data Unsolved {}
 pub data Position {
   // In degrees, and positive with the starboard side down.
   heel: F64,
-  // Its axes start at the center of gravity.
+  // Its axes start at the load's center.
   water: Waterline,
+  // For each of the load's tanks that isn't full, a place on its liquid's surface.
+  surfaces: List<Place>,
   // GZ: how far buoyancy acts to starboard of the weight, in meters.
   lever: F64,
   // How fast the lever grows with heel, in meters per radian. Upright, this is GM.
@@ -53,11 +57,47 @@ pub fn Position.draft_at(self, x: F64) -> F64 {
   (@water.level_at(x) - @water.axes.turn(0.0, 0.0).v) / @water.axes.cos_heel
 }
 
+// The sea's push on her, less the turning effect of the liquids that have shifted. Its moments are
+// about the load's center, and its inertia is the waterplane's, less that of the free surfaces.
+pub data Forces { displaced: Displaced, inertia: Inertia, keeps_liquid: Bool = true }
+
+fn Forces.of_sea(immersion: Immersion) -> Forces {
+  Forces { displaced: immersion.displaced, inertia: immersion.plane.inertia() }
+}
+
+fn Forces.allow_for(edit self, tank: Tank, liquid: Immersion) {
+  (shift, surface, weight) = (liquid.displaced, liquid.plane.inertia(), tank.relative_density)
+  @displaced.x -= weight * shift.x
+  @displaced.u -= weight * shift.u
+  @displaced.v -= weight * shift.v
+  @inertia.xx -= weight * surface.xx
+  @inertia.xu -= weight * surface.xu
+  @inertia.uu -= weight * surface.uu
+  if not is_all_of(tank, shift.volume) { @keeps_liquid = false }
+}
+
+fn is_all_of(tank: Tank, wet_volume: F64) -> Bool {
+  (wet_volume - tank.wet_volume()).abs() <= allowed_error * tank.volume
+}
+
+// With the sea and the liquids' surfaces just where they're said to be.
+pub fn Forces.at(body: Body, load: Load, water: Waterline, surfaces: [Place]) -> Forces {
+  var forces = Forces.of_sea(body.immerse(water))
+  for i, tank in load.tanks {
+    if not tank.is_full() {
+      forces.allow_for(tank, tank.space.immerse(tank.surface(water, surfaces[i])))
+    }
+  }
+
+  forces
+}
+
 // Whether the water that's displaced weighs what the ship does, and pushes up neither ahead of her
-// center of gravity nor behind it.
-pub fn carries(body: Body, load: Load, immersion: Immersion, slope: F64) -> Bool {
-  (immersion.displaced.volume - load.volume).abs() <= allowed_error * load.volume
-    and trimming_lever(load, immersion, slope).abs() <= allowed_error * body.bounds.x.size()
+// center of gravity nor behind it, with no liquid gained or lost.
+pub fn carries(body: Body, load: Load, forces: Forces, slope: F64) -> Bool {
+  (forces.displaced.volume - load.volume).abs() <= allowed_error * load.volume
+    and trimming_lever(load, forces, slope).abs() <= allowed_error * body.bounds.x.size()
+    and forces.keeps_liquid
 }
 
 // The position is a real one for this ship: the water is at its heel and carries her, and its lever
@@ -68,10 +108,10 @@ pub spec fn is_floating(body: Body, load: Load, position: Position) -> Bool {
 
 spec fn is_carried(body: Body, load: Load, position: Position) -> Bool {
   opaque
-  immersion = body.immerse(position.water)
+  forces = Forces.at(body, load, position.water, position.surfaces)
   identical(position.water.axes, Axes.heeled(load.center, position.heel))
-    and carries(body, load, immersion, position.water.slope)
-    and identical(position.lever, immersion.displaced.u / load.volume)
+    and carries(body, load, forces, position.water.slope)
+    and identical(position.lever, forces.displaced.u / load.volume)
 }
 
 // Lets the body sink and trim until it balances, starting from a nearby position if there is one.
@@ -88,29 +128,34 @@ pub fn float_at(body: Body, load: Load, heel: F64, near: Position?) -> Position?
     slope: near?.water.slope else 0.0,
   }
 
-  trim = find_trim(body, load, edit water)
+  var surfaces = if near is some(position) { copy position.surfaces } else { first_guesses(load) }
+  trim = find_trim(body, load, edit water, edit surfaces)
   if trim == :upended { return none }
 
   // Only the level and the slope are the search's to choose.
   water = Waterline { ..water, axes }
-  immersion = body.immerse(water)
-  if not carries(body, load, immersion, water.slope) { fail Unsolved {} }
-  turning = Pivot.of(load, immersion, water.slope)
+  forces = Forces.at(body, load, water, surfaces)
+  if not carries(body, load, forces, water.slope) { fail Unsolved {} }
+  turning = Pivot.of(load, forces, water.slope)
   Position {
     heel,
     water,
-    lever: immersion.displaced.u / load.volume,
-    stiffness: heeling_stiffness(load, immersion, turning.slope_per_radian),
+    surfaces,
+    lever: forces.displaced.u / load.volume,
+    stiffness: heeling_stiffness(load, forces, turning.slope_per_radian),
     pivot: turning,
     is_toss_up: trim == :toss_up or (near?.is_toss_up else false),
   }
 }
 
+// Where the search for each liquid's surface starts, with no nearby position to go by.
+fn first_guesses(load: Load) -> List<Place> { load.tanks.map(tank => tank.center) }
+
 type Trim = found | toss_up | upended
 
 // Moves the waterline to a stable trim. If she could pitch either way, the bow is tried first.
-fn find_trim(body: Body, load: Load, edit water: Waterline) -> Trim {
-  match pitch(body, load, edit water) {
+fn find_trim(body: Body, load: Load, edit water: Waterline, edit surfaces: [Place]) -> Trim {
+  match pitch(body, load, edit water, edit surfaces) {
     :rising(_) => return :found
     :out_of_reach => return :upended
     :poised => {}
@@ -120,12 +165,16 @@ fn find_trim(body: Body, load: Load, edit water: Waterline) -> Trim {
   (bow, stern) = (Nudge.of(body, load, water, 0.1), Nudge.of(body, load, water, -0.1))
   if bow.lever * stern.lever > 0.0 {
     water = if bow.lever < 0.0 { bow.water } else { stern.water }
-    return if pitch(body, load, edit water) is :rising(_) { :found } else { :upended }
+    return if pitch(body, load, edit water, edit surfaces) is :rising(_) {
+      :found
+    } else {
+      :upended
+    }
   }
 
   for nudge in [bow, stern] {
     water = nudge.water
-    if pitch(body, load, edit water) is :rising(_) { return :toss_up }
+    if pitch(body, load, edit water, edit surfaces) is :rising(_) { return :toss_up }
   }
 
   :upended
@@ -136,12 +185,13 @@ data Nudge { water: Waterline, lever: F64 }
 
 fn Nudge.of(body: Body, load: Load, from: Waterline, degrees: F64) -> Nudge {
   var water = Waterline { ..from, slope: (from.slope.atan() + degrees.to_radians()).tan() }
-  afloat = sink(body, load, edit water)
+  var surfaces = first_guesses(load)
+  afloat = sink(body, load, edit water, edit surfaces)
   Nudge { water, lever: trimming_lever(load, afloat, water.slope) }
 }
 
 // Lets the trimming lever turn the waterline, until there's no lever left.
-fn pitch(body: Body, load: Load, edit water: Waterline) -> Found {
+fn pitch(body: Body, load: Load, edit water: Waterline, edit surfaces: [Place]) -> Found {
   var pivot = 0.0
   search = Search {
     start: water.slope.atan(),
@@ -154,41 +204,45 @@ fn pitch(body: Body, load: Load, edit water: Waterline) -> Found {
     // Turning about the waterplane's center nearly keeps the volume, which saves work.
     slope = trim.tan()
     water = Waterline { ..water, level: water.level - (slope - water.slope) * pivot, slope }
-    afloat = sink(body, load, edit water)
-    inertia = afloat.plane.inertia()
-    pivot = inertia.center_x
+    afloat = sink(body, load, edit water, edit surfaces)
+    pivot = afloat.inertia.center_x
     Sample {
       value: trimming_lever(load, afloat, slope),
-      slope: trimming_stiffness(load, afloat, inertia, slope) * (1.0 + slope * slope),
+      slope: trimming_stiffness(load, afloat, slope) * (1.0 + slope * slope),
     }
   })
 }
 
-// Raises or lowers the waterline until it displaces the load.
-fn sink(body: Body, load: Load, edit water: Waterline) -> Immersion {
-  // `float_at` checks the answer.
-  body.fill_to(load.volume, target_error * load.volume, edit water)
+// Raises or lowers the waterline until it displaces the load, and lets each liquid find its level.
+// `float_at` checks the answer.
+fn sink(body: Body, load: Load, edit water: Waterline, edit surfaces: [Place]) -> Forces {
+  var forces = Forces.of_sea(body.fill_to(load.volume, target_error * load.volume, edit water))
+  for i, tank in load.tanks {
+    if not tank.is_full() { forces.allow_for(tank, tank.settle(water, edit surfaces[i])) }
+  }
+
+  forces
 }
 
 // How far buoyancy acts ahead of the weight, measured along the ship.
-fn trimming_lever(load: Load, immersion: Immersion, slope: F64) -> F64 {
-  (immersion.displaced.x + slope * immersion.displaced.v) / load.volume
+fn trimming_lever(load: Load, forces: Forces, slope: F64) -> F64 {
+  (forces.displaced.x + slope * forces.displaced.v) / load.volume
 }
 
 // How fast the trimming lever grows with the waterline's slope.
-fn trimming_stiffness(load: Load, immersion: Immersion, inertia: Inertia, slope: F64) -> F64 {
-  ((1.0 + slope * slope) * inertia.xx + immersion.displaced.v) / load.volume
+fn trimming_stiffness(load: Load, forces: Forces, slope: F64) -> F64 {
+  ((1.0 + slope * slope) * forces.inertia.xx + forces.displaced.v) / load.volume
 }
 
-fn Pivot.of(load: Load, immersion: Immersion, slope: F64) -> Pivot {
-  inertia = immersion.plane.inertia()
-  coupling = ((1.0 + slope * slope) * inertia.xu - slope * immersion.displaced.u) / load.volume
-  slope_per_radian = -coupling / trimming_stiffness(load, immersion, inertia, slope)
+fn Pivot.of(load: Load, forces: Forces, slope: F64) -> Pivot {
+  inertia = forces.inertia
+  coupling = ((1.0 + slope * slope) * inertia.xu - slope * forces.displaced.u) / load.volume
+  slope_per_radian = -coupling / trimming_stiffness(load, forces, slope)
   Pivot { x: inertia.center_x, u: inertia.center_u, slope_per_radian }
 }
 
 // The textbook BM - BG, less what's lost because a heeling ship also changes her trim.
-fn heeling_stiffness(load: Load, immersion: Immersion, slope_per_radian: F64) -> F64 {
-  inertia = immersion.plane.inertia()
-  (inertia.uu + immersion.displaced.v + inertia.xu * slope_per_radian) / load.volume
+fn heeling_stiffness(load: Load, forces: Forces, slope_per_radian: F64) -> F64 {
+  inertia = forces.inertia
+  (inertia.uu + forces.displaced.v + inertia.xu * slope_per_radian) / load.volume
 }

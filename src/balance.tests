@@ -1,4 +1,4 @@
-import ./shapes { at, block, box, is_close, launch, section }
+import ./shapes { at, block, box, is_close, launch, section, tank_in }
 
 fn floated(body: Body, load: Load, heel: F64) -> Position {
   float_at(body, load, heel, none) else panic("it should float")
@@ -159,4 +159,93 @@ test "a section on the straight lines between two others changes no figure" (
   (lever, other_lever) =
     (floated(plain, load, F64(heel)).lever, floated(divided, load, F64(heel)).lever)
   expect is_close(lever, other_lever, 1e-3)
+}
+
+test "a wall-sided tank takes its own BM off the wall-sided formula" (heel: WallSidedHeel) {
+  // Half full, its surface meets its top and bottom only at 31 degrees.
+  hull = box(60.0, 10.0, 6.0)
+  tank = tank_in(hull, block((18.0, 42.0)), 0.85, 0.5)
+  position =
+    floated(hull, Load { volume: 1800.0, center: at(30.0, 0.0, 3.0), tanks: [tank] }, F64(heel))
+  (angle, bm) = (F64(heel).to_radians(), (5000.0 - 0.85 * 2000.0) / 1800.0)
+  expect is_close(position.lever, angle.sin() * (bm - 1.5 + bm / 2.0 * angle.tan().powi(2)))
+  if heel == 0 { expect is_close(position.stiffness, bm - 1.5) }
+}
+
+test "liquid runs toward the low end, and trims her further" {
+  // At a slope t, the offset is t * (GM + BM * t * t / 2), and the tank takes 12.5 m off BM.
+  (hull, bm) = (box(60.0, 10.0, 6.0), 100.0 - 12.5)
+  center = at(30.0 + 0.05 * (bm - 2.0 + bm / 2.0 * 0.0025), 0.0, 3.5)
+  tank = tank_in(hull, block((5.0, 35.0)), 1.0, 0.5)
+  position = floated(hull, Load { volume: 1800.0, center, tanks: [tank] }, 0.0)
+  expect is_close(position.draft_at(0.0), 1.5) and is_close(position.draft_at(60.0), 4.5)
+}
+
+test "a little liquid, or a little air, gathers in a corner" {
+  // At 45 degrees it's a triangle with sides of 1.2 m, whose center is 0.4 m from each wall.
+  // Upright, it's a layer 72 mm deep.
+  fill = each(0.012, 0.988)
+  (hull, solid) = (box(60.0, 10.0, 6.0), Load { volume: 1800.0, center: at(30.0, 0.0, 3.0) })
+  slack = Load { ..solid, tanks: [tank_in(hull, block((20.0, 40.0)), 1.0, fill)] }
+  lost = floated(hull, solid, 45.0).lever - floated(hull, slack, 45.0).lever
+  expect is_close(lost, 14.4 * (4.6 + 0.4 - 0.036) / 2.0.sqrt() / 1800.0)
+}
+
+// A tank to one side, in twisted plating, and another in the blended bow.
+fn launch_load(volume: Volume, wing: F64, peak: F64) -> Load {
+  tanks = [
+    tank_in(launch(), block((8.0, 20.0), (0.5, 9.0), (0.0, 3.0)), F64(volume) / 500.0, wing),
+    tank_in(launch(), block((27.0, 36.0)), F64(volume) / 1000.0, peak),
+  ]
+  Load { volume: F64(volume), center: at(16.0, 0.2, 2.0), tanks }
+}
+
+fn share(percent: Percent) -> F64 { (F64(percent) + 0.5) / 101.0 }
+
+test "with slack tanks, stiffness and freeboards still have the slopes that heeling gives" (
+  heel: Heel,
+  volume: Volume,
+  wing: Percent,
+  peak: Percent,
+) {
+  load = launch_load(volume, share(wing), share(peak))
+  here = floated(launch(), load, F64(heel))
+  (before, after) =
+    (floated(launch(), load, F64(heel) - 0.001), floated(launch(), load, F64(heel) + 0.001))
+  expect is_close(here.stiffness, (after.lever - before.lever) / 0.002.to_radians(), 1e-3)
+  bow = at(38.0, -1.0, 5.0)
+  rise = after.freeboard(bow).value - before.freeboard(bow).value
+  expect is_close(here.freeboard(bow).slope, rise / 0.002.to_radians(), 1e-3)
+}
+
+test "a liquid keeps its volume and ends in the same place, whichever way she came" (
+  first: Heel,
+  heel: Heel,
+  volume: Volume,
+  wing: Percent,
+) {
+  load = launch_load(volume, share(wing), each(1e-300, 1e-9, 1e-4, 0.5, 1.0 - 1e-4, 1.0 - 1e-15))
+  position = float_at(launch(), load, F64(heel), floated(launch(), load, F64(first)))
+    else panic("it should float")
+  expect is_close(position.lever, floated(launch(), load, F64(heel)).lever, 1e-8)
+  for i, tank in load.tanks {
+    axes = Axes.heeled(position.surfaces[i], F64(heel))
+    liquid = tank.space.immerse(Waterline { axes, level: 0.0, slope: position.water.slope })
+    expect is_close(liquid.displaced.volume / tank.space.volume(), tank.fill, 1e-9)
+  }
+}
+
+test "a position in which liquid is missing or added isn't accepted" {
+  hull = box(60.0, 10.0, 6.0)
+  tank = tank_in(hull, block((18.0, 42.0)), 0.85, 0.5)
+  load = Load { volume: 1800.0, center: at(30.0, 0.0, 3.0), tanks: [tank] }
+  (share, is_accepted) = each((0.9e-6, true), (-0.9e-6, true), (1.1e-6, false), (-1.1e-6, false))
+  forces = Forces.at(hull, load, floated(hull, load, 0.0).water, [at(30.0, 0.0, 3.0 + 6.0 * share)])
+  expect carries(hull, load, forces, 0.0) == is_accepted
+}
+
+test "full tanks float her exactly as solid weights do" (heel: Heel, volume: Volume) {
+  load = launch_load(volume, 1.0, 1.0)
+  solid = floated(launch(), Load { ..load, tanks: [] }, F64(heel))
+  expect Position { ..floated(launch(), load, F64(heel)), surfaces: [] } == solid
 }

@@ -225,6 +225,16 @@ pub data Waterline { axes: Axes, level: F64, slope: F64 }
 // Here x is the ship's own, and isn't measured from the origin of the axes.
 pub fn Waterline.level_at(self, x: F64) -> F64 { @level + @slope * (x - @axes.origin.x) }
 
+// The place on the surface at this x and u, in its own axes.
+pub fn Waterline.place_at(self, x: F64, u: F64) -> Place {
+  (Axes { origin, sin_heel, cos_heel }, v) = (@axes, @level + @slope * x)
+  Place {
+    x: origin.x + x,
+    y: origin.y + u * cos_heel - v * sin_heel,
+    z: origin.z + u * sin_heel + v * cos_heel,
+  }
+}
+
 // The volume under water and its first moments, in the waterline's axes.
 pub data Displaced { volume: F64 = 0.0, x: F64 = 0.0, u: F64 = 0.0, v: F64 = 0.0 }
 

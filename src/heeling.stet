@@ -1,5 +1,5 @@
 // Rolls a ship a degree at a time, and finds where she comes to rest.
-import ./balance { Load, Position, Unsolved }
+import ./balance { Forces, Load, Position, Unsolved }
 import ./body { Body }
 import ./roots { Sample }
 
@@ -226,9 +226,9 @@ pub type Rest = afloat(upright: Position, rest: Position) | lost(Loss)
 
 // Whether buoyancy equals weight and acts straight through the center of gravity.
 pub fn is_balanced(body: Body, load: Load, position: Position) -> Bool {
-  immersion = body.immerse(position.water)
-  balance.carries(body, load, immersion, position.water.slope)
-    and (immersion.displaced.u / load.volume).abs() <= balance.allowed_error * body.bounds.y.size()
+  forces = Forces.at(body, load, position.water, position.surfaces)
+  balance.carries(body, load, forces, position.water.slope)
+    and (forces.displaced.u / load.volume).abs() <= balance.allowed_error * body.bounds.y.size()
 }
 
 // A waterplane jumps at a flat deck or floor, so exactly upright, rounding could decide its size.

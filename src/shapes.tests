@@ -45,9 +45,10 @@ pub fn pyramid() -> Body {
   Body.of([section(0.0, [(0.0, 0.0), (0.0, 0.0)]), section(40.0, [(0.0, 0.0), (4.0, 4.0)])])
 }
 
-// Liquid in the part of a hull that's inside a block, with nothing else in its way.
+// Liquid in the part of a hull that's inside a block, with nothing else in its way. The sea is
+// fresh.
 pub fn tank_in(hull: Body, block: Block, density: F64, fill: F64, name: Str = "tank") -> Tank {
-  Tank.of(hull, Compartment { name, block, permeability: 1.0 }, Liquid { density, fill })
+  Tank.of(hull, Compartment { name, block, permeability: 1.0 }, Liquid { density, fill }, 1.0)
     else panic("it should hold something")
 }
 

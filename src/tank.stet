@@ -1,4 +1,4 @@
-// A compartment that holds liquid.
+// A compartment that holds liquid, and where that lies as the ship heels and trims.
 import ./body { Axes, Body, Immersion, Place, Waterline }
 import ./compartment { Compartment }
 
@@ -14,12 +14,14 @@ pub data Tank {
   fill: F64,
   // The tonnes in each cubic meter under the surface, of which the liquid fills only a share.
   density: F64,
+  // The same, as a multiple of the sea's.
+  relative_density: F64,
   // Where the liquid's center is at no heel and no trim.
   center: Place,
 }
 
 // Returns none if it would hold nothing.
-pub fn Tank.of(hull: Body, room: Compartment, liquid: Liquid) -> Tank? {
+pub fn Tank.of(hull: Body, room: Compartment, liquid: Liquid, water_density: F64) -> Tank? {
   if liquid.fill == 0.0 or room.permeability == 0.0 { return none }
 
   space = hull.part_within(room.block)
@@ -35,7 +37,15 @@ pub fn Tank.of(hull: Body, room: Compartment, liquid: Liquid) -> Tank? {
   }
 
   density = liquid.density * room.permeability
-  Tank { name: room.name, space, volume, fill: liquid.fill, density, center }
+  Tank {
+    name: room.name,
+    space,
+    volume,
+    fill: liquid.fill,
+    density,
+    relative_density: density / water_density,
+    center,
+  }
 }
 
 // A volume that's too small to show in any figure, but is more than rounding.
@@ -61,4 +71,25 @@ pub fn Tank.free_surface_moment(self) -> F64 {
   less = level_with(@space, @wet_volume() - trace_in(@space))
   more = level_with(@space, @wet_volume() + trace_in(@space))
   @density * max(less.plane.inertia().uu, more.plane.inertia().uu)
+}
+
+// The plane through a place that's parallel to the sea. Its axes start at the liquid's center, so
+// the moments of what's under it say how far the liquid has shifted.
+pub fn Tank.surface(self, sea: Waterline, through: Place) -> Waterline {
+  axes = Axes { ..sea.axes, origin: @center }
+  level = axes.turn(through.y, through.z).v - sea.slope * (through.x - @center.x)
+  Waterline { axes, level, slope: sea.slope }
+}
+
+// Lets the liquid find its level, starting from a place that's near its surface. That's then moved
+// to the surface's center, about which it can turn and nearly keep its volume.
+pub fn Tank.settle(self, sea: Waterline, edit through: Place) -> Immersion {
+  var surface = @surface(sea, through)
+  liquid = @space.fill_to(@wet_volume(), 1e-10 * max(@wet_volume(), 1e-3 * @volume), edit surface)
+
+  // A surface that's all but vanished has a center that's only rounding.
+  (inertia, reach) = (liquid.plane.inertia(), @space.bounds.reach_from(@center))
+  through =
+    surface.place_at(inertia.center_x.clamp(-reach, reach), inertia.center_u.clamp(-reach, reach))
+  liquid
 }

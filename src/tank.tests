@@ -14,8 +14,8 @@ fn wing(permeability: F64) -> Compartment {
 test "a box's liquid has the textbook mass, center and moment, however little or much there is" {
   // The part that's in the hull is 24 m by 3 m by 5 m.
   fill = each(1e-300, 1e-12, 1e-6, 0.4, 0.98, 1.0 - 1e-15)
-  tank =
-    Tank.of(box(60.0, 10.0, 6.0), wing(0.9), Liquid { density: 0.85, fill }) else panic("a tank")
+  tank = Tank.of(box(60.0, 10.0, 6.0), wing(0.9), Liquid { density: 0.85, fill }, 1.025)
+    else panic("a tank")
   expect is_close(tank.mass() / fill, 0.85 * 0.9 * 360.0)
   expect is_at(tank.center, at(30.0, 3.5, 1.0 + 2.5 * fill))
   expect is_close(tank.free_surface_moment(), 0.85 * 0.9 * 24.0 * 27.0 / 12.0)
@@ -23,7 +23,8 @@ test "a box's liquid has the textbook mass, center and moment, however little or
 
 test "a tank with no fill or no room holds nothing" {
   (permeability, fill) = each((0.9, 0.0), (0.0, 0.4), (0.0, 1.0))
-  expect Tank.of(box(60.0, 10.0, 6.0), wing(permeability), Liquid { density: 1.0, fill }) is none
+  expect Tank.of(box(60.0, 10.0, 6.0), wing(permeability), Liquid { density: 1.0, fill }, 1.0)
+    is none
 }
 
 test "a full tank's center is that of its space, and it has no free surface" {
