@@ -74,7 +74,7 @@ fn widened(span: Span, wall: F64) -> Span {
   Span { low: span.low - reach, high: span.high + reach }
 }
 
-// The method of lost buoyancy: a flooded space is part of the sea, and the ship weighs the same.
+// The method of lost buoyancy: a flooded space is part of the sea, and adds no weight.
 pub fn flood(hull: Body, flooded: [Compartment]) -> Body {
   var remaining = copy hull
   for compartment in flooded {

@@ -1,10 +1,11 @@
 // The damage table: each compartment and each adjoining pair, flooded in turn.
 import parallel
-import ./balance { Load }
-import ./body { Body }
+import ./balance { Load, Unsolved }
+import ./body { Body, Place }
 import ./compartment { Compartment }
 import ./curve { Opening }
 import ./stability { Outcome }
+import ./tank { Tank }
 
 // What's flooded, by position in the design's list of compartments.
 pub type Case = one(Size) | pair(Size, Size)
@@ -64,6 +65,27 @@ pub fn Case.flooded(self, compartments: [Compartment]) -> List<Compartment> {
   }
 }
 
+fn is_among(tank: Tank, rooms: [Compartment]) -> Bool { rooms.any(room => room.name == tank.name) }
+
+// What she carries once each flooded tank has lost its liquid.
+pub fn drained(load: Load, flooded: [Compartment]) -> Load {
+  lost = load.tanks.filter(tank => is_among(tank, flooded))
+  if lost.is_empty() { return copy load }
+
+  // If she was all but a billionth liquid, what's left would be mostly rounding.
+  volume = load.volume - lost.sum(tank => tank.displacement())
+  if not (volume > 1e-9 * load.volume) { fail Unsolved {} }
+
+  Place { x, y, z } = load.center
+  center = Place {
+    x: x + lost.sum(tank => tank.displacement() * (x - tank.center.x)) / volume,
+    y: y + lost.sum(tank => tank.displacement() * (y - tank.center.y)) / volume,
+    z: z + lost.sum(tank => tank.displacement() * (z - tank.center.z)) / volume,
+  }
+
+  Load { volume, center, tanks: load.tanks.filter(tank => not is_among(tank, flooded)) }
+}
+
 pub data Row { case: Case, outcome: Outcome }
 
 pub fn assess(
@@ -82,19 +104,17 @@ pub fn assess(
 
   claim if succeeds {
     every row in result {
-      stability.is_sound(
-        row.outcome,
-        compartment.flood(hull, row.case.flooded(compartments)),
-        load,
-        openings,
-      )
+      flooded = row.case.flooded(compartments)
+      drained(load, flooded) returns left
+        and stability.is_sound(row.outcome, compartment.flood(hull, flooded), left, openings)
     }
   }
 
   claim if succeeds { (result.size == 0) == (compartments.size == 0) }
 
   parallel.map(cases(hull, compartments), case => {
-    damaged = compartment.flood(hull, case.flooded(compartments))
-    Row { case, outcome: stability.assess(damaged, load, openings) }
+    flooded = case.flooded(compartments)
+    damaged = compartment.flood(hull, flooded)
+    Row { case, outcome: stability.assess(damaged, drained(load, flooded), openings) }
   })
 }

@@ -1,4 +1,4 @@
-import ./shapes { at, block, box, is_close }
+import ./shapes { at, block, box, is_close, tank_in }
 
 fn hold(aft: F64, fore: F64) -> Compartment {
   Compartment { name: "hold", block: block((aft, fore)), permeability: 1.0 }
@@ -67,4 +67,46 @@ test "in a hull that's all compartments, only neighbors are paired, however thin
   })
 
   expect cases(box(5.0, 10.0, 5.0), rooms) == cases_of_cells(cells)
+}
+
+// 1,200 t at a height of 4 m, with 300 t of mud aft and 300 t of water forward, each 1.5 m deep.
+fn with_two_tanks() -> (List<Compartment>, Load) {
+  hull = box(60.0, 10.0, 6.0)
+  (aft, fore) = (
+    Compartment { ..hold(15.0, 25.0), name: "mud" },
+    Compartment { ..hold(30.0, 50.0), name: "water" },
+  )
+  tanks = [
+    tank_in(hull, aft.block, 2.0, 0.25, aft.name),
+    tank_in(hull, fore.block, 1.0, 0.25, fore.name),
+  ]
+  ([aft, fore], Load { volume: 1800.0, center: at(30.0, 0.0, 5250.0 / 1800.0), tanks })
+}
+
+test "only a flooded tank loses its liquid, and the weights stay where they are" {
+  (rooms, load) = with_two_tanks()
+  expect drained(load, [hold(0.0, 15.0)]) == load
+
+  one = drained(load, [hold(0.0, 15.0), rooms[0]])
+  expect one.tanks == [load.tanks[1]] and is_close(one.volume, 1500.0)
+  expect is_close(one.center.x, 32.0) and is_close(one.center.z, 3.35)
+
+  both = drained(load, rooms)
+  expect both.tanks.is_empty() and is_close(both.volume, 1200.0)
+  expect is_close(both.center.x, 30.0) and is_close(both.center.z, 4.0)
+}
+
+test "she rises and lists away from a flooded tank of mud" {
+  hull = box(60.0, 10.0, 6.0)
+  wing = Compartment { name: "mud", block: block((25.0, 35.0), (3.0, 5.0)), permeability: 1.0 }
+  tanks = [tank_in(hull, wing.block, 2.0, 1.0, wing.name)]
+  rows = assess(hull, [wing], Load { volume: 1800.0, center: at(30.0, 0.0, 3.0), tanks }, [])
+  expect rows[0].outcome is :afloat(ship)
+    and ship.rest.heel < -1.0
+    and ship.rest.draft_at(30.0) < 3.0
+}
+
+test "a weight that's lost in the rounding of her liquid gets no figures" {
+  (rooms, load) = with_two_tanks()
+  expect drained(Load { ..load, volume: 600.0 + each(0.0, 1e-12) }, rooms) fails Unsolved {}
 }

@@ -2,6 +2,7 @@
 import ./balance { Load }
 import ./body { Place }
 import ./compartment
+import ./damage
 import ./design { Design }
 import ./heeling
 import ./stability { Fault }
@@ -27,9 +28,11 @@ pub type Limit =
   // She fails at each height that was tried, down to this one.
   | nowhere(Failing)
 
-// The same weight at another height.
+// The same weight with its center at another height. The liquids stay in their tanks, so it's the
+// rest that has moved.
 fn load_at(design: Design, height: Millimeters) -> Load {
   claim identical(result.volume, design.load.volume)
+  claim identical(result.tanks, design.load.tanks)
   claim identical(result.center, Place {
     x: design.load.center.x,
     y: design.load.center.y,
@@ -223,8 +226,8 @@ fn fails_alike(design: Design, failure: Failure, one: Millimeters, other: Millim
   flooded = failure.flooded.map(case => case.flooded(design.compartments)) else []
   hull = compartment.flood(design.hull, flooded)
   stability.share_a_fault(
-    stability.assess(hull, load_at(design, one), design.openings),
-    stability.assess(hull, load_at(design, other), design.openings),
+    stability.assess(hull, damage.drained(load_at(design, one), flooded), design.openings),
+    stability.assess(hull, damage.drained(load_at(design, other), flooded), design.openings),
     if flooded.is_empty() { design.intact_criteria } else { design.damage_criteria },
   )
 }

@@ -14,8 +14,10 @@ pub fn Survey.of(design: Design, load: Load) -> Survey {
 
   claim if succeeds {
     every row in result.damage {
-      damaged = compartment.flood(design.hull, row.case.flooded(design.compartments))
-      stability.is_sound(row.outcome, damaged, load, design.openings)
+      flooded = row.case.flooded(design.compartments)
+      damaged = compartment.flood(design.hull, flooded)
+      damage.drained(load, flooded) returns left
+        and stability.is_sound(row.outcome, damaged, left, design.openings)
     }
   }
 

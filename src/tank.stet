@@ -64,6 +64,9 @@ pub fn Tank.wet_volume(self) -> F64 { @fill * @volume }
 
 pub fn Tank.mass(self) -> F64 { @density * @wet_volume() }
 
+// The cubic meters of the sea that weigh as much as its liquid.
+pub fn Tank.displacement(self) -> F64 { @relative_density * @wet_volume() }
+
 // In tonne-meters, at no heel and no trim. A surface jumps at a ledge, so exactly there, rounding
 // could decide its size. This is the greater of the moments with a trace less and a trace more.
 pub fn Tank.free_surface_moment(self) -> F64 {
