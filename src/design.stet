@@ -7,10 +7,12 @@ import ./compartment { Compartment }
 import ./curve { Opening }
 import ./outline { Outline, Point }
 import ./stability { Criterion, Measure }
+import ./tank { Liquid, Tank }
 
 pub data Design {
   name: Text,
   hull: Body,
+  // Of her weights and her liquids together.
   mass: F64,
   water_density: F64,
   load: Load,
@@ -59,7 +61,10 @@ data CompartmentEntry is Json {
   y: Extent?,
   z: Extent?,
   permeability: Share = 0.95,
+  liquid: LiquidEntry?,
 }
+
+data LiquidEntry is Json { density: Density, fill: Share }
 
 data OpeningEntry { name: Name, x: Meters, y: Meters = 0.0, z: Meters, is_sealed: Bool = false }
 
@@ -107,12 +112,16 @@ pub fn read(source: [u8]) -> Design {
   file = json.decode_strict<File>(source) catch e { fail located(e, source) }
   hull = read_hull(file.sections)
 
-  mass = file.weights.sum(weight => weight.mass)
-  if not (mass > 0.0) { fail Invalid { reason: "the weights add up to nothing" } }
+  solid_mass = file.weights.sum(weight => weight.mass)
+  if not (solid_mass > 0.0) { fail Invalid { reason: "the weights add up to nothing" } }
+
+  compartments = read_compartments(file.compartments, hull)
+  tanks = read_tanks(file, compartments, hull)
+  mass = solid_mass + tanks.sum(tank => tank.mass())
   center = Place {
-    x: file.weights.sum(weight => weight.mass * weight.x) / mass,
-    y: file.weights.sum(weight => weight.mass * weight.y) / mass,
-    z: file.weights.sum(weight => weight.mass * weight.z) / mass,
+    x: moment(file.weights, tanks, place => place.x) / mass,
+    y: moment(file.weights, tanks, place => place.y) / mass,
+    z: moment(file.weights, tanks, place => place.z) / mass,
   }
 
   Design {
@@ -120,12 +129,29 @@ pub fn read(source: [u8]) -> Design {
     hull,
     mass,
     water_density: file.water_density,
-    load: Load { volume: mass / file.water_density, center },
-    compartments: read_compartments(file.compartments, hull),
+    load: Load { volume: mass / file.water_density, center, tanks },
+    compartments,
     openings: file.openings.map(entry => entry.opening()),
     intact_criteria: read_criteria(file.intact_criteria, stability.usual_intact),
     damage_criteria: read_criteria(file.damage_criteria, stability.usual_damaged),
   }
+}
+
+fn read_tanks(file: File, compartments: [Compartment], hull: Body) -> List<Tank> {
+  var tanks = List<Tank>()
+  for i, entry in file.compartments {
+    LiquidEntry { density, fill } = entry.liquid else continue
+    liquid = Liquid { density, fill }
+    if Tank.of(hull, compartments[i], liquid, file.water_density) is some(tank) { tanks.push(tank) }
+  }
+
+  tanks
+}
+
+// In tonne-meters, about the origin.
+fn moment(weights: [WeightEntry], tanks: [Tank], arm: fn(Place) -> F64) -> F64 {
+  weights.sum(weight => weight.mass * arm(Place { x: weight.x, y: weight.y, z: weight.z }))
+    + tanks.sum(tank => tank.mass() * arm(tank.center))
 }
 
 fn read_compartments(entries: [CompartmentEntry], hull: Body) -> List<Compartment> {
@@ -197,8 +223,17 @@ fn read_criteria(given: Limits?, usual: [Criterion]) -> List<Criterion> {
 }
 
 fn located(error: json.Error, source: [u8]) -> Invalid {
-  offset = error.offset else return Invalid { reason: "{error}" }
-  Invalid { reason: "line {scan.position(source.utf8_lossy(), offset).line}: {error}" }
+  offset = error.offset else return Invalid { reason: explained(error) }
+  Invalid { reason: "line {scan.position(source.utf8_lossy(), offset).line}: {explained(error)}" }
+}
+
+// The library's message leaves an unknown member's name out of the path, but a liquid's is named.
+fn explained(error: json.Error) -> Text {
+  if error.logged_path().ends_with(".liquid") and error.path != error.logged_path() {
+    "\"{error.path}\": isn't allowed, as a liquid has only a density and a fill"
+  } else {
+    "{error}"
+  }
 }
 
 fn read_hull(entries: [SectionEntry]) -> Body {

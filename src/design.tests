@@ -1,5 +1,5 @@
 import ./damage
-import ./shapes { at, barge_file, block }
+import ./shapes { at, barge_file, block, is_close }
 
 fn refusal(source: Str) -> Text {
   _ = read(source) catch e { return e.reason }
@@ -112,6 +112,46 @@ test "compartments that can't be built are refused" {
     (`{"name": "b", "x": [9, 20], "permeability": 95}`, "must be from 0 to 1"),
   )
   expect refusal(with_compartments(`{"name": "a", "x": [0, 9]}, ` + second)).ends_with(reason)
+}
+
+fn with_liquid(members: Str) -> Text {
+  with_compartments(`{"name": "a", "x": [0, 10], "y": [0, 5], "liquid": {` + members + "}}")
+}
+
+test "a liquid is added to the weights" {
+  // That's 285 t, with its center at 5, 2.5 and 1.5.
+  ship = read(with_liquid(`"density": 2, "fill": 0.5`))
+  expect is_close(ship.mass, 2085.0) and is_close(ship.load.volume, 2085.0)
+  expect is_close(ship.load.center.x, 30.0 - 25.0 * 285.0 / 2085.0)
+  expect is_close(ship.load.center.y, 2.5 * 285.0 / 2085.0)
+  expect is_close(ship.load.center.z, 3.0 - 1.5 * 285.0 / 2085.0)
+}
+
+test "a tank that holds nothing is just a compartment" {
+  expect read(with_liquid(`"density": 2, "fill": 0`))
+    == read(with_compartments(`{"name": "a", "x": [0, 10], "y": [0, 5]}`))
+}
+
+test "a liquid's missing, unknown or out-of-range member is refused by name" {
+  (members, name) = each(
+    (`"fill": 0.4`, "density"),
+    (`"density": 1`, "fill"),
+    (`"density": 1, "fill": 0.4, "level": 2`, "level"),
+    (`"density": 1, "full": 0.4`, "full"),
+    (`"density": 1, "fill": 1.001`, "fill"),
+    (`"density": 1, "fill": -0.001`, "fill"),
+    (`"density": 1, "fill": "NaN"`, "fill"),
+    (`"density": 0.099, "fill": 0`, "density"),
+    (`"density": 20.001, "fill": 0.4`, "density"),
+  )
+  expect refusal(with_liquid(members)).contains("liquid.{name}")
+  expect refusal(with_liquid(each(`"density": 0.1, "fill": 1`, `"density": 20, "fill": 0`)))
+    == "accepted"
+}
+
+test "liquid doesn't make up for weights that add up to nothing" {
+  expect refusal(with_liquid(`"density": 1, "fill": 1`).replace("1800", "0"))
+    == "the weights add up to nothing"
 }
 
 type Axis = x | y | z

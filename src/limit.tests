@@ -125,3 +125,44 @@ test "the limit is never below a height at which she passes" (height: Height, is
   expect Survey.of(ship, load_at(ship, height)).first_failure(ship) is none
   expect highest(ship) is :at(limit, _, _) and limit >= height
 }
+
+// Two wing tanks, of which one is full, and 1,200 t of weights at this height.
+fn tanker(z: F64, fill: F64, more: Str = "") -> Design {
+  tanks = """
+    "compartments": [
+      \{"name": "S", "x": [24, 36], "y": [1, 5], "liquid": \{"density": 0.9, "fill": {fill}}},
+      \{"name": "P", "x": [24, 36], "y": [-5, -3], "liquid": \{"density": 0.9, "fill": 1}}
+    ]{more}
+    """
+  design.read(barge_file(1200.0, at(30.0, 0.0, z), tanks))
+}
+
+test "the intact limit counts the free surface" {
+  // The liquids weigh 246.24 t, and the slack one's moment is 54.72 t m.
+  ship = tanker(3.0, 0.5, `, "intact_criteria": {"min_gm": 0.5}`)
+  metacenter = 1446.24 / 1200.0 + (5000.0 - 54.72) / 1446.24
+  expect highest_intact(ship) is :at(height, _, _) and height == millimeters(metacenter - 0.5)
+}
+
+type Fill = Int where 30 <= it <= 70
+
+test "with only her weights moved, she passes at the limit and fails just above it" (fill: Fill) {
+  ship = tanker(3.0, F64(fill) / 100.0, `, "damage_criteria": {"min_gm": 1}`)
+  :at(height, above, _) = highest(ship) else panic("a limit")
+  expect above.flooded is not none
+  for (trial, passes) in [(height, true), (height + 1, false)] {
+    z = 3.0 + (meters(trial) - ship.load.center.z) * ship.mass / 1200.0
+    reloaded = tanker(z, F64(fill) / 100.0, `, "damage_criteria": {"min_gm": 1}`)
+    expect (Survey.of(reloaded, reloaded.load).first_failure(reloaded) is none) == passes
+  }
+}
+
+test "a case is compared at two heights without the liquid that it has lost" {
+  // She's upright without her one tank's mud, and would list if she kept it.
+  more = `
+    "compartments": [{"name": "Mud", "x": [25, 35], "y": [3, 5], "z": [5, 6], "liquid": {"density": 9, "fill": 1}}],
+    "damage_criteria": {"max_heel": 1}
+    `
+  failure = Failure { flooded: :one(0), fault: :lost(:sinks) }
+  expect not fails_alike(barge(more), failure, 1000, 2000)
+}
