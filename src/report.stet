@@ -9,6 +9,7 @@ import ./heeling { Loss }
 import ./limit { Failing, Limit }
 import ./stability { Afloat, Criterion, Fault, Outcome, Unit }
 import ./survey { Failure, Survey }
+import ./tank { Tank }
 
 // The highest center of gravity. There's none for `damaged` if the design has no compartments.
 pub data Limits { intact: Limit, damaged: Limit? }
@@ -29,6 +30,7 @@ fn paragraphs(
   }
 
   var parts: List<Text> = [design.name + "\n", loading(design)]
+  if not design.load.tanks.is_empty() { parts.push(tank_table(design.load.tanks)) }
   parts.push(case_in_full("Intact", design, survey.intact, design.intact_criteria))
   if shows_every_curve {
     for row in survey.damage {
@@ -49,11 +51,36 @@ fn paragraphs(
 }
 
 fn loading(design: Design) -> Text {
-  center = design.load.center
-  "Loading\n" + listing([
+  (center, tanks) = (design.load.center, design.load.tanks)
+  var rows: List<List<Text>> = [
     ["Weight", "{design.mass.to_fixed(3)} t, in water of {design.water_density} t/m3"],
     ["Center of gravity", "x {meters(center.x)}, y {meters(center.y)}, z {meters(center.z)} (KG)"],
-  ])
+  ]
+  if not tanks.is_empty() {
+    allowance = tanks.sum(tank => tank.free_surface_moment()) / design.mass
+    rows.push(["Free surface", "{meters(allowance)}, already counted in GM"])
+  }
+
+  "Loading\n" + listing(rows)
+}
+
+fn tank_table(tanks: [Tank]) -> Text {
+  var rows: List<List<Text>> = [
+    ["Tank", "Fill %", "Mass t", "x m", "y m", "z m", "Free surface t m"],
+  ]
+  for tank in tanks {
+    rows.push([
+      tank.name,
+      fixed(100.0 * tank.fill, 1),
+      fixed(tank.mass(), 3),
+      fixed(tank.center.x, 3),
+      fixed(tank.center.y, 3),
+      fixed(tank.center.z, 3),
+      fixed(tank.free_surface_moment(), 1),
+    ])
+  }
+
+  "Tanks\n" + listing(rows, [:left, :right, :right, :right, :right, :right, :right])
 }
 
 fn case_in_full(title: Str, design: Design, outcome: Outcome, criteria: [Criterion]) -> Text {
