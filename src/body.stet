@@ -1,6 +1,6 @@
 // A solid made of cross-sections, and the part of it that lies under a trial waterline.
 import ./outline { Outline, Point }
-import ./plate { Depths, Edge, Plate, Ramp }
+import ./plate { Depths, Edge, Pieces, Plate, Ramp }
 import ./roots { Sample, Search }
 
 part patch, plating
@@ -169,9 +169,9 @@ pub fn Body.volume(self) -> F64 {
 // The volume of the part that's inside a block.
 pub fn Body.volume_within(self, block: Block) -> F64 { @within(block, 1.0).volume() }
 
-// The part that's inside a block, as a body of its own.
+// The part that's inside a block, as a body of its own that's quick to clip.
 pub fn Body.part_within(self, block: Block) -> Body {
-  @within(@bounds.overlap(block) else block, 1.0)
+  Body { ..@within(block, 1.0, :stairs), bounds: @bounds.overlap(block) else block }
 }
 
 // Takes away a share of the part that's inside a block.
@@ -181,10 +181,10 @@ pub fn Body.subtract(edit self, block: Block, share: F64) {
   @platings.append(platings)
 }
 
-fn Body.within(self, block: Block, share: F64) -> Body {
+fn Body.within(self, block: Block, share: F64, kind: Pieces = :slices) -> Body {
   Body {
     prisms: @prisms_within(block, share),
-    platings: @platings.filter_map(plating => plating.within(block, share)),
+    platings: @platings.filter_map(plating => plating.within(block, share, kind)),
     bounds: block,
   }
 }

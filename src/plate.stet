@@ -67,9 +67,21 @@ fn Wall.press(self, edge: Edge) -> Edge {
   }
 }
 
+// How a twisted plate is divided to follow a wall's curve. Slices run right across it. Stairs leave
+// it whole away from the curve, which makes more pieces, but a surface crosses far fewer of them.
+// The two differ by up to `cut_tolerance`, which can show in a report's last digit.
+pub type Pieces = slices | stairs
+
 // The plate from aft to fore, with whatever is outside a rectangle pressed flat onto its sides. A
 // hull's plates then enclose just the part of her that's inside.
-pub fn Plate.within(self, aft: F64, fore: F64, low: Point, high: Point) -> List<Plate> {
+pub fn Plate.within(
+  self,
+  aft: F64,
+  fore: F64,
+  low: Point,
+  high: Point,
+  kind: Pieces = :slices,
+) -> List<Plate> {
   (start, end) = (max(aft, @aft), min(fore, @fore))
   if not (start < end) { return [] }
   [behind, ahead] =
@@ -85,11 +97,14 @@ pub fn Plate.within(self, aft: F64, fore: F64, low: Point, high: Point) -> List<
     Wall { is_level: true, at: low.z, outward: -1.0 },
     Wall { is_level: true, at: high.z, outward: 1.0 },
   ]
-  for wall in sides + decks { plates = plates.flat_map(plate => plate.pressed_by(wall)) }
+  for wall in sides + decks {
+    plates = plates.flat_map(plate => plate.pressed_by(wall, kind))
+  }
+
   plates
 }
 
-fn Plate.pressed_by(self, wall: Wall) -> List<Plate> {
+fn Plate.pressed_by(self, wall: Wall, kind: Pieces) -> List<Plate> {
   depths = Depths {
     from: Ramp { aft: wall.depth_of(@behind.from), fore: wall.depth_of(@ahead.from) },
     to: Ramp { aft: wall.depth_of(@behind.to), fore: wall.depth_of(@ahead.to) },
@@ -100,7 +115,7 @@ fn Plate.pressed_by(self, wall: Wall) -> List<Plate> {
     if start == end { continue }
     middle = (start + end) / 2.0
     if depths.from.at(middle) * depths.to.at(middle) < 0.0 {
-      pieces += Cut { plate: self, wall, depths }.pieces(start, end)
+      pieces += Cut { plate: self, wall, depths, kind }.pieces(start, end, Band {})
     } else {
       pieces.push(@piece(start, end, wall.press(@edge_at(start)), wall.press(@edge_at(end))))
     }
@@ -114,32 +129,68 @@ fn Plate.piece(self, start: F64, end: F64, behind: Edge, ahead: Edge) -> Plate {
 }
 
 // A plate that has one seam on each side of a wall.
-data Cut { plate: Plate, wall: Wall, depths: Depths }
+data Cut { plate: Plate, wall: Wall, depths: Depths, kind: Pieces }
 
 // A wall meets a twisted plate in a curve. Straight pieces follow that to within this many meters.
 const cut_tolerance = 5e-5
 
-// Splits a length of the plate where it meets the wall, and halves it while that line is bent.
-fn Cut.pieces(self, start: F64, end: F64) -> List<Plate> {
+// The part of a plate's breadth between two shares of each edge.
+data Band { low: F64 = 0.0, high: F64 = 1.0 }
+
+// Splits a length of the band where it meets the wall, and halves it while that line is bent.
+fn Cut.pieces(self, start: F64, end: F64, band: Band) -> List<Plate> {
   middle = (start + end) / 2.0
   (first, last) = (@point_at(start, middle), @point_at(end, middle))
   if end - start > 1e-9
       and @error(first.toward(last, 0.5), @point_at(middle, middle)) > cut_tolerance {
-    return @pieces(start, middle) + @pieces(middle, end)
+    return @halves(start, end, band)
   }
 
-  (behind, ahead) = (@wall.press(@plate.edge_at(start)), @wall.press(@plate.edge_at(end)))
+  Plate { behind, ahead, .. } = @pressed(start, end, band)
   [
     @plate.piece(start, end, Edge { ..behind, to: first }, Edge { ..ahead, to: last }),
     @plate.piece(start, end, Edge { ..behind, from: first }, Edge { ..ahead, from: last }),
   ]
 }
 
-// Where the edge meets the wall. One that lies in the wall is divided as the edge nearby is.
+fn Cut.halves(self, start: F64, end: F64, band: Band) -> List<Plate> {
+  middle = (start + end) / 2.0
+  if @kind == :slices {
+    return @pieces(start, middle, band) + @pieces(middle, end, band)
+  }
+
+  // The wall moves only one way across the plate, so it stays between its places at the two ends.
+  (one, other) = (@share_at(start, middle), @share_at(end, middle))
+  crossed = Band { low: min(one, other), high: max(one, other) }
+  [@pressed(start, end, Band { ..band, high: crossed.low })]
+    + @pieces(start, middle, crossed)
+    + @pieces(middle, end, crossed)
+    + [@pressed(start, end, Band { ..band, low: crossed.high })]
+}
+
+// A length of the band, with any corner that's beyond the wall moved onto it.
+fn Cut.pressed(self, start: F64, end: F64, band: Band) -> Plate {
+  (behind, ahead) = (@plate.edge_at(start).within(band), @plate.edge_at(end).within(band))
+  @plate.piece(start, end, @wall.press(behind), @wall.press(ahead))
+}
+
+fn Edge.within(self, band: Band) -> Edge {
+  Edge {
+    from: @from.toward(@to, band.low),
+    to: if band.high == 1.0 { @to } else { @from.toward(@to, band.high) },
+  }
+}
+
+// Where the edge meets the wall.
 fn Cut.point_at(self, along: F64, nearby: F64) -> Point {
-  is_in_wall = @depths.spread_at(along) <= 1e-9 * @depths.spread_at(nearby)
   edge = @plate.edge_at(along)
-  @wall.onto(edge.from.toward(edge.to, @depths.share_at(if is_in_wall { nearby } else { along })))
+  @wall.onto(edge.from.toward(edge.to, @share_at(along, nearby)))
+}
+
+// An edge that lies in the wall is divided as the edge nearby is.
+fn Cut.share_at(self, along: F64, nearby: F64) -> F64 {
+  is_in_wall = @depths.spread_at(along) <= 1e-9 * @depths.spread_at(nearby)
+  @depths.share_at(if is_in_wall { nearby } else { along })
 }
 
 // On a plate that's almost level, a small error in height moves the waterline a long way.

@@ -36,7 +36,7 @@ test "at any x, the pieces of a plate are its edge pressed into the rectangle" (
   low = corner.point()
   (high, x) = (Point { y: low.y + 3.0, z: low.z + 2.0 }, 2.0123 + 0.0797 * F64(place))
   var area = 0.0
-  for piece in plate.within(2.0, 99.0, low, high) {
+  for piece in plate.within(2.0, 99.0, low, high, each(Pieces.all)) {
     expect 2.0 <= piece.aft < piece.fore <= 10.0 + 1e-12
     if piece.aft <= x < piece.fore {
       Edge { from, to } = piece.edge_at((x - piece.aft) / (piece.fore - piece.aft))
@@ -61,4 +61,20 @@ test "a flat plate is cut along one straight line" {
   )
   expect pieces.map(piece => (piece.aft, piece.fore))
     == [(0.0, 3.0), (3.0, 6.0), (3.0, 6.0), (6.0, 9.0)]
+}
+
+test "a surface along the ship crosses only a few stairs" {
+  // The wall at y = 2 cuts across a twisted plate in a long curve.
+  (behind, ahead) = (
+    Edge { from: Point { y: 2.0, z: 0.0 }, to: Point { y: 5.0, z: 4.0 } },
+    Edge { from: Point { y: 1.0, z: 0.0 }, to: Point { y: 2.0, z: 4.0 } },
+  )
+  (low, high) = (Point { y: -9.0, z: -9.0 }, Point { y: 2.0, z: 9.0 })
+  pieces = Plate { aft: 0.0, fore: 9.0, behind, ahead }.within(0.0, 9.0, low, high, :stairs)
+  z = each(0.1, 1.1, 2.1, 3.9)
+  crossed = pieces.count(piece => {
+    min(piece.behind.from.z, piece.ahead.from.z) < z < max(piece.behind.to.z, piece.ahead.to.z)
+  })
+
+  expect 0 < crossed < pieces.size / 20
 }

@@ -32,9 +32,9 @@ fn plates_between(aft: F64, fore: F64, behind: [Point], ahead: [Point]) -> List<
 
 fn Plating.volume(self) -> F64 { @share * @whole.side.y }
 
-fn Plating.within(self, block: Block, share: F64) -> Plating? {
+fn Plating.within(self, block: Block, share: F64, kind: Pieces) -> Plating? {
   (low, high) = block.corners()
-  plates = @plates.flat_map(plate => plate.within(block.x.low, block.x.high, low, high))
+  plates = @plates.flat_map(plate => plate.within(block.x.low, block.x.high, low, high, kind))
   Plating.of(plates, share * @share)
 }
 

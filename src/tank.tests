@@ -63,9 +63,14 @@ test "liquid lies in the bottom of its tank, up to the height that gives its fil
 ) {
   (hull, whole) = (launch(is_blended), block((5.0, 35.0), (F64(wall) / 25.0 - 2.0, 9.0)))
   bottom = Block { ..whole, z: Span { low: 0.0, high: 0.5 + F64(height) / 30.0 } }
-  fill = hull.volume_within(bottom) / hull.volume_within(whole)
-  (slack, full) = (tank_in(hull, whole, 1.0, fill), tank_in(hull, bottom, 1.0, 1.0))
+  full = tank_in(hull, bottom, 1.0, 1.0)
+  slack = tank_in(hull, whole, 1.0, full.volume / hull.part_within(whole).volume())
   expect is_close(slack.mass(), full.mass())
   expect is_close(slack.center.z, full.center.z, 1e-3)
   expect is_close(slack.center.y, full.center.y, 1e-3)
+}
+
+test "a tank holds what flooding its compartment takes away" (wall: Percent, roof: Percent) {
+  room = block((5.0, 28.0), (F64(wall) / 25.0 - 2.0, 9.0), (0.3, 1.0 + F64(roof) / 30.0))
+  expect is_close(tank_in(launch(), room, 1.0, 1.0).mass(), launch().volume_within(room), 2e-3)
 }
