@@ -1,7 +1,7 @@
 // Floats a body that's held at one angle of heel, and is free to sink and to trim.
 import ./body { Axes, Body, Displaced, Immersion, Inertia, Place, Waterline }
 import ./roots { Found, Sample, Search }
-import ./tank { Tank }
+import ./tank { Pool, Tank }
 
 // The ship's weight, as the cubic meters of water that weigh the same, and its center of gravity.
 // Both include the liquid in her tanks, as it lies at no heel and no trim.
@@ -65,8 +65,8 @@ fn Forces.of_sea(immersion: Immersion) -> Forces {
   Forces { displaced: immersion.displaced, inertia: immersion.plane.inertia() }
 }
 
-fn Forces.allow_for(edit self, tank: Tank, liquid: Immersion) {
-  (shift, surface, weight) = (liquid.displaced, liquid.plane.inertia(), tank.relative_density)
+fn Forces.allow_for(edit self, tank: Tank, pool: Pool) {
+  (shift, surface, weight) = (pool.displaced, pool.inertia, tank.relative_density)
   @displaced.x -= weight * shift.x
   @displaced.u -= weight * shift.u
   @displaced.v -= weight * shift.v
@@ -84,9 +84,7 @@ fn is_all_of(tank: Tank, wet_volume: F64) -> Bool {
 pub fn Forces.at(body: Body, load: Load, water: Waterline, surfaces: [Place]) -> Forces {
   var forces = Forces.of_sea(body.immerse(water))
   for i, tank in load.tanks {
-    if not tank.is_full() {
-      forces.allow_for(tank, tank.space.immerse(tank.surface(water, surfaces[i])))
-    }
+    if not tank.is_full() { forces.allow_for(tank, tank.pool(water, surfaces[i])) }
   }
 
   forces

@@ -1,5 +1,5 @@
 // A compartment that holds liquid, and where that lies as the ship heels and trims.
-import ./body { Axes, Body, Immersion, Place, Waterline }
+import ./body { Axes, Body, Displaced, Immersion, Inertia, Place, Waterline }
 import ./compartment { Compartment }
 
 // The density is in t/m3, and the fill is the share of a tank's capacity that's liquid.
@@ -84,15 +84,47 @@ pub fn Tank.surface(self, sea: Waterline, through: Place) -> Waterline {
   Waterline { axes, level, slope: sea.slope }
 }
 
+// What's under a surface in a tank: its volume, the moments of the liquid's shift, and the inertia
+// of the surface.
+pub data Pool { displaced: Displaced, inertia: Inertia }
+
+// The liquid, if its surface is through this place.
+pub fn Tank.pool(self, sea: Waterline, through: Place) -> Pool {
+  surface = @surface(sea, through)
+  @topped_up(surface, @space.immerse(surface))
+}
+
 // Lets the liquid find its level, starting from a place that's near its surface. That's then moved
 // to the surface's center, about which it can turn and nearly keep its volume.
-pub fn Tank.settle(self, sea: Waterline, edit through: Place) -> Immersion {
+pub fn Tank.settle(self, sea: Waterline, edit through: Place) -> Pool {
   var surface = @surface(sea, through)
-  liquid = @space.fill_to(@wet_volume(), 1e-10 * max(@wet_volume(), 1e-3 * @volume), edit surface)
+  liquid = @space.fill_to(@wet_volume(), @tolerance(), edit surface)
+  pool = @topped_up(surface, liquid)
+  through = surface.place_at(pool.inertia.center_x, pool.inertia.center_u)
+  pool
+}
 
+// How near the search for a level has to come. A little liquid or a little air needs more care.
+fn Tank.tolerance(self) -> F64 {
+  @volume * (1e-4 * min(@fill, 1.0 - @fill)).clamp(1e-13, 5e-7)
+}
+
+// The moments count what the search left over as a film on the surface, so they're those of all the
+// liquid and no more. That saves a step of the search. The volume is left as it was, to be checked.
+fn Tank.topped_up(self, surface: Waterline, liquid: Immersion) -> Pool {
   // A surface that's all but vanished has a center that's only rounding.
-  (inertia, reach) = (liquid.plane.inertia(), @space.bounds.reach_from(@center))
-  through =
-    surface.place_at(inertia.center_x.clamp(-reach, reach), inertia.center_u.clamp(-reach, reach))
-  liquid
+  (inertia, bounds) = (liquid.plane.inertia(), @space.bounds)
+  reach = bounds.x.size() + bounds.y.size() + bounds.z.size()
+  (x, u) = (inertia.center_x.clamp(-reach, reach), inertia.center_u.clamp(-reach, reach))
+
+  (found, film) = (liquid.displaced, @wet_volume() - liquid.displaced.volume)
+  Pool {
+    displaced: Displaced {
+      volume: found.volume,
+      x: found.x + film * x,
+      u: found.u + film * u,
+      v: found.v + film * (surface.level + surface.slope * x),
+    },
+    inertia: Inertia { ..inertia, center_x: x, center_u: u },
+  }
 }

@@ -74,3 +74,14 @@ test "a tank holds what flooding its compartment takes away" (wall: Percent, roo
   room = block((5.0, 28.0), (F64(wall) / 25.0 - 2.0, 9.0), (0.3, 1.0 + F64(roof) / 30.0))
   expect is_close(tank_in(launch(), room, 1.0, 1.0).mass(), launch().volume_within(room), 2e-3)
 }
+
+test "what a search leaves over is counted on the surface" {
+  // A surface that's 0.01 mm out would otherwise put each moment out by about a thousandth.
+  tank = tank_in(box(60.0, 10.0, 6.0), block((18.0, 42.0)), 1.0, 0.1)
+  sea = Waterline { axes: Axes.heeled(at(0.0, 0.0, 0.0), 20.0), level: 0.0, slope: 0.05 }
+  var through = copy tank.center
+  exact = tank.settle(sea, edit through).displaced
+  rough = tank.pool(sea, Place { ..through, z: through.z + each(1e-5, -1e-5) }).displaced
+  expect is_close(rough.x, exact.x) and is_close(rough.u, exact.u) and is_close(rough.v, exact.v)
+  expect not is_close(rough.volume, exact.volume, 1e-4)
+}
