@@ -567,6 +567,23 @@ test "a tank in the bow has the bow's shape, as she lists and trims" with scenar
   })
 }
 
+test "a full tank floats her as a solid weight at its center does" with scenarios {
+  // It holds 228 t, and the hold isn't next to it.
+  hold = `{"name": "Hold", "x": [40, 48]}, {"name": "Mud", "x": [20, 30], "y": [1, 3]`
+  tank = tanker_file(1500.0, 3.6, hold + `, "liquid": {"density": 2, "fill": 1}}`)
+  solid = tanker_file(1500.0, 3.6, hold + "}")
+    .replace(`"weights": [`, `"weights": [{"name": "Mud", "mass": 228, "x": 25, "y": 2, "z": 3}, `)
+  with_tool(() => {
+    [one, other] = [tank, solid].map(source => {
+      report = run_command("- --curves", input: source).stdout
+      (_, some(cases)) = report.cut_text("\nIntact\n") else panic("an intact case")
+      copy cases.cut_text("Flooded: Mud").0
+    }) else panic("two reports")
+
+    expect one == other and one.contains("Flooded: Hold")
+  })
+}
+
 test "an empty tank leaves no mark on the report" with scenarios {
   (empty, plain) = (
     `{"name": "Oil", "x": [24, 36], "liquid": {"density": 0.85, "fill": 0}}`,

@@ -7,7 +7,17 @@ import ./shapes { at, is_close }
 type Percent = Int where 0 <= it <= 100
 
 // A tapering hull with flared sides, a tank to one side and a vent. The sides twist toward the bow.
-data Trial { tonnes: F64, center: Place, tank_fore: F64, tank_roof: F64, is_blended: Bool }
+// If she has fills, there's liquid in that tank, and in a bunker in the bow that's never flooded.
+data Trial {
+  tonnes: F64,
+  center: Place,
+  tank_fore: F64,
+  tank_roof: F64,
+  is_blended: Bool,
+  fills: Fills? = none,
+}
+
+data Fills { tank: Percent, bunker: Percent }
 
 data Draw {
   mass: Percent,
@@ -34,6 +44,14 @@ fn Draw.trial(self) -> Trial {
 fn Trial.design(self, hand: F64) -> Design {
   center = @center
   unmatched_point = if @is_blended { ", [5, 4]" } else { "" }
+  (liquid, bunker) = match @fills {
+    none => ("", "")
+    some(fills) => (
+      liquid_member(1.2, fills.tank),
+      ", \{\"name\": \"Bunker\", \"x\": [32, 38]{liquid_member(0.5, fills.bunker)}}",
+    )
+  }
+
   source = """
     \{
       "name": "Trial",
@@ -47,12 +65,16 @@ fn Trial.design(self, hand: F64) -> Design {
       ],
       "compartments": [\{
         "name": "Tank", "permeability": 0.8, "x": [5, {@tank_fore}], "z": [0, {@tank_roof}],
-        "y": {if hand > 0.0 { "[1, 9]" } else { "[-9, -1]" }}
-      }],
+        "y": {if hand > 0.0 { "[1, 9]" } else { "[-9, -1]" }}{liquid}
+      }{bunker}],
       "openings": [\{"name": "Vent", "x": 12, "y": {hand * 2.0}, "z": 5}]
     }
     """
   design.read(source)
+}
+
+fn liquid_member(density: F64, fill: Percent) -> Text {
+  ", \"liquid\": \{\"density\": {density}, \"fill\": {F64(fill) / 100.0}}"
 }
 
 // The water's surface, rebuilt from the drafts and the heel that a report would print.
@@ -102,47 +124,101 @@ fn Trial.slices_at(self, x: F64) -> List<Slice> {
   [Slice { at_keel, at_deck, share: 1.0 }]
 }
 
-fn add_up(trial: Trial, is_flooded: Bool, surface: Surface) -> Sums {
-  var sums = Sums {}
+// An upright column of hull, and the area that it counts for.
+data Slat { x: F64, y: F64, bottom: F64, top: F64, area: F64 }
+
+fn Trial.each_slat(self, visit: fn(Slat)) {
   for i in 0..160 {
     x = (F64(i) + 0.5) / 4.0
-    for slice in trial.slices_at(x) {
-      area = slice.share / 4.0 / 20.0
+    for slice in @slices_at(x) {
       for j in -100..100 {
         y = (F64(j) + 0.5) / 20.0
         bottom = max(4.0 * (y.abs() - slice.at_keel) / (slice.at_deck - slice.at_keel), 0.0)
-        top = min(surface.height(x, y), 4.0)
-        sums.add_slat(x, y, bottom, top, area)
-        if is_flooded and 5.0 < x < trial.tank_fore and y > 1.0 {
-          sums.add_slat(x, y, bottom, min(top, trial.tank_roof), -0.8 * area)
-        }
+        visit(Slat { x, y, bottom, top: 4.0, area: slice.share / 4.0 / 20.0 })
       }
     }
   }
+}
+
+fn Trial.has_tank_at(self, x: F64, y: F64) -> Bool { 5.0 < x < @tank_fore and y > 1.0 }
+
+fn add_up(trial: Trial, is_flooded: Bool, surface: Surface) -> Sums {
+  var sums = Sums {}
+  trial.each_slat(slat => {
+    Slat { x, y, bottom, area, .. } = slat
+    top = min(surface.height(x, y), slat.top)
+    sums.add_slat(x, y, bottom, top, area)
+    if is_flooded and trial.has_tank_at(x, y) {
+      sums.add_slat(x, y, bottom, min(top, trial.tank_roof), -0.8 * area)
+    }
+  })
 
   sums
 }
 
-// The tonnes that are displaced, and how far ahead and to starboard of the weight they push.
-data Buoyancy { tonnes: F64, trimming: F64, heeling: F64 }
+// Adds the tonnes of a liquid that fills a share of some slats, under a surface like the sea's.
+fn Sums.pour(edit self, slats: [Slat], density: F64, fill: Percent, sea: Surface) {
+  volume = slats.sum(slat => slat.wet_to(slat.top)) * F64(fill) / 100.0
+  heights = slats.map(slat => sea.height(slat.x, slat.y))
+  var low = -(heights.max() else panic("a slat")), high = 4.0 - (heights.min() else panic("a slat"))
+  while high - low > 1e-5 {
+    var found = 0.0
+    middle = (low + high) / 2.0
+    for i, slat in slats { found += slat.wet_to(heights[i] + middle) }
+    if found < volume { low = middle } else { high = middle }
+  }
 
-fn buoyancy(trial: Trial, is_flooded: Bool, surface: Surface) -> Buoyancy {
+  for i, slat in slats {
+    @add_slat(slat.x, slat.y, slat.bottom, min(heights[i] + low, slat.top), density * slat.area)
+  }
+}
+
+fn Slat.wet_to(self, height: F64) -> F64 { max(min(height, @top) - @bottom, 0.0) * @area }
+
+// Her weight in tonnes and its moments, with the liquids where this heel and trim put them.
+fn weigh(trial: Trial, is_flooded: Bool, sea: Surface) -> Sums {
+  (tonnes, center) = (trial.tonnes, trial.center)
+  var sums = Sums {
+    volume: tonnes,
+    x: tonnes * center.x,
+    y: tonnes * center.y,
+    z: tonnes * center.z,
+  }
+
+  fills = trial.fills else return sums
+
+  var tank = List<Slat>(), bunker = List<Slat>()
+  trial.each_slat(slat => {
+    if trial.has_tank_at(slat.x, slat.y) { tank.push(Slat { ..slat, top: trial.tank_roof }) }
+    if 32.0 < slat.x < 38.0 { bunker.push(slat) }
+  })
+
+  if not is_flooded { sums.pour(tank, 1.2 * 0.8, fills.tank, sea) }
+  sums.pour(bunker, 0.5 * 0.95, fills.bunker, sea)
+  sums
+}
+
+// The share of her weight that's displaced, and how far ahead and to starboard of it that pushes.
+data Buoyancy { share: F64, trimming: F64, heeling: F64 }
+
+fn buoyancy(trial: Trial, is_flooded: Bool, surface: Surface, weight: Sums) -> Buoyancy {
   sums = add_up(trial, is_flooded, surface)
-  ahead = sums.x / sums.volume - trial.center.x
-  across = sums.y / sums.volume - trial.center.y
-  above = sums.z / sums.volume - trial.center.z
+  ahead = sums.x / sums.volume - weight.x / weight.volume
+  across = sums.y / sums.volume - weight.y / weight.volume
+  above = sums.z / sums.volume - weight.z / weight.volume
   (sin, cos) = (surface.heel.sin(), surface.heel.cos())
   trim_slope = (surface.fore_draft - surface.aft_draft) / 40.0 * cos
   Buoyancy {
-    tonnes: sums.volume * 1.025,
+    share: sums.volume * 1.025 / weight.volume,
     trimming: ahead + trim_slope * (above * cos - across * sin),
     heeling: across * cos + above * sin,
   }
 }
 
 fn expect_balance(trial: Trial, is_flooded: Bool, position: Position, lever: F64) {
-  found = buoyancy(trial, is_flooded, Surface.of(position))
-  expect is_close(found.tonnes / trial.tonnes, 1.0, 1e-3)
+  sea = Surface.of(position)
+  found = buoyancy(trial, is_flooded, sea, weigh(trial, is_flooded, sea))
+  expect is_close(found.share, 1.0, 1e-3)
   expect is_close(found.trimming, 0.0, 5e-3)
   expect is_close(found.heeling, lever, 1e-3)
 }
@@ -151,12 +227,14 @@ fn expect_balance(trial: Trial, is_flooded: Bool, position: Position, lever: F64
 fn trimming_lever(trial: Trial, is_flooded: Bool, heel: F64, trim: F64) -> F64 {
   cos = heel.to_radians().cos()
   rise = 20.0 * trim.to_radians().tan() / cos
+  tilt = Surface { aft_draft: -rise, fore_draft: rise, heel: heel.to_radians() }
+  weight = weigh(trial, is_flooded, tilt)
   var high = rise.abs() + 7.0 / cos, low = -high, lever = 0.0
   for _ in 0..14 {
     draft = (low + high) / 2.0
-    surface = Surface { aft_draft: draft - rise, fore_draft: draft + rise, heel: heel.to_radians() }
-    found = buoyancy(trial, is_flooded, surface)
-    if found.tonnes < trial.tonnes { low = draft } else { high = draft }
+    surface = Surface { ..tilt, aft_draft: draft - rise, fore_draft: draft + rise }
+    found = buoyancy(trial, is_flooded, surface, weight)
+    if found.share < 1.0 { low = draft } else { high = draft }
     lever = found.trimming
   }
 
@@ -175,13 +253,14 @@ fn expect_upending(trial: Trial, is_flooded: Bool, heel: F64, trim: F64) {
 // Lets her fall a tenth of a degree at a time, and has the model check the way.
 fn expect_loss(trial: Trial, is_flooded: Bool, loss: Loss) {
   drowned = Surface { aft_draft: 9.0, fore_draft: 9.0, heel: 0.0 }
-  reserve = buoyancy(trial, is_flooded, drowned).tonnes / trial.tonnes - 1.0
+  reserve = buoyancy(trial, is_flooded, drowned, weigh(trial, is_flooded, drowned)).share - 1.0
   expect if loss == :sinks { reserve < 1e-3 } else { reserve > -1e-3 }
   if loss == :sinks { return }
 
   ship = trial.design(1.0)
-  hull = compartment.flood(ship.hull, if is_flooded { ship.compartments } else { [] })
-  var position = balance.float_at(hull, ship.load, 0.0, none) else {
+  flooded = ship.compartments[..if is_flooded { 1 } else { 0 }]
+  (hull, load) = (compartment.flood(ship.hull, flooded), damage.drained(ship.load, flooded))
+  var position = balance.float_at(hull, load, 0.0, none) else {
     expect loss == :upends
     return expect_upending(trial, is_flooded, 0.0, 0.0)
   }
@@ -189,7 +268,7 @@ fn expect_loss(trial: Trial, is_flooded: Bool, loss: Loss) {
   sign = if position.lever > 1e-8 { -1.0 } else { 1.0 }
   for tenths in 1..=890 {
     heel = sign * F64(tenths) / 10.0
-    position = balance.float_at(hull, ship.load, heel, position) else {
+    position = balance.float_at(hull, load, heel, position) else {
       expect loss == :upends
       return expect_upending(trial, is_flooded, heel, position.trim())
     }
@@ -202,7 +281,14 @@ fn expect_loss(trial: Trial, is_flooded: Bool, loss: Loss) {
 }
 
 test "the model agrees with the drafts and the levers, and finds the vent dry" (draw: Draw) {
-  trial = draw.trial()
+  expect_agreement(draw.trial())
+}
+
+test "the model agrees when liquids move, and when one is lost" (draw: Draw, fills: Fills) {
+  expect_agreement(Trial { ..draw.trial(), fills })
+}
+
+fn expect_agreement(trial: Trial) {
   ship = trial.design(1.0)
   survey = Survey.of(ship, ship.load)
   for (is_flooded, outcome) in [(false, survey.intact), (true, survey.damage[0].outcome)] {
@@ -233,7 +319,18 @@ fn Trial.strained(self, strain: Strain) -> Trial {
 }
 
 test "the model finds no balance for a ship that's called lost" (draw: Draw, strain: Strain) {
-  trial = draw.trial().strained(strain)
+  expect_only_true_losses(draw.trial().strained(strain))
+}
+
+test "the model finds no balance for a lost ship with liquids aboard" (
+  draw: Draw,
+  strain: Strain,
+  fills: Fills,
+) {
+  expect_only_true_losses(Trial { ..draw.trial().strained(strain), fills })
+}
+
+fn expect_only_true_losses(trial: Trial) {
   ship = trial.design(1.0)
   survey = Survey.of(ship, ship.load)
   for (is_flooded, outcome) in [(false, survey.intact), (true, survey.damage[0].outcome)] {
@@ -254,8 +351,8 @@ test "the model confirms each way to be lost" {
   expect_loss(trial, each(false, true), loss)
 }
 
-test "a design and its mirror image measure the same" (draw: Draw) {
-  trial = draw.trial()
+test "a design and its mirror image measure the same" (draw: Draw, fills: Fills) {
+  trial = Trial { ..draw.trial(), fills: each<Fills?>(none, fills) }
   (ship, mirror) = (trial.design(1.0), trial.design(-1.0))
   match (
     Survey.of(ship, ship.load).damage[0].outcome,
