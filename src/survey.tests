@@ -189,7 +189,10 @@ fn weigh(trial: Trial, is_flooded: Bool, sea: Surface) -> Sums {
 
   var tank = List<Slat>(), bunker = List<Slat>()
   trial.each_slat(slat => {
-    if trial.has_tank_at(slat.x, slat.y) { tank.push(Slat { ..slat, top: trial.tank_roof }) }
+    if trial.has_tank_at(slat.x, slat.y) {
+      tank.push(Slat { ..slat, top: min(slat.top, trial.tank_roof) })
+    }
+
     if 32.0 < slat.x < 38.0 { bunker.push(slat) }
   })
 
