@@ -77,13 +77,39 @@ fn Forces.allow_for(edit self, tank: Tank, pool: Pool) {
 }
 
 fn is_all_of(tank: Tank, wet_volume: F64) -> Bool {
-  (wet_volume - tank.wet_volume()).abs() <= allowed_error * tank.volume
+  (wet_volume - tank.wet_volume()).abs() <= allowed_error * tank.volume + body.negligible_volume
+}
+
+// Each tank that isn't full has all of its liquid and no more, under a surface like the sea's.
+spec fn has_all_liquid(tanks: [Tank], sea: Waterline, surfaces: [Place]) -> Bool {
+  every i, tank in tanks {
+    tank.fill == 1.0
+      or i < surfaces.size and {
+        found = tank.space.immerse(tank.surface(sea, surfaces[i])).displaced.volume
+        (found - tank.fill * tank.volume).abs() <= 1e-6 * tank.volume + 1e-9
+      }
+  }
 }
 
 // With the sea and the liquids' surfaces just where they're said to be.
 pub fn Forces.at(body: Body, load: Load, water: Waterline, surfaces: [Place]) -> Forces {
+  claim result.keeps_liquid == has_all_liquid(load.tanks, water, surfaces)
+
+  // Liquid that shifts doesn't change how much she has to displace.
+  claim identical(result.displaced.volume, body.immerse(water).displaced.volume)
+
+  // Full tanks act on her as solid weights do.
+  claim if load.tanks.all(tank => tank.fill == 1.0) {
+    identical(result, Forces.of_sea(body.immerse(water)))
+  }
+
   var forces = Forces.of_sea(body.immerse(water))
+  spec sea = forces
   for i, tank in load.tanks {
+    invariant forces.keeps_liquid == has_all_liquid(load.tanks[..i], water, surfaces)
+    invariant identical(forces.displaced.volume, sea.displaced.volume)
+    invariant if load.tanks.all(each => each.fill == 1.0) { identical(forces, sea) }
+
     if not tank.is_full() { forces.allow_for(tank, tank.pool(water, surfaces[i])) }
   }
 
@@ -98,8 +124,8 @@ pub fn carries(body: Body, load: Load, forces: Forces, slope: F64) -> Bool {
     and forces.keeps_liquid
 }
 
-// The position is a real one for this ship: the water is at its heel and carries her, and its lever
-// is the one that the water gives.
+// The position is a real one for this ship: the water is at its heel and carries her, she has all
+// her liquid, and its lever is the one that the water and the liquid give.
 pub spec fn is_floating(body: Body, load: Load, position: Position) -> Bool {
   -90.0 <= position.heel <= 90.0 and is_carried(body, load, position)
 }
@@ -109,6 +135,7 @@ spec fn is_carried(body: Body, load: Load, position: Position) -> Bool {
   forces = Forces.at(body, load, position.water, position.surfaces)
   identical(position.water.axes, Axes.heeled(load.center, position.heel))
     and carries(body, load, forces, position.water.slope)
+    and has_all_liquid(load.tanks, position.water, position.surfaces)
     and identical(position.lever, forces.displaced.u / load.volume)
 }
 

@@ -69,6 +69,20 @@ fn is_among(tank: Tank, rooms: [Compartment]) -> Bool { rooms.any(room => room.n
 
 // What she carries once each flooded tank has lost its liquid.
 pub fn drained(load: Load, flooded: [Compartment]) -> Load {
+  // The tanks that aren't flooded keep all that they hold, and the others are gone.
+  claim if succeeds {
+    identical(
+      result.tanks,
+      load.tanks.filter(tank => not flooded.any(room => room.name == tank.name)),
+    )
+  }
+
+  claim if every tank in load.tanks {
+    every room in flooded { room.name != tank.name }
+  } {
+    succeeds and identical(result, load)
+  }
+
   lost = load.tanks.filter(tank => is_among(tank, flooded))
   if lost.is_empty() { return copy load }
 

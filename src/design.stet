@@ -102,6 +102,11 @@ pub fn read(source: [u8]) -> Design {
   claim if succeeds { can_be_built(result.compartments, result.hull) }
   claim if succeeds { has_no_narrow_gap(result.compartments, result.hull) }
 
+  // Liquid alone isn't enough.
+  claim if succeeds and json.decode_strict<File>(source) returns written {
+    written.weights.sum(weight => weight.mass) > 0.0
+  }
+
   // No compartment or opening is left out, and an opening is sealed only if the file says so.
   claim if succeeds and json.decode_strict<File>(source) returns written {
     result.compartments.size == written.compartments.size
@@ -117,7 +122,8 @@ pub fn read(source: [u8]) -> Design {
 
   compartments = read_compartments(file.compartments, hull)
   tanks = read_tanks(file, compartments, hull)
-  mass = solid_mass + tanks.sum(tank => tank.mass())
+  var mass = solid_mass
+  for tank in tanks { mass += tank.mass() }
   center = Place {
     x: moment(file.weights, tanks, place => place.x) / mass,
     y: moment(file.weights, tanks, place => place.y) / mass,
@@ -138,6 +144,8 @@ pub fn read(source: [u8]) -> Design {
 }
 
 fn read_tanks(file: File, compartments: [Compartment], hull: Body) -> List<Tank> {
+  claim every tank in result { tank.mass() > 0.0 }
+
   var tanks = List<Tank>()
   for i, entry in file.compartments {
     LiquidEntry { density, fill } = entry.liquid else continue

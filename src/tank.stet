@@ -22,10 +22,18 @@ pub data Tank {
 
 // Returns none if it would hold nothing.
 pub fn Tank.of(hull: Body, room: Compartment, liquid: Liquid, water_density: F64) -> Tank? {
-  if liquid.fill == 0.0 or room.permeability == 0.0 { return none }
+  claim if result is some(tank) {
+    tank.name == room.name
+      and identical(tank.fill, liquid.fill)
+      and identical(tank.volume, tank.space.volume())
+      and tank.mass() > 0.0
+  }
 
   space = hull.part_within(room.block)
-  volume = space.volume()
+  (volume, density) = (space.volume(), liquid.density * room.permeability)
+  if not (volume > body.negligible_volume and density * (liquid.fill * volume) > 0.0) {
+    return none
+  }
 
   // Rounding would lose the center of a mere film, so that's placed as a trace would be.
   lying = level_with(space, max(liquid.fill * volume, trace_in(space))).displaced
@@ -36,7 +44,6 @@ pub fn Tank.of(hull: Body, room: Compartment, liquid: Liquid, water_density: F64
     z: middle.z + lying.v / lying.volume,
   }
 
-  density = liquid.density * room.permeability
   Tank {
     name: room.name,
     space,
@@ -79,6 +86,10 @@ pub fn Tank.free_surface_moment(self) -> F64 {
 // The plane through a place that's parallel to the sea. Its axes start at the liquid's center, so
 // the moments of what's under it say how far the liquid has shifted.
 pub fn Tank.surface(self, sea: Waterline, through: Place) -> Waterline {
+  claim identical(result.slope, sea.slope)
+    and identical(result.axes.sin_heel, sea.axes.sin_heel)
+    and identical(result.axes.cos_heel, sea.axes.cos_heel)
+
   axes = Axes { ..sea.axes, origin: @center }
   level = axes.turn(through.y, through.z).v - sea.slope * (through.x - @center.x)
   Waterline { axes, level, slope: sea.slope }
