@@ -53,8 +53,8 @@
   liquid's surface is at a flat deck or floor, to about a hundredth of a millimeter.
 - A tank's liquid lies under one surface, parallel to the sea, even if the tank is in separate
   pieces. In a blended stretch, the tank is blended as the hull is.
-- A tank with a fill or a permeability of 0 holds nothing. Any other is listed, however little it
-  holds, and only a fill of exactly 1 is full.
+- A tank holds nothing if its fill or its permeability is 0, or it's no bigger than a cubic
+  millimeter. Any other is listed, however little it holds, and only a fill of exactly 1 is full.
 - The Tanks table and the "Free surface" line are for no heel and no trim. GM counts the surfaces as
   they lie at her real trim. If a surface is exactly at a ledge, the table gives the greater moment.
 - A flooded tank loses all of its liquid, even if it's above the sea.
@@ -78,5 +78,6 @@
   keel to a height at which she's lost. From the top down, it halves each gap unless a case has the
   same fault at both ends. So it could miss a passing band that has the same fault above and below
   it.
-- If rounding prevents a balance at any heel or KG that's tried, the design gets no report.
+- If rounding prevents a balance at any heel or KG that's tried, the design gets no report. That can
+  happen when a flooded tank's liquid was all but a few kilograms of her weight.
 - If she fails with her KG at the keel but passes higher up, the report warns of it.

@@ -7,6 +7,7 @@ compartment and each adjoining pair flooded. It prints the drafts, the curve of 
     stet build
     tmp/main examples/coaster.json             # the report
     tmp/main examples/coaster.json --curves    # also each damaged case in full, with its curve
+    tmp/main examples/tanker.json              # a ship with liquids in her tanks
 
 It exits with 0 if the ship as loaded meets every criterion, 1 if she doesn't, 2 if the design can't
 be used, and 3 if the report can't be written, or 141 if that's because a pipe was closed.
@@ -39,7 +40,7 @@ Units are meters, tonnes and degrees. x runs forward, y to starboard, and z up f
 | `water_density` | Optional. In t/m3, and 1.025 by default. |
 | `sections` | Two or more, from aft to fore, around all that's watertight. Each has `[y, z]` points, either as a whole `outline` or as a starboard `half` from keel to deck, which is mirrored. Two sections at one x make a step. |
 | `weights` | Each has a `name`, a `mass` and a center. `y` is 0 by default. |
-| `compartments` | Optional. Each is the part of the hull within ranges of `x`, `y` and `z`. Leave out `y` or `z` for the whole breadth or depth. `permeability` is the share that water can fill, 0.95 by default. |
+| `compartments` | Optional. Each is the part of the hull within ranges of `x`, `y` and `z`. Leave out `y` or `z` for the whole breadth or depth. `permeability` is the share that water can fill, 0.95 by default. With a `liquid`, it's a tank. |
 | `openings` | Optional. Each is one named point, and isn't mirrored. `y` is 0 by default. With `"sealed": true` it lets no water in. |
 | `intact_criteria`, `damage_criteria` | Optional. Any of the criteria below, which then replace that whole column of defaults. |
 
@@ -64,6 +65,47 @@ Compartments whose walls are up to 5 cm apart adjoin, and from 50 cm they don't.
 may be a slip that hides a pair, so the design is refused unless there's a compartment in it.
 That has a limit: any compartment there shows that the gap is meant, however little of it that takes
 up, and the two on either side are then not a pair.
+
+## Tanks
+
+A compartment with a `liquid` is a tank:
+
+```json
+{"name": "Cargo 3 S", "x": [11, 20], "y": [0, 5], "liquid": {"density": 0.85, "fill": 0.3}}
+```
+
+Its capacity is its volume within the hull times its permeability. `fill` is the share of that
+capacity that's liquid, from 0 to 1, and `density` is in t/m3, from 0.1 to 20. Both are needed. The
+liquid's mass is added to `weights`, so don't list it there too. A tank that holds nothing is just a
+compartment.
+
+- **The liquid moves.** At every heel and trim it keeps its volume and lies under one surface,
+  parallel to the sea, in the tank's real shape. Every figure counts that, intact and damaged. A
+  full tank acts as a solid weight.
+- **A flooded tank loses all of its liquid,** and is open to the sea like any compartment. She may
+  then rise, or list away from the damage. The other tanks keep theirs.
+- **KG** is the whole intact ship's, with her liquids as they lie at no heel and no trim, and with
+  no allowance for free surface. To find the highest KG, only `weights` are moved. Both limits are
+  this intact KG, even if the case that sets one has lost liquid.
+
+examples/tanker.json is a small tanker with seven slack tanks. Her report begins:
+
+    Loading
+      Weight             1164.562 t, in water of 1.025 t/m3
+      Center of gravity  x 25.191 m, y 0.000 m, z 2.561 m (KG)
+      Free surface       0.433 m, already counted in GM
+
+    Tanks
+      Tank       Fill %   Mass t     x m     y m    z m  Free surface t m
+      Cargo 3 S    30.0   53.809  15.500   2.403  0.794              75.7
+      Cargo 3 P    30.0   53.809  15.500  -2.403  0.794              75.7
+      Cargo 2 S    98.0  196.454  24.500   2.470  2.480              84.6
+
+Those figures are for no heel and no trim, and the weight and center include the liquids. A tank's
+free surface moment is density times permeability times the second moment of its surface, about a
+fore-and-aft line through that surface's center. "Free surface" is their sum, divided by her weight.
+Don't take it off GM again. It's no guide to larger angles, since a surface narrows when it meets its
+tank's top or bottom.
 
 ## Between sections
 
@@ -98,7 +140,7 @@ has halves of different lengths, and so gets the warning.
   reaches 90 degrees.
 - A lolling ship that's safe at her printed rest may still fail "as she flops over", which is at her
   loll on the other side or on the way there.
-- Flooding is by lost buoyancy. Weights don't shift, so allow for slack tanks by raising their `z`.
+- Flooding is by lost buoyancy. `weights` don't shift, so enter fuel and ballast as tanks.
 
 ## What's proved, and what isn't
 
@@ -138,6 +180,17 @@ right volume and center of buoyancy under a waterline is only tested.
 - Only tested: finding which adjoin, taking a case's compartments out of the hull, and laying the
   lines out.
 
+**Tanks**
+- Checked on every run: wherever she's found to float, each slack tank has its liquid's volume under
+  a surface that's parallel to the sea, to a millionth of the tank and a cubic millimeter. It's
+  proved that no rest and no point of a curve is accepted without that check.
+- Proved: a damaged case has just the tanks that aren't flooded, each with all that it held. If it
+  floods no tank, her load is unchanged. Trying another KG changes nothing in any tank.
+- Proved: if all her tanks are full, they add nothing to the forces on her but their weight.
+- Only tested: which compartments are tanks, each liquid's mass and center, her weight and center
+  with it and once it's lost, the turning effect of its shift, a full tank among slack ones, and the
+  free surface moments.
+
 **The verdict and the highest KG**
 - Proved: a design passes just when every case is afloat, has a curve to both sides and meets each
   criterion on both. GM, and which figure each criterion reads from a case, are only tested.
@@ -151,9 +204,10 @@ right volume and center of buoyancy under a waterline is only tested.
   unless a case has the same fault at both.
 
 **The design**
-- Proved: one that's accepted has some weight and some volume. Each of its compartments is in the
-  hull, and no two overlap or share a name. No compartment or opening is dropped, and an opening is
-  sealed just when the file says so. The report is given the results for that design, as loaded.
+- Proved: one that's accepted has some volume, and some weight besides its liquids. Each of its
+  compartments is in the hull, and no two overlap or share a name. No compartment or opening is
+  dropped, and an opening is sealed just when the file says so. The report is given the results for
+  that design, as loaded.
 - Proved: every two compartments of an accepted design were tried for a narrow gap, and none was
   found. Finding one is only tested.
 - Checked as it's read: the range of each number.
@@ -166,5 +220,5 @@ prevents that, the command says so and prints no report. It's proved that no shi
 without that check. Turning her waterline into drafts is only tested.
 
 The tests compare with formulas for boxes, a V, a pyramid, a twisted V, a cylinder and a Wigley
-hull, with mirror images, and with a slow model of a damaged hull, joined and blended, both afloat
-and lost.
+hull, with mirror images, and with a slow model of a damaged hull, joined and blended, with and
+without liquids, both afloat and lost.

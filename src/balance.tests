@@ -249,3 +249,9 @@ test "full tanks float her exactly as solid weights do" (heel: Heel, volume: Vol
   solid = floated(launch(), Load { ..load, tanks: [] }, F64(heel))
   expect Position { ..floated(launch(), load, F64(heel)), surfaces: [] } == solid
 }
+
+test "a full tank beside a slack one is still a solid weight" (heel: Heel, volume: Volume) {
+  load = launch_load(volume, 1.0, 0.5)
+  solid = floated(launch(), Load { ..load, tanks: [load.tanks[1]] }, F64(heel))
+  expect Position { ..floated(launch(), load, F64(heel)), surfaces: solid.surfaces } == solid
+}

@@ -636,3 +636,16 @@ test "the example's damage table floods each compartment and adjoining pair once
     "Fore peak",
   ]
 }
+
+const tanker: [u8] = embed "../examples/tanker.json"
+
+test "the example tanker passes, with the figures that README.md shows" with scenarios {
+  with_tool(() => {
+    expect_lines(report_lines(tanker.utf8_lossy()), [
+      "Weight 1164.562 t, in water of 1.025 t/m3",
+      "Free surface 0.433 m, already counted in GM",
+      "Cargo 2 S 98.0 196.454 24.500 2.470 2.480 84.6",
+      "As loaded, she meets every criterion.",
+    ])
+  })
+}
