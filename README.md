@@ -104,8 +104,8 @@ examples/tanker.json is a small tanker with seven slack tanks. Her report begins
 Those figures are for no heel and no trim, and the weight and center include the liquids. A tank's
 free surface moment is density times permeability times the second moment of its surface, about a
 fore-and-aft line through that surface's center. "Free surface" is their sum, divided by her weight.
-Don't take it off GM again. It's no guide to larger angles, since a surface narrows when it meets its
-tank's top or bottom.
+Don't take it off GM again. It's no guide to larger angles, since a surface narrows when it meets
+its tank's top or bottom.
 
 ## Between sections
 

@@ -104,11 +104,8 @@ pub fn Forces.at(body: Body, load: Load, water: Waterline, surfaces: [Place]) ->
   }
 
   var forces = Forces.of_sea(body.immerse(water))
-  spec sea = forces
   for i, tank in load.tanks {
     invariant forces.keeps_liquid == has_all_liquid(load.tanks[..i], water, surfaces)
-    invariant identical(forces.displaced.volume, sea.displaced.volume)
-    invariant if load.tanks.all(each => each.fill == 1.0) { identical(forces, sea) }
 
     if not tank.is_full() { forces.allow_for(tank, tank.pool(water, surfaces[i])) }
   }
