@@ -1,10 +1,10 @@
 # Notes
 
 ## Open questions
-- **Should a slight loll fore and aft cost all credit?** A tank that's nearly as long as the ship,
-  of a liquid that's denser than the sea, can leave her unstable at no trim, even if it's almost
-  full or almost empty and she only trims a hair. If nothing favors an end, that's a tie, and she
-  fails.
+- **Is standard error the place for the blending warning under `--csv`?** Rule 9 needs it said, and
+  standard output may hold only rows, so it goes there. A saved file then doesn't carry it.
+- **Should `--csv` guard a name that a spreadsheet would take for a formula,** such as `=A1` or
+  `-2 deck`? That would change the name, so it's written as it is.
 
 ## Rules that must always hold
 1. Drafts are printed only for a position in which buoyancy balances weight.
@@ -21,6 +21,9 @@
 10. No liquid is gained or lost as she heels or trims. It leaves only when its own tank is flooded.
 11. Until it's flooded, a full tank floats her exactly as a solid weight at its center would.
 12. A design with no liquid pays nothing for tanks, in its report or in time.
+13. Any figure or result that's in both the rows of `--csv` and the full report is the same in both.
+14. Without `--csv`, nothing of it shows in a report. With it, standard output holds only the rows.
+15. A tie fore and aft costs all credit from there on, however slight the trim.
 
 ## Other rules
 - A design that lists no criteria is judged by the defaults in README.md.
@@ -79,5 +82,6 @@
   same fault at both ends. So it could miss a passing band that has the same fault above and below
   it.
 - If rounding prevents a balance at any heel or KG that's tried, the design gets no report. That can
-  happen when a flooded tank's liquid was all but a few kilograms of her weight.
+  happen when a flooded tank's liquid was all but a few kilograms of her weight. `--csv` tries only
+  her own KG, so it may give rows for a design that gets no full report.
 - If she fails with her KG at the keel but passes higher up, the report warns of it.
