@@ -107,6 +107,11 @@ fore-and-aft line through that surface's center. "Free surface" is their sum, di
 Don't take it off GM again. It's no guide to larger angles, since a surface narrows when it meets
 its tank's top or bottom.
 
+Very long tanks have a limit. One that's nearly as long as the ship, of a liquid that's denser than
+the sea, can leave her unstable fore and aft at no trim, even if it's almost full or almost empty.
+If nothing favors an end, that's a tie, which costs all credit however slight the trim. She fails
+with "she is unstable fore and aft at rest", even where her trim prints as none.
+
 ## Between sections
 
 A stretch is the hull between two neighboring sections at different x.

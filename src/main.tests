@@ -541,6 +541,21 @@ test "a nearly full tank's surface narrows, so she lolls only a little" with sce
   })
 }
 
+test "a very long tank's tie fore and aft costs all credit, however slight the trim"
+    with scenarios {
+  (fill, trim) = each((0.5, "2.53 deg by the bow"), (0.99, "0.07 deg by the bow"), (0.9999, "none"))
+  tank = """
+    \{"name": "Mud", "x": [0, 60], "z": [0, 1], "liquid": \{"density": 2, "fill": {fill}}}
+    """
+  with_tool(() => {
+    expect_lines(report_lines(tanker_file(1000.0, 2.0, tank)), [
+      "Trim {trim}",
+      "No credit: she is unstable fore and aft.",
+      "As loaded, she FAILS intact: she is unstable fore and aft at rest.",
+    ])
+  })
+}
+
 test "a tank in the bow has the bow's shape, as she lists and trims" with scenarios {
   more = `
     "compartments": [
