@@ -12,7 +12,8 @@ import ./survey { Survey }
 data Options {
   file: cli.FileOrDash,  // the design, or - for standard input
   curves: Bool,          // print each damaged case in full, with its curve
-}
+  csv: Bool,             // print just a comma-separated row for each case, for a spreadsheet
+} where not (csv and curves), "--csv and --curves can't be used together"
 
 Options is cli.Cli { file as "DESIGN" }
 
@@ -34,12 +35,23 @@ fn run(options: Options) -> u8 {
 
   ship = design.read(io.reader_or_stdin(options.file.path()).read_all())
   survey = Survey.of(ship, ship.load)
-  limits = Limits {
-    intact: limit.highest_intact(ship),
-    damaged: if ship.compartments.is_empty() { none } else { limit.highest(ship) },
+  output = if options.csv {
+    // Standard output is for the rows alone. The warning comes first, in case they're cut short.
+    if report.blending_warning(ship.hull.stretches) is some(warning) {
+      io.print_error(warning.trim_end())
+    }
+
+    report.csv(ship, survey)
+  } else {
+    limits = Limits {
+      intact: limit.highest_intact(ship),
+      damaged: if ship.compartments.is_empty() { none } else { limit.highest(ship) },
+    }
+
+    report.text(ship, survey, limits, options.curves)
   }
 
-  io.with_stdout(print => print(report.text(ship, survey, limits, options.curves))) catch e {
+  io.with_stdout(print => print(output)) catch e {
     return complain(3, "the report is incomplete: {e}")
   }
 

@@ -664,3 +664,117 @@ test "the example tanker passes, with the figures that README.md shows" with sce
     ])
   })
 }
+
+const csv_heading =
+  "Design,Case,Aft m,Fwd m,Trim deg,Heel deg,GM m,Range deg,GZ m,Area m rad,Result"
+
+// Gives another name to a design from `ship_file`.
+fn named(name: Str, source: Str) -> Text { source.replace(`"Ship"`, "\"{name}\"") }
+
+fn expect_rows(source: Str, exit_code: Int, rows: [Str]) {
+  stdout = "{csv_heading}\n" + rows.map(row => "{row}\n").join("")
+  with_tool(() => {
+    expect run_command("- --csv", input: source) == CommandResult { exit_code, stdout }
+  })
+}
+
+test "a barge with no compartments has just the intact row" with scenarios {
+  expect_rows(named("Bare barge", tanker_file(1845.0, 3.5, "")), 0, [
+    "Bare barge,Intact,3.000,3.000,0.00,0.00,0.778,41.99,0.808,0.2918,ok",
+  ])
+}
+
+test "the rows are in the damage table's order, with signs for trim and heel" with scenarios {
+  rooms = `
+    {"name": "Aft void", "x": [0, 5]},
+    {"name": "Wing P", "x": [5, 15], "y": [-5, -3]},
+    {"name": "Fore void", "x": [55, 60]}
+    `
+  source =
+    ship_file(box_hull, 1510.0, 29.5, 3.2, "\"compartments\": [{rooms}], {vents_and_criteria}")
+  expect_rows(named("Departure", source), 0, [
+    "Departure,Intact,2.580,2.331,-0.24,0.00,1.423,49.34,1.179,0.6036,ok",
+    "Departure,Aft void,3.654,1.823,-1.75,0.00,1.303,45.28,1.064,0.4746,ok",
+    "Departure,Aft void + Wing P,4.251,1.597,-2.50,-9.21,1.150,32.92,0.772,0.2481,ok",
+    "Departure,Wing P,2.890,2.225,-0.63,-6.41,1.240,40.16,0.975,0.3988,ok",
+    "Departure,Fore void,2.117,3.310,1.14,0.00,1.277,45.62,1.096,0.4859,ok",
+  ])
+}
+
+test "the intact row is judged by the intact criteria, and the rest by the damage criteria"
+    with scenarios {
+  tanks = `
+    {"name": "Mud S", "x": [25, 35], "y": [3, 5], "liquid": {"density": 2, "fill": 1}},
+    {"name": "Oil", "x": [35, 45], "liquid": {"density": 0.85, "fill": 0.4}}
+    `
+  expect_rows(named("Arrival", tanker_file(1300.0, 3.5, tanks)), 1, [
+    "Arrival,Intact,2.479,3.120,0.55,25.49,0.817,18.98,0.408,0.0919,FAILS: min_area_to_30",
+    "Arrival,Mud S,2.207,2.850,0.61,8.72,0.820,38.24,0.674,0.2704,ok",
+    "Arrival,Mud S + Oil,2.211,3.121,0.86,9.67,0.884,35.26,0.727,0.2613,ok",
+    "Arrival,Oil,2.476,3.492,0.87,25.98,0.890,16.20,0.407,0.0734,FAILS: max_heel",
+  ])
+}
+
+test "a cell with a comma or a double quote is quoted" with scenarios {
+  more = `
+    "compartments": [{"name": "Store, aft", "x": [0, 9]}, {"name": "The \"long\" hold", "x": [9, 51]}],
+    "openings": [{"name": "Hatch", "x": 2, "z": 6.2}],
+    "intact_criteria": {"min_gm": 0.15, "min_area_to_30": 0.055, "min_lever_from_30": 0.2}
+    `
+  expect_rows(named("Barge 7, laden", ship_file(box_hull, 2200.0, 30.0, 3.0, more)), 1, [
+    `"Barge 7, laden",Intact,3.577,3.577,0.00,0.00,1.118,73.27,0.897,0.7438,ok`,
+    `"Barge 7, laden","Store, aft",6.997,2.069,-4.69,0.00,1.118,0.00,0.000,0.0000,"FAILS: ""Hatch"" goes under at rest"`,
+    `"Barge 7, laden","Store, aft + The ""long"" hold",,,,,,,,,LOST: sinks`,
+    `"Barge 7, laden","The ""long"" hold",,,,,,,,,LOST: sinks`,
+  ])
+}
+
+test "a lolling ship's row has her GM upright" with scenarios {
+  bottom = `{"name": "Bottom", "x": [24, 36], "z": [0, 1]}`
+  expect_rows(named("Deck cargo", tanker_file(1845.0, 4.35, bottom)), 1, [
+    "Deck cargo,Intact,3.000,3.000,0.00,12.85,-0.072,29.14,0.284,0.0745,FAILS: min_gm",
+    "Deck cargo,Bottom,3.190,3.190,0.00,0.00,0.092,40.20,0.331,0.0963,ok",
+  ])
+}
+
+test "a lost case's figures are empty cells" with scenarios {
+  hold = `{"name": "Hold", "x": [24, 36]}`
+  expect_rows(named("Overloaded", tanker_file(4000.0, 3.0, hold)), 1, [
+    "Overloaded,Intact,,,,,,,,,LOST: sinks",
+    "Overloaded,Hold,,,,,,,,,LOST: sinks",
+  ])
+}
+
+test "--csv with --curves is refused" with scenarios {
+  with_tool(() => {
+    result =
+      run_command(each("- --csv --curves", "--curves --csv -"), input: tanker_file(1845.0, 3.5, ""))
+    expect result.exit_code == 2 and result.stdout == ""
+    expect result.stderr.contains("--csv and --curves can't be used together")
+  })
+}
+
+test "a refused design gets no rows, not even the first" with scenarios {
+  rooms = `{"name": "A", "x": [10, 20]}, {"name": "B", "x": [15, 25]}`
+  (source, reason): (Text, Str) = each(
+    (tanker_file(1845.0, 3.5, rooms), `compartments "A" and "B" overlap`),
+    (tanker_file(1e-30, 3.5, ""), unsolved),
+  )
+  with_tool(() => {
+    expect run_command("- --csv", input: source)
+      == CommandResult { exit_code: 2, stderr: "hull: {reason}\n" }
+  })
+}
+
+test "rows that rest on a blended stretch come with the warning, on standard error" with scenarios {
+  source =
+    ship_file(wedge_bow.replace("[0, 0], [0, 6]", "[0, 0], [0, 3], [0, 6]"), 1600.0, 26.4, 3.4)
+  with_tool(() => {
+    result = run_command("- --csv", input: source)
+    [heading, intact] = result.stdout.lines() else panic("two rows")
+    expect result.exit_code == 0 and heading == csv_heading and intact.contains(",0.889,")
+    expect result.stderr
+      == "Warning: sections are blended in 1 of 2 stretches, the longest from x 45.000 to 60.000 m.\n"
+    expect run_command("-", input: source).stderr == ""
+  })
+}

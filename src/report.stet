@@ -11,6 +11,8 @@ import ./stability { Afloat, Criterion, Fault, Outcome, Unit }
 import ./survey { Failure, Survey }
 import ./tank { Tank }
 
+part sheet
+
 // The highest center of gravity. There's none for `damaged` if the design has no compartments.
 pub data Limits { intact: Limit, damaged: Limit? }
 
@@ -192,16 +194,11 @@ fn damage_rows(design: Design, cases: [Row]) -> List<List<Text>> {
     invariant rows.size == i and every j in 0..i { shows(design, cases[j], rows[j]) }
 
     figures: List<Text> = match row.outcome {
-      :afloat(ship) => damage_figures(design, ship)
+      :afloat(ship) => copy damage_figures(design, ship)[..]
       :lost(_) => List.filled(6, "-")
     }
 
-    result = match row.outcome.fault(design.damage_criteria) {
-      none => "ok"
-      some(:lost(loss)) => lost(loss)
-      some(fault) => "FAILS: {fault_text(fault)}"
-    }
-
+    result = case_result(row.outcome, design.damage_criteria)
     rows.push([case_name(design, row.case)] + figures + [result])
   }
 
@@ -216,7 +213,7 @@ spec fn shows(design: Design, row: Row, cells: [Text]) -> Bool {
     }
 }
 
-fn damage_figures(design: Design, ship: Afloat) -> List<Text> {
+fn damage_figures(design: Design, ship: Afloat) -> [Text; 6] {
   [aft, _, fore] = drafts(design, ship.rest)
   [
     fixed(aft, 3),
@@ -226,6 +223,14 @@ fn damage_figures(design: Design, ship: Afloat) -> List<Text> {
     fixed(ship.measure(:min_lever), 3),
     fixed(ship.measure(:min_area), 4),
   ]
+}
+
+fn case_result(outcome: Outcome, criteria: [Criterion]) -> Text {
+  match outcome.fault(criteria) {
+    none => "ok"
+    some(:lost(loss)) => lost(loss)
+    some(fault) => "FAILS: {fault_text(fault)}"
+  }
 }
 
 fn highest_center(design: Design, limits: Limits) -> Text {
@@ -250,7 +255,7 @@ fn limit_rows(design: Design, title: Str, found: Limit) -> List<List<Text>> {
 }
 
 // Names the longest blended stretch, or the aftmost of those that differ only by rounding.
-fn blending_warning(stretches: [Stretch]) -> Text? {
+pub fn blending_warning(stretches: [Stretch]) -> Text? {
   claim (result is none) == every stretch in stretches { not stretch.is_blended }
 
   blended = stretches.filter(stretch => stretch.is_blended)

@@ -1,0 +1,53 @@
+// The short form of the report: a comma-separated row for each case, for a spreadsheet.
+part of report
+
+const sheet_heading: List<Text> = [
+  "Design", "Case", "Aft m", "Fwd m", "Trim deg", "Heel deg", "GM m", "Range deg", "GZ m",
+  "Area m rad", "Result",
+]
+
+pub fn csv(design: Design, survey: Survey) -> Text {
+  sheet_rows(design, survey)
+    .map(cells => cells.map(cell => csv_cell(cell)).join(",") + "\n")
+    .join("")
+}
+
+fn sheet_rows(design: Design, survey: Survey) -> List<List<Text>> {
+  intact = sheet_row(design, "Intact", survey.intact, design.intact_criteria)
+  [sheet_heading, intact] + survey.damage.map(row => {
+    sheet_row(design, case_name(design, row.case), row.outcome, design.damage_criteria)
+  })
+}
+
+fn sheet_row(design: Design, name: Str, outcome: Outcome, criteria: [Criterion]) -> List<Text> {
+  figures: List<Text> = match outcome {
+    :afloat(ship) => sheet_figures(design, ship)
+    :lost(_) => List.filled(8, "")
+  }
+
+  names: List<Text> = [design.name, name]
+  names + figures + [case_result(outcome, criteria)]
+}
+
+// The damage table's figures, with her trim and GM among them.
+fn sheet_figures(design: Design, ship: Afloat) -> List<Text> {
+  [aft, fore, heel_at_rest, range, lever, area] = damage_figures(design, ship)
+  (trim, gm) = (fixed(ship.rest.trim(), 2), fixed(ship.upright.stiffness, 3))
+  [aft, fore, trim, heel_at_rest, gm, range, lever, area]
+}
+
+// No name holds a line break. The csv library won't do, since it also quotes a cell that begins
+// with a byte-order mark.
+fn csv_cell(cell: Str) -> Text {
+  if cell.has(',') or cell.has('"') { "\"{cell.replace("\"", "\"\"")}\"" } else { cell }
+}
+
+test csv_cell {
+  ""                => ""
+  " Hold 1; 'aft' " => " Hold 1; 'aft' "
+  "\u{feff}Hold"    => "\u{feff}Hold"
+  "=A1"             => "=A1"
+  "Store, aft"      => `"Store, aft"`
+  `6" pipe`         => `"6"" pipe"`
+  `""`              => `""""""`
+}
