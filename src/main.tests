@@ -1,4 +1,5 @@
 // These tests run the real main on a simulated machine.
+import csv
 import server/scenarios { CommandResult, run_command, start_command, write_file }
 import ./damage
 import ./shapes { at, barge_file }
@@ -776,5 +777,85 @@ test "rows that rest on a blended stretch come with the warning, on standard err
     expect result.stderr
       == "Warning: sections are blended in 1 of 2 stretches, the longest from x 45.000 to 60.000 m.\n"
     expect run_command("-", input: source).stderr == ""
+  })
+}
+
+// The cells from "Aft m" to "GM m", as they're worded under a case's title in the full report.
+fn rest_in_report(lines: [Text], title: Str) -> List<Text> {
+  below = lines[(lines.find(title) else panic("no case called {title}")) + 1..]
+  if below[0].starts_with("LOST") { return List.filled(5, "") }
+  ["Draft", aft, _, _, _, _, _, fore, ..] = below[0].words().list() else panic("drafts")
+  ["GM", "upright", gm, "m"] = below[3].words().list() else panic("a GM")
+  [aft, fore, signed_angle(below[1]), signed_angle(below[2]), gm]
+}
+
+fn signed_angle(line: Str) -> Text {
+  match line.cut(',').0.words().list() {
+    [_, "none"] => "0.00"
+    [_, size, "deg", "by", "the", "bow"] | [_, size, "deg", "to", "starboard"] => size
+    [_, size, "deg", "by", "the", "stern"] | [_, size, "deg", "to", "port"] => "-{size}"
+    else => panic("no angle in {line}")
+  }
+}
+
+type Offset = Int where -5 <= it <= 5
+
+test "what's in both the rows and the full report is the same in both" (
+  mass: Percent,
+  height: Percent,
+  fill: Percent,
+  ahead: Offset,
+  aside: Offset,
+) with scenarios {
+  // These intact criteria make the report print the intact row's range, lever and area.
+  more = `
+    "compartments": [
+      {"name": "Oil, \"aft\"", "x": [0, 12], "y": [-5, 1], "liquid": {"density": 0.9, "fill": FILL}},
+      {"name": "Hold", "x": [12, 30]}
+    ],
+    "openings": [{"name": "Vent, S", "x": 9, "y": 4, "z": 6.2}],
+    "intact_criteria": {"min_range": 30, "min_lever": 0.3, "min_area": 0.1}
+    `.replace("FILL", "{F64(fill) / 100.0}")
+  center = at(30.0 + F64(ahead), F64(aside) / 20.0, 2.5 + F64(height) / 40.0)
+  source = barge_file(1200.0 + 24.0 * F64(mass), center, more)
+  with_tool(() => {
+    (short, full) =
+      (run_command("- --csv", input: source), run_command("- --curves", input: source))
+    lines = full.stdout.lines().map(line => line.words().list().join(" "))
+    rows = csv.rows(short.stdout, ',') catch e { panic("{e}") }
+    expect short.exit_code == full.exit_code and rows.size == 5
+
+    intact = rows[1]
+    expect intact[2..7] == rest_in_report(lines, "Intact")
+    if intact[10].starts_with("LOST") {
+      expect full.stdout.contains("Intact\n  {intact[10]}\n")
+    } else {
+      for i, title in ["Range of stability", "Greatest GZ", "Area under the curve"] {
+        line = lines.first_where(line => line.starts_with(title)) else panic("a criterion")
+        expect line.starts_with("{title} {intact[7 + i]} ")
+      }
+    }
+
+    verdict = lines.last()?.strip_prefix("As loaded, she FAILS intact: ")
+    expect verdict
+      == if intact[10] == "ok" {
+        none
+      } else {
+        intact[10].replace("LOST:", "she").trim_prefix("FAILS: ") + "."
+      }
+
+    damage_table = lines[(lines.find("Damage") else panic("a damage table")) + 2..]
+    for i, row in rows[2..] {
+      expect row[2..7] == rest_in_report(lines, "Flooded: {row[1]}")
+      cells = [1, 2, 3, 5, 7, 8, 9, 10].map(at => if row[at] == "" { "-" } else { row[at][..] })
+      expect damage_table[i] == cells.join(" ")
+    }
+  })
+}
+
+test "a trim or heel that rounds to zero has no sign in the rows" with scenarios {
+  with_tool(() => {
+    rows = run_command("- --csv", input: barge_file(1800.0, at(29.9999, -0.00001, 3.0))).stdout
+    expect rows.lines()[1].starts_with("Barge,Intact,3.000,3.000,0.00,0.00,1.278,")
   })
 }
