@@ -33,6 +33,20 @@ fn run(options: Options) -> u8 {
       }
   }
 
+  // So are the rows, and any blended stretch has been warned of by then.
+  claim before report.csv(reported, surveyed) {
+    design.read returned reported
+      and Survey.of(reported, reported.load) returned surveyed
+      and if report.blending_warning(reported.hull.stretches) is some(warning) {
+        io.print_error(warning.trim_end()) called
+      }
+  }
+
+  // The rows don't wait for a highest KG.
+  claim if options.csv {
+    limit.highest never called and limit.highest_intact never called
+  }
+
   ship = design.read(io.reader_or_stdin(options.file.path()).read_all())
   survey = Survey.of(ship, ship.load)
   output = if options.csv {

@@ -208,8 +208,10 @@ fn damage_rows(design: Design, cases: [Row]) -> List<List<Text>> {
 spec fn shows(design: Design, row: Row, cells: [Text]) -> Bool {
   cells.size == 8
     and cells[0] == case_name(design, row.case)
-    and if row.outcome is :lost(loss) {
-      (every i in 1..7 { cells[i] == "-" }) and cells[7] == lost(loss)
+    and cells[7] == case_result(row.outcome, design.damage_criteria)
+    and match row.outcome {
+      :afloat(ship) => every i in 0..6 { cells[1 + i] == damage_figures(design, ship)[i] }
+      :lost(loss) => (every i in 1..7 { cells[i] == "-" }) and cells[7] == lost(loss)
     }
 }
 

@@ -13,10 +13,53 @@ pub fn csv(design: Design, survey: Survey) -> Text {
 }
 
 fn sheet_rows(design: Design, survey: Survey) -> List<List<Text>> {
+  // After the heading, the intact case and then each damaged one has a row of its own.
+  claim result.size == 2 + survey.damage.size
+  claim is_row_of(design, "Intact", survey.intact, design.intact_criteria, result[1])
+  claim every i, row in survey.damage {
+    is_row_of(
+      design,
+      case_name(design, row.case),
+      row.outcome,
+      design.damage_criteria,
+      result[2 + i],
+    )
+  }
+
+  // Every cell of the damage table is in that case's row too.
+  claim every i, line in damage_rows(design, survey.damage) { agrees(result[2 + i], line) }
+
   intact = sheet_row(design, "Intact", survey.intact, design.intact_criteria)
   [sheet_heading, intact] + survey.damage.map(row => {
     sheet_row(design, case_name(design, row.case), row.outcome, design.damage_criteria)
   })
+}
+
+// A lost case has no figures, and only a case that meets these criteria is "ok".
+spec fn is_row_of(
+  design: Design,
+  name: Str,
+  outcome: Outcome,
+  criteria: [Criterion],
+  cells: [Text],
+) -> Bool {
+  cells.size == 11
+    and cells[0] == design.name
+    and cells[1] == name
+    and (cells[10] == "ok") == (outcome.fault(criteria) is none)
+    and if outcome is :lost(loss) {
+      (every i in 2..10 { cells[i] == "" }) and cells[10] == lost(loss)
+    }
+}
+
+spec fn agrees(cells: [Text], line: [Text]) -> Bool {
+  cells.size == 11
+    and line.size == 8
+    and cells[1] == line[0]
+    and cells[10] == line[7]
+    and every i, column in [2, 3, 5, 7, 8, 9] {
+      cells[column] == line[1 + i] or (cells[column] == "" and line[1 + i] == "-")
+    }
 }
 
 fn sheet_row(design: Design, name: Str, outcome: Outcome, criteria: [Criterion]) -> List<Text> {
