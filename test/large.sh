@@ -29,3 +29,10 @@ grep -q 'GM upright  2.51[34] m' out
 # There are 30 compartments, 15 pairs across a deck, and 28 across a bulkhead.
 test "$(grep -c '^  C[0-9]' out)" = 73
 test "$(grep '^  C[0-9]' out | cut -c 1-12 | sort -u | wc -l)" -eq 73
+
+# The rows of --csv hold that same table, after the heading and the intact case.
+"$PROGRAM" wigley.json --csv > rows 2> err
+test ! -s err
+grep -q '^Wigley,Intact,5.000,5.000,0.00,0.00,2.51[34],' rows
+grep '^  C[0-9]' out | awk '{ $1 = $1; print }' > table
+awk -F, 'NR > 2 { print $2, $3, $4, $6, $8, $9, $10, $11 }' rows | cmp - table
