@@ -22,7 +22,7 @@
 11. Until it's flooded, a full tank floats her exactly as a solid weight at its center would.
 12. A design with no liquid pays nothing for tanks, in its report or in time.
 13. Any figure or result that's in both the rows of `--csv` and the full report is the same in both.
-14. Without `--csv`, nothing of it shows in a report. With it, standard output holds only the rows.
+14. `--csv` changes no report that's printed without it. With it, standard output holds only rows.
 15. A tie fore and aft costs all credit from there on, however slight the trim.
 
 ## Other rules

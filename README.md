@@ -8,6 +8,7 @@ compartment and each adjoining pair flooded. It prints the drafts, the curve of 
     tmp/main examples/coaster.json             # the report
     tmp/main examples/coaster.json --curves    # also each damaged case in full, with its curve
     tmp/main examples/tanker.json              # a ship with liquids in her tanks
+    tmp/main examples/tanker.json --csv        # a row for each case, for a spreadsheet
 
 It exits with 0 if the ship as loaded meets every criterion, 1 if she doesn't, 2 if the design can't
 be used, and 3 if the report can't be written, or 141 if that's because a pipe was closed.
@@ -147,13 +148,39 @@ has halves of different lengths, and so gets the warning.
   loll on the other side or on the way there.
 - Flooding is by lost buoyancy. `weights` don't shift, so enter fuel and ballast as tanks.
 
+## Rows for a spreadsheet
+
+`--csv` prints a short form of the report as comma-separated rows, and nothing else on standard
+output. It's much quicker, since it finds no highest KG.
+
+    tmp/main examples/tanker.json --csv > tanker.csv
+
+That file begins:
+
+    Design,Case,Aft m,Fwd m,Trim deg,Heel deg,GM m,Range deg,GZ m,Area m rad,Result
+    "50 m bunker tanker, part loaded",Intact,2.555,3.053,0.57,0.00,1.526,60.52,0.962,0.6795,ok
+    "50 m bunker tanker, part loaded",Aft peak,2.868,2.869,0.00,0.00,1.350,53.72,0.869,0.5457,ok
+
+- After `Intact` come the damage table's cases, with its names and in its order.
+- Figures are rounded as in the report. Trim is positive by the bow, and heel to starboard. GM is
+  the report's "GM upright". A lost case's eight figures are empty cells.
+- Range, GZ, Area and Result are as in the damage table, so they're for her worse side. The intact
+  row is judged by the intact criteria.
+- The rows are UTF-8, and each ends with a line feed. A cell is quoted only if it holds a comma or
+  a double quote. Names are otherwise left as they are, so a spreadsheet may take one that begins
+  with `=`, `+`, `-` or `@` for a formula.
+- If any stretches are blended, the warning goes to standard error, and so isn't in the file.
+- The exit codes mean the same. A design that's refused gets no rows, not even the first, and
+  `--csv` with `--curves` is refused with 2.
+
 ## What's proved, and what isn't
 
 The proofs cover every design that gets a report. They take the clipping as given: that it finds the
 right volume and center of buoyancy under a waterline is only tested.
 
 **Sections**
-- Proved: if any stretch is found to be blended, the warning is the paragraph before the last.
+- Proved: if any stretch is found to be blended, the warning is the full report's last paragraph but
+  one.
 - Only tested: finding which are joined or blended, the warning's figures, that flat plating is
   exact and twisted plating within a centimeter, and that a section on a joined stretch's straight
   lines changes no figure.
@@ -207,6 +234,15 @@ right volume and center of buoyancy under a waterline is only tested.
   and her present KG, rounded down to a millimeter, if it's below that height.
 - Only tested: that no KG between or above the trials passes. The search looks between two heights
   unless a case has the same fault at both.
+
+**The rows of `--csv`**
+- Proved: they're made from the design as loaded, with one row for the intact case and then one for
+  each damaged case, in order. A lost case has no figures, and a case is "ok" just when it passes.
+- Proved: a damaged case's row has the same name, figures and result as its line in the damage table.
+- Proved: no highest KG is sought, and if any stretch is found to be blended, the warning is sent to
+  standard error first.
+- Only tested: that trim, GM and the intact row agree with the full report, the heading, and quoting
+  the cells and joining them into lines.
 
 **The design**
 - Proved: one that's accepted has some volume, and some weight besides its liquids. Each of its

@@ -859,3 +859,14 @@ test "a trim or heel that rounds to zero has no sign in the rows" with scenarios
     expect rows.lines()[1].starts_with("Barge,Intact,3.000,3.000,0.00,0.00,1.278,")
   })
 }
+
+test "the example tanker's rows begin as README.md shows" with scenarios {
+  name = `"50 m bunker tanker, part loaded"`
+  with_tool(() => {
+    expect run_command("- --csv", input: tanker.utf8_lossy()).stdout.lines()[..3] == [
+      csv_heading,
+      "{name},Intact,2.555,3.053,0.57,0.00,1.526,60.52,0.962,0.6795,ok",
+      "{name},Aft peak,2.868,2.869,0.00,0.00,1.350,53.72,0.869,0.5457,ok",
+    ]
+  })
+}
