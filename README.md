@@ -176,7 +176,7 @@ That file begins:
 ## What's proved, and what isn't
 
 The proofs cover every design that gets a report. They take the clipping as given: that it finds the
-right volume and center of buoyancy under a waterline is only tested.
+right volume and center, under a waterline or inside a compartment, is only tested.
 
 **Sections**
 - Proved: if any stretch is found to be blended, the warning is the full report's last paragraph but
@@ -188,11 +188,15 @@ right volume and center of buoyancy under a waterline is only tested.
 **Openings**
 - Proved: a curve's points run in order from rest, at most about a degree apart in heel and in trim.
   At each, she's floating with every unsealed opening above the water, and after the first her lever
-  is righting. If a lolling ship's curve begins on her other side, each step of heel on the way
-  there is dry too.
-- Proved: a curve that has any points ends at 90 degrees, or within a billionth of a degree of where
-  an opening is under, the lever has vanished, or the search for a trim finds none, a jump or a tie.
+  is righting.
+- Proved: if a lolling ship's curve begins on her other side, her unsealed openings are dry at each
+  step on the way there. That it begins at her real loll on that side is only tested, and it can
+  begin too soon and miss an opening (bug 1 in REVIEWS.md).
+- Proved: a curve that has any points goes on to 90 degrees, unless within a billionth of a degree
+  of its end an opening is under, the lever has vanished, no trim is found, her trim jumps, or
+  there's a tie fore and aft.
 - Proved: the range, the areas, the greatest lever and its angle take in nothing past the last point.
+  The areas and the greatest lever are read from the points alone, so they miss a peak between two.
 - Only tested: what happens between two points. A step is halved while the slopes at its ends show
   that an opening may dip or the lever may turn. That could miss a dip if the opening's height
   changes its bend twice within a degree, or if it's within the solver's rounding, about 0.001 mm.
@@ -201,7 +205,7 @@ right volume and center of buoyancy under a waterline is only tested.
 - Proved: a ship that weighs as much as her remaining hull can displace is never found afloat, and
   one is said to sink only if her reserve of buoyancy is a millionth or less.
 - Proved: one is said to capsize only if her lever gave way at each step from upright to past 89
-  degrees, and to go down by one end only if no trim was found upright or on such a fall.
+  degrees. She's said to go down by one end only if no trim was found, upright or as she rolled over.
 - Proved: a lost case's line in the damage table has no figures.
 - Only tested: that no balance lies between two of those steps, and that the search for a trim finds
   one if there is one. So is trying both ways when nothing favors a side or an end.
@@ -225,14 +229,16 @@ right volume and center of buoyancy under a waterline is only tested.
 
 **The verdict and the highest KG**
 - Proved: a design passes just when every case is afloat, has a curve to both sides and meets each
-  criterion on both. GM, and which figure each criterion reads from a case, are only tested.
+  criterion on both. GM, which figure each criterion reads from a case, and turning the verdict into
+  the report's last line and the exit code are only tested.
 - Proved: her printed rest is found unsafe just when it has an unsealed opening under, or comes at
   or after a tie fore and aft. Turning that into "at rest" or "as she flops over" is only tested.
 - Proved: at each highest KG that's found, intact and with damage, she passes, and a millimeter
-  higher she fails. She fails at every trial height above it, and the answer is "none" only if she
+  higher she fails. That doesn't mean that she passes at every lower KG, so run the loading itself.
+- Proved: she fails at every trial height above the highest KG, and the answer is "none" only if she
   fails at them all. The trials are 20 even steps from the keel to a height at which she's lost,
   and her present KG, rounded down to a millimeter, if it's below that height.
-- Only tested: that no KG between or above the trials passes. The search looks between two heights
+- Only tested: that no other KG above the highest passes. The search looks between two trials
   unless a case has the same fault at both.
 
 **The rows of `--csv`**
@@ -246,14 +252,15 @@ right volume and center of buoyancy under a waterline is only tested.
 
 **The design**
 - Proved: one that's accepted has some volume, and some weight besides its liquids. Each of its
-  compartments is in the hull, and no two overlap or share a name. No compartment or opening is
-  dropped, and an opening is sealed just when the file says so. The report is given the results for
-  that design, as loaded.
+  compartments is at least partly in the hull, and no two overlap there or share a name.
+- Proved: it has as many compartments and openings as the file lists, and an opening is sealed just
+  when the file says so. The report is given the results for that design, as loaded.
 - Proved: every two compartments of an accepted design were tried for a narrow gap, and none was
   found. Finding one is only tested.
 - Checked as it's read: the range of each number.
-- Only tested: the other refusals, such as for an outline that crosses itself, that a good design is
-  accepted, and the report's figures and wording.
+- Only tested: that the file's positions, weights and criteria are taken as written, and that a good
+  design is accepted. So are the other refusals, such as for an outline that crosses itself, and
+  the report's figures and wording.
 
 **Balance** is checked on every run. At the drafts that are printed, buoyancy equals weight and acts
 through the center of gravity, to a millionth of the weight and of the hull's size. If rounding
