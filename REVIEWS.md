@@ -83,3 +83,77 @@ Each was tried. All but the first and the last are gaps that README.md or NOTES.
   put a formula in your spreadsheet.
 - **Should names that make two rows alike be refused?** A compartment called `Intact`, or one called
   `A + B` beside the pair A and B, gives two rows with one case name, which a lookup would confuse.
+
+## 2027-01-09, second review, at 1b7a29a
+
+The code hasn't changed since the first review, so its two bugs are still open.
+
+### What was tried
+- What the first review left: 15,700 cases against a new, exact model of flat-plated hulls, with 2,100
+  trimmed over 15 degrees and 300 heeled over 70. They included docks, hoppers, catamarans, spars and
+  columns on pontoons. The only faults were bugs 1 and 2. Two tall boxes showed bug 1, one with its
+  weight 5 cm off the centerline, so that isn't confined to 2 mm.
+- 5,700 loadings with the waterline near a deck, little GM, or tanks nearly full or empty. The eight
+  differences were at the model's own limits: a range of 0.05 degrees or less, or a trim near 89.
+- 72,000 cases, each mirrored both ways and moved, or reordered, redrawn backward and given an extra
+  section. Eight differed, all failing either way: six at a tie between two sides or ends, and two
+  at heels near 80 degrees or more, which weren't traced.
+- The highest KG of 2,000 designs, with tanks and with odd criteria, tried just under its figure and
+  at 29 heights above. All agreed, and none was stopped by rounding.
+- The pairs of 3,000 randomly divided hulls, against sampling. With exact walls, none was missing.
+- Nulls and wrong types, fills a hair from 0 and 1, neutral cylinders, a byte-order mark, UTF-16, a
+  link, a pipe, a folder, and repeated runs on one core and on four. Nothing panicked or varied.
+
+### Bug 3: a pair is left out of the damage table if its walls overlap by a rounding error
+
+```json
+{"name": "Barge",
+ "sections": [{"x": 0, "half": [[5, 0], [5, 6]]}, {"x": 60, "half": [[5, 0], [5, 6]]}],
+ "weights": [{"name": "All", "mass": 1845, "x": 30, "z": 3.5}],
+ "compartments": [{"name": "A", "x": [0, 6.6000000000000005]}, {"name": "B", "x": [6.6, 15]}]}
+```
+
+6.6000000000000005 is what a script writes for `3 * 2.2`.
+
+**Right answer.** A and B share a whole bulkhead, and SPEC.md has each adjoining pair flooded exactly
+once. Together they trim her 15.03 degrees by the stern, so she fails, has no highest KG with damage,
+and exits with 1. The program says just that if A ends at 6.6 or at 6.599999999999999:
+
+    Barge,A + B,14.878,-1.228,-15.03,0.00,0.162,25.72,0.025,0.0074,FAILS: max_trim
+
+**What it did.** It accepts the design, and lists A and B but not `A + B`, in the report and in
+`--csv`. With no warning, it gives a highest KG of 4.082 m "Intact and damaged", says "As loaded, she
+meets every criterion", and exits with 0.
+
+It's the same at 6.600000000001, and across a deck or a fore-and-aft wall. At 6.6000000001 the design
+is refused for an overlap. A script meets it easily: ten holds written as `[i * s, i * s + s]` lost at
+least one pair for 42 of the 91 lengths `s` from 3.0 to 12.0 m.
+
+### Bug 4: with two humps in her curve, a ship can wrongly pass `min_peak_angle`
+
+This is akin to bug 2, but it's on the unsafe side, and her curve isn't short.
+
+```json
+{"name": "Trunk barge",
+ "sections": [{"x": 0, "half": [[12, 0], [12, 5], [4.8, 5], [4.8, 13]]},
+              {"x": 80, "half": [[12, 0], [12, 5], [4.8, 5], [4.8, 13]]}],
+ "weights": [{"name": "All", "mass": 9053, "x": 40, "z": 6.49}]}
+```
+
+**Right answer.** Her plating is flat, so README.md promises exact figures. In steps of 0.005 degrees,
+her greatest lever is 0.2739 m at 3.51 degrees, and her second hump is 0.2717 m at 34.3. So she fails
+the default of 25 degrees, and her highest KG is 6.485 m.
+
+**What it did.** It gives "Angle of greatest GZ 34.29 deg", "ok", a highest KG of 6.491 m, and exit 0.
+It finds the 3.51 degrees only from `z` 6.492.
+
+Of 340 such barges, 14 failed that criterion at their printed highest KG, which breaks rule 5 in
+NOTES.md. The KG was never more than 6 mm too high.
+
+### For the owner to decide
+- **Is two minutes too long for a ship with many slack tanks?** One of 41 sections and 50
+  compartments, with 161 damage cases, took 34 s dry on four cores. With all 50 slack, her report
+  took 112 s, with nothing printed meanwhile. `--csv` took 7 s.
+- **Should a ship with no freeboard pass?** A 60 x 10 x 6 m box of 3689.99 t, with a KG of 2 m and no
+  openings, floats at 6.000 m and meets every criterion, though 10 kg more sinks her. No criterion
+  can ask for freeboard or a reserve of buoyancy.
