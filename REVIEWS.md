@@ -96,7 +96,7 @@ The code hasn't changed since the first review, so its two bugs are still open.
 - 5,700 loadings with the waterline near a deck, little GM, or tanks nearly full or empty. The eight
   differences were at the model's own limits: a range of 0.05 degrees or less, or a trim near 89.
 - 72,000 cases, each mirrored both ways and moved, or reordered, redrawn backward and given an extra
-  section. Eight differed, all failing either way: six at a tie between two sides or ends, and two
+  section. Seven differed, all failing either way: five only in which loll is printed, and two
   at heels near 80 degrees or more, which weren't traced.
 - The highest KG of 2,000 designs, with tanks and with odd criteria, tried just under its figure and
   at 29 heights above. All agreed, and none was stopped by rounding.
