@@ -870,3 +870,14 @@ test "the example tanker's rows begin as README.md shows" with scenarios {
     ]
   })
 }
+
+test "a pair is flooded though its walls overlap by a rounding error" with scenarios {
+  rooms =
+    `"compartments": [{"name": "A", "x": [0, 6.6000000000000005]}, {"name": "B", "x": [6.6, 15]}]`
+  expect_rows(named("Barge", ship_file(box_hull, 1845.0, 30.0, 3.5, rooms)), 1, [
+    "Barge,Intact,3.000,3.000,0.00,0.00,0.778,75.10,0.808,0.5650,ok",
+    "Barge,A,4.816,2.160,-2.53,0.00,0.733,71.77,0.583,0.4142,ok",
+    "Barge,A + B,14.878,-1.228,-15.03,0.00,0.162,25.72,0.025,0.0074,FAILS: max_trim",
+    "Barge,B,4.686,2.454,-2.13,0.00,0.694,71.20,0.557,0.3902,ok",
+  ])
+}
