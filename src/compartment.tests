@@ -72,6 +72,14 @@ test "a catamaran's two hulls don't adjoin, although their blocks touch" {
   expect blocks_adjoin(hull, left, block((0.0, 20.0), z: (3.0, 4.0)))
 }
 
+test "blocks that overlap only in the open water between two hulls don't adjoin" {
+  half = [(0.0, 3.0), (3.0, 3.0), (3.0, 0.0), (5.0, 0.0), (5.0, 4.0)]
+  hull = Body.of([section(0.0, half), section(20.0, half)])
+  reach = each(1e-15, 1.0, 3.0)
+  left = block((0.0, 20.0), (-5.0, reach), (0.0, 3.0))
+  expect not blocks_adjoin(hull, left, block((0.0, 20.0), (-reach, 5.0), (0.0, 3.0)))
+}
+
 type Tenths = Int where 0 <= it <= 40
 
 test "the eight parts around any point make up the hull" (x: Tenths, y: Tenths, z: Tenths) {

@@ -1,4 +1,6 @@
-import ./shapes { at, block, box, is_close, tank_in }
+import random
+import ./body { Block, Span }
+import ./shapes { at, block, box, is_close, section, tank_in }
 
 fn hold(aft: F64, fore: F64) -> Compartment {
   Compartment { name: "hold", block: block((aft, fore)), permeability: 1.0 }
@@ -36,6 +38,37 @@ test "cells are paired if they're one step apart, in whatever order they're list
 ) {
   cells = Set.of(numbers).keys().map(n => Cell { x: n / 4, y: n / 2 % 2, z: n % 2 })
   expect cases(box(60.0, 10.0, 6.0), cells.map(cell => cell.compartment())) == cases_of_cells(cells)
+}
+
+// How far a script's rounding has put one wall from where it was meant to be.
+table Slip   | meters: F64 {
+  exact      | 0.0
+  just_short | -8e-15
+  just_past  | 8e-15
+  well_short | -1e-12
+  well_past  | 1e-12
+}
+
+fn slipped(span: Span, low: Slip, high: Slip) -> Span {
+  Span { low: span.low + low.meters, high: span.high + high.meters }
+}
+
+test "rounding in any of their walls never changes which cells are paired" (seed: u32) {
+  var rng = random.new(seed)
+  cells = List.filled_by(12, n => Cell { x: n / 4, y: n / 2 % 2, z: n % 2 })
+  rooms = cells.map(cell => {
+    room = cell.compartment()
+    [x, y, z] = [room.block.x, room.block.y, room.block.z].map(span => {
+      slipped(span, Slip.all[rng.below(Slip.all.size)], Slip.all[rng.below(Slip.all.size)])
+    }) else panic("three axes")
+
+    Compartment { ..room, block: Block { x, y, z } }
+  })
+
+  // The second hull has twisted sides.
+  aft = each([(5.0, 0.0), (5.0, 6.0)], [(1.0, 1.0), (5.0, 6.0)])
+  hull = Body.of([section(0.0, aft), section(60.0, [(5.0, 0.0), (5.0, 6.0)])])
+  expect cases(hull, rooms) == cases_of_cells(cells)
 }
 
 test "each row has the outcome of its own case" {
