@@ -10,7 +10,8 @@
 1. Drafts are printed only for a position in which buoyancy balances weight.
 2. A case with no floating balance is reported as lost, without drafts.
 3. No stability is credited beyond the angle at which an unsealed opening goes under.
-4. Each compartment and each adjoining pair is flooded exactly once in the damage table.
+4. Each compartment and each adjoining pair is flooded exactly once in the damage table. In a design
+   that's accepted, any two compartments that share a wall adjoin, however that wall was rounded.
 5. Loaded to the highest center of gravity that's printed, the ship meets every criterion, and a
    millimeter higher she doesn't.
 6. A design that makes no sense is refused with the reason, and never given numbers.
@@ -62,8 +63,9 @@
   they lie at her real trim. If a surface is exactly at a ledge, the table gives the greater moment.
 - A flooded tank loses all of its liquid, even if it's above the sea.
 - Compartments adjoin if they share some area of bulkhead or deck inside the hull. Walls drawn up to
-  5 cm apart count as one, unless other compartments fill the gap. Meeting along an edge isn't
-  enough.
+  5 cm apart count as one, unless other compartments fill the gap. So do walls that overlap by a
+  cubic millimeter of hull or less, and any more is refused. Meeting along an edge isn't enough, nor
+  is overlapping in open water.
 - Two outlines that link the same points into different shapes count as blended. So do two of the
   same shape, if one has a point that the other lacks. Stretches within a nanometer are equally long.
 - Halves that would turn inside out are blended, with the warning.

@@ -21,6 +21,14 @@ pub fn overlap(hull: Body, one: Block, other: Block) -> Bool {
 
 type Axis = x | y | z
 
+fn Axis.width(self, block: Block) -> F64 {
+  match self {
+    :x => block.x.size()
+    :y => block.y.size()
+    :z => block.z.size()
+  }
+}
+
 // Whether two compartments share a bulkhead or a deck inside the hull. An edge isn't enough.
 pub fn adjoin(hull: Body, one: Compartment, other: Compartment, among: [Compartment]) -> Bool {
   Axis.all.any(axis => meet_across(hull, one.block, other.block, axis, wall_thickness))
@@ -31,7 +39,8 @@ pub fn adjoin(hull: Body, one: Compartment, other: Compartment, among: [Compartm
 // it may be a slip.
 pub fn narrow_gap(hull: Body, one: Block, other: Block, among: [Compartment]) -> F64? {
   gap = one.gap_to(other)
-  for (axis, width) in [(Axis.x, gap.x.size()), (Axis.y, gap.y.size()), (Axis.z, gap.z.size())] {
+  for axis in Axis.all {
+    width = axis.width(gap)
     if millimeters(wall_thickness) < millimeters(width) < millimeters(clearly_apart)
         and meet_across(hull, one, other, axis, width)
         and is_in_hull(hull, gap)
@@ -47,30 +56,33 @@ pub fn narrow_gap(hull: Body, one: Block, other: Block, among: [Compartment]) ->
 fn millimeters(length: F64) -> F64 { (length * 1000.0 + 1e-6).round() }
 
 // Whether each block reaches some of the other's hull, through a wall that's square to the axis.
+// Their sides of that wall may be drawn apart or past each other, by up to its thickness.
 fn meet_across(hull: Body, one: Block, other: Block, axis: Axis, wall: F64) -> Bool {
-  overlap(hull, thickened(one, axis, wall), other)
-    and overlap(hull, one, thickened(other, axis, wall))
+  reach = wall + 0.001  // This goes a millimeter into whatever is beyond.
+  axis.width(one.gap_to(other)) <= reach
+    and overlap(hull, thickened(one, axis, reach), other)
+    and overlap(hull, one, thickened(other, axis, reach))
 }
 
-// Whether there are compartments in a gap, and they take up all of the hull that's there.
+// Whether there are compartments in a gap, and they take up all of the hull that's there. A
+// sliver that's too small to count as an overlap fills nothing.
 fn is_filled(hull: Body, gap: Block, compartments: [Compartment]) -> Bool {
   parts = compartments.filter_map(compartment => compartment.block.overlap(gap))
   var left_over: List<Block> = [gap]
   for part in parts { left_over = left_over.flat_map(block => block.without(part)) }
-  not parts.is_empty() and not left_over.any(block => is_in_hull(hull, block))
+  parts.any(part => is_in_hull(hull, part)) and not left_over.any(block => is_in_hull(hull, block))
 }
 
-// Reaches through the walls at both ends of an axis, and a millimeter into whatever is beyond.
-fn thickened(block: Block, axis: Axis, wall: F64) -> Block {
+// Reaches further at both ends of an axis.
+fn thickened(block: Block, axis: Axis, reach: F64) -> Block {
   match axis {
-    :x => Block { ..block, x: widened(block.x, wall) }
-    :y => Block { ..block, y: widened(block.y, wall) }
-    :z => Block { ..block, z: widened(block.z, wall) }
+    :x => Block { ..block, x: widened(block.x, reach) }
+    :y => Block { ..block, y: widened(block.y, reach) }
+    :z => Block { ..block, z: widened(block.z, reach) }
   }
 }
 
-fn widened(span: Span, wall: F64) -> Span {
-  reach = wall + 0.001
+fn widened(span: Span, reach: F64) -> Span {
   Span { low: span.low - reach, high: span.high + reach }
 }
 
