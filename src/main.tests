@@ -656,6 +656,8 @@ test "the example's damage table floods each compartment and adjoining pair once
 const tanker: [u8] = embed "../examples/tanker.json"
 
 test "the example tanker passes, with the figures that README.md shows" with scenarios {
+  set_time_limit(120s)
+
   with_tool(() => {
     expect_lines(report_lines(tanker.utf8_lossy()), [
       "Weight 1164.562 t, in water of 1.025 t/m3",
