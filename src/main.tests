@@ -883,3 +883,46 @@ test "a pair is flooded though its walls overlap by a rounding error" with scena
     "Barge,B,4.686,2.454,-2.13,0.00,0.694,71.20,0.557,0.3902,ok",
   ])
 }
+
+// With her hold flooded she has a little less than no GM, and her chine is just under water.
+fn lolling_barge(more: Str) -> Text {
+  sections = box_hull.replace("[5, 6]", "[6, 3], [6, 7]")
+  hold = `"compartments": [{"name": "Hold", "x": [24, 36]}]`
+  named("Loll", ship_file(sections, 1870.0, 30.0, 5.587, more + hold))
+    .replace(`"x": 30,`, `"x": 30, "y": 0.0002,`)
+}
+
+test "a vent that goes under on the way to her real loll fails her" with scenarios {
+  more = `
+    "openings": [{"name": "Port vent", "x": 10, "y": -6, "z": 5}],
+    "intact_criteria": {"min_gm": 0.15}, "damage_criteria": {"max_heel": 25},
+    `
+  expect_rows(lolling_barge(more), 1, [
+    "Loll,Intact,2.783,2.783,0.00,0.03,0.410,21.00,0.140,0.0243,ok",
+    `Loll,Hold,3.343,3.343,0.00,18.67,-0.007,0.00,0.000,0.0000,"FAILS: ""Port vent"" goes under as she flops over"`,
+  ])
+}
+
+test "a lolling ship has her range from her real loll on each side" with scenarios {
+  expect_rows(lolling_barge(""), 0, [
+    "Loll,Intact,2.783,2.783,0.00,0.03,0.410,50.20,0.302,0.1361,ok",
+    "Loll,Hold,3.343,3.343,0.00,18.67,-0.007,25.95,0.152,0.0335,ok",
+  ])
+}
+
+test "a pair that floods her evenly lolls her to starboard, as one compartment would"
+    with scenarios {
+  sections = `{"x": 0, "half": [[5, 0], [5, 6]]}, {"x": 60, "half": [[0, 0], [5, 6]]}`
+  (rooms, name) = each(
+    (`{"name": "A", "x": [40, 46]}`, "A"),
+    (
+      `{"name": "A", "x": [40, 46], "y": [-5, -2]}, {"name": "B", "x": [40, 46], "y": [-2, 5]}`,
+      "A + B",
+    ),
+  )
+  source = ship_file(sections, 1300.0, 27.0, 4.2, "\"compartments\": [{rooms}]")
+  with_tool(() => {
+    rows = csv.rows(run_command("- --csv", input: source).stdout, ',') catch e { panic("{e}") }
+    expect rows.any(row => row[1] == name and row[5] == "13.91")
+  })
+}
