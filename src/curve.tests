@@ -86,6 +86,58 @@ test "a lolling ship gets no credit on a side where her loll puts an opening und
   expect curve.positions.is_empty() and curve.end == :floods("vent")
 }
 
+type Percent = Int where 0 <= it <= 100
+
+fn floated(hull: Body, load: Load, heel: F64) -> Position {
+  balance.float_at(hull, load, heel, none) else panic("it should float")
+}
+
+// A barge whose chine is just under water, so her lever bends both ways as she heels.
+data Chined { flare: Percent, depth: Percent, lack_of_gm: Percent, offset: Percent }
+
+// Her weight is up to 2 mm to one side, and up to 3 cm above her metacenter.
+fn Chined.loaded(self, low: Side) -> (Body, Load) {
+  beam = 5.5 + F64(@flare) / 100.0
+  half = [(5.0, 0.0), (beam, 3.0), (beam, 7.0)]
+  hull = Body.of([section(0.0, half), section(60.0, half)])
+  volume = 60.0 * (3.0 * (5.0 + beam) + 2.0 * beam * (0.1 + F64(@depth) / 200.0))
+  metacenter = floated(hull, Load { volume, center: at(30.0, 0.0, 0.0) }, 0.0).stiffness
+  y = low.sign * 2e-7 * F64(@offset * @offset)
+  (hull, Load { volume, center: at(30.0, y, metacenter + 3e-4 * F64(@lack_of_gm + 1)) })
+}
+
+test "her other loll is the first place at which she can rest, and the way there is watched" (
+  ship: Chined,
+) {
+  (low, high) = each((Side.starboard, Side.port), (Side.port, Side.starboard))
+  (hull, load) = ship.loaded(low)
+  if heeling.settle(hull, load) is :lost(:capsizes) { return }
+
+  rest = curve_of(hull, load, [], low).rest
+  other = curve_of(hull, load, [], high).rest
+  is_second = high.angle(other) > high.angle(rest)
+
+  // She's held back as far as a crest, and then pushed. With no crest, she has just one rest.
+  (from, to) = (high.angle(rest), if is_second { high.angle(other) } else { -high.angle(rest) })
+  var pushes = List.filled_by(99, i => {
+    angle = from + (to - from) * F64(i + 1) / 100.0
+    high.righting_lever(floated(hull, load, high.sign * angle)) < 0.0
+  })
+
+  expect pushes.is_sorted() and (is_second or not pushes.has(true))
+  for loll in [rest, other] {
+    expect floated(hull, load, loll.heel - 1e-3).lever < 0.0
+    expect floated(hull, load, loll.heel + 1e-3).lever > 0.0
+  }
+
+  // This vent on her side goes under just short of that loll.
+  if is_second and to > 1.0 {
+    wall = high.sign * hull.bounds.y.high
+    z = other.draft_at(20.0) + wall * other.heel.to_radians().tan() - 1e-3
+    expect curve_of(hull, load, [vent(wall, z)], high).positions.is_empty()
+  }
+}
+
 test "the area under the curve is the work done in heeling" {
   // With wall sides, the work is GM * (1 - cos) + BM / 2 * (1 / cos + cos - 2).
   cos = 30.0.to_radians().cos()

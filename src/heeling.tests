@@ -1,5 +1,5 @@
-import ./body { Axes, Place, Waterline }
-import ./shapes { at, block, box, is_close, launch }
+import ./body { Axes, Body, Place, Waterline }
+import ./shapes { at, block, box, is_close, launch, section, tank_in }
 
 // At a draft of 3 m, this box has its metacenter 77/18 m above the keel.
 fn barge(center: Place, volume: F64 = 1800.0) -> Rest {
@@ -116,6 +116,38 @@ test "a ship that could roll either way isn't lost if she lolls to one side" {
   load = Load { volume: 1800.0, center: at(30.0, 0.0, 78.0 / 18.0) }
   expect settle(hull, load) is :afloat(_, rest)
     and is_close(rest.heel, sign * 0.2.atan().to_degrees())
+}
+
+// A stretch of hull from side to side, with a fore-and-aft wall that's off the centerline.
+data Divided { length: Percent, wall: Percent, roof: Percent, is_liquid: Bool }
+
+test "an even ship lolls to starboard however she's divided, unless a weight favors port" (
+  bow: (Percent, Percent),
+  weight: Percent,
+  rooms: Divided,
+) {
+  // Her bottom and her sides both twist.
+  half = [(0.0, 0.0), (1.0 + F64(bow.0) / 25.0, F64(bow.1) / 50.0), (5.0, 6.0)]
+  var hull = Body.of([section(0.0, [(0.0, 0.0), (5.0, 0.0), (5.0, 6.0)]), section(60.0, half)])
+  x = (25.0, 27.0 + F64(rooms.length) / 10.0)
+  z = (0.0, 2.0 + F64(rooms.roof) / 25.0)
+  wall = each(1.0, -1.0) * (0.1 + F64(rooms.wall) / 40.0)
+  blocks = [block(x, (-5.0, wall), z), block(x, (wall, 5.0), z)]
+  tanks = if rooms.is_liquid { blocks.map(room => tank_in(hull, room, 0.5, 1.0)) } else { [] }
+  if not rooms.is_liquid {
+    for room in blocks { hull.subtract(room, 0.95) }
+  }
+
+  volume = 400.0 + 6.0 * F64(weight)
+  y = tanks.sum(tank => tank.displacement() * tank.center.y) / volume
+  upright = float_upright(hull, Load { volume, center: at(27.0, y, 0.0), tanks })
+    else panic("it should float")
+  for (offset, side) in [(0.0, Side.starboard), (-1e-4, Side.port)] {
+    load = Load { volume, center: at(27.0, y + offset, upright.stiffness + 0.02), tanks }
+    if settle(hull, load) is :afloat(_, rest) {
+      expect side.angle(rest) > 0.0 and rest.stiffness > 0.0
+    }
+  }
 }
 
 test "a tie never loses a ship that the slightest push would float" (
