@@ -25,6 +25,8 @@
 13. Any figure or result that's in both the rows of `--csv` and the full report is the same in both.
 14. `--csv` changes no report that's printed without it. With it, standard output holds only rows.
 15. A tie fore and aft costs all credit from there on, however slight the trim.
+16. A lolling ship is judged only from lolls at which she can really rest, and fails if an opening
+    goes under on the way between them.
 
 ## Other rules
 - A design that lists no criteria is judged by the defaults in README.md.

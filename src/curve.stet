@@ -191,14 +191,7 @@ fn flop(
 
   // If nothing favors a side, the true crest is upright, and the climb stopped just short of it.
   top = if upright.lever.abs() <= negligible and crest.heel.abs() < 1.0 { upright } else { crest }
-  fall = heeling.roll(
-    body,
-    load,
-    top,
-    side,
-    next => side.righting_lever(next) < 0.0,
-    (near, far) => any_may_dip(openings, near, far),
-  )
+  fall = heeling.fall(body, load, top, side, (near, far) => any_may_dip(openings, near, far))
   proof heeling.just_beyond_is_near(side, climb.passed[climb.passed.size - 1], crest, upright)
   prove if fall.stop is :at(loll) { heeling.is_near(fall.passed[fall.passed.size - 1], loll) } by {
     if fall.stop is :at(loll) {

@@ -219,6 +219,31 @@ pub fn roll(
   Roll { passed, stop: :on_her_side }
 }
 
+// Lets her fall toward a side, until her lever stops her. She may start just short of a crest,
+// which is a balance that she can't rest in, so a negligible lever that's dying away doesn't.
+pub fn fall(
+  body: Body,
+  load: Load,
+  from: Position,
+  side: Side,
+  may_lapse: fn(Position, Position) -> Bool,
+) -> Roll {
+  proved require balance.is_floating(body, load, from)
+
+  slight = negligible_lever(body)
+  roll(
+    body,
+    load,
+    from,
+    side,
+    next => side.righting_lever(next) < 0.0
+      or (next.stiffness < 0.0 and next.lever.abs() <= slight),
+    // A step that ends on a later crest has passed over a place of rest.
+    (near, far) => may_lapse(near, far)
+      or side.righting_lever(near) < 0.0 <= side.righting_lever(far),
+  )
+}
+
 // Why a ship has no floating balance.
 pub type Loss = sinks | upends | capsizes
 
@@ -364,20 +389,19 @@ fn let_go(body: Body, load: Load, upright: Position, favored: Side) -> Rest {
       :starboard
     }
 
-    fall =
-      roll(body, load, position, side, next => side.righting_lever(next) < 0.0, (_, _) => false)
+    fallen = fall(body, load, position, side, (_, _) => false)
     prove yields(body, position, side)
-    prove every passed in fall.passed { yields(body, passed, side) }
-    proof fall_goes_on(body, load, side, way.positions, fall.passed)
-    spec way = Way { positions: way.positions + fall.passed[1..] }
-    spec end = fall.passed[fall.passed.size - 1]
-    prove if fall.stop is :upended { falls_until_upended(body, load, end) }
-    if fall.stop is :at(next) | :lurched(next) {
+    prove every passed in fallen.passed { yields(body, passed, side) }
+    proof fall_goes_on(body, load, side, way.positions, fallen.passed)
+    spec way = Way { positions: way.positions + fallen.passed[1..] }
+    spec end = fallen.passed[fallen.passed.size - 1]
+    prove if fallen.stop is :upended { falls_until_upended(body, load, end) }
+    if fallen.stop is :at(next) | :lurched(next) {
       proof fall_stops(body, load, side, way.positions, next)
       spec way = Way { positions: way.positions + [next] }
     }
 
-    match fall.stop {
+    match fallen.stop {
       :at(next) | :lurched(next) if next.heel.abs() <= balance.steepest => position = next
       :at(_) | :lurched(_) | :on_her_side => return :lost(:capsizes)
       :upended => return :lost(:upends)
