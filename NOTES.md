@@ -45,7 +45,8 @@
 - Stability that returns after the lever has vanished gets no credit.
 - A lolling ship is judged from her loll on each side, and fails if either puts an opening under. If
   nothing favors a side, her drafts are given for starboard, or for port if she'd be lost to
-  starboard.
+  starboard. A lever doesn't favor a side if it could come just from cutting her compartments from
+  twisted plating, which is seldom over a tenth of a millimeter.
 - A side's credit is said to be lost "at rest" only if her printed rest is unsafe, and then that's
   the fault that's named. Otherwise it's lost "as she flops over".
 - If she's unstable fore and aft, with nothing to favor either end, her drafts are given bow down, or

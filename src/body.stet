@@ -166,6 +166,9 @@ pub fn Body.volume(self) -> F64 {
   volume + @platings.sum(plating => plating.volume())
 }
 
+// How much of it may be misplaced, where a compartment was cut from twisted plating.
+pub fn Body.stray_volume(self) -> F64 { @platings.sum(plating => plating.stray_volume()) }
+
 // The volume of the part that's inside a block.
 pub fn Body.volume_within(self, block: Block) -> F64 { @within(block, 1.0).volume() }
 

@@ -220,7 +220,7 @@ pub fn roll(
 }
 
 // Lets her fall toward a side, until her lever stops her. She may start just short of a crest,
-// which is a balance that she can't rest in, so a negligible lever that's dying away doesn't.
+// which is a balance that she can't rest in, so a slight lever that's dying away doesn't.
 pub fn fall(
   body: Body,
   load: Load,
@@ -230,7 +230,7 @@ pub fn fall(
 ) -> Roll {
   proved require balance.is_floating(body, load, from)
 
-  slight = negligible_lever(body)
+  slight = slight_lever(body, load)
   roll(
     body,
     load,
@@ -274,6 +274,20 @@ fn float_upright(body: Body, load: Load) -> Position? {
 // A lever as short as this may be nothing but rounding, and favors neither side.
 pub fn negligible_lever(body: Body) -> F64 { 1e-9 * body.bounds.y.size() }
 
+// A lever as short as this may come just from cutting compartments and tanks from twisted plating.
+fn slight_lever(body: Body, load: Load) -> F64 {
+  stray =
+    body.stray_volume() + load.tanks.sum(tank => tank.relative_density * tank.space.stray_volume())
+  negligible_lever(body) + stray / load.volume * body.bounds.y.size() / 2.0
+}
+
+// Whether her lever favors a side. A slight one may give her a slight list, but can't pick her
+// loll.
+fn is_pushed(body: Body, load: Load, position: Position) -> Bool {
+  position.lever.abs()
+    > if position.stiffness < 0.0 { slight_lever(body, load) } else { negligible_lever(body) }
+}
+
 spec fn can_carry(body: Body, load: Load) -> Bool {
   capacity = body.volume()
   load.volume < capacity and capacity - load.volume > 1e-6 * capacity
@@ -302,23 +316,25 @@ spec fn is_fall(body: Body, load: Load, way: [Position]) -> Bool {
   way.size > 0
     and way[0].heel == 0.0
     and (every position in way { balance.is_floating(body, load, position) })
-    and (every i in 1..way.size { falls_to(body, way[i - 1], way[i]) })
+    and (every i in 1..way.size { falls_to(body, load, way[i - 1], way[i]) })
 }
 
-spec fn falls_to(body: Body, last: Position, next: Position) -> Bool {
+spec fn falls_to(body: Body, load: Load, last: Position, next: Position) -> Bool {
   opaque
   is_near(last, next) and any side: Side {
-    side.angle(last) < side.angle(next) and yields(body, last, side)
+    side.angle(last) < side.angle(next) and yields(body, load, last, side)
   }
 }
 
-spec fn yields(body: Body, position: Position, side: Side) -> Bool {
-  side.righting_lever(position) <= 0.0 or not (position.lever.abs() > 1e-9 * body.bounds.y.size())
+spec fn yields(body: Body, load: Load, position: Position, side: Side) -> Bool {
+  side.righting_lever(position) <= 0.0
+    or not (position.lever.abs() > 1e-9 * body.bounds.y.size())
+    or (position.stiffness < 0.0 and not (position.lever.abs() > slight_lever(body, load)))
 }
 
 spec fn falls_until_upended(body: Body, load: Load, last: Position) -> Bool {
   any side: Side {
-    yields(body, last, side) and upends_beyond(body, load, side, last)
+    yields(body, load, last, side) and upends_beyond(body, load, side, last)
   }
 }
 
@@ -353,8 +369,11 @@ pub fn settle(body: Body, load: Load) -> Rest {
 
   upright = float_upright(body, load) else return :lost(:upends)
   outcome = let_go(body, load, upright, :starboard)
-  is_tie = upright.lever.abs() <= negligible_lever(body)
-  if is_tie and outcome is :lost(_) { let_go(body, load, upright, :port) } else { outcome }
+  if outcome is :lost(_) and not is_pushed(body, load, upright) {
+    let_go(body, load, upright, :port)
+  } else {
+    outcome
+  }
 }
 
 // She rolls to the favored side if nothing pushes her.
@@ -377,21 +396,15 @@ fn let_go(body: Body, load: Load, upright: Position, favored: Side) -> Rest {
       and identical(way.positions[way.positions.size - 1], position)
     invariant balance.is_floating(body, load, position)
 
-    is_pushed = position.lever.abs() > negligible_lever(body)
-    is_still = rolls > 0 or (not is_pushed and upright.stiffness > 0.0)
+    is_tie = not is_pushed(body, load, position)
+    is_still = rolls > 0 or (is_tie and upright.stiffness > 0.0)
     if is_still and is_balanced(body, load, position) { return :afloat(upright, position) }
 
-    side: Side = if not is_pushed {
-      favored
-    } else if position.lever > 0.0 {
-      :port
-    } else {
-      :starboard
-    }
+    side: Side = if is_tie { favored } else if position.lever > 0.0 { :port } else { :starboard }
 
     fallen = fall(body, load, position, side, (_, _) => false)
-    prove yields(body, position, side)
-    prove every passed in fallen.passed { yields(body, passed, side) }
+    prove yields(body, load, position, side)
+    prove every passed in fallen.passed { yields(body, load, passed, side) }
     proof fall_goes_on(body, load, side, way.positions, fallen.passed)
     spec way = Way { positions: way.positions + fallen.passed[1..] }
     spec end = fallen.passed[fallen.passed.size - 1]

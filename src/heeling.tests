@@ -140,10 +140,17 @@ test "an even ship lolls to starboard however she's divided, unless a weight fav
 
   volume = 400.0 + 6.0 * F64(weight)
   y = tanks.sum(tank => tank.displacement() * tank.center.y) / volume
-  upright = float_upright(hull, Load { volume, center: at(27.0, y, 0.0), tanks })
-    else panic("it should float")
+
+  // Raising her weight changes her trim, and so moves the metacenter.
+  var height = 0.0
+  for _ in 0..3 {
+    upright = float_upright(hull, Load { volume, center: at(27.0, y, height), tanks })
+      else panic("it should float")
+    height += upright.stiffness + 0.02
+  }
+
   for (offset, side) in [(0.0, Side.starboard), (-1e-4, Side.port)] {
-    load = Load { volume, center: at(27.0, y + offset, upright.stiffness + 0.02), tanks }
+    load = Load { volume, center: at(27.0, y + offset, height), tanks }
     if settle(hull, load) is :afloat(_, rest) {
       expect side.angle(rest) > 0.0 and rest.stiffness > 0.0
     }

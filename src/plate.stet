@@ -5,7 +5,8 @@ pub data Edge { from: Point, to: Point }
 
 // A plate is flat if its two edges are parallel, and twisted otherwise. Its seams are the lines
 // that their ends run along. A place along it goes from 0 at its aft end to 1 at its fore end.
-pub data Plate { aft: F64, fore: F64, behind: Edge, ahead: Edge }
+// A piece that was cut from a twisted plate may misplace up to `stray` m2 of each cross-section.
+pub data Plate { aft: F64, fore: F64, behind: Edge, ahead: Edge, stray: F64 = 0.0 }
 
 // Something that changes evenly along a plate.
 pub data Ramp { aft: F64, fore: F64 }
@@ -86,7 +87,7 @@ pub fn Plate.within(
   if not (start < end) { return [] }
   [behind, ahead] =
     [start, end].map(x => @edge_at((x - @aft) / (@fore - @aft))) else panic("two ends")
-  var plates: List<Plate> = [Plate { aft: start, fore: end, behind, ahead }]
+  var plates: List<Plate> = [Plate { aft: start, fore: end, behind, ahead, stray: @stray }]
 
   // In this order, a compartment and its mirror image are cut alike.
   sides = [
@@ -125,7 +126,7 @@ fn Plate.pressed_by(self, wall: Wall, kind: Pieces) -> List<Plate> {
 }
 
 fn Plate.piece(self, start: F64, end: F64, behind: Edge, ahead: Edge) -> Plate {
-  Plate { aft: @x_at(start), fore: @x_at(end), behind, ahead }
+  Plate { aft: @x_at(start), fore: @x_at(end), behind, ahead, stray: @stray }
 }
 
 // A plate that has one seam on each side of a wall.
@@ -141,16 +142,32 @@ data Band { low: F64 = 0.0, high: F64 = 1.0 }
 fn Cut.pieces(self, start: F64, end: F64, band: Band) -> List<Plate> {
   middle = (start + end) / 2.0
   (first, last) = (@point_at(start, middle), @point_at(end, middle))
-  if end - start > 1e-9
-      and @error(first.toward(last, 0.5), @point_at(middle, middle)) > cut_tolerance {
+  straight = first.toward(last, 0.5)
+  if end - start > 1e-9 and @error(straight, @point_at(middle, middle)) > cut_tolerance {
     return @halves(start, end, band)
   }
 
   Plate { behind, ahead, .. } = @pressed(start, end, band)
+  cut = Plate { ..@plate, stray: @plate.stray + @plate.stray_through(straight, middle) / 2.0 }
   [
-    @plate.piece(start, end, Edge { ..behind, to: first }, Edge { ..ahead, to: last }),
-    @plate.piece(start, end, Edge { ..behind, from: first }, Edge { ..ahead, from: last }),
+    cut.piece(start, end, Edge { ..behind, to: first }, Edge { ..ahead, to: last }),
+    cut.piece(start, end, Edge { ..behind, from: first }, Edge { ..ahead, from: last }),
   ]
+}
+
+// The area that's misplaced if an edge is bent through a point. Even with no bend, the pieces of a
+// twisted plate don't sum quite as the whole does.
+fn Plate.stray_through(self, point: Point, along: F64) -> F64 {
+  edge = @edge_at(along)
+  edge.area_swept(Edge { ..edge, to: point }) / 2.0 + 1e-7 * @behind.area_swept(@ahead)
+}
+
+// The area that one edge sweeps out if it's slid along the other. It's zero if they're parallel.
+fn Edge.area_swept(self, other: Edge) -> F64 {
+  (
+    (@to.y - @from.y) * (other.to.z - other.from.z)
+      - (@to.z - @from.z) * (other.to.y - other.from.y)
+  ).abs()
 }
 
 fn Cut.halves(self, start: F64, end: F64, band: Band) -> List<Plate> {

@@ -32,6 +32,10 @@ fn plates_between(aft: F64, fore: F64, behind: [Point], ahead: [Point]) -> List<
 
 fn Plating.volume(self) -> F64 { @share * @whole.side.y }
 
+fn Plating.stray_volume(self) -> F64 {
+  @share.abs() * @plates.sum(plate => plate.stray * (plate.fore - plate.aft))
+}
+
 fn Plating.within(self, block: Block, share: F64, kind: Pieces) -> Plating? {
   (low, high) = block.corners()
   plates = @plates.flat_map(plate => plate.within(block.x.low, block.x.high, low, high, kind))

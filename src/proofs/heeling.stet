@@ -52,7 +52,7 @@ proof fn fall_goes_on(body: Body, load: Load, side: Side, way: [Position], more:
   require is_fall(body, load, way), more.size > 0, identical(more[0], way[way.size - 1])
   require is_unbroken(side, more)
   require every position in more {
-    balance.is_floating(body, load, position) and yields(body, position, side)
+    balance.is_floating(body, load, position) and yields(body, load, position, side)
   }
 
   claim is_fall(body, load, way + more[1..])
@@ -60,7 +60,7 @@ proof fn fall_goes_on(body: Body, load: Load, side: Side, way: [Position], more:
 }
 
 proof fn fall_stops(body: Body, load: Load, side: Side, way: [Position], next: Position) {
-  require is_fall(body, load, way), yields(body, way[way.size - 1], side)
+  require is_fall(body, load, way), yields(body, load, way[way.size - 1], side)
   require balance.is_floating(body, load, next), is_just_beyond(side, way[way.size - 1], next.heel)
 
   claim is_fall(body, load, way + [next])
