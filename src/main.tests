@@ -926,3 +926,44 @@ test "a pair that floods her evenly lolls her to starboard, as one compartment w
     expect rows.any(row => row[1] == name and row[5] == "13.91")
   })
 }
+
+// A hull that's the same from end to end, with its weight amidships.
+fn prism_file(half: Str, length: F64, mass: F64, z: F64, criteria: Str) -> Text {
+  sections = [0.0, length].map(x => "\{\"x\": {x}, \"half\": {half}}").join(", ")
+  ship_file(sections, mass, length / 2.0, z, "\"intact_criteria\": {criteria}")
+}
+
+test "a sharp first hump is the top of the curve, and the bars are scaled to it" with scenarios {
+  half = "[[12, 0], [12, 5], [4.8, 5], [4.8, 13]]"
+  with_tool(() => {
+    expect_lines(report_lines(prism_file(half, 80.0, 9053.0, 6.49, `{"min_peak_angle": 25}`)), [
+      "35.00 0.271 {"#".repeat(40)}",
+      "50.00 0.168 {"#".repeat(24)}",
+      "Angle of greatest GZ 3.51 deg at least 25 deg FAILS",
+      "Intact 6.485 m Above it, she fails intact: min_peak_angle",
+      "As loaded, she FAILS intact: min_peak_angle.",
+    ])
+  })
+}
+
+fn deep_barge(mass: F64, z: F64) -> Text {
+  prism_file("[[15, 0], [15, 4]]", 90.0, mass, z, `{"min_lever": 0.255}`)
+}
+
+test "a short curve has its true greatest lever" with scenarios {
+  with_tool(() => {
+    expect_lines(report_lines(deep_barge(10_516.5, 8.0)), [
+      "5.00 0.051 ########",
+      "Greatest GZ 0.256 m at least 0.255 m ok",
+      "Intact 8.025 m Above it, she fails intact: min_lever",
+      "As loaded, she meets every criterion.",
+    ])
+  })
+}
+
+test "a short curve has its true area" with scenarios {
+  (mass, z, figures) = each((10_516.5, 8.0, ",0.256,0.0153,"), (10_793.25, 12.0, ",0.075,0.0011,"))
+  with_tool(() => {
+    expect run_command("- --csv", input: deep_barge(mass, z)).stdout.contains(figures)
+  })
+}
