@@ -179,6 +179,68 @@ test "the peak is found between whole degrees" {
   expect is_close(peak?.stiffness else 1.0, 0.0, 2e-3)
 }
 
+// A barge with a trunk on her deck. Her curve may be short, sharp, or have two humps.
+data Trunked { beam: Percent, trunk: Percent, freeboard: Percent, height: Percent, offset: Percent }
+
+fn Trunked.loaded(self) -> (Body, Load) {
+  beam = 5.0 + F64(@beam) / 10.0
+  trunk = beam * F64(@trunk) / 125.0
+  half = [(beam, 0.0), (beam, 5.0), (trunk, 5.0), (trunk, 13.0)]
+  draft = 4.99 - 4.9 * (F64(@freeboard) / 100.0).powi(3)
+  metacenter = draft / 2.0 + beam * beam / 3.0 / draft
+  z = 2.0 + (min(metacenter, 12.0) - 2.1) * F64(@height) / 100.0
+  center = at(40.0, F64(@offset / 50) / 100.0, z)
+  (
+    Body.of([section(0.0, half), section(80.0, half)]),
+    Load { volume: 160.0 * beam * draft, center },
+  )
+}
+
+// Her levers in 200 even steps between two angles, as far as those are credited.
+fn sampled(hull: Body, load: Load, curve: Curve, from: F64, to: F64) -> List<F64> {
+  (low, high) = (max(from, curve.side.angle(curve.rest)), min(to, curve.last_angle()))
+  List.filled_by(if low < high { 201 } else { 0 }, i => {
+    angle = low + (high - low) * F64(i) / 200.0
+    curve.side.righting_lever(floated(hull, load, curve.side.sign * angle))
+  })
+}
+
+test "no credited lever is greater than her greatest, which she has at its angle" (ship: Trunked) {
+  (hull, load) = ship.loaded()
+  if heeling.settle(hull, load) is :lost(:capsizes) { return }
+
+  curve = curve_of(hull, load, [], each(Side.all))
+  (greatest, peak) = (curve.greatest_lever(), curve.peak_angle())
+  there = floated(hull, load, curve.side.sign * peak)
+  expect is_close(curve.side.righting_lever(there), greatest)
+  for (from, to) in [(-90.0, 5.0), (5.0, 90.0), (peak - 0.1, peak + 0.1)] {
+    for lever in sampled(hull, load, curve, from, to) { expect lever <= greatest + 1e-7 }
+  }
+
+  from_30 = sampled(hull, load, curve, 30.0, 90.0).max() else 0.0
+  expect from_30 - 1e-7 <= curve.greatest_lever(from: 30.0) <= from_30 + 1e-3
+}
+
+// How far buoyancy is below the weight. With no trim, its growth is just the area under the curve.
+fn depth_of_buoyancy(hull: Body, load: Load, heel: F64) -> F64 {
+  -hull.immerse(floated(hull, load, heel).water).displaced.v / load.volume
+}
+
+test "each area is the work done, to 0.0002 m rad or 0.2 percent" (ship: Trunked) {
+  (hull, load) = ship.loaded()
+  if heeling.settle(hull, load) is :lost(:capsizes) { return }
+
+  curve = curve_of(hull, load, [], each(Side.all))
+  for (from, to) in [(-90.0, 30.0), (-90.0, 40.0), (30.0, 40.0), (-90.0, 90.0)] {
+    [first, last] = [from, to].map(angle => {
+      credited = angle.clamp(curve.side.angle(curve.rest), curve.last_angle())
+      depth_of_buoyancy(hull, load, curve.side.sign * credited)
+    }) else panic("two ends")
+
+    expect is_close(curve.area(from, to), last - first, max(2e-4, 2e-3 * (last - first)))
+  }
+}
+
 test "a loll of under a degree is still found on both sides" {
   side = each(Side.all)
   center = at(30.0, each(-1e-12, 0.0, 1e-12), 77.0 / 18.0 + 25.0 / 18.0 * 0.0001)
