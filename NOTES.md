@@ -27,6 +27,7 @@
 15. A tie fore and aft costs all credit from there on, however slight the trim.
 16. A lolling ship is judged only from lolls at which she can really rest, and fails if an opening
     goes under on the way between them.
+17. No credited lever is greater than the one that's judged as her greatest on that side.
 
 ## Other rules
 - A design that lists no criteria is judged by the defaults in README.md.

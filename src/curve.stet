@@ -4,6 +4,8 @@ import ./body { Body, Place }
 import ./heeling { Roll, Side, Way }
 import ./roots
 
+part top
+
 pub data Opening { name: Text, place: Place, is_sealed: Bool }
 
 // An opening that's exactly at the surface has gone under.
@@ -60,11 +62,19 @@ pub type Curve {
   pub readonly rest: Position,
   pub readonly positions: List<Position>,
   pub readonly end: End,
+  // Where her lever is greatest, which may be between two positions.
+  pub readonly tops: List<Position> = [],
 }
   claim if @positions.size > 0 { identical(@positions[0], @rest) }
   claim heeling.is_unbroken(@side, @positions)
   claim heeling.is_steady(@positions)
   claim every i in 1..@positions.size { @side.righting_lever(@positions[i]) > 0.0 }
+  claim every top in @tops { is_reached(@side, @positions, top) }
+
+// The position isn't past the last of these.
+spec fn is_reached(side: Side, way: [Position], position: Position) -> Bool {
+  way.size > 0 and side.angle(position) <= side.angle(way[way.size - 1])
+}
 
 // She floats in each of these positions, with her unsealed openings dry.
 pub spec fn is_dry_in(body: Body, load: Load, openings: [Opening], way: [Position]) -> Bool {
@@ -123,6 +133,7 @@ pub fn follow(
     result.side == side and is_dry_in(body, load, openings, result.positions)
   }
 
+  claim if succeeds { is_dry_in(body, load, openings, result.tops) }
   claim if succeeds { ends_as_it_says(result, body, load, openings) }
 
   // A curve doesn't begin on the far side of an opening that goes under.
@@ -152,7 +163,9 @@ pub fn follow(
   prove every position in way_there { is_watertight(openings, position) }
   spec way = Way { positions: way_there + [start] }
   prove heeling.leads(body, load, way.positions, rest, start)
-  resist(body, load, openings, start, side)
+  curve = resist(body, load, openings, start, side)
+  tops = find_tops(body, load, openings, side, curve.positions)
+  Curve { ..curve, tops }
 }
 
 // A lolling ship that's pushed past upright doesn't capsize. She flops to a loll on the other side.
@@ -202,6 +215,12 @@ fn flop(
   Roll { passed: climb.passed + fall.passed, stop: fall.stop }
 }
 
+fn earns_credit(openings: [Opening], side: Side, position: Position) -> Bool {
+  side.righting_lever(position) > 0.0
+    and not position.is_toss_up
+    and first_under(openings, position) is none
+}
+
 fn resist(body: Body, load: Load, openings: [Opening], rest: Position, side: Side) -> Curve {
   proved require balance.is_floating(body, load, rest)
 
@@ -222,11 +241,7 @@ fn resist(body: Body, load: Load, openings: [Opening], rest: Position, side: Sid
     load,
     rest,
     side,
-    next => {
-      side.righting_lever(next) > 0.0
-        and not next.is_toss_up
-        and first_under(openings, next) is none
-    },
+    next => earns_credit(openings, side, next),
     (near, far) => any_may_dip(openings, near, far),
   )
 
@@ -265,19 +280,25 @@ pub fn Curve.range(self) -> F64 {
 
 // The greatest lever at this angle or beyond, which is zero if none is credited there.
 pub fn Curve.greatest_lever(self, from: F64 = -90.0) -> F64 {
+  require judged_from.has(from)
+
   claim if result > 0.0 {
-    any position in @positions {
+    any position in @positions + @tops {
       @side.angle(position) >= from and @side.righting_lever(position) == result
     }
   }
 
-  claim every position in @positions {
+  claim every position in @positions + @tops {
     not (@side.angle(position) >= from and @side.righting_lever(position) > result)
   }
 
+  max(greatest_among(@side, @positions, from), greatest_among(@side, @tops, from))
+}
+
+fn greatest_among(side: Side, positions: [Position], from: F64) -> F64 {
   var greatest = 0.0
-  for position in @positions {
-    if @side.angle(position) >= from { greatest = max(greatest, @side.righting_lever(position)) }
+  for position in positions {
+    if side.angle(position) >= from { greatest = max(greatest, side.righting_lever(position)) }
   }
 
   greatest
@@ -326,22 +347,10 @@ fn lever_between(side: Side, near: Position, far: Position, angle: F64) -> F64 {
   side.righting_lever(near) + share * (side.righting_lever(far) - side.righting_lever(near))
 }
 
-// The angle of the greatest credited lever. Between two positions, it's where the slope runs out.
+// The angle of the greatest credited lever.
 pub fn Curve.peak_angle(self) -> F64 {
   claim not (result > @last_angle())
 
-  highest =
-    @positions.find_max_by(position => @side.righting_lever(position)) else return @last_angle()
-  peak = @positions[highest]
-  proof heeling.last_is_farthest(@side, @positions, highest)
-  neighbor = @positions.get(if peak.stiffness > 0.0 { highest + 1 } else { highest - 1 }) else peak
-  if peak.stiffness * neighbor.stiffness >= 0.0 { return @side.angle(peak) }
-
-  // The slope doesn't fall evenly. Its mean over the step shows how far it sags.
-  fall = peak.stiffness - neighbor.stiffness
-  mean_slope = (neighbor.lever - peak.lever) / (neighbor.heel - peak.heel).to_radians()
-  sag = (peak.stiffness + neighbor.stiffness) / 2.0 - mean_slope
-  even = peak.stiffness / fall
-  share = (even - 6.0 * sag * even * (1.0 - even) / fall).clamp(0.0, 1.0)
-  min(@side.angle(peak) + share * (@side.angle(neighbor) - @side.angle(peak)), @last_angle())
+  top = @tops.max_by(position => @side.righting_lever(position)) else return @last_angle()
+  @side.angle(top)
 }

@@ -16,6 +16,11 @@ pub fn Side.angle(self, position: Position) -> F64 { @sign * position.heel }
 // The lever that resists a roll toward this side.
 pub fn Side.righting_lever(self, position: Position) -> F64 { @sign * position.lever }
 
+// The same, with how fast it grows as she rolls that way.
+pub fn Side.righting_sample(self, position: Position) -> Sample {
+  Sample { value: @righting_lever(position), slope: position.stiffness }
+}
+
 pub type Stop =
   | at(Position)       // the first position in which the roll's condition no longer holds
   | lurched(Position)  // she lost her balance fore and aft, and found this one at another trim
@@ -104,6 +109,29 @@ fn lever_may_turn(body: Body, near: Position, far: Position) -> Bool {
 }
 
 pub fn keeps_trim(near: Position, far: Position) -> Bool { (far.trim() - near.trim()).abs() <= 1.0 }
+
+// Her position at a share of a step toward a side. Returns none if the step is too short to divide,
+// or she wouldn't keep her trim.
+pub fn float_between(
+  body: Body,
+  load: Load,
+  side: Side,
+  near: Position,
+  far: Position,
+  share: F64,
+) -> Position? {
+  proved require balance.is_floating(body, load, near) and balance.is_floating(body, load, far)
+
+  claim if succeeds and result is some(middle) {
+    balance.is_floating(body, load, middle)
+      and side.angle(near) < side.angle(middle) < side.angle(far)
+  }
+
+  angle = side.angle(near) + share * (side.angle(far) - side.angle(near))
+  if not (side.angle(near) < angle < side.angle(far)) { return none }
+  middle = try Trial.at(body, load, side, angle, near).position
+  if keeps_trim(near, middle) { middle } else { none }
+}
 
 // Rolls toward a side, through each whole degree, for as long as `holds` is true. It halves a step
 // if that's false at the step's end, if on the way it `may_lapse` or the lever may turn, or if her

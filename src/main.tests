@@ -518,8 +518,8 @@ test "she lists away from a flooded tank that was full of mud" with scenarios {
       "Free surface 0.000 m, already counted in GM",
       "Mud S 100.0 228.000 30.000 4.000 3.000 0.0",
       "GM upright 0.750 m",
-      "Mud S 2.847 2.847 -22.70 21.64 0.465 0.1156 ok",
-      "Mud P 2.847 2.847 22.70 21.64 0.465 0.1156 ok",
+      "Mud S 2.847 2.847 -22.70 21.64 0.466 0.1156 ok",
+      "Mud P 2.847 2.847 22.70 21.64 0.466 0.1156 ok",
       "Intact 4.002 m Above it, she fails intact: min_area_to_30",
       "Intact and damaged 3.559 m Above it, she fails with Mud S flooded: min_range",
       "As loaded, she meets every criterion.",

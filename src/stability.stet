@@ -31,6 +31,7 @@ spec fn is_earned(
   openings: [Opening],
 ) -> Bool {
   curve.is_dry_in(body, load, openings, levers.positions)
+    and curve.is_dry_in(body, load, openings, levers.tops)
     and curve.ends_as_it_says(levers, body, load, openings)
     and (levers.positions.size == 0
       or curve.is_dry_between(body, load, openings, rest, levers.rest))
