@@ -163,7 +163,11 @@ pub fn follow(
   prove every position in way_there { is_watertight(openings, position) }
   spec way = Way { positions: way_there + [start] }
   prove heeling.leads(body, load, way.positions, rest, start)
-  curve = resist(body, load, openings, start, side)
+  var curve = resist(body, load, openings, start, side, is_fine: false)
+  if curve.has_rough_area() {
+    curve = resist(body, load, openings, start, side, is_fine: true)
+  }
+
   tops = find_tops(body, load, openings, side, curve.positions)
   Curve { ..curve, tops }
 }
@@ -221,7 +225,15 @@ fn earns_credit(openings: [Opening], side: Side, position: Position) -> Bool {
     and first_under(openings, position) is none
 }
 
-fn resist(body: Body, load: Load, openings: [Opening], rest: Position, side: Side) -> Curve {
+// A fine curve has shorter steps wherever it bends.
+fn resist(
+  body: Body,
+  load: Load,
+  openings: [Opening],
+  rest: Position,
+  side: Side,
+  is_fine: Bool,
+) -> Curve {
   proved require balance.is_floating(body, load, rest)
 
   claim if succeeds { result.side == side and identical(result.rest, rest) }
@@ -242,7 +254,7 @@ fn resist(body: Body, load: Load, openings: [Opening], rest: Position, side: Sid
     rest,
     side,
     next => earns_credit(openings, side, next),
-    (near, far) => any_may_dip(openings, near, far),
+    (near, far) => any_may_dip(openings, near, far) or (is_fine and is_bent(side, near, far)),
   )
 
   end: End = match stop {
@@ -345,6 +357,36 @@ pub fn Curve.area(self, from: F64 = -90.0, to: F64 = 90.0) -> F64 {
 fn lever_between(side: Side, near: Position, far: Position, angle: F64) -> F64 {
   share = (angle - side.angle(near)) / (side.angle(far) - side.angle(near))
   side.righting_lever(near) + share * (side.righting_lever(far) - side.righting_lever(near))
+}
+
+// The angles between which an area is judged.
+const judged_spans = [(-90.0, 30.0), (-90.0, 40.0), (30.0, 40.0), (-90.0, 90.0)]
+
+// Whether its straight steps could put one of those out by over 0.0002 m rad and 0.2 percent.
+fn Curve.has_rough_area(self) -> Bool {
+  judged_spans.any(((from, to)) => {
+    var error = 0.0
+    for i in 1..@positions.size {
+      (near, far) = (@positions[i - 1], @positions[i])
+      if @side.angle(far) > from and @side.angle(near) < to {
+        error += @side.reach(near, far) * sag(@side, near, far)
+      }
+    }
+
+    error > max(2e-4, 2e-3 * (@area(from, to) - error))
+  })
+}
+
+// Whether a step is too long for an area that's ten times as exact as that. A thousandth of a
+// degree never is, so rounding can't keep one being halved.
+fn is_bent(side: Side, near: Position, far: Position) -> Bool {
+  (far.heel - near.heel).abs() > 1e-3
+    and sag(side, near, far) > max(5e-6, 2e-4 * side.righting_lever(far))
+}
+
+// How far the mean lever of a step may be from that of a straight line.
+fn sag(side: Side, near: Position, far: Position) -> F64 {
+  roots.greatest_sag(side.righting_sample(near), side.righting_sample(far), side.reach(near, far))
 }
 
 // The angle of the greatest credited lever.

@@ -13,6 +13,11 @@ pub table Side | sign: F64 {
 // Degrees from upright toward this side.
 pub fn Side.angle(self, position: Position) -> F64 { @sign * position.heel }
 
+// The radians from one position to another, toward this side.
+pub fn Side.reach(self, near: Position, far: Position) -> F64 {
+  (@angle(far) - @angle(near)).to_radians()
+}
+
 // The lever that resists a roll toward this side.
 pub fn Side.righting_lever(self, position: Position) -> F64 { @sign * position.lever }
 

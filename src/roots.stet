@@ -93,6 +93,13 @@ pub fn top_of_cubic(near: Sample, far: Sample, reach: F64) -> F64? {
   if 0.0 < share < 1.0 { share } else { none }
 }
 
+// How far a function's mean between two samples may be from that of the straight line through them.
+// It holds if the function bends only one way, for it then lies between that line and its tangents.
+pub fn greatest_sag(near: Sample, far: Sample, reach: F64) -> F64 {
+  rise = far.value - near.value
+  ((near.slope * reach - rise).abs() + (far.slope * reach - rise).abs()) / 8.0
+}
+
 fn zero_of_sine(start: F64, reach: F64) -> Found {
   search = Search { start, reach, longest_step: 0.1, tolerance: 1e-12 }
   found = rising_zero(search, x => Sample { value: x.sin(), slope: x.cos() })

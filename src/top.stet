@@ -71,7 +71,7 @@ fn top_between(
 // The share of a step at which the lever may be above `greatest`, or none if it can't be.
 fn where_to_look(side: Side, near: Position, far: Position, greatest: F64) -> F64? {
   (first, second) = (side.righting_sample(near), side.righting_sample(far))
-  reach = (side.angle(far) - side.angle(near)).to_radians()
+  reach = side.reach(near, far)
   if roots.may_rise_to(greatest + 1e-4, first, second, reach) { return 0.5 }
   if not roots.may_rise_to(greatest + 1e-11, first, second, reach) { return none }
 
