@@ -94,10 +94,12 @@ pub fn top_of_cubic(near: Sample, far: Sample, reach: F64) -> F64? {
 }
 
 // How far a function's mean between two samples may be from that of the straight line through them.
-// It holds if the function bends only one way, for it then lies between that line and its tangents.
+// If it bends one way, it's between that line and its tangents. If those are lopsided it may bend
+// both ways, and follow the steeper one nearly all the way across.
 pub fn greatest_sag(near: Sample, far: Sample, reach: F64) -> F64 {
   rise = far.value - near.value
-  ((near.slope * reach - rise).abs() + (far.slope * reach - rise).abs()) / 8.0
+  (first, second) = (near.slope * reach - rise, rise - far.slope * reach)
+  ((first + second).abs() + 3.0 * (first - second).abs()) / 8.0
 }
 
 fn zero_of_sine(start: F64, reach: F64) -> Found {
@@ -139,4 +141,10 @@ test "a cubic's top is found even if both ends rise, and a steady rise has none"
     == 0.25
   expect top_of_cubic(Sample { value: 0.0, slope: 2.0 }, Sample { value: 1.0, slope: 0.5 }, 1.0)
     is none
+}
+
+test "a hump is under both of its tangents, but a lopsided one may be under just one" {
+  falling = Sample { value: 0.0, slope: -1.0 }
+  expect greatest_sag(Sample { value: 0.0, slope: 1.0 }, falling, 1.0) == 0.25
+  expect greatest_sag(Sample { value: 0.0, slope: 0.0 }, falling, 1.0) == 0.5
 }
