@@ -967,3 +967,9 @@ test "a short curve has its true area" with scenarios {
     expect run_command("- --csv", input: deep_barge(mass, z)).stdout.contains(figures)
   })
 }
+
+test "a barge that stands on her bow fails" with scenarios {
+  expect_rows(named("Bow heavy", ship_file(box_hull, 1845.0, 55.0, 2.595)), 1, [
+    "Bow heavy,Intact,-745.154,751.154,87.70,0.00,0.412,63.80,0.365,0.2284,FAILS: max_trim",
+  ])
+}
