@@ -128,6 +128,18 @@ test "a vent that's exactly at the waterline is under" {
 
 type Percent = Int where 0 <= it <= 100
 
+test "by the usual criteria, a ship passes only if she trims 10 degrees or less" (
+  ahead: Percent,
+  height: Percent,
+) {
+  outcome = barge(at(30.0 + each(1.0, -1.0) * F64(ahead) / 4.0, 0.0, F64(height) / 30.0))
+  for criteria in [usual_intact, usual_damaged] {
+    if outcome.fault(criteria) is none {
+      expect outcome is :afloat(ship) and ship.rest.trim().abs() <= 10.0
+    }
+  }
+}
+
 test "rounding never decides whether a vent is under at rest" (
   weight: Percent,
   height: Percent,
