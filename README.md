@@ -54,13 +54,16 @@ Units are meters, tonnes and degrees. x runs forward, y to starboard, and z up f
 | `min_lever_from_30` | 0.2 | | The greatest lever at 30 degrees or more |
 | `min_peak_angle` | 25 | | The angle of the greatest lever |
 | `max_heel` | | 25 | The heel at rest |
-| `max_trim` | | 10 | The trim at rest, in degrees |
+| `max_trim` | 10 | 10 | The trim at rest, in degrees |
 | `min_range` | | 20 | The degrees from rest to the end of the curve |
 | `min_lever` | | 0.1 | The greatest lever |
 | `min_area` | | 0.0175 | The area under the whole curve |
 
-The intact defaults follow the general criteria of the IMO's 2008 code. The damage defaults are this
-program's own, and aren't any authority's rule.
+The intact defaults follow the general criteria of the IMO's 2008 code, except for `max_trim`, which
+isn't the IMO's. That and the damage defaults are this program's own, and aren't any authority's rule.
+
+No criterion asks for freeboard. A ship with no openings can pass with her deck at the water, though
+a few more kilograms would sink her.
 
 Compartments whose walls are up to 5 cm apart adjoin, and from 50 cm they don't. A gap between those
 may be a slip that hides a pair, so the design is refused unless there's a compartment in it.

@@ -78,7 +78,7 @@ test "the usual criteria are those that README.md lists" {
   listed = read(barge_with(`
     "intact_criteria": {
       "min_gm": 0.15, "min_area_to_30": 0.055, "min_area_to_40": 0.09, "min_area_30_to_40": 0.03,
-      "min_lever_from_30": 0.2, "min_peak_angle": 25
+      "min_lever_from_30": 0.2, "min_peak_angle": 25, "max_trim": 10
     },
     "damage_criteria": {
       "max_heel": 25, "max_trim": 10, "min_range": 20, "min_lever": 0.1, "min_area": 0.0175

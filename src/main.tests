@@ -314,6 +314,7 @@ test "a wedge bow that's drawn only at its ends has its true GM, and fails" with
     expect lines.has("Draft 2.983 m aft, 2.972 m midships, 2.961 m forward")
     expect lines.has("GM upright 0.089 m") and lines.has("58.10 0.000")
     expect lines.has("Area to 30 deg 0.0390 m rad at least 0.055 m rad FAILS")
+    expect lines.last_items(6)[0] == "Trim at rest 0.02 deg at most 10 deg ok"
     expect lines.last_items(3) == [
       "Intact 3.880 m Above it, she fails intact: min_area_to_30",
       "",

@@ -82,7 +82,7 @@ fn Criterion.allows(self, value: F64) -> Bool {
   if @measure.is_maximum { value <= @limit } else { value >= @limit }
 }
 
-// The general criteria of the IMO's 2008 Intact Stability Code.
+// The general criteria of the IMO's 2008 Intact Stability Code, and our own limit on trim.
 pub const usual_intact: List<Criterion> = [
   Criterion { measure: :min_gm, limit: 0.15 },
   Criterion { measure: :min_area_to_30, limit: 0.055 },
@@ -90,6 +90,7 @@ pub const usual_intact: List<Criterion> = [
   Criterion { measure: :min_area_30_to_40, limit: 0.03 },
   Criterion { measure: :min_lever_from_30, limit: 0.2 },
   Criterion { measure: :min_peak_angle, limit: 25.0 },
+  Criterion { measure: :max_trim, limit: 10.0 },
 ]
 
 // Our own choice, after the figures that tankers have to meet.
