@@ -217,8 +217,12 @@ test "no credited lever is greater than her greatest, which she has at its angle
     for lever in sampled(hull, load, curve, from, to) { expect lever <= greatest + 1e-7 }
   }
 
-  from_30 = sampled(hull, load, curve, 30.0, 90.0).max() else 0.0
-  expect from_30 - 1e-7 <= curve.greatest_lever(from: 30.0) <= from_30 + 1e-3
+  from_30 = curve.greatest_lever(from: 30.0)
+  for lever in sampled(hull, load, curve, 30.0, 90.0) { expect lever <= from_30 + 1e-7 }
+  expect from_30 == 0.0 or curve.tops.any(top => {
+    30.0 <= curve.side.angle(top) <= curve.last_angle()
+      and is_close(curve.side.righting_lever(floated(hull, load, top.heel)), from_30)
+  })
 }
 
 // How far buoyancy is below the weight. With no trim, its growth is just the area under the curve.
