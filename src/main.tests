@@ -974,3 +974,18 @@ test "a barge that stands on her bow fails" with scenarios {
     "Bow heavy,Intact,-745.154,751.154,87.70,0.00,0.412,63.80,0.365,0.2284,FAILS: max_trim",
   ])
 }
+
+test "a design is refused if two of its cases would have one name" with scenarios {
+  (rooms, name) = each(
+    (
+      `{"name": "A", "x": [10, 15]}, {"name": "B", "x": [15, 20]}, {"name": "A + B", "x": [40, 45]}`,
+      "A + B",
+    ),
+    (`{"name": "Intact", "x": [24, 36]}`, "Intact"),
+  )
+  source = ship_file(box_hull, 1845.0, 30.0, 3.5, "\"compartments\": [{rooms}]")
+  with_tool(() => {
+    expect run_command(each("-", "- --csv"), input: source)
+      == CommandResult { exit_code: 2, stderr: "hull: two cases would be called \"{name}\"\n" }
+  })
+}
