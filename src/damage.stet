@@ -65,6 +65,13 @@ pub fn Case.flooded(self, compartments: [Compartment]) -> List<Compartment> {
   }
 }
 
+// What the case with nothing flooded is called.
+pub const intact_name = "Intact"
+
+pub fn Case.name(self, compartments: [Compartment]) -> Text {
+  @flooded(compartments).map(compartment => compartment.name).join(" + ")
+}
+
 fn is_among(tank: Tank, rooms: [Compartment]) -> Bool { rooms.any(room => room.name == tank.name) }
 
 // What she carries once each flooded tank has lost its liquid.

@@ -5,6 +5,7 @@ import ./balance { Load }
 import ./body { Block, Body, Place, Section, Span }
 import ./compartment { Compartment }
 import ./curve { Opening }
+import ./damage
 import ./outline { Outline, Point }
 import ./stability { Criterion, Measure }
 import ./tank { Liquid, Tank }
@@ -92,6 +93,14 @@ spec fn has_no_narrow_gap(compartments: [Compartment], hull: Body) -> Bool {
   }
 }
 
+// Each of these cases has a name that none of the others has, and nor has the intact one.
+spec fn are_named_apart(cases: [damage.Case], compartments: [Compartment]) -> Bool {
+  every i, case in cases {
+    case.name(compartments) != "Intact"
+      and every j in 0..i { cases[j].name(compartments) != case.name(compartments) }
+  }
+}
+
 pub fn read(source: [u8]) -> Design {
   claim if succeeds { result.mass > 0.0 and result.hull.volume() > 1e-9 }
   claim if succeeds {
@@ -101,6 +110,9 @@ pub fn read(source: [u8]) -> Design {
 
   claim if succeeds { can_be_built(result.compartments, result.hull) }
   claim if succeeds { has_no_narrow_gap(result.compartments, result.hull) }
+  claim if succeeds {
+    are_named_apart(damage.cases(result.hull, result.compartments), result.compartments)
+  }
 
   // Liquid alone isn't enough.
   claim if succeeds and json.decode_strict<File>(source) returns written {

@@ -190,3 +190,43 @@ test "walls under half a meter apart make a pair, or else the design is refused"
     expect_no_hidden_pair(axis, F64(wall) / 100.0, apart, is_swapped)
   }
 }
+
+// Pairs of these can be taken for one of them, or for another pair.
+table Called   | written: Str {
+  a            | "A"
+  b            | "B"
+  c            | "C"
+  a_and_b      | "A + B"
+  b_and_a      | "B + A"
+  b_and_c      | "B + C"
+  intact       | "Intact"
+  lower_intact | "intact"
+}
+
+test "a design is accepted just when every case has a name of its own" (
+  holds: List<(Called, Bool)>,
+) {
+  // The holds run forward, and each adjoins the last or is well clear of it.
+  var entries = List<Text>(), names: List<Text> = ["Intact"], used = List<Called>(), x = 0
+  for (called, adjoins) in holds {
+    if used.has(called) { continue }
+    names.push(called.written)
+    if adjoins and used.last() is some(last) {
+      names.push("{last.written} + {called.written}")
+    } else {
+      x += 2
+    }
+
+    entries.push("\{\"name\": \"{called.written}\", \"x\": [{x}, {x + 5}]}")
+    used.push(called)
+    x += 5
+  }
+
+  shared = names.filter(name => names.count(each => each == name) > 1)
+  reason = refusal(with_compartments(entries.join(", ")))
+  expect if shared.is_empty() {
+    reason == "accepted"
+  } else {
+    shared.any(name => reason == "two cases would be called \"{name}\"")
+  }
+}

@@ -3,7 +3,7 @@ import unicode
 import ./balance { Position }
 import ./body { Stretch }
 import ./curve { Curve, End }
-import ./damage { Case, Row }
+import ./damage { Case, Row, intact_name }
 import ./design { Design }
 import ./heeling { Loss }
 import ./limit { Failing, Limit }
@@ -33,7 +33,7 @@ fn paragraphs(
 
   var parts: List<Text> = [design.name + "\n", loading(design)]
   if not design.load.tanks.is_empty() { parts.push(tank_table(design.load.tanks)) }
-  parts.push(case_in_full("Intact", design, survey.intact, design.intact_criteria))
+  parts.push(case_in_full(intact_name, design, survey.intact, design.intact_criteria))
   if shows_every_curve {
     for row in survey.damage {
       title = "Flooded: {case_name(design, row.case)}"
@@ -274,9 +274,7 @@ fn failing_at(design: Design, trial: Failing) -> Text {
   "at {meters(limit.meters(trial.height))}, she fails {failing(design, trial.failure)}"
 }
 
-fn case_name(design: Design, case: Case) -> Text {
-  case.flooded(design.compartments).map(compartment => compartment.name).join(" + ")
-}
+fn case_name(design: Design, case: Case) -> Text { case.name(design.compartments) }
 
 fn failing(design: Design, failure: Failure) -> Text {
   state = if failure.flooded is some(case) {

@@ -15,7 +15,7 @@ pub fn csv(design: Design, survey: Survey) -> Text {
 fn sheet_rows(design: Design, survey: Survey) -> List<List<Text>> {
   // After the heading, the intact case and then each damaged one has a row of its own.
   claim result.size == 2 + survey.damage.size
-  claim is_row_of(design, "Intact", survey.intact, design.intact_criteria, result[1])
+  claim is_row_of(design, intact_name, survey.intact, design.intact_criteria, result[1])
   claim every i, row in survey.damage {
     is_row_of(
       design,
@@ -29,7 +29,7 @@ fn sheet_rows(design: Design, survey: Survey) -> List<List<Text>> {
   // Every cell of the damage table is in that case's row too.
   claim every i, line in damage_rows(design, survey.damage) { agrees(result[2 + i], line) }
 
-  intact = sheet_row(design, "Intact", survey.intact, design.intact_criteria)
+  intact = sheet_row(design, intact_name, survey.intact, design.intact_criteria)
   [sheet_heading, intact] + survey.damage.map(row => {
     sheet_row(design, case_name(design, row.case), row.outcome, design.damage_criteria)
   })
