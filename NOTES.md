@@ -10,8 +10,9 @@
 1. Drafts are printed only for a position in which buoyancy balances weight.
 2. A case with no floating balance is reported as lost, without drafts.
 3. No stability is credited beyond the angle at which an unsealed opening goes under.
-4. Each compartment and each adjoining pair is flooded exactly once in the damage table. In a design
-   that's accepted, any two compartments that share a wall adjoin, however that wall was rounded.
+4. Each compartment and each adjoining pair is flooded exactly once in the damage table, under a
+   name that no other case has. In a design that's accepted, any two compartments that share a wall
+   adjoin, however that wall was rounded.
 5. Loaded to the highest center of gravity that's printed, the ship meets every criterion, and a
    millimeter higher she doesn't.
 6. A design that makes no sense is refused with the reason, and never given numbers.

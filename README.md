@@ -68,7 +68,12 @@ a few more kilograms would sink her.
 Compartments whose walls are up to 5 cm apart adjoin, and from 50 cm they don't. A gap between those
 may be a slip that hides a pair, so the design is refused unless there's a compartment in it.
 That has a limit: any compartment there shows that the gap is meant, however little of it that takes
-up, and the two on either side are then not a pair.
+up, and the two on either side are then not a pair. An overlap is refused too, unless it's only a
+cubic millimeter or less, as from a script's rounding. That counts as a shared wall.
+
+A pair's case is called `A + B`, with its compartments in the file's order. A design is refused if
+two cases, counting `Intact`, would have exactly the same name. A name such as `Fuel + lube` is fine
+if it clashes with nothing.
 
 ## Tanks
 

@@ -133,6 +133,7 @@ pub fn read(source: [u8]) -> Design {
   if not (solid_mass > 0.0) { fail Invalid { reason: "the weights add up to nothing" } }
 
   compartments = read_compartments(file.compartments, hull)
+  refuse_shared_names(damage.cases(hull, compartments), compartments)
   tanks = read_tanks(file, compartments, hull)
   var mass = solid_mass
   for tank in tanks { mass += tank.mass() }
@@ -220,6 +221,25 @@ fn refuse_narrow_gaps(compartments: [Compartment], hull: Body) {
         fail Invalid { reason: "{both} have a gap of {width} mm between them" }
       }
     }
+  }
+}
+
+fn refuse_shared_names(cases: [damage.Case], compartments: [Compartment]) {
+  claim succeeds == are_named_apart(cases, compartments)
+
+  var names: List<Text> = [damage.intact_name]
+  for i, case in cases {
+    invariant names.size == i + 1
+      and names[0] == "Intact"
+      and every j in 0..i { names[j + 1] == cases[j].name(compartments) }
+    invariant are_named_apart(cases[..i], compartments)
+
+    name = case.name(compartments)
+    if names.has(name) {
+      fail Invalid { reason: "two cases would be called \"{name}\"" }
+    }
+
+    names.push(name)
   }
 }
 
