@@ -232,7 +232,6 @@ fn refuse_shared_names(cases: [damage.Case], compartments: [Compartment]) {
     invariant names.size == i + 1
       and names[0] == "Intact"
       and every j in 0..i { names[j + 1] == cases[j].name(compartments) }
-    invariant are_named_apart(cases[..i], compartments)
 
     name = case.name(compartments)
     if names.has(name) {

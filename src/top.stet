@@ -20,9 +20,6 @@ fn find_tops(
 
   var tops = List<Position>()
   for from in judged_from {
-    invariant is_dry_in(body, load, openings, tops)
-      and every top in tops { is_reached(side, way, top) }
-
     if tops.any(top => side.angle(top) >= from) { continue }
     first = way.find_where(position => side.angle(position) >= from) else continue
     highest = way[first..].find_max_by(position => side.righting_lever(position)) else continue
@@ -31,7 +28,6 @@ fn find_tops(
     for i in first + 1..way.size {
       invariant is_dry_in(body, load, openings, [top]) and is_reached(side, way, top)
 
-      proof heeling.last_is_farthest(side, way, i)
       top = top_between(body, load, openings, side, way[i - 1], way[i], top)
     }
 
