@@ -1,10 +1,9 @@
 # Notes
 
 ## Open questions
-- **Is standard error the place for the blending warning under `--csv`?** Rule 9 needs it said, and
-  standard output may hold only rows, so it goes there. A saved file then doesn't carry it.
-- **Should `--csv` guard a name that a spreadsheet would take for a formula,** such as `=A1` or
-  `-2 deck`? That would change the name, so it's written as it is.
+- **Has a ship a second loll if the crest on her high side is further from upright than her rest?**
+  She's taken to have none. Her curve to that side runs from her rest and ends at the crest, so a
+  balance beyond it gets no credit, and an opening that goes under beyond it doesn't fail her.
 
 ## Rules that must always hold
 1. Drafts are printed only for a position in which buoyancy balances weight.

@@ -128,7 +128,8 @@ A stretch is the hull between two neighboring sections at different x.
 - If both are a `half` with the same number of points, they're **joined**: each point runs in a
   straight line to the one in the same place in the other list. Repeated points count.
   Compartments are cut from this same hull.
-- Flat plating gives exact figures. Twisted plating may put a draft, GM or lever out by a centimeter
+- Flat plating gives exact figures, except that an area under the curve may be out by 0.0002 m rad,
+  or by 0.2 percent if that's more. Twisted plating may put a draft, GM or lever out by a centimeter
   at most.
 - Any other stretch is **blended**: the two sections' immersed areas and moments are mixed evenly,
   as in the trapezoidal rule. So is one whose joined outline would cross itself halfway along, or
@@ -152,6 +153,8 @@ has halves of different lengths, and so gets the warning.
 - A curve runs from rest to each side, with trim left free. It ends where an unsealed opening goes
   under, the lever vanishes, the ship turns unstable fore and aft or goes down by one end, or she
   reaches 90 degrees.
+- The greatest lever and its angle are those of the whole credited curve, and may fall between two
+  printed angles. A full bar of 40 marks is the greatest lever to either side.
 - A lolling ship that's safe at her printed rest may still fail "as she flops over", which is at her
   loll on the other side or on the way there.
 - Flooding is by lost buoyancy. `weights` don't shift, so enter fuel and ballast as tanks.
@@ -198,13 +201,16 @@ right volume and center, under a waterline or inside a compartment, is only test
   At each, she's floating with every unsealed opening above the water, and after the first her lever
   is righting.
 - Proved: if a lolling ship's curve begins on her other side, her unsealed openings are dry at each
-  step on the way there. That it begins at her real loll on that side is only tested, and it can
-  begin too soon and miss an opening (bug 1 in REVIEWS.md).
+  step on the way there. That it begins at her real loll on that side is only tested.
 - Proved: a curve that has any points goes on to 90 degrees, unless within a billionth of a degree
   of its end an opening is under, the lever has vanished, no trim is found, her trim jumps, or
   there's a tie fore and aft.
 - Proved: the range, the areas, the greatest lever and its angle take in nothing past the last point.
-  The areas and the greatest lever are read from the points alone, so they miss a peak between two.
+  The greatest lever is one that she has while she floats with her unsealed openings dry, and no
+  point has a greater one.
+- Only tested: that no lever between two points is greater, that the angle is that lever's, and the
+  limit on an area's error. These go by the slopes at each step's ends, so they could miss a hump
+  where the curve changes its bend twice within a degree, or one that's under 0.1 mm high.
 - Only tested: what happens between two points. A step is halved while the slopes at its ends show
   that an opening may dip or the lever may turn. That could miss a dip if the opening's height
   changes its bend twice within a degree, or if it's within the solver's rounding, about 0.001 mm.
@@ -213,7 +219,9 @@ right volume and center, under a waterline or inside a compartment, is only test
 - Proved: a ship that weighs as much as her remaining hull can displace is never found afloat, and
   one is said to sink only if her reserve of buoyancy is a millionth or less.
 - Proved: one is said to capsize only if her lever gave way at each step from upright to past 89
-  degrees. She's said to go down by one end only if no trim was found, upright or as she rolled over.
+  degrees. Where she's unstable, a lever counts as giving way if it's within the error of cutting her
+  compartments from twisted plating. Working that error out is only tested.
+- Proved: she's said to go down by one end only if no trim was found, upright or as she rolled over.
 - Proved: a lost case's line in the damage table has no figures.
 - Only tested: that no balance lies between two of those steps, and that the search for a trim finds
   one if there is one. So is trying both ways when nothing favors a side or an end.
@@ -221,8 +229,9 @@ right volume and center, under a waterline or inside a compartment, is only test
 **The damage table**
 - Proved: it has exactly one case for each compartment and for each pair that's found to adjoin, and
   no others, and each case is made into one line under its own name.
-- Only tested: finding which adjoin, taking a case's compartments out of the hull, and laying the
-  lines out.
+- Proved: in a design that's accepted, no two of those cases have one name, and none is `Intact`.
+- Only tested: finding which adjoin, even if their walls are rounded, taking a case's compartments
+  out of the hull, and laying the lines out.
 
 **Tanks**
 - Checked on every run: wherever she's found to float, each slack tank has its liquid's volume under

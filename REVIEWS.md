@@ -1,5 +1,8 @@
 # Reviews
 
+Bugs 1 to 4 below are fixed. The owner has answered the questions: a design in which two cases would
+have one name is now refused, and the rest stay as the program has them.
+
 ## 2027-01-09, at 6bebc5d
 
 ### What was tried
