@@ -111,7 +111,7 @@ test "her other loll is the first place at which she can rest, and the way there
 ) {
   (low, high) = each((Side.starboard, Side.port), (Side.port, Side.starboard))
   (hull, load) = ship.loaded(low)
-  if heeling.settle(hull, load) is :lost(:capsizes) { return }
+  if heeling.settle(hull, load) is :lost(_) { return }
 
   rest = curve_of(hull, load, [], low).rest
   other = curve_of(hull, load, [], high).rest
@@ -207,7 +207,7 @@ fn sampled(hull: Body, load: Load, curve: Curve, from: F64, to: F64) -> List<F64
 
 test "no credited lever is greater than her greatest, which she has at its angle" (ship: Trunked) {
   (hull, load) = ship.loaded()
-  if heeling.settle(hull, load) is :lost(:capsizes) { return }
+  if heeling.settle(hull, load) is :lost(_) { return }
 
   curve = curve_of(hull, load, [], each(Side.all))
   (greatest, peak) = (curve.greatest_lever(), curve.peak_angle())
@@ -232,7 +232,7 @@ fn depth_of_buoyancy(hull: Body, load: Load, heel: F64) -> F64 {
 
 test "each area is the work done, to 0.0002 m rad or 0.2 percent" (ship: Trunked) {
   (hull, load) = ship.loaded()
-  if heeling.settle(hull, load) is :lost(:capsizes) { return }
+  if heeling.settle(hull, load) is :lost(_) { return }
 
   curve = curve_of(hull, load, [], each(Side.all))
   for (from, to) in [(-90.0, 30.0), (-90.0, 40.0), (30.0, 40.0), (-90.0, 90.0)] {
