@@ -1,8 +1,4 @@
-import ./shapes { at, block, box, is_close, launch, section, tank_in }
-
-fn floated(body: Body, load: Load, heel: F64) -> Position {
-  float_at(body, load, heel, none) else panic("it should float")
-}
+import ./shapes { Percent, at, block, box, floated, is_close, launch, section, tank_in }
 
 type WallSidedHeel = Int where -30 <= it <= 30
 
@@ -103,8 +99,6 @@ test "a pontoon with two stable trims rests at the first" {
   expect float_at(hull, load, 0.0, pushed) is some(second) and is_close(second.trim(), 34.9, 0.005)
 }
 
-type Percent = Int where 0 <= it <= 100
-
 test "nothing resists her on the way to her trim" (ahead: Percent, height: Percent) {
   center = at(5.001 + F64(ahead) / 20_000.0, 0.0, 4.19 + F64(height) / 2500.0)
   (hull, load) = (pontoon_with_a_house(), Load { volume: 1280.0, center })
@@ -115,9 +109,9 @@ test "nothing resists her on the way to her trim" (ahead: Percent, height: Perce
 }
 
 // A half with a keel, a chine and a deck edge. Between two of them, the plating mostly twists.
-data Chined { keel: Percent, rise: Percent, chine: Percent, deck: Percent }
+data ChinedHalf { keel: Percent, rise: Percent, chine: Percent, deck: Percent }
 
-fn Chined.half(self) -> List<(F64, F64)> {
+fn ChinedHalf.half(self) -> List<(F64, F64)> {
   keel = F64(@keel) / 50.0
   [
     (0.0, keel),
@@ -129,8 +123,8 @@ fn Chined.half(self) -> List<(F64, F64)> {
 data Wing { aft: Percent, wall: Percent, roof: Percent }
 
 test "a section on the straight lines between two others changes no figure" (
-  aft: Chined,
-  fore: Chined,
+  aft: ChinedHalf,
+  fore: ChinedHalf,
   place: Percent,
   weight: Percent,
   wing: Wing?,

@@ -1,4 +1,4 @@
-import ./shapes { at, block, box, is_close, section }
+import ./shapes { Percent, at, block, box, floated, is_close, section }
 
 fn curve_of(hull: Body, load: Load, openings: [Opening], side: Side) -> Curve {
   :afloat(upright, rest) = heeling.settle(hull, load) else panic("it should float")
@@ -86,17 +86,11 @@ test "a lolling ship gets no credit on a side where her loll puts an opening und
   expect curve.positions.is_empty() and curve.end == :floods("vent")
 }
 
-type Percent = Int where 0 <= it <= 100
-
-fn floated(hull: Body, load: Load, heel: F64) -> Position {
-  balance.float_at(hull, load, heel, none) else panic("it should float")
-}
-
 // A barge whose chine is just under water, so her lever bends both ways as she heels.
-data Chined { flare: Percent, depth: Percent, lack_of_gm: Percent, offset: Percent }
+data LollingBarge { flare: Percent, depth: Percent, lack_of_gm: Percent, offset: Percent }
 
 // Her weight is up to 2 mm to one side, and up to 3 cm above her metacenter.
-fn Chined.loaded(self, low: Side) -> (Body, Load) {
+fn LollingBarge.loaded(self, low: Side) -> (Body, Load) {
   beam = 5.5 + F64(@flare) / 100.0
   half = [(5.0, 0.0), (beam, 3.0), (beam, 7.0)]
   hull = Body.of([section(0.0, half), section(60.0, half)])
@@ -107,7 +101,7 @@ fn Chined.loaded(self, low: Side) -> (Body, Load) {
 }
 
 test "her other loll is the first place at which she can rest, and the way there is watched" (
-  ship: Chined,
+  ship: LollingBarge,
 ) {
   (low, high) = each((Side.starboard, Side.port), (Side.port, Side.starboard))
   (hull, load) = ship.loaded(low)

@@ -1,5 +1,5 @@
 import ./body { Axes, Body, Place, Waterline }
-import ./shapes { at, block, box, is_close, launch, section, tank_in }
+import ./shapes { Percent, at, block, box, is_close, launch, section, tank_in }
 
 // At a draft of 3 m, this box has its metacenter 77/18 m above the keel.
 fn barge(center: Place, volume: F64 = 1800.0) -> Rest {
@@ -85,8 +85,6 @@ test "a slab that would float flat on its side has capsized" {
   load = Load { volume: 600.0, center: at(30.0, 0.0, 5.0) }
   expect settle(box(60.0, 2.0, 10.0), load) is :lost(:capsizes)
 }
-
-type Percent = Int where 0 <= it <= 100
 
 test "any load either settles or is lost" (weight: Percent, x: Percent, y: Percent, z: Percent) {
   center = at(10.0 + F64(x) / 6.0, F64(y - 50) / 50.0, F64(z) / 20.0)

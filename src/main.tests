@@ -2,7 +2,7 @@
 import csv
 import server/scenarios { CommandResult, run_command, start_command, write_file }
 import ./damage
-import ./shapes { at, barge_file }
+import ./shapes { Percent, at, barge_file }
 
 fn with_tool(scene: fn()) { scenarios.run(main, autostart: false, scene) }
 
@@ -179,8 +179,6 @@ test "the damage table and the highest KG say when she flops over" with scenario
     expect lines.has("As loaded, she FAILS with Hold flooded: {fault}.")
   })
 }
-
-type Percent = Int where 0 <= it <= 100
 
 test "what's said to happen at rest does, and any other loss of credit is put down to a flop" (
   height: Percent,

@@ -1,8 +1,7 @@
-import ./shapes { is_close }
+import ./shapes { Percent, is_close }
 
 // On so coarse a grid, corners often lie in a wall, and edges are often level or of no length.
 type Coordinate = Int where -4 <= it <= 4
-type Percent = Int where 0 <= it < 100
 
 data Corner { y: Coordinate, z: Coordinate }
 

@@ -1,8 +1,11 @@
 // Hulls and helpers that several modules' tests share.
+import ./balance { Load, Position }
 import ./body { Block, Body, Place, Section, Span }
 import ./compartment { Compartment }
 import ./outline { Outline, Point }
 import ./tank { Liquid, Tank }
+
+pub type Percent = Int where 0 <= it <= 100
 
 pub fn is_close(actual: F64, expected: F64, tolerance: F64 = 1e-6) -> Bool {
   (actual - expected).abs() <= tolerance
@@ -50,6 +53,10 @@ pub fn pyramid() -> Body {
 pub fn tank_in(hull: Body, block: Block, density: F64, fill: F64, name: Str = "tank") -> Tank {
   Tank.of(hull, Compartment { name, block, permeability: 1.0 }, Liquid { density, fill }, 1.0)
     else panic("it should hold something")
+}
+
+pub fn floated(hull: Body, load: Load, heel: F64) -> Position {
+  balance.float_at(hull, load, heel, none) else panic("it should float")
 }
 
 // The design of a box 60 m by 10 m by 6 m in fresh water, with more members after its weight.

@@ -1,5 +1,5 @@
 import ./body { Place }
-import ./shapes { at, block, box, is_close }
+import ./shapes { Percent, at, block, box, is_close }
 
 fn barge(center: Place, vents: [Place] = []) -> Outcome {
   openings = vents.map(place => Opening { name: "vent", place, is_sealed: false })
@@ -125,8 +125,6 @@ test "the heel at rest is the greater of two lolls, and the trim is that at rest
 test "a vent that's exactly at the waterline is under" {
   expect barge(at(30.0, 0.0, 3.3), [at(3.0, 0.0, 3.0)]).fault([]) == :unsafe_rest(:floods("vent"))
 }
-
-type Percent = Int where 0 <= it <= 100
 
 test "by the usual criteria, a ship passes only if she trims 10 degrees or less" (
   ahead: Percent,

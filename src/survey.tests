@@ -2,9 +2,7 @@
 import ./balance { Position }
 import ./body { Place }
 import ./heeling { Loss }
-import ./shapes { at, is_close }
-
-type Percent = Int where 0 <= it <= 100
+import ./shapes { Percent, at, is_close }
 
 // A tapering hull with flared sides, a tank to one side and a vent. The sides twist toward the bow.
 // If she has fills, there's liquid in that tank, and in a bunker in the bow that's never flooded.

@@ -1,5 +1,5 @@
 import ./body { Block, Span }
-import ./shapes { at, block, box, is_close, launch, pyramid, section, tank_in }
+import ./shapes { Percent, at, block, box, is_close, launch, pyramid, section, tank_in }
 
 fn is_at(actual: Place, expected: Place) -> Bool {
   is_close(actual.x, expected.x)
@@ -53,8 +53,6 @@ test "a surface that's exactly at a ledge has the greater moment" {
   tank = tank_in(hull, block((0.0, 12.0)), 1.0, 0.5 + each(-1e-15, 0.0, 1e-15))
   expect is_close(tank.free_surface_moment(), 1000.0)
 }
-
-type Percent = Int where 1 <= it <= 100
 
 test "liquid lies in the bottom of its tank, up to the height that gives its fill" (
   height: Percent,
