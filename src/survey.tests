@@ -1,6 +1,7 @@
 // Checks whole designs against a slow model, which adds up thin slats of hull one at a time.
 import ./balance { Position }
 import ./body { Place }
+import ./design_file { DesignFile }
 import ./heeling { Loss }
 import ./shapes { Percent, at, is_close }
 
@@ -40,35 +41,32 @@ fn Draw.trial(self) -> Trial {
 
 // `hand` is 1, or -1 for its mirror.
 fn Trial.design(self, hand: F64) -> Design {
-  center = @center
   unmatched_point = if @is_blended { ", [5, 4]" } else { "" }
-  (liquid, bunker) = match @fills {
-    none => ("", "")
-    some(fills) => (
-      liquid_member(1.2, fills.tank),
-      ", \{\"name\": \"Bunker\", \"x\": [32, 38]{liquid_member(0.5, fills.bunker)}}",
-    )
-  }
-
-  source = """
+  liquid = @fills.map(fills => liquid_member(1.2, fills.tank)) else ""
+  tank = """
     \{
-      "name": "Trial",
-      "sections": [
-        \{"x": 0, "half": [[3, 0], [4, 4]]},
-        \{"x": 20, "half": [[4, 0], [5, 4]{unmatched_point}]},
-        \{"x": 40, "half": [[0, 0], [2, 4]]}
-      ],
-      "weights": [
-        \{"name": "all", "mass": {@tonnes}, "x": {center.x}, "y": {hand * center.y}, "z": {center.z}}
-      ],
-      "compartments": [\{
-        "name": "Tank", "permeability": 0.8, "x": [5, {@tank_fore}], "z": [0, {@tank_roof}],
-        "y": {if hand > 0.0 { "[1, 9]" } else { "[-9, -1]" }}{liquid}
-      }{bunker}],
-      "openings": [\{"name": "Vent", "x": 12, "y": {hand * 2.0}, "z": 5}]
+      "name": "Tank", "permeability": 0.8, "x": [5, {@tank_fore}], "z": [0, {@tank_roof}],
+      "y": {if hand > 0.0 { "[1, 9]" } else { "[-9, -1]" }}{liquid}
     }
     """
-  design.read(source)
+  var file = DesignFile {
+    sections: [
+      `{"x": 0, "half": [[3, 0], [4, 4]]}`,
+      "\{\"x\": 20, \"half\": [[4, 0], [5, 4]{unmatched_point}]}",
+      `{"x": 40, "half": [[0, 0], [2, 4]]}`,
+    ],
+    mass: @tonnes,
+    center: Place { ..@center, y: hand * @center.y },
+    compartments: [tank],
+    openings: ["\{\"name\": \"Vent\", \"x\": 12, \"y\": {hand * 2.0}, \"z\": 5}"],
+  }
+
+  if @fills is some(fills) {
+    bunker = "\{\"name\": \"Bunker\", \"x\": [32, 38]{liquid_member(0.5, fills.bunker)}}"
+    file.compartments.push(bunker)
+  }
+
+  design.read(file.text())
 }
 
 fn liquid_member(density: F64, fill: Percent) -> Text {
