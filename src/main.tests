@@ -2,9 +2,44 @@
 import csv
 import server/scenarios { CommandResult, run_command, start_command, write_file }
 import ./damage
+import ./design_file { DesignFile }
 import ./shapes { Percent, at, barge_file }
 
-fn with_tool(scene: fn()) { scenarios.run(main, autostart: false, scene) }
+pub fn with_tool(scene: fn()) { scenarios.run(main, autostart: false, scene) }
+
+// Gives the tool a design on standard input.
+pub fn run_on(file: DesignFile, options: Str = "") -> CommandResult {
+  run_command("- {options}", input: file.text())
+}
+
+// Its lines, with one space between the words of each.
+pub fn squeezed(text: Str) -> List<Text> { text.lines().map(line => line.words().list().join(" ")) }
+
+pub fn report_lines(file: DesignFile) -> List<Text> { squeezed(run_on(file).stdout) }
+
+pub fn expect_lines(lines: [Text], expected: [Str]) {
+  for line in expected { expect lines.has(line) }
+}
+
+pub const csv_heading =
+  "Design,Case,Aft m,Fwd m,Trim deg,Heel deg,GM m,Range deg,GZ m,Area m rad,Result"
+
+// `--csv` prints just the heading and these rows.
+pub fn expect_rows(file: DesignFile, exit_code: Int, rows: [Str]) {
+  stdout = "{csv_heading}\n" + rows.map(row => "{row}\n").join("")
+  with_tool(() => {
+    expect run_on(file, "--csv") == CommandResult { exit_code, stdout }
+  })
+}
+
+fn text_lines(source: Str) -> List<Text> { squeezed(run_command("-", input: source).stdout) }
+
+fn expect_text_rows(source: Str, exit_code: Int, rows: [Str]) {
+  stdout = "{csv_heading}\n" + rows.map(row => "{row}\n").join("")
+  with_tool(() => {
+    expect run_command("- --csv", input: source) == CommandResult { exit_code, stdout }
+  })
+}
 
 test "a trimmed barge's report" with scenarios {
   with_tool(() => {
@@ -99,14 +134,14 @@ fn barge_with_fore_hold_from(x: F64) -> Text {
 
 test "a slip of 6 cm between two holds is refused, and half a meter parts them" with scenarios {
   with_tool(() => {
-    expect report_lines(barge_with_fore_hold_from(30.0))
+    expect text_lines(barge_with_fore_hold_from(30.0))
       .has("Aft hold + Fore hold - - - - - - LOST: sinks")
 
     reason = `compartments "Aft hold" and "Fore hold" have a gap of 60 mm between them`
     expect run_command("-", input: barge_with_fore_hold_from(30.06))
       == CommandResult { exit_code: 2, stderr: "hull: {reason}\n" }
 
-    apart = report_lines(barge_with_fore_hold_from(30.5))
+    apart = text_lines(barge_with_fore_hold_from(30.5))
     expect apart.has("Aft hold 4.968 3.914 0.00 90.00 0.513 0.5194 ok")
     expect apart.has("Fore hold 3.844 5.355 0.00 90.00 0.460 0.4664 ok")
     expect apart.has("As loaded, she meets every criterion.")
@@ -138,89 +173,16 @@ test "the report warns when a lower center of gravity would fail" with scenarios
   })
 }
 
-test "a loll is reported on both sides" with scenarios {
-  with_tool(() => {
-    result = run_command("-", input: barge_file(1800.0, at(30.0, 0.0, 78.0 / 18.0)))
-    expect result.stdout.contains(
-      "11.31 deg to starboard, in a loll that can flop over: 11.31 deg to port\n"
-    )
-    expect result.stdout.contains("GM upright  -0.056 m\n")
-    expect result.exit_code == 1
-  })
-}
-
-// The report on a design, with one space between the words of each line.
-fn report_lines(source: Str) -> List<Text> {
-  run_command("-", input: source).stdout.lines().map(line => line.words().list().join(" "))
-}
-
-test "a scuttle that's dry at the printed heel goes under as she flops over" with scenarios {
-  scuttle = `"openings": [{"name": "Scuttle", "x": 30, "y": -5, "z": 4}]`
-  with_tool(() => {
-    lines = report_lines(barge_file(1800.0, at(30.0, 0.0, 4.4), scuttle))
-    expect lines.has("Heel 16.52 deg to starboard, in a loll that can flop over: 16.52 deg to port")
-    expect lines.has(`No credit: "Scuttle" goes under.`)
-    expect lines.has(`As loaded, she FAILS intact: "Scuttle" goes under as she flops over.`)
-  })
-}
-
-test "the damage table and the highest KG say when she flops over" with scenarios {
-  more = `
-    "compartments": [{"name": "Hold", "x": [24, 36], "permeability": 1}],
-    "openings": [{"name": "Scuttle", "x": 30, "y": -5, "z": 4}],
-    "intact_criteria": {}, "damage_criteria": {}
-    `
-  fault = `"Scuttle" goes under as she flops over`
-  with_tool(() => {
-    lines = report_lines(barge_file(1800.0, at(30.0, 0.0, 4.2), more))
-    expect lines.any(line => line.starts_with("Hold ") and line.ends_with(" FAILS: {fault}"))
-    expect lines.has("Intact 4.333 m Above it, she fails intact: {fault}")
-    expect lines.has("Intact and damaged 4.099 m Above it, she fails with Hold flooded: {fault}")
-    expect lines.has("As loaded, she FAILS with Hold flooded: {fault}.")
-  })
-}
-
-test "what's said to happen at rest does, and any other loss of credit is put down to a flop" (
-  height: Percent,
-  left: Percent,
-  right: Percent,
-) with scenarios {
-  // She lolls to the side of her weight. With wall sides, the surface turns about her centerline.
-  center = at(30.0, each(1e-4, -1e-4), 4.3 + F64(height) / 250.0)
-  (port_z, starboard_z) = (3.1 + F64(left) / 25.0, 3.1 + F64(right) / 25.0)
-  more = """
-    "intact_criteria": \{},
-    "openings": [
-      \{"name": "P", "x": 30, "y": -5, "z": {port_z}},
-      \{"name": "S", "x": 30, "y": 5, "z": {starboard_z}}
-    ]
-    """
-  source = barge_file(1800.0, center, more)
-  ship = design.read(source)
-  :afloat(afloat) = Survey.of(ship, ship.load).intact else panic("it should float")
-  (low, low_z) = if center.y > 0.0 { ("S", starboard_z) } else { ("P", port_z) }
-  is_under = low_z <= 3.0 + 5.0 * afloat.rest.heel.abs().to_radians().tan()
-  has_credit = not (afloat.starboard.positions.is_empty() or afloat.port_side.positions.is_empty())
-  with_tool(() => {
-    verdict = report_lines(source).last() else panic("a verdict")
-    if is_under {
-      expect verdict == "As loaded, she FAILS intact: \"{low}\" goes under at rest."
-    } else {
-      expect verdict.ends_with(if has_credit { "every criterion." } else { "as she flops over." })
-    }
-  })
-}
-
 test "a listing ship's drafts are those of her rest, and not of her upright" with scenarios {
   // At rest her wet section is a triangle 6 m along the bottom and 5 m up the side. Upright she'd
   // draw 1.5 m. With a fifth of her flooded, it's the same at four fifths of the weight.
   center = at(30.0, 3.0 - 5.0 / 18.0, 2.0)
   hold = `"compartments": [{"name": "Hold", "x": [24, 36], "permeability": 1}]`
   with_tool(() => {
-    intact = report_lines(barge_file(900.0, center))
+    intact = text_lines(barge_file(900.0, center))
     expect intact.has("Draft 0.833 m aft, 0.833 m midships, 0.833 m forward")
     expect intact.has("Heel 39.81 deg to starboard")
-    expect report_lines(barge_file(720.0, center, hold)).any(
+    expect text_lines(barge_file(720.0, center, hold)).any(
       line => line.starts_with("Hold 0.833 0.833 39.81 ") and line.ends_with(" FAILS: max_heel")
     )
   })
@@ -254,7 +216,7 @@ test "a row's figures stop at a vent, on the worse side" with scenarios {
     "openings": [{"name": "Vent", "x": 9, "y": Y, "z": 5}]
     `.replace("Y", each("5", "-5"))
   with_tool(() => {
-    lines = report_lines(barge_file(1800.0, at(30.0, 0.0, 3.0), more))
+    lines = text_lines(barge_file(1800.0, at(30.0, 0.0, 3.0), more))
     expect lines.has("Hold 3.750 3.750 0.00 14.04 0.283 0.0338 FAILS: min_range")
   })
 }
@@ -267,7 +229,7 @@ test "a ship with a vent under water has drafts and no credit, and fails any cri
     "intact_criteria": {}, "damage_criteria": {}
     `
   with_tool(() => {
-    lines = report_lines(barge_file(1800.0, at(30.0, 0.0, 3.0), more))
+    lines = text_lines(barge_file(1800.0, at(30.0, 0.0, 3.0), more))
     expect lines.has("Draft 3.000 m aft, 3.000 m midships, 3.000 m forward")
     expect lines.has(`No credit: "Vent" goes under.`)
     expect lines.has(`Hold 3.750 3.750 0.00 0.00 0.000 0.0000 FAILS: "Vent" goes under at rest`)
@@ -282,7 +244,7 @@ test "loaded to the KG that's printed she passes, and a millimeter higher she fa
     ("Intact and damaged", `"compartments": [{"name": "Hold", "x": [6, 18], "y": [0, 5]}]`),
   )
   with_tool(() => {
-    line = report_lines(barge_file(1500.0, at(30.0, 0.0, 3.0), more))
+    line = text_lines(barge_file(1500.0, at(30.0, 0.0, 3.0), more))
         .last_where(line => line.starts_with("{title} "))
       else panic("a limit")
     height = line.trim_prefix("{title} ").cut(' ').0.to_float() else panic("a figure")
@@ -308,7 +270,7 @@ const wedge_bow = `
 
 test "a wedge bow that's drawn only at its ends has its true GM, and fails" with scenarios {
   with_tool(() => {
-    lines = report_lines(ship_file(wedge_bow, 1600.0, 26.4, 4.0))
+    lines = text_lines(ship_file(wedge_bow, 1600.0, 26.4, 4.0))
     expect lines.has("Draft 2.983 m aft, 2.972 m midships, 2.961 m forward")
     expect lines.has("GM upright 0.089 m") and lines.has("58.10 0.000")
     expect lines.has("Area to 30 deg 0.0390 m rad at least 0.055 m rad FAILS")
@@ -329,7 +291,7 @@ test "rakes that are drawn only at their ends give the true draft" with scenario
     {"x": 60, "half": [[5, 6], [5, 6]]}
     `
   with_tool(() => {
-    lines = report_lines(ship_file(rakes, 1537.5, 30.0, 3.5))
+    lines = text_lines(ship_file(rakes, 1537.5, 30.0, 3.5))
     expect lines.has("Draft 3.297 m aft, 3.297 m midships, 3.297 m forward")
     expect lines.has("GM upright 1.048 m") and lines.has("81.03 0.000")
     expect lines.last_items(3) == [
@@ -345,7 +307,7 @@ test "compartments are cut from the joined hull" with scenarios {
     "compartments": [{"name": "Hold", "x": [40, 51]}, {"name": "Peak", "x": [51, 60], "y": [0, 5]}]
     `
   with_tool(() => {
-    lines = report_lines(ship_file(wedge_bow, 1600.0, 26.4, 3.4, more))
+    lines = text_lines(ship_file(wedge_bow, 1600.0, 26.4, 3.4, more))
     expect lines.has("Hold 1.919 6.470 0.00 71.95 0.475 0.3519 ok")
     expect lines.has("Hold + Peak 1.134 8.592 3.34 61.40 0.289 0.1953 ok")
     expect lines.has("Peak 2.809 3.367 2.16 74.23 0.732 0.5131 ok")
@@ -414,7 +376,7 @@ test "the warning counts just the blended stretches, and names the aftmost of th
 
   // She's warned of even though she sinks.
   with_tool(() => {
-    lines = report_lines(ship_file(sections, 9000.0, 0.0, 3.0))
+    lines = text_lines(ship_file(sections, 9000.0, 0.0, 3.0))
     expect lines.filter(line => line.starts_with("Warning")) == expected
   })
 }
@@ -425,7 +387,7 @@ test "a pontoon is reported at the first stable trim that she comes to" with sce
   sections = [(0, low), (2, low), (2, tall), (10, tall)].map(((x, half)) => "\{\"x\": {x}, {half}}")
   more = `"water_density": 1, "intact_criteria": {"max_trim": 10}`
   with_tool(() => {
-    lines = report_lines(ship_file(sections.join(", "), 1280.0, 5.001, 4.23, more))
+    lines = text_lines(ship_file(sections.join(", "), 1280.0, 5.001, 4.23, more))
     expect lines.has("Draft 2.414 m aft, 3.200 m midships, 3.986 m forward")
     expect lines.has("Trim 8.94 deg by the bow")
     expect lines.has("Intact 4.231 m Above it, she fails intact: max_trim")
@@ -449,10 +411,6 @@ const vents_and_criteria = `
 
 const wide_tank = `{"name": "Oil", "x": [18, 42], "liquid": {"density": 0.85, "fill": 0.4}}`
 
-fn expect_lines(lines: [Text], expected: [Str]) {
-  for line in expected { expect lines.has(line) }
-}
-
 test "a wide tank makes her loll, and has its own table" with scenarios {
   with_tool(() => {
     result = run_command("-", input: tanker_file(1395.0, 4.3, wide_tank))
@@ -473,7 +431,7 @@ test "a wide tank makes her loll, and has its own table" with scenarios {
       "  Heel        20.04 deg to starboard, in a loll that can flop over: 20.04 deg to port",
       "  GM upright  -0.126 m",
     ]
-    expect_lines(report_lines(tanker_file(1395.0, 4.3, wide_tank)), [
+    expect_lines(text_lines(tanker_file(1395.0, 4.3, wide_tank)), [
       "41.70 0.147 ################################",
       "Area to 30 deg 0.0070 m rad at least 0.055 m rad FAILS",
       "Oil 3.659 3.659 22.37 12.82 0.053 0.0087 FAILS: min_range",
@@ -490,7 +448,7 @@ test "when one of two tanks is flooded, the other's liquid still moves" with sce
     {"name": "Oil P", "x": [18, 42], "y": [-5, 0], "liquid": {"density": 0.85, "fill": 0.4}}
     `
   with_tool(() => {
-    lines = report_lines(tanker_file(1380.0, 4.3, tanks))
+    lines = text_lines(tanker_file(1380.0, 4.3, tanks))
     expect lines[9..11] == [
       "Oil S 40.0 232.560 30.000 2.500 1.200 201.9",
       "Oil P 40.0 232.560 30.000 -2.500 1.200 201.9",
@@ -513,7 +471,7 @@ test "she lists away from a flooded tank that was full of mud" with scenarios {
     {"name": "Mud P", "x": [25, 35], "y": [-5, -3], "liquid": {"density": 2, "fill": 1}}
     `
   with_tool(() => {
-    expect_lines(report_lines(tanker_file(1500.0, 3.6, tanks)), [
+    expect_lines(text_lines(tanker_file(1500.0, 3.6, tanks)), [
       "Free surface 0.000 m, already counted in GM",
       "Mud S 100.0 228.000 30.000 4.000 3.000 0.0",
       "GM upright 0.750 m",
@@ -530,7 +488,7 @@ test "a nearly full tank's surface narrows, so she lolls only a little" with sce
   tank =
     `{"name": "Cargo", "x": [15, 45], "permeability": 1, "liquid": {"density": 0.9, "fill": 0.98}}`
   with_tool(() => {
-    expect_lines(report_lines(tanker_file(500.0, 4.7, tank)), [
+    expect_lines(text_lines(tanker_file(500.0, 4.7, tank)), [
       "Cargo 98.0 1587.600 30.000 0.000 2.940 2250.0",
       "Heel 3.12 deg to starboard, in a loll that can flop over: 3.12 deg to port",
       "GM upright -0.287 m",
@@ -548,7 +506,7 @@ test "a very long tank's tie fore and aft costs all credit, however slight the t
     \{"name": "Mud", "x": [0, 60], "z": [0, 1], "liquid": \{"density": 2, "fill": {fill}}}
     """
   with_tool(() => {
-    expect_lines(report_lines(tanker_file(1000.0, 2.0, tank)), [
+    expect_lines(text_lines(tanker_file(1000.0, 2.0, tank)), [
       "Trim {trim}",
       "No credit: she is unstable fore and aft.",
       "As loaded, she FAILS intact: she is unstable fore and aft at rest.",
@@ -567,7 +525,7 @@ test "a tank in the bow has the bow's shape, as she lists and trims" with scenar
   source =
     ship_file(wedge_bow, 1362.0, 25.5, 3.2, more).replace(`"x": 25.5`, `"x": 25.5, "y": 0.05`)
   with_tool(() => {
-    expect_lines(report_lines(source), [
+    expect_lines(text_lines(source), [
       "Center of gravity x 27.298 m, y 0.047 m, z 3.040 m (KG)",
       "Peak 30.0 101.856 51.333 0.000 0.900 177.1",
       "Draft 2.453 m aft, 2.756 m midships, 3.060 m forward",
@@ -605,8 +563,8 @@ test "an empty tank leaves no mark on the report" with scenarios {
     `{"name": "Oil", "x": [24, 36]}`,
   )
   with_tool(() => {
-    lines = report_lines(tanker_file(1860.0, 3.3, empty))
-    expect lines == report_lines(tanker_file(1860.0, 3.3, plain))
+    lines = text_lines(tanker_file(1860.0, 3.3, empty))
+    expect lines == text_lines(tanker_file(1860.0, 3.3, plain))
     expect lines[4..7] == ["Center of gravity x 30.000 m, y 0.000 m, z 3.300 m (KG)", "", "Intact"]
     expect lines.has("Oil 3.734 3.734 0.00 34.47 0.585 0.1721 ok")
   })
@@ -658,7 +616,7 @@ test "the example tanker passes, with the figures that README.md shows" with sce
   set_time_limit(120s)
 
   with_tool(() => {
-    expect_lines(report_lines(tanker.utf8_lossy()), [
+    expect_lines(text_lines(tanker.utf8_lossy()), [
       "Weight 1164.562 t, in water of 1.025 t/m3",
       "Free surface 0.433 m, already counted in GM",
       "Cargo 2 S 98.0 196.454 24.500 2.470 2.480 84.6",
@@ -667,21 +625,11 @@ test "the example tanker passes, with the figures that README.md shows" with sce
   })
 }
 
-const csv_heading =
-  "Design,Case,Aft m,Fwd m,Trim deg,Heel deg,GM m,Range deg,GZ m,Area m rad,Result"
-
 // Gives another name to a design from `ship_file`.
 fn named(name: Str, source: Str) -> Text { source.replace(`"Ship"`, "\"{name}\"") }
 
-fn expect_rows(source: Str, exit_code: Int, rows: [Str]) {
-  stdout = "{csv_heading}\n" + rows.map(row => "{row}\n").join("")
-  with_tool(() => {
-    expect run_command("- --csv", input: source) == CommandResult { exit_code, stdout }
-  })
-}
-
 test "a barge with no compartments has just the intact row" with scenarios {
-  expect_rows(named("Bare barge", tanker_file(1845.0, 3.5, "")), 0, [
+  expect_text_rows(named("Bare barge", tanker_file(1845.0, 3.5, "")), 0, [
     "Bare barge,Intact,3.000,3.000,0.00,0.00,0.778,41.99,0.808,0.2918,ok",
   ])
 }
@@ -694,7 +642,7 @@ test "the rows are in the damage table's order, with signs for trim and heel" wi
     `
   source =
     ship_file(box_hull, 1510.0, 29.5, 3.2, "\"compartments\": [{rooms}], {vents_and_criteria}")
-  expect_rows(named("Departure", source), 0, [
+  expect_text_rows(named("Departure", source), 0, [
     "Departure,Intact,2.580,2.331,-0.24,0.00,1.423,49.34,1.179,0.6036,ok",
     "Departure,Aft void,3.654,1.823,-1.75,0.00,1.303,45.28,1.064,0.4746,ok",
     "Departure,Aft void + Wing P,4.251,1.597,-2.50,-9.21,1.150,32.92,0.772,0.2481,ok",
@@ -709,7 +657,7 @@ test "the intact row is judged by the intact criteria, and the rest by the damag
     {"name": "Mud S", "x": [25, 35], "y": [3, 5], "liquid": {"density": 2, "fill": 1}},
     {"name": "Oil", "x": [35, 45], "liquid": {"density": 0.85, "fill": 0.4}}
     `
-  expect_rows(named("Arrival", tanker_file(1300.0, 3.5, tanks)), 1, [
+  expect_text_rows(named("Arrival", tanker_file(1300.0, 3.5, tanks)), 1, [
     "Arrival,Intact,2.479,3.120,0.55,25.49,0.817,18.98,0.408,0.0919,FAILS: min_area_to_30",
     "Arrival,Mud S,2.207,2.850,0.61,8.72,0.820,38.24,0.674,0.2704,ok",
     "Arrival,Mud S + Oil,2.211,3.121,0.86,9.67,0.884,35.26,0.727,0.2613,ok",
@@ -723,7 +671,7 @@ test "a cell with a comma or a double quote is quoted" with scenarios {
     "openings": [{"name": "Hatch", "x": 2, "z": 6.2}],
     "intact_criteria": {"min_gm": 0.15, "min_area_to_30": 0.055, "min_lever_from_30": 0.2}
     `
-  expect_rows(named("Barge 7, laden", ship_file(box_hull, 2200.0, 30.0, 3.0, more)), 1, [
+  expect_text_rows(named("Barge 7, laden", ship_file(box_hull, 2200.0, 30.0, 3.0, more)), 1, [
     `"Barge 7, laden",Intact,3.577,3.577,0.00,0.00,1.118,73.27,0.897,0.7438,ok`,
     `"Barge 7, laden","Store, aft",6.997,2.069,-4.69,0.00,1.118,0.00,0.000,0.0000,"FAILS: ""Hatch"" goes under at rest"`,
     `"Barge 7, laden","Store, aft + The ""long"" hold",,,,,,,,,LOST: sinks`,
@@ -733,7 +681,7 @@ test "a cell with a comma or a double quote is quoted" with scenarios {
 
 test "a lolling ship's row has her GM upright" with scenarios {
   bottom = `{"name": "Bottom", "x": [24, 36], "z": [0, 1]}`
-  expect_rows(named("Deck cargo", tanker_file(1845.0, 4.35, bottom)), 1, [
+  expect_text_rows(named("Deck cargo", tanker_file(1845.0, 4.35, bottom)), 1, [
     "Deck cargo,Intact,3.000,3.000,0.00,12.85,-0.072,29.14,0.284,0.0745,FAILS: min_gm",
     "Deck cargo,Bottom,3.190,3.190,0.00,0.00,0.092,40.20,0.331,0.0963,ok",
   ])
@@ -741,7 +689,7 @@ test "a lolling ship's row has her GM upright" with scenarios {
 
 test "a lost case's figures are empty cells" with scenarios {
   hold = `{"name": "Hold", "x": [24, 36]}`
-  expect_rows(named("Overloaded", tanker_file(4000.0, 3.0, hold)), 1, [
+  expect_text_rows(named("Overloaded", tanker_file(4000.0, 3.0, hold)), 1, [
     "Overloaded,Intact,,,,,,,,,LOST: sinks",
     "Overloaded,Hold,,,,,,,,,LOST: sinks",
   ])
@@ -875,55 +823,12 @@ test "the example tanker's rows begin as README.md shows" with scenarios {
 test "a pair is flooded though its walls overlap by a rounding error" with scenarios {
   rooms =
     `"compartments": [{"name": "A", "x": [0, 6.6000000000000005]}, {"name": "B", "x": [6.6, 15]}]`
-  expect_rows(named("Barge", ship_file(box_hull, 1845.0, 30.0, 3.5, rooms)), 1, [
+  expect_text_rows(named("Barge", ship_file(box_hull, 1845.0, 30.0, 3.5, rooms)), 1, [
     "Barge,Intact,3.000,3.000,0.00,0.00,0.778,75.10,0.808,0.5650,ok",
     "Barge,A,4.816,2.160,-2.53,0.00,0.733,71.77,0.583,0.4142,ok",
     "Barge,A + B,14.878,-1.228,-15.03,0.00,0.162,25.72,0.025,0.0074,FAILS: max_trim",
     "Barge,B,4.686,2.454,-2.13,0.00,0.694,71.20,0.557,0.3902,ok",
   ])
-}
-
-// With her hold flooded she has a little less than no GM, and her chine is just under water.
-fn lolling_barge(more: Str) -> Text {
-  sections = box_hull.replace("[5, 6]", "[6, 3], [6, 7]")
-  hold = `"compartments": [{"name": "Hold", "x": [24, 36]}]`
-  named("Loll", ship_file(sections, 1870.0, 30.0, 5.587, more + hold))
-    .replace(`"x": 30,`, `"x": 30, "y": 0.0002,`)
-}
-
-test "a vent that goes under on the way to her real loll fails her" with scenarios {
-  more = `
-    "openings": [{"name": "Port vent", "x": 10, "y": -6, "z": 5}],
-    "intact_criteria": {"min_gm": 0.15}, "damage_criteria": {"max_heel": 25},
-    `
-  expect_rows(lolling_barge(more), 1, [
-    "Loll,Intact,2.783,2.783,0.00,0.03,0.410,21.00,0.140,0.0243,ok",
-    `Loll,Hold,3.343,3.343,0.00,18.67,-0.007,0.00,0.000,0.0000,"FAILS: ""Port vent"" goes under as she flops over"`,
-  ])
-}
-
-test "a lolling ship has her range from her real loll on each side" with scenarios {
-  expect_rows(lolling_barge(""), 0, [
-    "Loll,Intact,2.783,2.783,0.00,0.03,0.410,50.20,0.302,0.1361,ok",
-    "Loll,Hold,3.343,3.343,0.00,18.67,-0.007,25.95,0.152,0.0335,ok",
-  ])
-}
-
-test "a pair that floods her evenly lolls her to starboard, as one compartment would"
-    with scenarios {
-  sections = `{"x": 0, "half": [[5, 0], [5, 6]]}, {"x": 60, "half": [[0, 0], [5, 6]]}`
-  (rooms, name) = each(
-    (`{"name": "A", "x": [40, 46]}`, "A"),
-    (
-      `{"name": "A", "x": [40, 46], "y": [-5, -2]}, {"name": "B", "x": [40, 46], "y": [-2, 5]}`,
-      "A + B",
-    ),
-  )
-  source = ship_file(sections, 1300.0, 27.0, 4.2, "\"compartments\": [{rooms}]")
-  with_tool(() => {
-    rows = csv.rows(run_command("- --csv", input: source).stdout, ',') catch e { panic("{e}") }
-    expect rows.any(row => row[1] == name and row[5] == "13.91")
-  })
 }
 
 // A hull that's the same from end to end, with its weight amidships.
@@ -935,7 +840,7 @@ fn prism_file(half: Str, length: F64, mass: F64, z: F64, criteria: Str) -> Text 
 test "a sharp first hump is the top of the curve, and the bars are scaled to it" with scenarios {
   half = "[[12, 0], [12, 5], [4.8, 5], [4.8, 13]]"
   with_tool(() => {
-    expect_lines(report_lines(prism_file(half, 80.0, 9053.0, 6.49, `{"min_peak_angle": 25}`)), [
+    expect_lines(text_lines(prism_file(half, 80.0, 9053.0, 6.49, `{"min_peak_angle": 25}`)), [
       "35.00 0.271 {"#".repeat(40)}",
       "50.00 0.168 {"#".repeat(24)}",
       "Angle of greatest GZ 3.51 deg at least 25 deg FAILS",
@@ -951,7 +856,7 @@ fn deep_barge(mass: F64, z: F64) -> Text {
 
 test "a short curve has its true greatest lever" with scenarios {
   with_tool(() => {
-    expect_lines(report_lines(deep_barge(10_516.5, 8.0)), [
+    expect_lines(text_lines(deep_barge(10_516.5, 8.0)), [
       "5.00 0.051 ########",
       "Greatest GZ 0.256 m at least 0.255 m ok",
       "Intact 8.025 m Above it, she fails intact: min_lever",
@@ -968,7 +873,7 @@ test "a short curve has its true area" with scenarios {
 }
 
 test "a barge that stands on her bow fails" with scenarios {
-  expect_rows(named("Bow heavy", ship_file(box_hull, 1845.0, 55.0, 2.595)), 1, [
+  expect_text_rows(named("Bow heavy", ship_file(box_hull, 1845.0, 55.0, 2.595)), 1, [
     "Bow heavy,Intact,-745.154,751.154,87.70,0.00,0.412,63.80,0.365,0.2284,FAILS: max_trim",
   ])
 }
