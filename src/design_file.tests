@@ -58,3 +58,24 @@ pub const river_barge = DesignFile {
 pub fn judged_by(intact_criteria: Str) -> DesignFile {
   DesignFile { ..river_barge, intact_criteria }
 }
+
+// The box in sea water, with a vent on each side and only three intact criteria.
+pub fn vented_barge(mass: F64, z: F64, compartments: List<Text> = []) -> DesignFile {
+  DesignFile {
+    mass,
+    center: Place { x: 30.0, y: 0.0, z },
+    compartments,
+    openings: [
+      `{"name": "Vent S", "x": 30, "y": 4, "z": 6.6}`,
+      `{"name": "Vent P", "x": 30, "y": -4, "z": 6.6}`,
+    ],
+    intact_criteria: `{"min_gm": 0.15, "min_area_to_30": 0.055, "min_lever_from_30": 0.2}`,
+  }
+}
+
+// The box's sections, with her last 15 m drawn in to a stem.
+pub const wedge_bow: List<Text> = [
+  `{"x": 0, "half": [[5, 0], [5, 6]]}`,
+  `{"x": 45, "half": [[5, 0], [5, 6]]}`,
+  `{"x": 60, "half": [[0, 0], [0, 6]]}`,
+]
