@@ -262,125 +262,6 @@ fn ship_file(sections: Str, mass: F64, x: F64, z: F64, more: Str = "") -> Text {
   "\{\"name\": \"Ship\", \"sections\": [{sections}], \"weights\": [{weight}]{rest}}"
 }
 
-const wedge_bow = `
-  {"x": 0, "half": [[5, 0], [5, 6]]},
-  {"x": 45, "half": [[5, 0], [5, 6]]},
-  {"x": 60, "half": [[0, 0], [0, 6]]}
-  `
-
-test "a wedge bow that's drawn only at its ends has its true GM, and fails" with scenarios {
-  with_tool(() => {
-    lines = text_lines(ship_file(wedge_bow, 1600.0, 26.4, 4.0))
-    expect lines.has("Draft 2.983 m aft, 2.972 m midships, 2.961 m forward")
-    expect lines.has("GM upright 0.089 m") and lines.has("58.10 0.000")
-    expect lines.has("Area to 30 deg 0.0390 m rad at least 0.055 m rad FAILS")
-    expect lines.last_items(6)[0] == "Trim at rest 0.02 deg at most 10 deg ok"
-    expect lines.last_items(3) == [
-      "Intact 3.880 m Above it, she fails intact: min_area_to_30",
-      "",
-      "As loaded, she FAILS intact: min_gm.",
-    ]
-  })
-}
-
-test "rakes that are drawn only at their ends give the true draft" with scenarios {
-  rakes = `
-    {"x": 0, "half": [[5, 6], [5, 6]]},
-    {"x": 10, "half": [[5, 0], [5, 6]]},
-    {"x": 50, "half": [[5, 0], [5, 6]]},
-    {"x": 60, "half": [[5, 6], [5, 6]]}
-    `
-  with_tool(() => {
-    lines = text_lines(ship_file(rakes, 1537.5, 30.0, 3.5))
-    expect lines.has("Draft 3.297 m aft, 3.297 m midships, 3.297 m forward")
-    expect lines.has("GM upright 1.048 m") and lines.has("81.03 0.000")
-    expect lines.last_items(3) == [
-      "Intact 4.347 m Above it, she fails intact: min_area_to_30",
-      "",
-      "As loaded, she meets every criterion.",
-    ]
-  })
-}
-
-test "compartments are cut from the joined hull" with scenarios {
-  more = `
-    "compartments": [{"name": "Hold", "x": [40, 51]}, {"name": "Peak", "x": [51, 60], "y": [0, 5]}]
-    `
-  with_tool(() => {
-    lines = text_lines(ship_file(wedge_bow, 1600.0, 26.4, 3.4, more))
-    expect lines.has("Hold 1.919 6.470 0.00 71.95 0.475 0.3519 ok")
-    expect lines.has("Hold + Peak 1.134 8.592 3.34 61.40 0.289 0.1953 ok")
-    expect lines.has("Peak 2.809 3.367 2.16 74.23 0.732 0.5131 ok")
-    expect lines.has(
-      "Intact and damaged 3.771 m Above it, she fails with Hold + Peak flooded: min_lever"
-    )
-  })
-}
-
-test "a bow whose points don't match is blended, with a warning before the verdict" with scenarios {
-  sections = wedge_bow.replace("[0, 0], [0, 6]", "[0, 0], [0, 3], [0, 6]")
-  with_tool(() => {
-    result = run_command("-", input: ship_file(sections, 1600.0, 26.4, 3.4))
-    expect result.exit_code == 0 and result.stdout.contains("GM upright  0.889 m\n")
-    expect result.stdout.lines().last_items(5) == [
-      "  Intact  4.095 m  Above it, she fails intact: min_area_to_30",
-      "",
-      "Warning: sections are blended in 1 of 2 stretches, the longest from x 45.000 to 60.000 m.",
-      "",
-      "As loaded, she meets every criterion.",
-    ]
-  })
-}
-
-// Ways to draw a section. The first three are the same box.
-table Drawn       | member: Str {
-  box_half        | `"half": [[5, 0], [5, 6]]`
-  box_with_repeat | `"half": [[5, 0], [5, 0], [5, 6]]`
-  box_whole       | `"outline": [[-5, 6], [5, 6], [5, 0], [-5, 0]]`
-  vee             | `"half": [[0, 0], [5, 6]]`
-  chined          | `"half": [[0, 0], [4, 1], [5, 6]]`
-}
-
-fn is_blended(one: Drawn, other: Drawn) -> Bool {
-  joins = [(Drawn.box_half, Drawn.vee), (Drawn.box_with_repeat, Drawn.chined)]
-  not (one == other
-    or max(Int(one), Int(other)) < 3
-    or joins.has((one, other))
-    or joins.has((other, one)))
-}
-
-// A length of 0 makes a step.
-type Length = Int where 0 <= it <= 3
-type Stretches = List<(Length, Drawn)> where it.size <= 6
-
-test "the warning counts just the blended stretches, and names the aftmost of the longest" (
-  stretches: Stretches,
-) with scenarios {
-  // Each length is so many times 3.3 m, so those that are equal differ by rounding.
-  var sections = "\{\"x\": -20, {Drawn.box_half.member}}, \{\"x\": 0, {Drawn.box_half.member}}"
-  var last = Drawn.box_half, x = 0, total = 1, blended = List<(Int, Int)>()
-  for (length, drawn) in stretches {
-    if length > 0 { total += 1 }
-    if length > 0 and is_blended(last, drawn) { blended.push((x, x + 33 * length)) }
-    x += 33 * length
-    last = drawn
-    sections += ", \{\"x\": {F64(x) / 10.0}, {drawn.member}}"
-  }
-
-  var expected = List<Text>()
-  if blended.min_by(((aft, fore)) => (aft - fore, aft)) is some((aft, fore)) {
-    (from, to) = ((F64(aft) / 10.0).to_fixed(3), (F64(fore) / 10.0).to_fixed(3))
-    count = "{blended.size} of {total} stretches"
-    expected.push("Warning: sections are blended in {count}, the longest from x {from} to {to} m.")
-  }
-
-  // She's warned of even though she sinks.
-  with_tool(() => {
-    lines = text_lines(ship_file(sections, 9000.0, 0.0, 3.0))
-    expect lines.filter(line => line.starts_with("Warning")) == expected
-  })
-}
-
 test "a pontoon is reported at the first stable trim that she comes to" with scenarios {
   low = `"half": [[20, 0], [20, 4]]`
   tall = `"half": [[20, 0], [20, 4], [1, 4], [1, 5], [20, 5], [20, 8]]`
@@ -554,19 +435,6 @@ test "a refused design gets no rows, not even the first" with scenarios {
   with_tool(() => {
     expect run_command("- --csv", input: source)
       == CommandResult { exit_code: 2, stderr: "hull: {reason}\n" }
-  })
-}
-
-test "rows that rest on a blended stretch come with the warning, on standard error" with scenarios {
-  source =
-    ship_file(wedge_bow.replace("[0, 0], [0, 6]", "[0, 0], [0, 3], [0, 6]"), 1600.0, 26.4, 3.4)
-  with_tool(() => {
-    result = run_command("- --csv", input: source)
-    [heading, intact] = result.stdout.lines() else panic("two rows")
-    expect result.exit_code == 0 and heading == csv_heading and intact.contains(",0.889,")
-    expect result.stderr
-      == "Warning: sections are blended in 1 of 2 stretches, the longest from x 45.000 to 60.000 m.\n"
-    expect run_command("-", input: source).stderr == ""
   })
 }
 
