@@ -59,6 +59,9 @@ pub fn judged_by(intact_criteria: Str) -> DesignFile {
   DesignFile { ..river_barge, intact_criteria }
 }
 
+// The middle fifth of the box, all of which floods.
+pub const hold = `{"name": "Hold", "x": [24, 36], "permeability": 1}`
+
 // The box in sea water, with a vent on each side and only three intact criteria.
 pub fn vented_barge(mass: F64, z: F64, compartments: List<Text> = []) -> DesignFile {
   DesignFile {

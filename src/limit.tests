@@ -1,5 +1,5 @@
 import ./curve { Opening }
-import ./design_file { DesignFile, judged_by, river_barge }
+import ./design_file { DesignFile, hold, judged_by, river_barge }
 import ./shapes { at }
 import ./stability { Criterion }
 
@@ -8,7 +8,6 @@ fn loaded(file: DesignFile, y: F64 = 0.0, z: F64 = 3.0) -> Design {
   design.read(DesignFile { ..file, center: at(30.0, y, z) }.text())
 }
 
-const hold = `{"name": "Hold", "x": [24, 36], "permeability": 1}`
 const fatal_hold = `{"name": "Hold", "x": [5, 55]}`
 const high_vent = `{"name": "Vent", "x": 50, "y": 3, "z": 7}`
 const port_vent = `{"name": "Vent", "x": 30, "y": -5, "z": 4}`

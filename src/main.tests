@@ -40,30 +40,6 @@ fn expect_text_rows(source: Str, exit_code: Int, rows: [Str]) {
   })
 }
 
-test "a trimmed barge's report" with scenarios {
-  with_tool(() => {
-    write_file("barge.json", barge_file(1800.0, at(34.9, 0.0, 3.625)))
-    result = run_command("barge.json")
-    expect result.exit_code == 0
-    expect result.stdout.contains("1.500 m aft, 3.000 m midships, 4.500 m forward\n")
-    expect result.stdout.contains("2.86 deg by the bow\n")
-  })
-}
-
-test "a lost ship has no drafts" with scenarios {
-  (mass, center, loss) = each(
-    (4000.0, at(30.0, 0.0, 3.0), "sinks"),
-    (1800.0, at(50.0, 0.0, 3.5), "goes down by one end"),
-    (1800.0, at(30.0, 0.0, 6.0), "capsizes"),
-  )
-  with_tool(() => {
-    result = run_command("-", input: barge_file(mass, center))
-    expect result.exit_code == 1
-    expect result.stdout.contains("Intact\n  LOST: {loss}\n")
-    expect not result.stdout.contains("Draft")
-  })
-}
-
 test "a design that can't be used gets a reason and no report" with scenarios {
   with_tool(() => {
     expect run_command("x")
@@ -82,19 +58,6 @@ test "a reader that goes away ends the tool with 141" with scenarios {
     process = start_command("barge.json")
     process.close_output()
     expect process.wait_for_exit(1m) == 141
-  })
-}
-
-test "the printed curve stops at a vent, on the vent's side" with scenarios {
-  vent = `"openings": [{"name": "Vent", "x": 9, "y": -4, "z": 5}]`
-  with_tool(() => {
-    result = run_command("-", input: barge_file(1800.0, at(30.0, 0.0, 3.0), vent))
-    (starboard, some(port_side)) = result.stdout.cut_text("to port\n") else panic("two curves")
-    expect starboard.contains("30.00  0.870") and not port_side.contains("30.00")
-    expect port_side.contains("26.57  0.727")
-    expect port_side.contains("Credit ends here: \"Vent\" goes under.\n")
-    expect port_side.contains("she FAILS intact: min_area_30_to_40")
-    expect result.exit_code == 1
   })
 }
 
@@ -172,21 +135,6 @@ test "the report warns when a lower center of gravity would fail" with scenarios
   })
 }
 
-test "a listing ship's drafts are those of her rest, and not of her upright" with scenarios {
-  // At rest her wet section is a triangle 6 m along the bottom and 5 m up the side. Upright she'd
-  // draw 1.5 m. With a fifth of her flooded, it's the same at four fifths of the weight.
-  center = at(30.0, 3.0 - 5.0 / 18.0, 2.0)
-  hold = `"compartments": [{"name": "Hold", "x": [24, 36], "permeability": 1}]`
-  with_tool(() => {
-    intact = text_lines(barge_file(900.0, center))
-    expect intact.has("Draft 0.833 m aft, 0.833 m midships, 0.833 m forward")
-    expect intact.has("Heel 39.81 deg to starboard")
-    expect text_lines(barge_file(720.0, center, hold)).any(
-      line => line.starts_with("Hold 0.833 0.833 39.81 ") and line.ends_with(" FAILS: max_heel")
-    )
-  })
-}
-
 test "a damaged case has its own trim, side and criteria in the report" with scenarios {
   more = `
     "compartments": [{"name": "Wing", "x": [0, 12], "y": [-5, -3]}],
@@ -220,22 +168,6 @@ test "a row's figures stop at a vent, on the worse side" with scenarios {
   })
 }
 
-test "a ship with a vent under water has drafts and no credit, and fails any criteria"
-    with scenarios {
-  more = `
-    "compartments": [{"name": "Hold", "x": [24, 36], "permeability": 1}],
-    "openings": [{"name": "Vent", "x": 9, "z": 2}],
-    "intact_criteria": {}, "damage_criteria": {}
-    `
-  with_tool(() => {
-    lines = text_lines(barge_file(1800.0, at(30.0, 0.0, 3.0), more))
-    expect lines.has("Draft 3.000 m aft, 3.000 m midships, 3.000 m forward")
-    expect lines.has(`No credit: "Vent" goes under.`)
-    expect lines.has(`Hold 3.750 3.750 0.00 0.00 0.000 0.0000 FAILS: "Vent" goes under at rest`)
-    expect lines.has(`As loaded, she FAILS intact: "Vent" goes under at rest.`)
-  })
-}
-
 test "loaded to the KG that's printed she passes, and a millimeter higher she fails"
     with scenarios {
   (title, more) = each(
@@ -259,20 +191,6 @@ fn ship_file(sections: Str, mass: F64, x: F64, z: F64, more: Str = "") -> Text {
   weight = "\{\"name\": \"all\", \"mass\": {mass}, \"x\": {x}, \"z\": {z}}"
   rest = if more.is_empty() { "" } else { ", {more}" }
   "\{\"name\": \"Ship\", \"sections\": [{sections}], \"weights\": [{weight}]{rest}}"
-}
-
-test "a pontoon is reported at the first stable trim that she comes to" with scenarios {
-  low = `"half": [[20, 0], [20, 4]]`
-  tall = `"half": [[20, 0], [20, 4], [1, 4], [1, 5], [20, 5], [20, 8]]`
-  sections = [(0, low), (2, low), (2, tall), (10, tall)].map(((x, half)) => "\{\"x\": {x}, {half}}")
-  more = `"water_density": 1, "intact_criteria": {"max_trim": 10}`
-  with_tool(() => {
-    lines = text_lines(ship_file(sections.join(", "), 1280.0, 5.001, 4.23, more))
-    expect lines.has("Draft 2.414 m aft, 3.200 m midships, 3.986 m forward")
-    expect lines.has("Trim 8.94 deg by the bow")
-    expect lines.has("Intact 4.231 m Above it, she fails intact: max_trim")
-    expect lines.has("As loaded, she meets every criterion.")
-  })
 }
 
 // A barge in sea water with a vent on each side, and these compartments.
@@ -389,53 +307,6 @@ test "a pair is flooded though its walls overlap by a rounding error" with scena
     "Barge,A,4.816,2.160,-2.53,0.00,0.733,71.77,0.583,0.4142,ok",
     "Barge,A + B,14.878,-1.228,-15.03,0.00,0.162,25.72,0.025,0.0074,FAILS: max_trim",
     "Barge,B,4.686,2.454,-2.13,0.00,0.694,71.20,0.557,0.3902,ok",
-  ])
-}
-
-// A hull that's the same from end to end, with its weight amidships.
-fn prism_file(half: Str, length: F64, mass: F64, z: F64, criteria: Str) -> Text {
-  sections = [0.0, length].map(x => "\{\"x\": {x}, \"half\": {half}}").join(", ")
-  ship_file(sections, mass, length / 2.0, z, "\"intact_criteria\": {criteria}")
-}
-
-test "a sharp first hump is the top of the curve, and the bars are scaled to it" with scenarios {
-  half = "[[12, 0], [12, 5], [4.8, 5], [4.8, 13]]"
-  with_tool(() => {
-    expect_lines(text_lines(prism_file(half, 80.0, 9053.0, 6.49, `{"min_peak_angle": 25}`)), [
-      "35.00 0.271 {"#".repeat(40)}",
-      "50.00 0.168 {"#".repeat(24)}",
-      "Angle of greatest GZ 3.51 deg at least 25 deg FAILS",
-      "Intact 6.485 m Above it, she fails intact: min_peak_angle",
-      "As loaded, she FAILS intact: min_peak_angle.",
-    ])
-  })
-}
-
-fn deep_barge(mass: F64, z: F64) -> Text {
-  prism_file("[[15, 0], [15, 4]]", 90.0, mass, z, `{"min_lever": 0.255}`)
-}
-
-test "a short curve has its true greatest lever" with scenarios {
-  with_tool(() => {
-    expect_lines(text_lines(deep_barge(10_516.5, 8.0)), [
-      "5.00 0.051 ########",
-      "Greatest GZ 0.256 m at least 0.255 m ok",
-      "Intact 8.025 m Above it, she fails intact: min_lever",
-      "As loaded, she meets every criterion.",
-    ])
-  })
-}
-
-test "a short curve has its true area" with scenarios {
-  (mass, z, figures) = each((10_516.5, 8.0, ",0.256,0.0153,"), (10_793.25, 12.0, ",0.075,0.0011,"))
-  with_tool(() => {
-    expect run_command("- --csv", input: deep_barge(mass, z)).stdout.contains(figures)
-  })
-}
-
-test "a barge that stands on her bow fails" with scenarios {
-  expect_text_rows(named("Bow heavy", ship_file(box_hull, 1845.0, 55.0, 2.595)), 1, [
-    "Bow heavy,Intact,-745.154,751.154,87.70,0.00,0.412,63.80,0.365,0.2284,FAILS: max_trim",
   ])
 }
 

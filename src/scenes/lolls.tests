@@ -2,7 +2,7 @@
 import csv
 import server/scenarios
 import ../design
-import ../design_file { DesignFile, prism, river_barge }
+import ../design_file { DesignFile, hold, prism, river_barge }
 import ../main { expect_lines, expect_rows, report_lines, run_on, with_tool }
 import ../shapes { Percent, at }
 import ../survey { Survey }
@@ -35,7 +35,7 @@ test "the damage table and the highest KG say when she flops over" with scenario
   file = DesignFile {
     ..river_barge,
     center: at(30.0, 0.0, 4.2),
-    compartments: [`{"name": "Hold", "x": [24, 36], "permeability": 1}`],
+    compartments: [hold],
     openings: [scuttle],
     intact_criteria: `{}`,
     damage_criteria: `{}`,
