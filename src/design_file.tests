@@ -62,6 +62,12 @@ pub fn judged_by(intact_criteria: Str) -> DesignFile {
 // The middle fifth of the box, all of which floods.
 pub const hold = `{"name": "Hold", "x": [24, 36], "permeability": 1}`
 
+// The box goes down by the bow if the second is flooded, and sinks if both are.
+pub const two_holds: List<Text> = [
+  `{"name": "Middle", "x": [24, 36], "permeability": 1}`,
+  `{"name": "Bow", "x": [36, 60], "permeability": 1}`,
+]
+
 // The box in sea water, with a vent on each side and only three intact criteria.
 pub fn vented_barge(mass: F64, z: F64, compartments: List<Text> = []) -> DesignFile {
   DesignFile {
