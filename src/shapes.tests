@@ -58,17 +58,3 @@ pub fn tank_in(hull: Body, block: Block, density: F64, fill: F64, name: Str = "t
 pub fn floated(hull: Body, load: Load, heel: F64) -> Position {
   balance.float_at(hull, load, heel, none) else panic("it should float")
 }
-
-// The design of a box 60 m by 10 m by 6 m in fresh water, with more members after its weight.
-pub fn barge_file(mass: F64, center: Place, more: Str = "") -> Text {
-  """
-    \{
-      "name": "Barge",
-      "water_density": 1,
-      "sections": [\{"x": 0, "half": [[5, 0], [5, 6]]}, \{"x": 60, "half": [[5, 0], [5, 6]]}],
-      "weights": [
-        \{"name": "all", "mass": {mass}, "x": {center.x}, "y": {center.y}, "z": {center.z}}
-      ]{if more.is_empty() { "" } else { ", " }}{more}
-    }
-    """
-}
