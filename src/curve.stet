@@ -1,49 +1,12 @@
 // The curve of righting levers, as far as it earns credit.
 import ./balance { Load, Position }
-import ./body { Body, Place }
+import ./body { Body }
+import ./flop
 import ./heeling { Roll, Side, Way }
+import ./opening { Opening, any_may_dip, first_under, is_watertight }
 import ./roots
 
 part top
-
-pub data Opening { name: Text, place: Place, is_sealed: Bool }
-
-// An opening that's exactly at the surface has gone under.
-fn Opening.lets_water_in(self, position: Position) -> Bool {
-  height = position.water.axes.turn(@place.y, @place.z).v
-  not @is_sealed and not (height > position.water.level_at(@place.x))
-}
-
-// A waterline is known only to about a micrometer, so an opening that's nearer may be at it.
-fn Opening.is_awash(self, position: Position) -> Bool {
-  @lets_water_in(position) or (not @is_sealed and position.freeboard(@place).value <= 1e-6)
-}
-
-// Whether it could go under and come out again, between two positions in which it's dry.
-fn Opening.may_dip(self, near: Position, far: Position) -> Bool {
-  (first, second) = (near.freeboard(@place), far.freeboard(@place))
-  not @is_sealed
-    and first.value > 0.0
-    and second.value > 0.0
-    and roots.may_dip_to_zero(first, second, (far.heel - near.heel).to_radians())
-}
-
-fn any_may_dip(openings: [Opening], near: Position, far: Position) -> Bool {
-  openings.any(opening => opening.may_dip(near, far))
-}
-
-fn first_under(openings: [Opening], position: Position) -> read Opening? {
-  openings.first_where(opening => opening.lets_water_in(position))
-}
-
-// Every unsealed opening is above the surface.
-pub spec fn is_watertight(openings: [Opening], position: Position) -> Bool {
-  every opening in openings {
-    opening.is_sealed
-      or position.water.axes.turn(opening.place.y, opening.place.z).v
-        > position.water.level_at(opening.place.x)
-  }
-}
 
 // Her trim is certain, and every unsealed opening is above the surface by more than rounding.
 pub spec fn is_safe_rest(openings: [Opening], position: Position) -> Bool {
@@ -147,7 +110,7 @@ pub fn follow(
   }
 
   var start = rest, way_there: List<Position> = [rest]
-  if flop(body, load, openings, upright, rest, side) is some(fall) {
+  if flop.way_over(body, load, openings, upright, rest, side) is some(fall) {
     if fall.stop is :lurched(_) { return Curve { side, rest, positions: [], end: :pitches } }
     :at(loll) = fall.stop else return Curve { side, rest, positions: [], end: :vanishes }
     start = loll
@@ -170,53 +133,6 @@ pub fn follow(
 
   tops = find_tops(body, load, openings, side, curve.positions)
   Curve { ..curve, tops }
-}
-
-// A lolling ship that's pushed past upright doesn't capsize. She flops to a loll on the other side.
-// Returns her way there, or none if she has no such second balance to look for. If an opening
-// dips on the way, one of the positions shows it.
-fn flop(
-  body: Body,
-  load: Load,
-  openings: [Opening],
-  upright: Position,
-  rest: Position,
-  side: Side,
-) -> Roll? {
-  proved require balance.is_floating(body, load, upright) and balance.is_floating(body, load, rest)
-  proved require upright.heel == 0.0
-
-  claim if succeeds and result is some(way) and way.stop is :at(loll) {
-    heeling.leads(body, load, way.passed + [loll], rest, loll)
-  }
-
-  claim if succeeds and (upright.stiffness >= 0.0 or side.angle(rest) >= 0.0) { result is none }
-
-  if upright.stiffness >= 0.0 or side.angle(rest) >= 0.0 { return none }
-  negligible = heeling.negligible_lever(body)
-  climb = heeling.roll(
-    body,
-    load,
-    rest,
-    side,
-    next => side.righting_lever(next) > negligible,
-    (near, far) => any_may_dip(openings, near, far),
-  )
-  if climb.stop is :lurched(next) and next.heel.abs() < rest.heel.abs() { return climb }
-  :at(crest) = climb.stop else return none
-  if crest.heel.abs() >= rest.heel.abs() { return none }
-
-  // If nothing favors a side, the true crest is upright, and the climb stopped just short of it.
-  top = if upright.lever.abs() <= negligible and crest.heel.abs() < 1.0 { upright } else { crest }
-  fall = heeling.fall(body, load, top, side, (near, far) => any_may_dip(openings, near, far))
-  proof heeling.just_beyond_is_near(side, climb.passed[climb.passed.size - 1], crest, upright)
-  prove if fall.stop is :at(loll) { heeling.is_near(fall.passed[fall.passed.size - 1], loll) } by {
-    if fall.stop is :at(loll) {
-      heeling.just_beyond_is_near(side, fall.passed[fall.passed.size - 1], loll, upright)
-    }
-  }
-
-  Roll { passed: climb.passed + fall.passed, stop: fall.stop }
 }
 
 fn earns_credit(openings: [Opening], side: Side, position: Position) -> Bool {

@@ -1,3 +1,4 @@
+import ./body { Place }
 import ./shapes { Percent, at, block, box, floated, is_close, section }
 
 fn curve_of(hull: Body, load: Load, openings: [Opening], side: Side) -> Curve {

@@ -3,7 +3,7 @@ import parallel
 import ./balance { Load, Unsolved }
 import ./body { Body, Place }
 import ./compartment { Compartment }
-import ./curve { Opening }
+import ./opening { Opening }
 import ./stability { Outcome }
 import ./tank { Tank }
 

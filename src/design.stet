@@ -4,8 +4,8 @@ import scan
 import ./balance { Load }
 import ./body { Block, Body, Place, Section, Span }
 import ./compartment { Compartment }
-import ./curve { Opening }
 import ./damage
+import ./opening { Opening }
 import ./outline { Outline, Point }
 import ./stability { Criterion, Measure }
 import ./tank { Liquid, Tank }

@@ -1,5 +1,5 @@
-import ./curve { Opening }
 import ./design_file { DesignFile, hold, judged_by, river_barge }
+import ./opening { Opening }
 import ./shapes { at }
 import ./stability { Criterion }
 

@@ -1,8 +1,9 @@
 // How one case floats and resists capsizing, and whether that meets the yard's criteria.
 import ./balance { Load, Position }
 import ./body { Body }
-import ./curve { Curve, Opening }
+import ./curve { Curve }
 import ./heeling { Loss, Side }
+import ./opening { Opening }
 
 pub data Afloat { upright: Position, rest: Position, starboard: Curve, port_side: Curve }
 
