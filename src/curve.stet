@@ -3,10 +3,11 @@ import ./balance { Load, Position }
 import ./body { Body }
 import ./flop
 import ./heeling { Roll, Side, Way }
+import ./judged { AreaSpan, LeverSpan }
 import ./opening { Opening, any_may_dip, first_under, is_watertight }
 import ./roots
 
-part top
+part area, top
 
 // Her trim is certain, and every unsealed opening is above the surface by more than rounding.
 pub spec fn is_safe_rest(openings: [Opening], position: Position) -> Bool {
@@ -204,111 +205,4 @@ pub fn Curve.range(self) -> F64 {
   }
 
   @last_angle() - @side.angle(@rest)
-}
-
-// The greatest lever at this angle or beyond, which is zero if none is credited there.
-pub fn Curve.greatest_lever(self, from: F64 = -90.0) -> F64 {
-  require judged_from.has(from)
-
-  claim if result > 0.0 {
-    any position in @positions + @tops {
-      @side.angle(position) >= from and @side.righting_lever(position) == result
-    }
-  }
-
-  claim every position in @positions + @tops {
-    not (@side.angle(position) >= from and @side.righting_lever(position) > result)
-  }
-
-  max(greatest_among(@side, @positions, from), greatest_among(@side, @tops, from))
-}
-
-fn greatest_among(side: Side, positions: [Position], from: F64) -> F64 {
-  var greatest = 0.0
-  for position in positions {
-    if side.angle(position) >= from { greatest = max(greatest, side.righting_lever(position)) }
-  }
-
-  greatest
-}
-
-// The parts of the curve's first steps that lie between two angles, each as a trapezoid.
-spec fn Curve.trapezoids(self, steps: Int, from: F64, to: F64) -> F64 {
-  if not (0 < steps < @positions.size) { return 0.0 }
-  (near, far) = (@positions[steps - 1], @positions[steps])
-  (low, high) = (max(@side.angle(near), from), min(@side.angle(far), to))
-  share = ((low + high) / 2.0 - @side.angle(near)) / (@side.angle(far) - @side.angle(near))
-  height =
-    @side.righting_lever(near) + share * (@side.righting_lever(far) - @side.righting_lever(near))
-  earlier = @trapezoids(steps - 1, from, to)
-  if low < high { earlier + (high - low).to_radians() * height } else { earlier }
-}
-
-// The area under the credited curve between two angles, in meter-radians.
-pub fn Curve.area(self, from: F64 = -90.0, to: F64 = 90.0) -> F64 {
-  // Asking for more than the curve has adds nothing.
-  claim identical(
-    result,
-    @trapezoids(@positions.size - 1, from, if to > @last_angle() { @last_angle() } else { to }),
-  )
-  claim if from >= @last_angle() { result == 0.0 }
-
-  spec end = @last_angle()
-  spec until = if to > end { end } else { to }
-  var area = 0.0
-  for i in 1..@positions.size {
-    invariant identical(area, @trapezoids(i - 1, from, until))
-
-    (near, far) = (@positions[i - 1], @positions[i])
-    (low, high) = (max(@side.angle(near), from), min(@side.angle(far), to))
-    if low < high {
-      area += (high - low).to_radians() * lever_between(@side, near, far, (low + high) / 2.0)
-    }
-  }
-
-  area
-}
-
-// The righting lever at an angle, on a straight line between two positions.
-fn lever_between(side: Side, near: Position, far: Position, angle: F64) -> F64 {
-  share = (angle - side.angle(near)) / (side.angle(far) - side.angle(near))
-  side.righting_lever(near) + share * (side.righting_lever(far) - side.righting_lever(near))
-}
-
-// The angles between which an area is judged.
-const judged_spans = [(-90.0, 30.0), (-90.0, 40.0), (30.0, 40.0), (-90.0, 90.0)]
-
-// Whether its straight steps could put one of those out by over 0.0002 m rad and 0.2 percent.
-fn Curve.has_rough_area(self) -> Bool {
-  judged_spans.any(((from, to)) => {
-    var error = 0.0
-    for i in 1..@positions.size {
-      (near, far) = (@positions[i - 1], @positions[i])
-      if @side.angle(far) > from and @side.angle(near) < to {
-        error += @side.reach(near, far) * sag(@side, near, far)
-      }
-    }
-
-    error > max(2e-4, 2e-3 * (@area(from, to) - error))
-  })
-}
-
-// Whether a step is too long for an area that's ten times as exact as that. A thousandth of a
-// degree never is, so rounding can't keep one being halved.
-fn is_bent(side: Side, near: Position, far: Position) -> Bool {
-  (far.heel - near.heel).abs() > 1e-3
-    and sag(side, near, far) > max(5e-6, 2e-4 * side.righting_lever(far))
-}
-
-// How far the mean lever of a step may be from that of a straight line.
-fn sag(side: Side, near: Position, far: Position) -> F64 {
-  roots.greatest_sag(side.righting_sample(near), side.righting_sample(far), side.reach(near, far))
-}
-
-// The angle of the greatest credited lever.
-pub fn Curve.peak_angle(self) -> F64 {
-  claim not (result > @last_angle())
-
-  top = @tops.max_by(position => @side.righting_lever(position)) else return @last_angle()
-  @side.angle(top)
 }

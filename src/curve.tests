@@ -44,13 +44,13 @@ test "the first opening to go under ends the credit, and a sealed or rising one 
   openings = [vent(4.0, 6.0), vent(5.0, 3.5, is_sealed: true), vent(-5.0, 3.5), low]
   curve = barge_curve(at(30.0, 0.0, 2.0), openings, :starboard)
   expect curve.end == :floods("low") and is_close(curve.last_angle(), degrees(0.5))
-  expect curve.greatest_lever(from: 30.0) == 0.0
+  expect curve.greatest_lever(:from_30) == 0.0
 }
 
 test "an opening that's under water at rest leaves no credit on either side" {
   curve = barge_curve(at(30.0, 0.0, 2.0), [vent(5.0, 2.99)], each(Side.all))
   expect curve.positions.is_empty() and curve.end == :floods("vent")
-  expect curve.range() == 0.0 and curve.greatest_lever() == 0.0
+  expect curve.range() == 0.0 and curve.greatest_lever(:whole) == 0.0
 }
 
 test "a listing ship resists from her list in both directions" {
@@ -138,11 +138,11 @@ test "the area under the curve is the work done in heeling" {
   cos = 30.0.to_radians().cos()
   work = 23.0 / 18.0 * (1.0 - cos) + 25.0 / 18.0 * (1.0 / cos + cos - 2.0)
   curve = barge_curve(at(30.0, 0.0, 3.0), [], each(Side.all))
-  expect is_close(curve.area(to: 30.0), work, 2e-4)
-  expect is_close(curve.area(to: 30.0) + curve.area(from: 30.0), curve.area())
+  expect is_close(curve.area(:to_30), work, 2e-4)
+  expect is_close(curve.area(:to_30) + curve.area_between(30.0, 90.0), curve.area(:whole))
 
   // On her side, buoyancy is 2.5 m below the weight, where upright it was 1.5 m below.
-  expect is_close(curve.area(), 1.0, 2e-4)
+  expect is_close(curve.area(:whole), 1.0, 2e-4)
 }
 
 test "an area is whole even if the curve has no point at its bounds" {
@@ -152,8 +152,12 @@ test "an area is whole even if the curve has no point at its bounds" {
     slope = heel.to_radians().tan()
     offset = slope * (23.0 / 18.0 + 25.0 / 18.0 * slope * slope)
     curve = barge_curve(at(30.0, side.sign * offset, 3.0), [], side)
-    expect is_close(curve.area(from: 30.0, to: 40.0), curve.area(to: 40.0), 1e-8)
-    expect is_close(curve.area(to: 35.5) + curve.area(from: 35.5), curve.area(), 1e-12)
+    expect is_close(curve.area(:from_30_to_40), curve.area(:to_40), 1e-8)
+    expect is_close(
+      curve.area_between(-90.0, 35.5) + curve.area_between(35.5, 90.0),
+      curve.area(:whole),
+      1e-12,
+    )
   }
 }
 
@@ -161,8 +165,8 @@ test "no area is credited beyond an opening" {
   cos = 0.5.atan().cos()
   work = 23.0 / 18.0 * (1.0 - cos) + 25.0 / 18.0 * (1.0 / cos + cos - 2.0)
   curve = barge_curve(at(30.0, 0.0, 3.0), [vent(4.0, 5.0)], :starboard)
-  expect is_close(curve.area(to: 40.0), work, 2e-4)
-  expect curve.area(from: 30.0) == 0.0
+  expect is_close(curve.area(:to_40), work, 2e-4)
+  expect curve.area_between(30.0, 90.0) == 0.0
   expect is_close(curve.peak_angle(), degrees(0.5))
 }
 
@@ -205,14 +209,14 @@ test "no credited lever is greater than her greatest, which she has at its angle
   if heeling.settle(hull, load) is :lost(_) { return }
 
   curve = curve_of(hull, load, [], each(Side.all))
-  (greatest, peak) = (curve.greatest_lever(), curve.peak_angle())
+  (greatest, peak) = (curve.greatest_lever(:whole), curve.peak_angle())
   there = floated(hull, load, curve.side.sign * peak)
   expect is_close(curve.side.righting_lever(there), greatest)
   for (from, to) in [(-90.0, 5.0), (5.0, 90.0), (peak - 0.1, peak + 0.1)] {
     for lever in sampled(hull, load, curve, from, to) { expect lever <= greatest + 1e-7 }
   }
 
-  from_30 = curve.greatest_lever(from: 30.0)
+  from_30 = curve.greatest_lever(:from_30)
   for lever in sampled(hull, load, curve, 30.0, 90.0) { expect lever <= from_30 + 1e-7 }
   expect from_30 == 0.0 or curve.tops.any(top => {
     30.0 <= curve.side.angle(top) <= curve.last_angle()
@@ -225,18 +229,27 @@ fn depth_of_buoyancy(hull: Body, load: Load, heel: F64) -> F64 {
   -hull.immerse(floated(hull, load, heel).water).displaced.v / load.volume
 }
 
+// As README.md gives them. No rest is as far over as -90 degrees.
+table angles_of(span: AreaSpan) -> (F64, F64) {
+  :to_30         => (-90.0, 30.0)
+  :to_40         => (-90.0, 40.0)
+  :from_30_to_40 => (30.0, 40.0)
+  :whole         => (-90.0, 90.0)
+}
+
 test "each area is the work done, to 0.0002 m rad or 0.2 percent" (ship: Trunked) {
   (hull, load) = ship.loaded()
   if heeling.settle(hull, load) is :lost(_) { return }
 
   curve = curve_of(hull, load, [], each(Side.all))
-  for (from, to) in [(-90.0, 30.0), (-90.0, 40.0), (30.0, 40.0), (-90.0, 90.0)] {
+  for span in AreaSpan.all {
+    (from, to) = angles_of(span)
     [first, last] = [from, to].map(angle => {
       credited = angle.clamp(curve.side.angle(curve.rest), curve.last_angle())
       depth_of_buoyancy(hull, load, curve.side.sign * credited)
     }) else panic("two ends")
 
-    expect is_close(curve.area(from, to), last - first, max(2e-4, 2e-3 * (last - first)))
+    expect is_close(curve.area(span), last - first, max(2e-4, 2e-3 * (last - first)))
   }
 }
 

@@ -111,7 +111,7 @@ fn heel(ship: Afloat) -> Text {
 
 // A ship that's the same on both sides gets one curve.
 fn curves(ship: Afloat) -> Text {
-  greatest = max(ship.starboard.greatest_lever(), ship.port_side.greatest_lever())
+  greatest = max(ship.starboard.greatest_lever(:whole), ship.port_side.greatest_lever(:whole))
   (starboard, port_side) = (plot(ship.starboard, greatest), plot(ship.port_side, greatest))
   if starboard == port_side { return "  Righting levers, to either side\n{starboard}" }
   "  Righting levers, to starboard\n{starboard}\n  Righting levers, to port\n{port_side}"

@@ -112,16 +112,16 @@ pub fn Afloat.measure(self, measure: Measure) -> F64 {
 fn Afloat.measure_on(self, side: Curve, measure: Measure) -> F64 {
   match measure {
     :min_gm => @upright.stiffness
-    :min_area_to_30 => side.area(to: 30.0)
-    :min_area_to_40 => side.area(to: 40.0)
-    :min_area_30_to_40 => side.area(from: 30.0, to: 40.0)
-    :min_lever_from_30 => side.greatest_lever(from: 30.0)
+    :min_area_to_30 => side.area(:to_30)
+    :min_area_to_40 => side.area(:to_40)
+    :min_area_30_to_40 => side.area(:from_30_to_40)
+    :min_lever_from_30 => side.greatest_lever(:from_30)
     :min_peak_angle => side.peak_angle()
     :max_heel => side.rest.heel.abs()
     :max_trim => side.rest.trim().abs()
     :min_range => side.range()
-    :min_lever => side.greatest_lever()
-    :min_area => side.area()
+    :min_lever => side.greatest_lever(:whole)
+    :min_area => side.area(:whole)
   }
 }
 

@@ -1,10 +1,39 @@
-// Finds the top of a curve, which seldom falls on one of its positions.
+// The top of a curve, which seldom falls on one of its positions.
 part of curve
 
-// The angles from which a greatest lever is judged.
-const judged_from = [-90.0, 30.0]
+// The greatest lever in a span, which is zero if none is credited there.
+pub fn Curve.greatest_lever(self, span: LeverSpan) -> F64 {
+  claim if result > 0.0 {
+    any position in @positions + @tops {
+      @side.angle(position) >= span.from and @side.righting_lever(position) == result
+    }
+  }
 
-// She has her greatest lever from each of those angles in one of these positions.
+  claim every position in @positions + @tops {
+    not (@side.angle(position) >= span.from and @side.righting_lever(position) > result)
+  }
+
+  max(greatest_among(@side, @positions, span.from), greatest_among(@side, @tops, span.from))
+}
+
+fn greatest_among(side: Side, positions: [Position], from: F64) -> F64 {
+  var greatest = 0.0
+  for position in positions {
+    if side.angle(position) >= from { greatest = max(greatest, side.righting_lever(position)) }
+  }
+
+  greatest
+}
+
+// The angle of the greatest credited lever.
+pub fn Curve.peak_angle(self) -> F64 {
+  claim not (result > @last_angle())
+
+  top = @tops.max_by(position => @side.righting_lever(position)) else return @last_angle()
+  @side.angle(top)
+}
+
+// She has her greatest lever in each judged span in one of these positions.
 fn find_tops(
   body: Body,
   load: Load,
@@ -19,7 +48,8 @@ fn find_tops(
   }
 
   var tops = List<Position>()
-  for from in judged_from {
+  for span in LeverSpan.all {
+    from = span.from
     if tops.any(top => side.angle(top) >= from) { continue }
     first = way.find_where(position => side.angle(position) >= from) else continue
     highest = way[first..].find_max_by(position => side.righting_lever(position)) else continue
