@@ -27,13 +27,18 @@ pub type Curve {
   pub readonly positions: List<Position>,
   pub readonly end: End,
   // Where her lever is greatest, which may be between two positions.
-  pub readonly tops: List<Position> = [],
+  pub readonly tops: List<Position>,
 }
   claim if @positions.size > 0 { identical(@positions[0], @rest) }
   claim heeling.is_unbroken(@side, @positions)
   claim heeling.is_steady(@positions)
   claim every i in 1..@positions.size { @side.righting_lever(@positions[i]) > 0.0 }
   claim every top in @tops { is_reached(@side, @positions, top) }
+  claim (@tops.size > 0) == (@positions.size > 0)
+
+fn Curve.without_credit(side: Side, rest: Position, end: End) -> Curve {
+  Curve { side, rest, positions: [], end, tops: [] }
+}
 
 // The position isn't past the last of these.
 spec fn is_reached(side: Side, way: [Position], position: Position) -> Bool {
@@ -112,28 +117,22 @@ pub fn follow(
 
   var start = rest, way_there: List<Position> = [rest]
   if flop.way_over(body, load, openings, upright, rest, side) is some(fall) {
-    if fall.stop is :lurched(_) { return Curve { side, rest, positions: [], end: :pitches } }
-    :at(loll) = fall.stop else return Curve { side, rest, positions: [], end: :vanishes }
+    if fall.stop is :lurched(_) { return Curve.without_credit(side, rest, :pitches) }
+    :at(loll) = fall.stop else return Curve.without_credit(side, rest, :vanishes)
     start = loll
     way_there = fall.passed
   }
 
   for position in way_there {
     if first_under(openings, position) is some(opening) {
-      return Curve { side, rest: start, positions: [], end: :floods(opening.name) }
+      return Curve.without_credit(side, start, :floods(opening.name))
     }
   }
 
   prove every position in way_there { is_watertight(openings, position) }
   spec way = Way { positions: way_there + [start] }
   prove heeling.leads(body, load, way.positions, rest, start)
-  var curve = resist(body, load, openings, start, side, is_fine: false)
-  if curve.has_rough_area() {
-    curve = resist(body, load, openings, start, side, is_fine: true)
-  }
-
-  tops = find_tops(body, load, openings, side, curve.positions)
-  Curve { ..curve, tops }
+  resist(body, load, openings, start, side)
 }
 
 fn earns_credit(openings: [Opening], side: Side, position: Position) -> Bool {
@@ -142,38 +141,29 @@ fn earns_credit(openings: [Opening], side: Side, position: Position) -> Bool {
     and first_under(openings, position) is none
 }
 
-// A fine curve has shorter steps wherever it bends.
-fn resist(
-  body: Body,
-  load: Load,
-  openings: [Opening],
-  rest: Position,
-  side: Side,
-  is_fine: Bool,
-) -> Curve {
+// The curve from a place of rest.
+fn resist(body: Body, load: Load, openings: [Opening], rest: Position, side: Side) -> Curve {
   proved require balance.is_floating(body, load, rest)
 
   claim if succeeds { result.side == side and identical(result.rest, rest) }
   claim if succeeds { is_dry_in(body, load, openings, result.positions) }
+  claim if succeeds { is_dry_in(body, load, openings, result.tops) }
   claim if succeeds { ends_as_it_says(result, body, load, openings) }
   claim if succeeds { (result.positions.size > 0) == is_safe_rest(openings, rest) }
 
   if openings.first_where(each => each.is_awash(rest)) is some(opening) {
-    return Curve { side, rest, positions: [], end: :floods(opening.name) }
+    return Curve.without_credit(side, rest, :floods(opening.name))
   }
 
   // After a toss-up, her openings have been tried with only one of her ends down.
-  if rest.is_toss_up { return Curve { side, rest, positions: [], end: :pitches } }
+  if rest.is_toss_up { return Curve.without_credit(side, rest, :pitches) }
 
-  Roll { passed, stop } = heeling.roll(
-    body,
-    load,
-    rest,
-    side,
-    next => earns_credit(openings, side, next),
-    (near, far) => any_may_dip(openings, near, far) or (is_fine and is_bent(side, near, far)),
-  )
+  var traced = trace_levers(body, load, openings, rest, side, is_fine: false)
+  if has_rough_area(side, traced.passed) {
+    traced = trace_levers(body, load, openings, rest, side, is_fine: true)
+  }
 
+  Roll { passed, stop } = take traced
   end: End = match stop {
     :at(next) if first_under(openings, next) is some(opening) => :floods(opening.name)
     :at(next) if next.is_toss_up => :pitches
@@ -183,7 +173,29 @@ fn resist(
     :on_her_side => :on_her_side
   }
 
-  Curve { side, rest, positions: passed, end }
+  tops = find_tops(body, load, openings, side, passed)
+  Curve { side, rest, positions: passed, end, tops }
+}
+
+// Rolls her for as long as she earns credit. A fine trace has shorter steps wherever it bends.
+fn trace_levers(
+  body: Body,
+  load: Load,
+  openings: [Opening],
+  rest: Position,
+  side: Side,
+  is_fine: Bool,
+) -> Roll {
+  proved require balance.is_floating(body, load, rest)
+
+  heeling.roll(
+    body,
+    load,
+    rest,
+    side,
+    next => earns_credit(openings, side, next),
+    (near, far) => any_may_dip(openings, near, far) or (is_fine and is_bent(side, near, far)),
+  )
 }
 
 // The angle at which the credit ends.

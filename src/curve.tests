@@ -15,6 +15,8 @@ fn vent(y: F64, z: F64, is_sealed: Bool = false) -> Opening {
   Opening { name: "vent", place: at(20.0, y, z), is_sealed }
 }
 
+fn Curve.area_between(self, from: F64, to: F64) -> F64 { area_between(@side, @positions, from, to) }
+
 fn degrees(slope: F64) -> F64 { slope.atan().to_degrees() }
 
 test "a curve ends where the lever vanishes, or else at 90 degrees" {

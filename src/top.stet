@@ -47,6 +47,8 @@ fn find_tops(
     is_dry_in(body, load, openings, result) and every top in result { is_reached(side, way, top) }
   }
 
+  claim if succeeds and way.size > 0 { result.size > 0 }
+
   var tops = List<Position>()
   for span in LeverSpan.all {
     from = span.from
