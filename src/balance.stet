@@ -3,6 +3,8 @@ import ./body { Axes, Body, Displaced, Immersion, Inertia, Place, Waterline }
 import ./roots { Found, Sample, Search }
 import ./tank { Pool, Tank }
 
+part tie
+
 // The ship's weight, as the cubic meters of water that weigh the same, and its center of gravity.
 // Both include the liquid in her tanks, as it lies at no heel and no trim.
 pub data Load { volume: F64, center: Place, tanks: List<Tank> = [] }
@@ -31,8 +33,8 @@ pub data Position {
   // How fast the lever grows with heel, in meters per radian. Upright, this is GM.
   stiffness: F64,
   pivot: Pivot,
-  // On her way here she could as well have pitched toward the other end.
-  is_toss_up: Bool,
+  // On her way here she met a tie fore and aft, and could as well have pitched the other way.
+  is_past_tie: Bool,
 }
 
 // As she heels further, the surface turns about the waterplane's center, which is at x and u, and
@@ -166,50 +168,22 @@ pub fn float_at(body: Body, load: Load, heel: F64, near: Position?) -> Position?
     lever: forces.displaced.u / load.volume,
     stiffness: heeling_stiffness(load, forces, turning.slope_per_radian),
     pivot: turning,
-    is_toss_up: trim == :toss_up or (near?.is_toss_up else false),
+    is_past_tie: trim == :tie or (near?.is_past_tie else false),
   }
 }
 
 // Where the search for each liquid's surface starts, with no nearby position to go by.
 fn first_guesses(load: Load) -> List<Place> { load.tanks.map(tank => tank.center) }
 
-type Trim = found | toss_up | upended
+type Trim = found | tie | upended
 
-// Moves the waterline to a stable trim. If she could pitch either way, the bow is tried first.
+// Moves the waterline to a stable trim.
 fn find_trim(body: Body, load: Load, edit water: Waterline, edit surfaces: [Place]) -> Trim {
   match pitch(body, load, edit water, edit surfaces) {
-    :rising(_) => return :found
-    :out_of_reach => return :upended
-    :poised => {}
+    :rising(_) => :found
+    :falling => leave_unstable_trim(body, load, edit water, edit surfaces)
+    :out_of_reach => :upended
   }
-
-  // Where a balance has only just been lost, the lever touches zero, and she goes on past it.
-  (bow, stern) = (Nudge.of(body, load, water, 0.1), Nudge.of(body, load, water, -0.1))
-  if bow.lever * stern.lever > 0.0 {
-    water = if bow.lever < 0.0 { bow.water } else { stern.water }
-    return if pitch(body, load, edit water, edit surfaces) is :rising(_) {
-      :found
-    } else {
-      :upended
-    }
-  }
-
-  for nudge in [bow, stern] {
-    water = nudge.water
-    if pitch(body, load, edit water, edit surfaces) is :rising(_) { return :toss_up }
-  }
-
-  :upended
-}
-
-// A waterline that's trimmed a little further, and the trimming lever there.
-data Nudge { water: Waterline, lever: F64 }
-
-fn Nudge.of(body: Body, load: Load, from: Waterline, degrees: F64) -> Nudge {
-  var water = Waterline { ..from, slope: (from.slope.atan() + degrees.to_radians()).tan() }
-  var surfaces = first_guesses(load)
-  afloat = sink(body, load, edit water, edit surfaces)
-  Nudge { water, lever: trimming_lever(load, afloat, water.slope) }
 }
 
 // Lets the trimming lever turn the waterline, until there's no lever left.
@@ -219,7 +193,7 @@ fn pitch(body: Body, load: Load, edit water: Waterline, edit surfaces: [Place]) 
     start: water.slope.atan(),
     reach: steepest.to_radians(),
     longest_step: 1.0.to_radians(),
-    tolerance: target_error * body.bounds.x.size(),
+    tolerance: trimming_allowance(body),
   }
 
   roots.rising_zero(search, trim => {

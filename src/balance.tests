@@ -53,7 +53,7 @@ test "rounding doesn't choose an end for a box that could pitch either way" {
   // It's wider than it's long, and its metacenter for trim is 4.46 m up.
   load = Load { volume: 1800.0, center: at(4.0 + each(-1e-12, 0.0, 1e-12), 0.0, 4.7) }
   expect float_at(box(8.0, 30.0, 10.0), load, 0.0, none) is some(position)
-    and position.is_toss_up
+    and position.is_past_tie
     and is_close(position.trim(), 56.225, 1e-3)
 }
 

@@ -9,9 +9,10 @@ import ./roots
 
 part area, top
 
-// Her trim is certain, and every unsealed opening is above the surface by more than rounding.
+// She has met no tie fore and aft, and every unsealed opening is above the surface by more than
+// rounding.
 pub spec fn is_safe_rest(openings: [Opening], position: Position) -> Bool {
-  not position.is_toss_up and is_watertight(openings, position) and every opening in openings {
+  not position.is_past_tie and is_watertight(openings, position) and every opening in openings {
     opening.is_sealed or not (position.freeboard(opening.place).value <= 1e-6)
   }
 }
@@ -77,7 +78,7 @@ pub spec fn ends_as_it_says(curve: Curve, body: Body, load: Load, openings: [Ope
         and balance.is_floating(body, load, next)
         and match curve.end {
           :vanishes => not (curve.side.righting_lever(next) > 0.0)
-          :pitches => next.is_toss_up or not heeling.keeps_trim(last, next)
+          :pitches => next.is_past_tie or not heeling.keeps_trim(last, next)
           else => not is_watertight(openings, next)
         }
     }
@@ -137,7 +138,7 @@ pub fn follow(
 
 fn earns_credit(openings: [Opening], side: Side, position: Position) -> Bool {
   side.righting_lever(position) > 0.0
-    and not position.is_toss_up
+    and not position.is_past_tie
     and first_under(openings, position) is none
 }
 
@@ -155,8 +156,8 @@ fn resist(body: Body, load: Load, openings: [Opening], rest: Position, side: Sid
     return Curve.without_credit(side, rest, :floods(opening.name))
   }
 
-  // After a toss-up, her openings have been tried with only one of her ends down.
-  if rest.is_toss_up { return Curve.without_credit(side, rest, :pitches) }
+  // After a tie fore and aft, her openings have been tried with only one of her ends down.
+  if rest.is_past_tie { return Curve.without_credit(side, rest, :pitches) }
 
   var traced = trace_levers(body, load, openings, rest, side, is_fine: false)
   if has_rough_area(side, traced.passed) {
@@ -166,7 +167,7 @@ fn resist(body: Body, load: Load, openings: [Opening], rest: Position, side: Sid
   Roll { passed, stop } = take traced
   end: End = match stop {
     :at(next) if first_under(openings, next) is some(opening) => :floods(opening.name)
-    :at(next) if next.is_toss_up => :pitches
+    :at(next) if next.is_past_tie => :pitches
     :at(_) => :vanishes
     :lurched(_) => :pitches
     :upended => :upends

@@ -25,13 +25,15 @@ pub fn way_over(
   claim if succeeds and (upright.stiffness >= 0.0 or side.angle(rest) >= 0.0) { result is none }
 
   if upright.stiffness >= 0.0 or side.angle(rest) >= 0.0 { return none }
-  negligible = heeling.negligible_lever(body)
+
+  // The climb chooses no side, so it allows only for rounding (see tie.stet).
+  rounding = balance.rounding_allowance(body)
   climb = heeling.roll(
     body,
     load,
     rest,
     side,
-    next => side.righting_lever(next) > negligible,
+    next => side.righting_lever(next) > rounding,
     (near, far) => any_may_dip(openings, near, far),
   )
   if climb.stop is :lurched(next) and next.heel.abs() < rest.heel.abs() { return climb }
@@ -40,8 +42,8 @@ pub fn way_over(
   // A crest that's further from upright than her rest ends her curve, with no loll beyond it.
   if crest.heel.abs() >= rest.heel.abs() { return none }
 
-  // If nothing favors a side, the true crest is upright, and the climb stopped just short of it.
-  top = if upright.lever.abs() <= negligible and crest.heel.abs() < 1.0 { upright } else { crest }
+  // With no lever upright, that's the true crest, and the climb stopped just short of it.
+  top = if upright.lever.abs() <= rounding and crest.heel.abs() < 1.0 { upright } else { crest }
   fall = heeling.fall(body, load, top, side, (near, far) => any_may_dip(openings, near, far))
   proof heeling.just_beyond_is_near(side, climb.passed[climb.passed.size - 1], crest, upright)
   prove if fall.stop is :at(loll) { heeling.is_near(fall.passed[fall.passed.size - 1], loll) } by {

@@ -105,7 +105,7 @@ fn Trial.at(body: Body, load: Load, side: Side, angle: F64, near: Position) -> T
 // Whether the lever could turn against the sign that it has at `far`, on the way there from `near`.
 // The allowance keeps a step that starts from a balance from being halved down into rounding.
 fn lever_may_turn(body: Body, near: Position, far: Position) -> Bool {
-  (sign, allowance) = (1.0.copysign(far.lever), negligible_lever(body))
+  (sign, allowance) = (1.0.copysign(far.lever), balance.rounding_allowance(body))
   roots.may_dip_to_zero(
     Sample { value: sign * near.lever + allowance, slope: sign * near.stiffness },
     Sample { value: sign * far.lever + allowance, slope: sign * far.stiffness },
@@ -252,8 +252,8 @@ pub fn roll(
   Roll { passed, stop: :on_her_side }
 }
 
-// Lets her fall toward a side, until her lever stops her. She may start just short of a crest,
-// which is a balance that she can't rest in, so a slight lever that's dying away doesn't.
+// Lets her fall toward a side, until her lever stops her. She may start just short of a crest, and
+// the lever that's dying away there doesn't.
 pub fn fall(
   body: Body,
   load: Load,
@@ -263,14 +263,12 @@ pub fn fall(
 ) -> Roll {
   proved require balance.is_floating(body, load, from)
 
-  slight = slight_lever(body, load)
   roll(
     body,
     load,
     from,
     side,
-    next => side.righting_lever(next) < 0.0
-      or (next.stiffness < 0.0 and next.lever.abs() <= slight),
+    next => side.righting_lever(next) < 0.0 or balance.is_on_crest(body, load, next),
     // A step that ends on a later crest has passed over a place of rest.
     (near, far) => may_lapse(near, far)
       or side.righting_lever(near) < 0.0 <= side.righting_lever(far),
@@ -302,23 +300,6 @@ fn float_upright(body: Body, load: Load) -> Position? {
   to_starboard = try balance.float_at(body, load, 1e-4, upright)
   to_port = try balance.float_at(body, load, -1e-4, upright)
   Position { ..upright, stiffness: min(to_starboard.stiffness, to_port.stiffness) }
-}
-
-// A lever as short as this may be nothing but rounding, and favors neither side.
-pub fn negligible_lever(body: Body) -> F64 { 1e-9 * body.bounds.y.size() }
-
-// A lever as short as this may come just from cutting compartments and tanks from twisted plating.
-fn slight_lever(body: Body, load: Load) -> F64 {
-  stray =
-    body.stray_volume() + load.tanks.sum(tank => tank.relative_density * tank.space.stray_volume())
-  negligible_lever(body) + stray / load.volume * body.bounds.y.size() / 2.0
-}
-
-// Whether her lever favors a side. A slight one may give her a slight list, but can't pick her
-// loll.
-fn is_pushed(body: Body, load: Load, position: Position) -> Bool {
-  position.lever.abs()
-    > if position.stiffness < 0.0 { slight_lever(body, load) } else { negligible_lever(body) }
 }
 
 spec fn can_carry(body: Body, load: Load) -> Bool {
@@ -362,7 +343,8 @@ spec fn falls_to(body: Body, load: Load, last: Position, next: Position) -> Bool
 spec fn yields(body: Body, load: Load, position: Position, side: Side) -> Bool {
   side.righting_lever(position) <= 0.0
     or not (position.lever.abs() > 1e-9 * body.bounds.y.size())
-    or (position.stiffness < 0.0 and not (position.lever.abs() > slight_lever(body, load)))
+    or (position.stiffness < 0.0
+      and not (position.lever.abs() > balance.cutting_allowance(body, load)))
 }
 
 spec fn falls_until_upended(body: Body, load: Load, last: Position) -> Bool {
@@ -383,7 +365,7 @@ spec fn upends_upright(body: Body, load: Load) -> Bool {
 // A lurch can leave her out of balance, and then she rolls again.
 const max_rolls = 20
 
-// Lets the ship go from upright. If she could roll to either side, starboard is tried first.
+// Lets the ship go from upright. In a tie, starboard is tried first.
 pub fn settle(body: Body, load: Load) -> Rest {
   claim if succeeds and result is :afloat(_, rest) { is_balanced(body, load, rest) }
   claim if succeeds and result is :afloat(upright, rest) {
@@ -402,14 +384,14 @@ pub fn settle(body: Body, load: Load) -> Rest {
 
   upright = float_upright(body, load) else return :lost(:upends)
   outcome = let_go(body, load, upright, :starboard)
-  if outcome is :lost(_) and not is_pushed(body, load, upright) {
+  if outcome is :lost(_) and balance.is_tie_in_heel(body, load, upright) {
     let_go(body, load, upright, :port)
   } else {
     outcome
   }
 }
 
-// She rolls to the favored side if nothing pushes her.
+// In a tie, she rolls to the favored side.
 fn let_go(body: Body, load: Load, upright: Position, favored: Side) -> Rest {
   proved require upright.heel == 0.0 and balance.is_floating(body, load, upright)
   proved require can_carry(body, load)
@@ -429,7 +411,7 @@ fn let_go(body: Body, load: Load, upright: Position, favored: Side) -> Rest {
       and identical(way.positions[way.positions.size - 1], position)
     invariant balance.is_floating(body, load, position)
 
-    is_tie = not is_pushed(body, load, position)
+    is_tie = balance.is_tie_in_heel(body, load, position)
     is_still = rolls > 0 or (is_tie and upright.stiffness > 0.0)
     if is_still and is_balanced(body, load, position) { return :afloat(upright, position) }
 

@@ -11,7 +11,7 @@ const max_steps = 2000
 
 pub type Found =
   | rising(F64)  // a stable balance
-  | poised       // the last place that was tried is a zero, but the function is falling there
+  | falling      // an unstable one, at the last place that was tried
   | out_of_reach
 
 // Moves against the sign of `f`, as a body yields to a force, to the first place where f rises
@@ -36,7 +36,7 @@ pub fn rising_zero(search: Search, f: fn(F64) -> Sample) -> Found {
     }
 
     // Once f has had both signs, there's a rising zero between them.
-    if value.abs() <= search.tolerance and slope < 0.0 and not ahead.is_finite() { return :poised }
+    if value.abs() <= search.tolerance and slope < 0.0 and not ahead.is_finite() { return :falling }
     if value > 0.0 { above = x } else { below = x }
 
     step = if slope > 0.0 {
@@ -112,7 +112,7 @@ test "the search goes downhill to a rising zero, or runs out of reach" {
   expect zero_of_sine(3.0, 10.0) == :rising(0.0)
   expect zero_of_sine(3.3, 10.0) == :rising(6.283185)
   expect zero_of_sine(3.3, 6.0) == :out_of_reach
-  expect zero_of_sine(180.0.to_radians(), 10.0) == :poised
+  expect zero_of_sine(180.0.to_radians(), 10.0) == :falling
 }
 
 test "a zero is found past a stretch with no slope" {
