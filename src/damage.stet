@@ -1,4 +1,4 @@
-// The damage table: each compartment and each adjoining pair, flooded in turn.
+// The cases: the intact ship, and then each compartment and each adjoining pair, flooded in turn.
 import parallel
 import ./balance { Load, Unsolved }
 import ./body { Body, Place }
@@ -8,26 +8,29 @@ import ./stability { Outcome }
 import ./tank { Tank }
 
 // What's flooded, by position in the design's list of compartments.
-pub type Case = one(Size) | pair(Size, Size)
+pub type Case = intact | one(Size) | pair(Size, Size)
 
 pub spec fn is_called_for(case: Case, hull: Body, compartments: [Compartment]) -> Bool {
   match case {
+    :intact => true
     :one(i) => i < compartments.size
     :pair(i, j) => i < j < compartments.size
       and compartment.adjoin(hull, compartments[i], compartments[j], compartments)
   }
 }
 
-// Each compartment alone, followed by its pairs with those that are listed after it.
+// The intact case, and then each compartment alone, followed by its pairs with those that are
+// listed after it.
 pub fn cases(hull: Body, compartments: [Compartment]) -> List<Case> {
   claim every case: Case {
     result.count(each => each == case)
       == if is_called_for(case, hull, compartments) { 1 } else { 0 }
   }
 
-  claim (result.size == 0) == (compartments.size == 0)
+  claim result.size > 0 and result[0] is :intact
+  claim (result.size == 1) == (compartments.size == 0)
 
-  var found = List<Case>()
+  var found: List<Case> = [:intact]
   for i in 0..compartments.size {
     invariant every case: Case {
       found.count(each => each == case)
@@ -50,9 +53,10 @@ pub fn cases(hull: Body, compartments: [Compartment]) -> List<Case> {
   found
 }
 
-// The table is in order of this key.
+// The cases are in order of this key.
 spec fn place(case: Case) -> (Int, Int) {
   match case {
+    :intact => (-1, -1)
     :one(i) => (i, i)
     :pair(i, j) => (i, j)
   }
@@ -60,15 +64,14 @@ spec fn place(case: Case) -> (Int, Int) {
 
 pub fn Case.flooded(self, compartments: [Compartment]) -> List<Compartment> {
   match self {
+    :intact => []
     :one(i) => [compartments[i]]
     :pair(i, j) => [compartments[i], compartments[j]]
   }
 }
 
-// What the case with nothing flooded is called.
-pub const intact_name = "Intact"
-
 pub fn Case.name(self, compartments: [Compartment]) -> Text {
+  if self is :intact { return "Intact" }
   @flooded(compartments).map(compartment => compartment.name).join(" + ")
 }
 
@@ -107,6 +110,19 @@ pub fn drained(load: Load, flooded: [Compartment]) -> Load {
   Load { volume, center, tanks: load.tanks.filter(tank => not is_among(tank, flooded)) }
 }
 
+// What's left of a hull in one case. Cutting it can be slow, so one serves for several loads.
+pub type Flooding { flooded: List<Compartment>, remaining: Body }
+
+pub fn Flooding.of(case: Case, hull: Body, compartments: [Compartment]) -> Flooding {
+  flooded = case.flooded(compartments)
+  Flooding { remaining: compartment.flood(hull, flooded), flooded }
+}
+
+// The load is the intact ship's.
+pub fn Flooding.assess(self, load: Load, openings: [Opening]) -> Outcome {
+  stability.assess(@remaining, drained(load, @flooded), openings)
+}
+
 pub data Row { case: Case, outcome: Outcome }
 
 pub fn assess(
@@ -115,7 +131,8 @@ pub fn assess(
   load: Load,
   openings: [Opening],
 ) -> List<Row> {
-  // Each compartment and each adjoining pair has exactly one row, and there are no others.
+  // The intact ship, each compartment and each adjoining pair have one row each, and there are no
+  // others.
   claim if succeeds {
     every case: Case {
       result.count(row => row.case == case)
@@ -131,11 +148,17 @@ pub fn assess(
     }
   }
 
-  claim if succeeds { (result.size == 0) == (compartments.size == 0) }
+  claim if succeeds { (result.size == 1) == (compartments.size == 0) }
+
+  // The first row is for the whole hull, with all of her load.
+  claim if succeeds {
+    result.size > 0
+      and result[0].case is :intact
+      and stability.assess(hull, load, openings) returns outcome
+      and identical(result[0].outcome, outcome)
+  }
 
   parallel.map(cases(hull, compartments), case => {
-    flooded = case.flooded(compartments)
-    damaged = compartment.flood(hull, flooded)
-    Row { case, outcome: stability.assess(damaged, drained(load, flooded), openings) }
+    Row { case, outcome: Flooding.of(case, hull, compartments).assess(load, openings) }
   })
 }

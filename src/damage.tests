@@ -21,7 +21,7 @@ fn Cell.compartment(self) -> Compartment {
 }
 
 fn cases_of_cells(cells: [Cell]) -> List<Case> {
-  var expected = List<Case>()
+  var expected: List<Case> = [:intact]
   for i, a in cells {
     expected.push(:one(i))
     for j, b in cells {
@@ -74,7 +74,11 @@ test "rounding in any of their walls never changes which cells are paired" (seed
 test "each row has the outcome of its own case" {
   holds = [hold(24.0, 36.0), hold(36.0, 60.0)]
   load = Load { volume: 1800.0, center: at(30.0, 0.0, 3.0) }
-  [middle, both, bow] = assess(box(60.0, 10.0, 6.0), holds, load, []) else panic("three rows")
+  [intact, middle, both, bow] =
+    assess(box(60.0, 10.0, 6.0), holds, load, []) else panic("four rows")
+  expect intact.case == :intact
+    and intact.outcome is :afloat(whole)
+    and is_close(whole.rest.draft_at(0.0), 3.0)
   expect middle.outcome is :afloat(ship) and is_close(ship.rest.draft_at(0.0), 3.75)
   expect both.case == :pair(0, 1) and both.outcome is :lost(:sinks)
   expect bow.case == :one(1) and bow.outcome is :lost(:upends)
@@ -82,7 +86,8 @@ test "each row has the outcome of its own case" {
 
 test "holds with a thin cofferdam between them aren't a pair" {
   rooms = [hold(10.0, 30.0), hold(30.0, 30.05), hold(30.05, 50.0)]
-  expect cases(box(60.0, 10.0, 6.0), rooms) == [:one(0), :pair(0, 1), :one(1), :pair(1, 2), :one(2)]
+  expect cases(box(60.0, 10.0, 6.0), rooms)
+    == [:intact, :one(0), :pair(0, 1), :one(1), :pair(1, 2), :one(2)]
 }
 
 // A design with a compartment of only one cubic millimeter is refused.
@@ -134,7 +139,7 @@ test "she rises and lists away from a flooded tank of mud" {
   wing = Compartment { name: "mud", block: block((25.0, 35.0), (3.0, 5.0)), permeability: 1.0 }
   tanks = [tank_in(hull, wing.block, 2.0, 1.0, wing.name)]
   rows = assess(hull, [wing], Load { volume: 1800.0, center: at(30.0, 0.0, 3.0), tanks }, [])
-  expect rows[0].outcome is :afloat(ship)
+  expect rows[1].outcome is :afloat(ship)
     and ship.rest.heel < -1.0
     and ship.rest.draft_at(30.0) < 3.0
 }

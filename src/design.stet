@@ -4,7 +4,7 @@ import scan
 import ./balance { Load }
 import ./body { Block, Body, Place, Section, Span }
 import ./compartment { Compartment }
-import ./damage
+import ./damage { Case }
 import ./opening { Opening }
 import ./outline { Outline, Point }
 import ./stability { Criterion, Measure }
@@ -21,6 +21,13 @@ pub data Design {
   openings: List<Opening>,
   intact_criteria: List<Criterion>,
   damage_criteria: List<Criterion>,
+}
+
+pub fn Design.criteria_for(self, case: Case) -> [Criterion] {
+  claim if case is :intact { identical(result, @intact_criteria[..]) }
+  claim if case is not :intact { identical(result, @damage_criteria[..]) }
+
+  if case is :intact { @intact_criteria } else { @damage_criteria }
 }
 
 pub data Invalid { reason: Text }
@@ -93,10 +100,10 @@ spec fn has_no_narrow_gap(compartments: [Compartment], hull: Body) -> Bool {
   }
 }
 
-// Each of these cases has a name that none of the others has, and nor has the intact one.
-spec fn are_named_apart(cases: [damage.Case], compartments: [Compartment]) -> Bool {
+// Each of these cases has a name that none of the others has, and only the intact one is "Intact".
+spec fn are_named_apart(cases: [Case], compartments: [Compartment]) -> Bool {
   every i, case in cases {
-    case.name(compartments) != "Intact"
+    (case.name(compartments) == "Intact") == (case is :intact)
       and every j in 0..i { cases[j].name(compartments) != case.name(compartments) }
   }
 }
@@ -224,14 +231,14 @@ fn refuse_narrow_gaps(compartments: [Compartment], hull: Body) {
   }
 }
 
-fn refuse_shared_names(cases: [damage.Case], compartments: [Compartment]) {
+fn refuse_shared_names(cases: [Case], compartments: [Compartment]) {
+  proved require cases.size > 0 and cases[0] is :intact
+
   claim succeeds == are_named_apart(cases, compartments)
 
-  var names: List<Text> = [damage.intact_name]
+  var names = List<Text>()
   for i, case in cases {
-    invariant names.size == i + 1
-      and names[0] == "Intact"
-      and every j in 0..i { names[j + 1] == cases[j].name(compartments) }
+    invariant names.size == i and every j in 0..i { names[j] == cases[j].name(compartments) }
 
     name = case.name(compartments)
     if names.has(name) {

@@ -1,8 +1,7 @@
 // Finds the highest center of gravity at which a design meets every criterion.
 import ./balance { Load }
 import ./body { Place }
-import ./compartment
-import ./damage
+import ./damage { Flooding }
 import ./design { Design }
 import ./heeling
 import ./stability { Fault }
@@ -44,7 +43,7 @@ fn load_at(design: Design, height: Millimeters) -> Load {
 
 fn intact_fault(design: Design, height: Millimeters) -> Fault? {
   stability.assess(design.hull, load_at(design, height), design.openings)
-    .fault(design.intact_criteria)
+    .fault(design.criteria_for(:intact))
 }
 
 // Solves every case afresh, so the changes in list and trim are counted.
@@ -59,7 +58,7 @@ fn failure_at(design: Design, height: Millimeters) -> Failure? {
   }
 
   // Most heights that are too great fail intact, which saves flooding anything.
-  if intact_fault(design, height) is some(fault) { return Failure { flooded: none, fault } }
+  if intact_fault(design, height) is some(fault) { return Failure { case: :intact, fault } }
   Survey.of(design, load_at(design, height)).first_failure(design)
 }
 
@@ -223,11 +222,10 @@ fn descend(design: Design, from: Failing, floor: Millimeters, at_floor: Failure?
 
 // Whether the case that fails at one height has a fault in common at the other.
 fn fails_alike(design: Design, failure: Failure, one: Millimeters, other: Millimeters) -> Bool {
-  flooded = failure.flooded.map(case => case.flooded(design.compartments)) else []
-  hull = compartment.flood(design.hull, flooded)
+  flooding = Flooding.of(failure.case, design.hull, design.compartments)
   stability.share_a_fault(
-    stability.assess(hull, damage.drained(load_at(design, one), flooded), design.openings),
-    stability.assess(hull, damage.drained(load_at(design, other), flooded), design.openings),
-    if flooded.is_empty() { design.intact_criteria } else { design.damage_criteria },
+    flooding.assess(load_at(design, one), design.openings),
+    flooding.assess(load_at(design, other), design.openings),
+    design.criteria_for(failure.case),
   )
 }

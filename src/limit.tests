@@ -18,7 +18,7 @@ test "a limit on GM alone puts the center of gravity that far below the metacent
   :at(height, above, at_keel) = highest(ship) else panic("a limit")
   expect height == 3777 and at_keel is none
   expect above
-    == Failure { flooded: none, fault: :misses(Criterion { measure: :min_gm, limit: 0.5 }) }
+    == Failure { case: :intact, fault: :misses(Criterion { measure: :min_gm, limit: 0.5 }) }
 }
 
 test "a damaged case can set the limit" {
@@ -30,13 +30,13 @@ test "a damaged case can set the limit" {
     damage_criteria: `{"min_gm": 0.5}`,
   })
 
-  expect highest(ship) is :at(3597, Failure { flooded: some(:one(0)), .. }, none)
+  expect highest(ship) is :at(3597, Failure { case: :one(0), .. }, none)
 }
 
 test "no height saves a ship that sinks when she's damaged" {
   ship = loaded(DesignFile { ..river_barge, compartments: [fatal_hold] })
   expect highest(ship)
-    == :nowhere(Failing { height: 0, failure: Failure { flooded: :one(0), fault: :lost(:sinks) } })
+    == :nowhere(Failing { height: 0, failure: Failure { case: :one(0), fault: :lost(:sinks) } })
 }
 
 test "the limit is found even if a lower center of gravity fails" {
@@ -69,7 +69,7 @@ test "the intact limit leaves out damage, and is the highest at which she passes
   divided = DesignFile { ..vented, compartments: [fatal_hold] }
   y = F64(offset - 20) / 100.0
   :at(height, above, _) = highest_intact(loaded(divided, y)) else panic("a limit")
-  expect above.flooded is none
+  expect above.case is :intact
   for (trial, passes) in [(height, true), (height + 1, false), (height + rise, false)] {
     reloaded = loaded(vented, y, meters(trial))
     expect (Survey.of(reloaded, reloaded.load).first_failure(reloaded) is none) == passes
@@ -79,7 +79,7 @@ test "the intact limit leaves out damage, and is the highest at which she passes
 test "there's no intact limit if no height meets a criterion" {
   // Her metacenter is 4.2778 m up, and she's tried down to the keel, or lower if she's loaded so.
   (z, lowest) = each((3.0, 0), (-0.5, -500))
-  missed = Failure { flooded: none, fault: :misses(Criterion { measure: :min_gm, limit: 5.0 }) }
+  missed = Failure { case: :intact, fault: :misses(Criterion { measure: :min_gm, limit: 5.0 }) }
   expect highest_intact(loaded(judged_by(`{"min_gm": 5}`), z: z))
     == :nowhere(Failing { height: lowest, failure: missed })
 }
@@ -111,8 +111,8 @@ test "the limit is never below a height at which she passes" (height: Height, is
   file = DesignFile { ..river_barge, compartments: [hold] }
   var ship = Design { ..loaded(file, sign * 0.05), intact_criteria: [], damage_criteria: [] }
   survey = Survey.of(ship, load_at(ship, height))
-  :afloat(afloat) = (if is_damaged { survey.damage[0].outcome } else { survey.intact })
-    else panic("it should float")
+  :afloat(afloat) =
+    survey.rows[if is_damaged { 1 } else { 0 }].outcome else panic("it should float")
   (list, draft) = (afloat.rest.heel.abs(), afloat.rest.draft_at(30.0))
   for side in if has_low_vent { [-1.0, 1.0][..] } else { [-1.0][..] } {
     place = at(30.0, sign * side * 5.0, draft + 5.0 * (15.0 + side * list).to_radians().tan())
@@ -150,7 +150,7 @@ test "with only her weights moved, she passes at the limit and fails just above 
   file = DesignFile { ..tanker(F64(fill) / 100.0), damage_criteria: `{"min_gm": 1}` }
   ship = loaded(file)
   :at(height, above, _) = highest(ship) else panic("a limit")
-  expect above.flooded is not none
+  expect above.case is not :intact
   for (trial, passes) in [(height, true), (height + 1, false)] {
     z = 3.0 + (meters(trial) - ship.load.center.z) * ship.mass / 1200.0
     reloaded = loaded(file, z: z)
@@ -163,6 +163,6 @@ test "a case is compared at two heights without the liquid that it has lost" {
   mud =
     `{"name": "Mud", "x": [25, 35], "y": [3, 5], "z": [5, 6], "liquid": {"density": 9, "fill": 1}}`
   file = DesignFile { ..river_barge, compartments: [mud], damage_criteria: `{"max_heel": 1}` }
-  failure = Failure { flooded: :one(0), fault: :lost(:sinks) }
+  failure = Failure { case: :one(0), fault: :lost(:sinks) }
   expect not fails_alike(loaded(file), failure, 1000, 2000)
 }

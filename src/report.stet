@@ -3,11 +3,11 @@ import unicode
 import ./balance { Position }
 import ./body { Stretch }
 import ./curve { Curve, End }
-import ./damage { Case, Row, intact_name }
+import ./damage { Row }
 import ./design { Design }
 import ./heeling { Loss }
 import ./limit { Failing, Limit }
-import ./stability { Afloat, Criterion, Fault, Outcome, Unit }
+import ./stability { Afloat, Criterion, Fault, Unit }
 import ./survey { Failure, Survey }
 import ./tank { Tank }
 
@@ -33,15 +33,11 @@ fn paragraphs(
 
   var parts: List<Text> = [design.name + "\n", loading(design)]
   if not design.load.tanks.is_empty() { parts.push(tank_table(design.load.tanks)) }
-  parts.push(case_in_full(intact_name, design, survey.intact, design.intact_criteria))
-  if shows_every_curve {
-    for row in survey.damage {
-      title = "Flooded: {case_name(design, row.case)}"
-      parts.push(case_in_full(title, design, row.outcome, design.damage_criteria))
-    }
+  for row in survey.rows {
+    if shows_every_curve or row.case is :intact { parts.push(case_in_full(design, row)) }
   }
 
-  if not survey.damage.is_empty() { parts.push(damage_table(design, survey.damage)) }
+  if not survey.damaged().is_empty() { parts.push(damage_table(design, survey.damaged())) }
   parts.push(highest_center(design, limits))
   if blending_warning(design.hull.stretches) is some(warning) { parts.push(warning) }
   parts.push(match survey.first_failure(design) {
@@ -85,8 +81,10 @@ fn tank_table(tanks: [Tank]) -> Text {
   "Tanks\n" + listing(rows, [:left, :right, :right, :right, :right, :right, :right])
 }
 
-fn case_in_full(title: Str, design: Design, outcome: Outcome, criteria: [Criterion]) -> Text {
-  match outcome {
+fn case_in_full(design: Design, row: Row) -> Text {
+  (name, criteria) = (row.case.name(design.compartments), design.criteria_for(row.case))
+  title = if row.case is :intact { name } else { "Flooded: {name}" }
+  match row.outcome {
     :lost(loss) => "{title}\n  {lost(loss)}\n"
     :afloat(ship) => "{title}\n{floating(design, ship)}\n{curves(ship)}{checks(ship, criteria)}"
   }
@@ -198,8 +196,8 @@ fn damage_rows(design: Design, cases: [Row]) -> List<List<Text>> {
       :lost(_) => List.filled(6, "-")
     }
 
-    result = case_result(row.outcome, design.damage_criteria)
-    rows.push([case_name(design, row.case)] + figures + [result])
+    result = case_result(design, row)
+    rows.push([row.case.name(design.compartments)] + figures + [result])
   }
 
   rows
@@ -207,8 +205,8 @@ fn damage_rows(design: Design, cases: [Row]) -> List<List<Text>> {
 
 spec fn shows(design: Design, row: Row, cells: [Text]) -> Bool {
   cells.size == 8
-    and cells[0] == case_name(design, row.case)
-    and cells[7] == case_result(row.outcome, design.damage_criteria)
+    and cells[0] == row.case.name(design.compartments)
+    and cells[7] == case_result(design, row)
     and match row.outcome {
       :afloat(ship) => every i in 0..6 { cells[1 + i] == damage_figures(design, ship)[i] }
       :lost(loss) => (every i in 1..7 { cells[i] == "-" }) and cells[7] == lost(loss)
@@ -227,8 +225,8 @@ fn damage_figures(design: Design, ship: Afloat) -> [Text; 6] {
   ]
 }
 
-fn case_result(outcome: Outcome, criteria: [Criterion]) -> Text {
-  match outcome.fault(criteria) {
+fn case_result(design: Design, row: Row) -> Text {
+  match row.outcome.fault(design.criteria_for(row.case)) {
     none => "ok"
     some(:lost(loss)) => lost(loss)
     some(fault) => "FAILS: {fault_text(fault)}"
@@ -274,15 +272,9 @@ fn failing_at(design: Design, trial: Failing) -> Text {
   "at {meters(limit.meters(trial.height))}, she fails {failing(design, trial.failure)}"
 }
 
-fn case_name(design: Design, case: Case) -> Text { case.name(design.compartments) }
-
 fn failing(design: Design, failure: Failure) -> Text {
-  state = if failure.flooded is some(case) {
-    "with {case_name(design, case)} flooded"
-  } else {
-    "intact"
-  }
-
+  name = failure.case.name(design.compartments)
+  state = if failure.case is :intact { "intact" } else { "with {name} flooded" }
   "{state}: {fault_text(failure.fault)}"
 }
 

@@ -13,41 +13,24 @@ pub fn csv(design: Design, survey: Survey) -> Text {
 }
 
 fn sheet_rows(design: Design, survey: Survey) -> List<List<Text>> {
-  // After the heading, the intact case and then each damaged one has a row of its own.
-  claim result.size == 2 + survey.damage.size
-  claim is_row_of(design, intact_name, survey.intact, design.intact_criteria, result[1])
-  claim every i, row in survey.damage {
-    is_row_of(
-      design,
-      case_name(design, row.case),
-      row.outcome,
-      design.damage_criteria,
-      result[2 + i],
-    )
-  }
+  // After the heading, each case has a row of its own.
+  claim result.size == 1 + survey.rows.size
+  claim every i, row in survey.rows { is_row_of(design, row, result[1 + i]) }
 
   // Every cell of the damage table is in that case's row too.
-  claim every i, line in damage_rows(design, survey.damage) { agrees(result[2 + i], line) }
+  claim every i, line in damage_rows(design, survey.damaged()) { agrees(result[2 + i], line) }
 
-  intact = sheet_row(design, intact_name, survey.intact, design.intact_criteria)
-  [sheet_heading, intact] + survey.damage.map(row => {
-    sheet_row(design, case_name(design, row.case), row.outcome, design.damage_criteria)
-  })
+  [sheet_heading] + survey.rows.map(row => sheet_row(design, row))
 }
 
-// A lost case has no figures, and only a case that meets these criteria is "ok".
-spec fn is_row_of(
-  design: Design,
-  name: Str,
-  outcome: Outcome,
-  criteria: [Criterion],
-  cells: [Text],
-) -> Bool {
+// A lost case has no figures, and only a case that meets its criteria is "ok".
+spec fn is_row_of(design: Design, row: Row, cells: [Text]) -> Bool {
   cells.size == 11
     and cells[0] == design.name
-    and cells[1] == name
-    and (cells[10] == "ok") == (outcome.fault(criteria) is none)
-    and if outcome is :lost(loss) {
+    and cells[1] == row.case.name(design.compartments)
+    and (if row.case is :intact { cells[1] == "Intact" })
+    and (cells[10] == "ok") == (row.outcome.fault(design.criteria_for(row.case)) is none)
+    and if row.outcome is :lost(loss) {
       (every i in 2..10 { cells[i] == "" }) and cells[10] == lost(loss)
     }
 }
@@ -62,14 +45,14 @@ spec fn agrees(cells: [Text], line: [Text]) -> Bool {
     }
 }
 
-fn sheet_row(design: Design, name: Str, outcome: Outcome, criteria: [Criterion]) -> List<Text> {
-  figures: List<Text> = match outcome {
+fn sheet_row(design: Design, row: Row) -> List<Text> {
+  figures: List<Text> = match row.outcome {
     :afloat(ship) => sheet_figures(design, ship)
     :lost(_) => List.filled(8, "")
   }
 
-  names: List<Text> = [design.name, name]
-  names + figures + [case_result(outcome, criteria)]
+  names: List<Text> = [design.name, row.case.name(design.compartments)]
+  names + figures + [case_result(design, row)]
 }
 
 // The damage table's figures, with her trim and GM among them.

@@ -3,17 +3,21 @@ import ./balance { Load }
 import ./compartment
 import ./damage { Case, Row }
 import ./design { Design }
-import ./stability { Fault, Outcome }
+import ./stability { Fault }
 
-pub data Survey { intact: Outcome, damage: List<Row> }
+pub type Survey { pub readonly rows: List<Row> }
+  claim @rows.size > 0 and @rows[0].case is :intact
+
+// The rows of the damage table.
+pub fn Survey.damaged(self) -> [Row] { @rows[1..] }
 
 pub fn Survey.of(design: Design, load: Load) -> Survey {
   claim if succeeds {
-    stability.is_sound(result.intact, design.hull, load, design.openings)
+    stability.is_sound(result.rows[0].outcome, design.hull, load, design.openings)
   }
 
   claim if succeeds {
-    every row in result.damage {
+    every row in result.rows {
       flooded = row.case.flooded(design.compartments)
       damaged = compartment.flood(design.hull, flooded)
       damage.drained(load, flooded) returns left
@@ -21,37 +25,29 @@ pub fn Survey.of(design: Design, load: Load) -> Survey {
     }
   }
 
-  // Each compartment and each adjoining pair has exactly one row, and there are no others.
+  // The intact ship, each compartment and each adjoining pair have one row each, and there are no
+  // others.
   claim if succeeds {
     every case: Case {
-      result.damage.count(row => row.case == case)
+      result.rows.count(row => row.case == case)
         == if damage.is_called_for(case, design.hull, design.compartments) { 1 } else { 0 }
     }
   }
 
-  claim if succeeds { (result.damage.size == 0) == (design.compartments.size == 0) }
+  claim if succeeds { (result.rows.size == 1) == (design.compartments.size == 0) }
 
-  Survey {
-    intact: stability.assess(design.hull, load, design.openings),
-    damage: damage.assess(design.hull, design.compartments, load, design.openings),
-  }
+  Survey { rows: damage.assess(design.hull, design.compartments, load, design.openings) }
 }
 
-// A case that fails, which is the intact one if nothing is flooded.
-pub data Failure { flooded: Case?, fault: Fault }
+pub data Failure { case: Case, fault: Fault }
 
 pub fn Survey.first_failure(self, design: Design) -> Failure? {
   claim (result is none)
-    == (@intact.fault(design.intact_criteria) is none
-      and every row in @damage { row.outcome.fault(design.damage_criteria) is none })
+    == every row in @rows { row.outcome.fault(design.criteria_for(row.case)) is none }
 
-  if @intact.fault(design.intact_criteria) is some(fault) {
-    return Failure { flooded: none, fault }
-  }
-
-  for row in @damage {
-    if row.outcome.fault(design.damage_criteria) is some(fault) {
-      return Failure { flooded: row.case, fault }
+  for row in @rows {
+    if row.outcome.fault(design.criteria_for(row.case)) is some(fault) {
+      return Failure { case: row.case, fault }
     }
   }
 

@@ -290,7 +290,7 @@ test "the model agrees when liquids move, and when one is lost" (draw: Draw, fil
 fn expect_agreement(trial: Trial) {
   ship = trial.design(1.0)
   survey = Survey.of(ship, ship.load)
-  for (is_flooded, outcome) in [(false, survey.intact), (true, survey.damage[0].outcome)] {
+  for (is_flooded, outcome) in [(false, survey.rows[0].outcome), (true, survey.rows[1].outcome)] {
     if outcome is :lost(loss) { expect_loss(trial, is_flooded, loss) }
     :afloat(afloat) = outcome else continue
     expect_balance(trial, is_flooded, afloat.rest, 0.0)
@@ -332,7 +332,7 @@ test "the model finds no balance for a lost ship with liquids aboard" (
 fn expect_only_true_losses(trial: Trial) {
   ship = trial.design(1.0)
   survey = Survey.of(ship, ship.load)
-  for (is_flooded, outcome) in [(false, survey.intact), (true, survey.damage[0].outcome)] {
+  for (is_flooded, outcome) in [(false, survey.rows[0].outcome), (true, survey.rows[1].outcome)] {
     if outcome is :lost(loss) { expect_loss(trial, is_flooded, loss) }
   }
 }
@@ -346,7 +346,7 @@ test "the model confirms each way to be lost" {
   trial = Trial { tonnes, center, tank_fore: 20.0, tank_roof: 3.0, is_blended: each(false, true) }
   ship = trial.design(1.0)
   survey = Survey.of(ship, ship.load)
-  expect survey.intact == :lost(loss) and survey.damage[0].outcome == :lost(loss)
+  expect survey.rows[0].outcome == :lost(loss) and survey.rows[1].outcome == :lost(loss)
   expect_loss(trial, each(false, true), loss)
 }
 
@@ -354,8 +354,8 @@ test "a design and its mirror image measure the same" (draw: Draw, fills: Fills)
   trial = Trial { ..draw.trial(), fills: each<Fills?>(none, fills) }
   (ship, mirror) = (trial.design(1.0), trial.design(-1.0))
   match (
-    Survey.of(ship, ship.load).damage[0].outcome,
-    Survey.of(mirror, mirror.load).damage[0].outcome,
+    Survey.of(ship, ship.load).rows[1].outcome,
+    Survey.of(mirror, mirror.load).rows[1].outcome,
   ) {
     (:afloat(one), :afloat(other)) => for measure in stability.Measure.all {
       expect is_close(one.measure(measure), other.measure(measure), 1e-4)

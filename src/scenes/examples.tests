@@ -8,27 +8,27 @@ const coaster: [u8] = embed "../../examples/coaster.json"
 
 test "the example's damage table floods each compartment and adjoining pair once" {
   ship = design.read(coaster)
-  names = damage.cases(ship.hull, ship.compartments)
-    .map(case => case.flooded(ship.compartments).map(room => room.name).join("+"))
+  names = damage.cases(ship.hull, ship.compartments).map(case => case.name(ship.compartments))
   expect names == [
+    "Intact",
     "Aft peak",
-    "Aft peak+Engine room",
+    "Aft peak + Engine room",
     "Engine room",
-    "Engine room+Hold 3",
+    "Engine room + Hold 3",
     "Hold 3",
-    "Hold 3+Hold 2",
-    "Hold 3+Wing S",
-    "Hold 3+Wing P",
+    "Hold 3 + Hold 2",
+    "Hold 3 + Wing S",
+    "Hold 3 + Wing P",
     "Hold 2",
-    "Hold 2+Wing S",
-    "Hold 2+Wing P",
-    "Hold 2+Hold 1",
+    "Hold 2 + Wing S",
+    "Hold 2 + Wing P",
+    "Hold 2 + Hold 1",
     "Wing S",
-    "Wing S+Hold 1",
+    "Wing S + Hold 1",
     "Wing P",
-    "Wing P+Hold 1",
+    "Wing P + Hold 1",
     "Hold 1",
-    "Hold 1+Fore peak",
+    "Hold 1 + Fore peak",
     "Fore peak",
   ]
 }

@@ -70,7 +70,7 @@ test "what's said to happen at rest does, and any other loss of credit is put do
   }
 
   ship = design.read(file.text())
-  :afloat(afloat) = Survey.of(ship, ship.load).intact else panic("it should float")
+  :afloat(afloat) = Survey.of(ship, ship.load).rows[0].outcome else panic("it should float")
   (low, low_z) = if center.y > 0.0 { ("S", starboard_z) } else { ("P", port_z) }
   is_under = low_z <= 3.0 + 5.0 * afloat.rest.heel.abs().to_radians().tan()
   has_credit = not (afloat.starboard.positions.is_empty() or afloat.port_side.positions.is_empty())
