@@ -7,7 +7,7 @@ import ./damage { Row }
 import ./design { Design }
 import ./heeling { Loss }
 import ./limit { Failing, Limit }
-import ./stability { Afloat, Criterion, Fault, Unit }
+import ./stability { Afloat, Criterion, Fault, Outcome, Unit }
 import ./survey { Failure, Survey }
 import ./tank { Tank }
 
@@ -95,12 +95,12 @@ fn floating(design: Design, ship: Afloat) -> Text {
   listing([
     ["Draft", "{meters(aft)} aft, {meters(middle)} midships, {meters(fore)} forward"],
     ["Trim", leaning(ship.rest.trim(), "by the bow", "by the stern")],
-    ["Heel", heel(ship)],
+    ["Heel", heel_text(ship)],
     ["GM upright", meters(ship.upright.stiffness)],
   ])
 }
 
-fn heel(ship: Afloat) -> Text {
+fn heel_text(ship: Afloat) -> Text {
   resting = leaning(ship.rest.heel, "to starboard", "to port")
   other = if ship.rest.heel > 0.0 { ship.port_side.rest } else { ship.starboard.rest }
   if other.heel == ship.rest.heel { return resting }
@@ -187,20 +187,14 @@ fn damage_rows(design: Design, cases: [Row]) -> List<List<Text>> {
   claim result.size == cases.size
   claim every i, row in cases { shows(design, row, result[i]) }
 
-  var rows = List<List<Text>>()
-  for i, row in cases {
-    invariant rows.size == i and every j in 0..i { shows(design, cases[j], rows[j]) }
+  cases.map(row => damage_row(design, row))
+}
 
-    figures: List<Text> = match row.outcome {
-      :afloat(ship) => copy damage_figures(design, ship)[..]
-      :lost(_) => List.filled(6, "-")
-    }
-
-    result = case_result(design, row)
-    rows.push([row.case.name(design.compartments)] + figures + [result])
-  }
-
-  rows
+fn damage_row(design: Design, row: Row) -> List<Text> {
+  name = row.case.name(design.compartments)
+  Figures { aft, fore, heel, range, lever, area, .. } =
+    Figures.of(design, row.outcome, if_lost: "-")
+  [name, aft, fore, heel, range, lever, area, case_result(design, row)]
 }
 
 spec fn shows(design: Design, row: Row, cells: [Text]) -> Bool {
@@ -208,21 +202,54 @@ spec fn shows(design: Design, row: Row, cells: [Text]) -> Bool {
     and cells[0] == row.case.name(design.compartments)
     and cells[7] == case_result(design, row)
     and match row.outcome {
-      :afloat(ship) => every i in 0..6 { cells[1 + i] == damage_figures(design, ship)[i] }
+      :afloat(ship) => {
+        Figures { aft, fore, heel, range, lever, area, .. } = Figures.afloat(design, ship)
+        every i, figure in [aft, fore, heel, range, lever, area] { cells[1 + i] == figure }
+      }
       :lost(loss) => (every i in 1..7 { cells[i] == "-" }) and cells[7] == lost(loss)
     }
 }
 
-fn damage_figures(design: Design, ship: Afloat) -> [Text; 6] {
+// A case's figures as they're printed. The damage table and the rows of --csv each take their own.
+data Figures {
+  aft: Text,
+  fore: Text,
+  trim: Text,
+  heel: Text,
+  gm: Text,
+  range: Text,
+  lever: Text,
+  area: Text,
+}
+
+fn Figures.of(design: Design, outcome: Outcome, if_lost: Str) -> Figures {
+  match outcome {
+    :afloat(ship) => Figures.afloat(design, ship)
+    :lost(_) => Figures {
+      aft: if_lost,
+      fore: if_lost,
+      trim: if_lost,
+      heel: if_lost,
+      gm: if_lost,
+      range: if_lost,
+      lever: if_lost,
+      area: if_lost,
+    }
+  }
+}
+
+fn Figures.afloat(design: Design, ship: Afloat) -> Figures {
   [aft, _, fore] = drafts(design, ship.rest)
-  [
-    fixed(aft, 3),
-    fixed(fore, 3),
-    fixed(ship.rest.heel, 2),
-    fixed(ship.measure(:min_range), 2),
-    fixed(ship.measure(:min_lever), 3),
-    fixed(ship.measure(:min_area), 4),
-  ]
+  Figures {
+    aft: fixed(aft, 3),
+    fore: fixed(fore, 3),
+    trim: fixed(ship.rest.trim(), 2),
+    heel: fixed(ship.rest.heel, 2),
+    gm: fixed(ship.upright.stiffness, 3),
+    range: fixed(ship.measure(:min_range), 2),
+    lever: fixed(ship.measure(:min_lever), 3),
+    area: fixed(ship.measure(:min_area), 4),
+  }
 }
 
 fn case_result(design: Design, row: Row) -> Text {

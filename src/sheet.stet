@@ -46,20 +46,10 @@ spec fn agrees(cells: [Text], line: [Text]) -> Bool {
 }
 
 fn sheet_row(design: Design, row: Row) -> List<Text> {
-  figures: List<Text> = match row.outcome {
-    :afloat(ship) => sheet_figures(design, ship)
-    :lost(_) => List.filled(8, "")
-  }
-
-  names: List<Text> = [design.name, row.case.name(design.compartments)]
-  names + figures + [case_result(design, row)]
-}
-
-// The damage table's figures, with her trim and GM among them.
-fn sheet_figures(design: Design, ship: Afloat) -> List<Text> {
-  [aft, fore, heel_at_rest, range, lever, area] = damage_figures(design, ship)
-  (trim, gm) = (fixed(ship.rest.trim(), 2), fixed(ship.upright.stiffness, 3))
-  [aft, fore, trim, heel_at_rest, gm, range, lever, area]
+  name = row.case.name(design.compartments)
+  Figures { aft, fore, trim, heel, gm, range, lever, area } =
+    Figures.of(design, row.outcome, if_lost: "")
+  [design.name, name, aft, fore, trim, heel, gm, range, lever, area, case_result(design, row)]
 }
 
 // No name holds a line break. The csv library won't do, since it also quotes a cell that begins
