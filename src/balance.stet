@@ -1,6 +1,7 @@
 // Floats a body that's held at one angle of heel, and is free to sink and to trim.
-import ./body { Axes, Body, Displaced, Immersion, Inertia, Place, Waterline }
+import ./body { Axes, Body, Displaced, Immersion, Inertia, Waterline }
 import ./roots { Found, Sample, Search }
+import ./space { Place }
 import ./tank { Pool, Tank }
 
 part tie

@@ -1,5 +1,6 @@
 // Watertight compartments: which of them adjoin, and what's left of the hull when they flood.
-import ./body { Block, Body, Span }
+import ./body { Body }
+import ./space { Block, Span }
 
 // The part of the hull that's inside a block. Its permeability is the share that water can fill.
 pub data Compartment { name: Text, block: Block, permeability: F64 }

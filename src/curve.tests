@@ -1,5 +1,5 @@
-import ./body { Place }
 import ./shapes { Percent, at, block, box, floated, is_close, section }
+import ./space { Place }
 
 fn curve_of(hull: Body, load: Load, openings: [Opening], side: Side) -> Curve {
   :afloat(upright, rest) = heeling.settle(hull, load) else panic("it should float")

@@ -1,9 +1,10 @@
 // The cases: the intact ship, and then each compartment and each adjoining pair, flooded in turn.
 import parallel
 import ./balance { Load, Unsolved }
-import ./body { Body, Place }
+import ./body { Body }
 import ./compartment { Compartment }
 import ./opening { Opening }
+import ./space { Place }
 import ./stability { Outcome }
 import ./tank { Tank }
 

@@ -1,6 +1,6 @@
 import random
-import ./body { Block, Span }
 import ./shapes { at, block, box, is_close, section, tank_in }
+import ./space { Block, Span }
 
 fn hold(aft: F64, fore: F64) -> Compartment {
   Compartment { name: "hold", block: block((aft, fore)), permeability: 1.0 }

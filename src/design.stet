@@ -2,11 +2,12 @@
 import json { Json }
 import scan
 import ./balance { Load }
-import ./body { Block, Body, Place, Section, Span }
+import ./body { Body, Section }
 import ./compartment { Compartment }
 import ./damage { Case }
 import ./opening { Opening }
 import ./outline { Outline, Point }
+import ./space { Block, Place, Span }
 import ./stability { Criterion, Measure }
 import ./tank { Liquid, Tank }
 

@@ -1,5 +1,5 @@
 // Writes the design files that the tests read.
-import ./body { Place }
+import ./space { Place }
 
 // Unless a test says otherwise, she's a box 60 m by 10 m by 6 m in sea water, judged by the usual
 // criteria. Each entry of a list, and each set of criteria, is JSON as a designer would write it.

@@ -1,5 +1,6 @@
-import ./body { Axes, Body, Place, Waterline }
+import ./body { Axes, Body, Waterline }
 import ./shapes { Percent, at, block, box, is_close, launch, section, tank_in }
+import ./space { Place }
 
 // At a draft of 3 m, this box has its metacenter 77/18 m above the keel.
 fn barge(center: Place, volume: F64 = 1800.0) -> Rest {

@@ -1,9 +1,9 @@
 // Finds the highest center of gravity at which a design meets every criterion.
 import ./balance { Load }
-import ./body { Place }
 import ./damage { Flooding }
 import ./design { Design }
 import ./heeling
+import ./space { Place }
 import ./stability { Fault }
 import ./survey { Failure, Survey }
 

@@ -1,7 +1,7 @@
 // Vents and hatches, and whether they let the sea in.
 import ./balance { Position }
-import ./body { Place }
 import ./roots
+import ./space { Place }
 
 pub data Opening { name: Text, place: Place, is_sealed: Bool }
 

@@ -1,8 +1,9 @@
 // Hulls and helpers that several modules' tests share.
 import ./balance { Load, Position }
-import ./body { Block, Body, Place, Section, Span }
+import ./body { Body, Section }
 import ./compartment { Compartment }
 import ./outline { Outline, Point }
+import ./space { Block, Place, Span }
 import ./tank { Liquid, Tank }
 
 pub type Percent = Int where 0 <= it <= 100

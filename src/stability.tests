@@ -1,5 +1,5 @@
-import ./body { Place }
 import ./shapes { Percent, at, block, box, is_close }
+import ./space { Place }
 
 fn barge(center: Place, vents: [Place] = []) -> Outcome {
   openings = vents.map(place => Opening { name: "vent", place, is_sealed: false })

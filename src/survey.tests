@@ -1,9 +1,9 @@
 // Checks whole designs against a slow model, which adds up thin slats of hull one at a time.
 import ./balance { Position }
-import ./body { Place }
 import ./design_file { DesignFile }
 import ./heeling { Loss }
 import ./shapes { Percent, at, is_close }
+import ./space { Place }
 
 // A tapering hull with flared sides, a tank to one side and a vent. The sides twist toward the bow.
 // If she has fills, there's liquid in that tank, and in a bunker in the bow that's never flooded.

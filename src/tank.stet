@@ -1,6 +1,7 @@
 // A compartment that holds liquid, and where that lies as the ship heels and trims.
-import ./body { Axes, Body, Displaced, Immersion, Inertia, Place, Waterline }
+import ./body { Axes, Body, Displaced, Immersion, Inertia, Waterline }
 import ./compartment { Compartment }
+import ./space { Place }
 
 // The density is in t/m3, and the fill is the share of a tank's capacity that's liquid.
 pub data Liquid { density: F64, fill: F64 }

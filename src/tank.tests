@@ -1,5 +1,5 @@
-import ./body { Block, Span }
 import ./shapes { Percent, at, block, box, is_close, launch, pyramid, section, tank_in }
+import ./space { Block, Span }
 
 fn is_at(actual: Place, expected: Place) -> Bool {
   is_close(actual.x, expected.x)
