@@ -86,5 +86,5 @@ fn is_bent(side: Side, near: Position, far: Position) -> Bool {
 
 // How far the mean lever of a step may be from that of a straight line.
 fn sag(side: Side, near: Position, far: Position) -> F64 {
-  roots.greatest_sag(side.righting_sample(near), side.righting_sample(far), side.reach(near, far))
+  sample.greatest_sag(side.righting_sample(near), side.righting_sample(far), side.reach(near, far))
 }

@@ -1,6 +1,7 @@
 // Floats a body that's held at one angle of heel, and is free to sink and to trim.
 import ./body { Axes, Body, Displaced, Immersion, Inertia, Waterline }
-import ./roots { Found, Sample, Search }
+import ./roots { Found, Search }
+import ./sample { Sample }
 import ./space { Place }
 import ./tank { Pool, Tank }
 

@@ -1,7 +1,8 @@
 // A solid made of cross-sections, and the part of it that lies under a trial waterline.
 import ./outline { Outline, Point }
 import ./plate { Depths, Edge, Pieces, Plate, Ramp }
-import ./roots { Sample, Search }
+import ./roots { Search }
+import ./sample { Sample }
 import ./space { Block, Place, Span }
 
 part patch, plating, prism, water

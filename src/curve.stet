@@ -5,7 +5,7 @@ import ./flop
 import ./heeling { Roll, Side, Way }
 import ./judged { AreaSpan, LeverSpan }
 import ./opening { Opening, any_may_dip, first_under, is_watertight }
-import ./roots
+import ./sample
 
 part area, top
 

@@ -1,7 +1,7 @@
 // Rolls a ship a degree at a time, and finds where she comes to rest.
 import ./balance { Forces, Load, Position, Unsolved }
 import ./body { Body }
-import ./roots { Sample }
+import ./sample { Sample }
 
 part proofs/heeling
 
@@ -106,7 +106,7 @@ fn Trial.at(body: Body, load: Load, side: Side, angle: F64, near: Position) -> T
 // The allowance keeps a step that starts from a balance from being halved down into rounding.
 fn lever_may_turn(body: Body, near: Position, far: Position) -> Bool {
   (sign, allowance) = (1.0.copysign(far.lever), balance.rounding_allowance(body))
-  roots.may_dip_to_zero(
+  sample.may_dip_to_zero(
     Sample { value: sign * near.lever + allowance, slope: sign * near.stiffness },
     Sample { value: sign * far.lever + allowance, slope: sign * far.stiffness },
     (far.heel - near.heel).to_radians(),

@@ -1,6 +1,6 @@
 // Vents and hatches, and whether they let the sea in.
 import ./balance { Position }
-import ./roots
+import ./sample
 import ./space { Place }
 
 pub data Opening { name: Text, place: Place, is_sealed: Bool }
@@ -22,7 +22,7 @@ fn Opening.may_dip(self, near: Position, far: Position) -> Bool {
   not @is_sealed
     and first.value > 0.0
     and second.value > 0.0
-    and roots.may_dip_to_zero(first, second, (far.heel - near.heel).to_radians())
+    and sample.may_dip_to_zero(first, second, (far.heel - near.heel).to_radians())
 }
 
 pub fn any_may_dip(openings: [Opening], near: Position, far: Position) -> Bool {

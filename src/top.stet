@@ -100,9 +100,9 @@ fn top_between(
 fn where_to_look(side: Side, near: Position, far: Position, greatest: F64) -> F64? {
   (first, second) = (side.righting_sample(near), side.righting_sample(far))
   reach = side.reach(near, far)
-  if roots.may_rise_to(greatest + 1e-4, first, second, reach) { return 0.5 }
-  if not roots.may_rise_to(greatest + 1e-11, first, second, reach) { return none }
+  if sample.may_rise_to(greatest + 1e-4, first, second, reach) { return 0.5 }
+  if not sample.may_rise_to(greatest + 1e-11, first, second, reach) { return none }
 
   // So near to the top, a cubic shows where it is. Keeping off the ends makes each look count.
-  (try roots.top_of_cubic(first, second, reach)).clamp(1.0 / 64.0, 63.0 / 64.0)
+  (try sample.top_of_cubic(first, second, reach)).clamp(1.0 / 64.0, 63.0 / 64.0)
 }
