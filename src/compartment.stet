@@ -42,11 +42,13 @@ pub fn narrow_gap(hull: Body, one: Block, other: Block, among: [Compartment]) ->
   gap = one.gap_to(other)
   for axis in Axis.all {
     width = axis.width(gap)
-    if millimeters(wall_thickness) < millimeters(width) < millimeters(clearly_apart)
+    if rounded_millimeters(wall_thickness)
+          < rounded_millimeters(width)
+          < rounded_millimeters(clearly_apart)
         and meet_across(hull, one, other, axis, width)
         and is_in_hull(hull, gap)
         and not among.any(compartment => overlap(hull, compartment.block, gap)) {
-      return millimeters(width)
+      return rounded_millimeters(width)
     }
   }
 
@@ -54,7 +56,7 @@ pub fn narrow_gap(hull: Body, one: Block, other: Block, among: [Compartment]) ->
 }
 
 // A half rounds up, even if subtracting has left it a hair short.
-fn millimeters(length: F64) -> F64 { (length * 1000.0 + 1e-6).round() }
+fn rounded_millimeters(length: F64) -> F64 { (length * 1000.0 + 1e-6).round() }
 
 // Whether each block reaches some of the other's hull, through a wall that's square to the axis.
 // Their sides of that wall may be drawn apart or past each other, by up to its thickness.

@@ -51,8 +51,8 @@ data File is Json {
   weights: List<WeightEntry>,
   compartments: List<CompartmentEntry> = [],
   openings: List<OpeningEntry> = [],
-  intact_criteria: Limits?,
-  damage_criteria: Limits?,
+  intact_criteria: CriteriaEntry?,
+  damage_criteria: CriteriaEntry?,
 }
 
 type Points = List<(Meters, Meters)> where not it.is_empty(), "needs at least one point"
@@ -79,8 +79,8 @@ data OpeningEntry { name: Name, x: Meters, y: Meters = 0.0, z: Meters, is_sealed
 
 OpeningEntry is Json { is_sealed as "sealed" }
 
-type Limit = F64 where it.is_finite(), "must be a finite number"
-type Limits = Map<Text, Limit>
+type Threshold = F64 where it.is_finite(), "must be a finite number"
+type CriteriaEntry = Map<Text, Threshold>
 
 // Each is in the hull, and no two share a name or any of the hull.
 spec fn can_be_built(compartments: [Compartment], hull: Body) -> Bool {
@@ -257,15 +257,15 @@ fn OpeningEntry.opening(self) -> Opening {
 }
 
 // A yard's own list replaces the usual one whole.
-fn read_criteria(given: Limits?, usual: [Criterion]) -> List<Criterion> {
-  limits = given else return copy usual
-  limits.map((name, limit) => {
+fn read_criteria(given: CriteriaEntry?, usual: [Criterion]) -> List<Criterion> {
+  thresholds = given else return copy usual
+  thresholds.map((name, threshold) => {
     measure = Measure.from_name(name) else {
       known = Measure.all.map(measure => measure.name).join(", ")
       fail Invalid { reason: "there's no criterion called {name}, only {known}" }
     }
 
-    Criterion { measure, limit }
+    Criterion { measure, threshold }
   })
 }
 

@@ -76,7 +76,7 @@ test "an opening is unsealed unless it says otherwise" {
 test "a yard's criteria replace the usual ones" {
   expect read(river_barge.text()).intact_criteria == stability.usual_intact
   expect read(judged_by(`{"min_range": 50}`).text()).intact_criteria
-    == [Criterion { measure: :min_range, limit: 50.0 }]
+    == [Criterion { measure: :min_range, threshold: 50.0 }]
   expect refusal(judged_by(`{"gm": 1}`))
     .starts_with("there's no criterion called gm, only min_gm, ")
   expect refusal(judged_by(`{"min_gm": 1, "min_gm": 2}`)).starts_with("line 6: ")

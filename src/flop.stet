@@ -45,10 +45,11 @@ pub fn way_over(
   // With no lever upright, that's the true crest, and the climb stopped just short of it.
   top = if upright.lever.abs() <= rounding and crest.heel.abs() < 1.0 { upright } else { crest }
   fall = heeling.fall(body, load, top, side, (near, far) => any_may_dip(openings, near, far))
-  proof heeling.just_beyond_is_near(side, climb.passed[climb.passed.size - 1], crest, upright)
+  proof heeling.just_beyond_is_near(side, climb.passed[climb.passed.size - 1], crest)
+  proof heeling.upright_is_near(side, climb.passed[climb.passed.size - 1], crest, upright)
   prove if fall.stop is :at(loll) { heeling.is_near(fall.passed[fall.passed.size - 1], loll) } by {
     if fall.stop is :at(loll) {
-      heeling.just_beyond_is_near(side, fall.passed[fall.passed.size - 1], loll, upright)
+      heeling.just_beyond_is_near(side, fall.passed[fall.passed.size - 1], loll)
     }
   }
 

@@ -13,7 +13,7 @@ pub type Millimeters = Int
 
 pub fn meters(height: Millimeters) -> F64 { F64(height) / 1000.0 }
 
-fn millimeters(height: F64) -> Millimeters {
+fn floored_millimeters(height: F64) -> Millimeters {
   (height * 1000.0).floor().to_int() else panic("a design's heights are in range")
 }
 
@@ -80,15 +80,15 @@ fn trial_heights(design: Design) -> List<Millimeters> {
   claim if succeeds { result.size > 0 and result.is_sorted() }
   claim if succeeds {
     (keel, top) = (result[0], result[result.size - 1])
-    as_loaded = millimeters(design.load.center.z)
-    keel == min(millimeters(design.hull.bounds.z.low), as_loaded)
+    as_loaded = floored_millimeters(design.load.center.z)
+    keel == min(floored_millimeters(design.hull.bounds.z.low), as_loaded)
       and heeling.settle(design.hull, load_at(design, top)) is :lost(_)
       and (every step in 0..20 { result.has(keel + (top - keel) * step / 20) })
       and (as_loaded >= top or result.has(as_loaded))
   }
 
-  as_loaded = millimeters(design.load.center.z)
-  keel = min(millimeters(design.hull.bounds.z.low), as_loaded)
+  as_loaded = floored_millimeters(design.load.center.z)
+  keel = min(floored_millimeters(design.hull.bounds.z.low), as_loaded)
   top = height_of_loss(design, keel)
   var trials = List.filled_by(steps_down, step => keel + (top - keel) * step / steps_down)
   if as_loaded < top { trials.push(as_loaded) }
@@ -188,7 +188,7 @@ fn height_of_loss(design: Design, keel: Millimeters) -> Millimeters {
     result > keel and heeling.settle(design.hull, load_at(design, result)) is :lost(_)
   }
 
-  var rise = max(millimeters(design.hull.bounds.z.size()), 1)
+  var rise = max(floored_millimeters(design.hull.bounds.z.size()), 1)
   while heeling.settle(design.hull, load_at(design, keel + rise)) is not :lost(_) { rise *= 2 }
   keel + rise
 }

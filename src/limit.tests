@@ -18,7 +18,7 @@ test "a limit on GM alone puts the center of gravity that far below the metacent
   :at(height, above, at_keel) = highest(ship) else panic("a limit")
   expect height == 3777 and at_keel is none
   expect above
-    == Failure { case: :intact, fault: :misses(Criterion { measure: :min_gm, limit: 0.5 }) }
+    == Failure { case: :intact, fault: :misses(Criterion { measure: :min_gm, threshold: 0.5 }) }
 }
 
 test "a damaged case can set the limit" {
@@ -79,7 +79,7 @@ test "the intact limit leaves out damage, and is the highest at which she passes
 test "there's no intact limit if no height meets a criterion" {
   // Her metacenter is 4.2778 m up, and she's tried down to the keel, or lower if she's loaded so.
   (z, lowest) = each((3.0, 0), (-0.5, -500))
-  missed = Failure { case: :intact, fault: :misses(Criterion { measure: :min_gm, limit: 5.0 }) }
+  missed = Failure { case: :intact, fault: :misses(Criterion { measure: :min_gm, threshold: 5.0 }) }
   expect highest_intact(loaded(judged_by(`{"min_gm": 5}`), z: z))
     == :nowhere(Failing { height: lowest, failure: missed })
 }
@@ -120,8 +120,8 @@ test "the limit is never below a height at which she passes" (height: Height, is
   }
 
   criteria: List<Criterion> = [
-    Criterion { measure: :min_range, limit: 15.0 - 1e-3 },
-    Criterion { measure: :max_heel, limit: if has_low_vent { 90.0 } else { list + 1e-3 } },
+    Criterion { measure: :min_range, threshold: 15.0 - 1e-3 },
+    Criterion { measure: :max_heel, threshold: if has_low_vent { 90.0 } else { list + 1e-3 } },
   ]
   if is_damaged { ship.damage_criteria = criteria } else { ship.intact_criteria = criteria }
   expect Survey.of(ship, load_at(ship, height)).first_failure(ship) is none
@@ -141,7 +141,8 @@ test "the intact limit counts the free surface" {
   // The liquids weigh 246.24 t, and the slack one's moment is 54.72 t m.
   ship = loaded(DesignFile { ..tanker(0.5), intact_criteria: `{"min_gm": 0.5}` })
   metacenter = 1446.24 / 1200.0 + (5000.0 - 54.72) / 1446.24
-  expect highest_intact(ship) is :at(height, _, _) and height == millimeters(metacenter - 0.5)
+  expect highest_intact(ship) is :at(height, _, _)
+    and height == floored_millimeters(metacenter - 0.5)
 }
 
 type Fill = Int where 30 <= it <= 70

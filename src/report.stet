@@ -167,7 +167,7 @@ fn checks(ship: Afloat, criteria: [Criterion]) -> Text {
 
 fn requirement(criterion: Criterion) -> Text {
   bound = if criterion.measure.is_maximum { "at most" } else { "at least" }
-  "{bound} {criterion.limit} {criterion.measure.unit.symbol}"
+  "{bound} {criterion.threshold} {criterion.measure.unit.symbol}"
 }
 
 fn damage_table(design: Design, cases: [Row]) -> Text {

@@ -77,30 +77,30 @@ pub table Measure   | title: Str                | unit: Unit     | is_maximum: B
   min_area          | "Area under the curve"    | :meter_radians | false
 }
 
-pub data Criterion { measure: Measure, limit: F64 }
+pub data Criterion { measure: Measure, threshold: F64 }
 
 fn Criterion.allows(self, value: F64) -> Bool {
-  if @measure.is_maximum { value <= @limit } else { value >= @limit }
+  if @measure.is_maximum { value <= @threshold } else { value >= @threshold }
 }
 
-// The general criteria of the IMO's 2008 Intact Stability Code, and our own limit on trim.
+// The general criteria of the IMO's 2008 Intact Stability Code, and our own on trim.
 pub const usual_intact: List<Criterion> = [
-  Criterion { measure: :min_gm, limit: 0.15 },
-  Criterion { measure: :min_area_to_30, limit: 0.055 },
-  Criterion { measure: :min_area_to_40, limit: 0.09 },
-  Criterion { measure: :min_area_30_to_40, limit: 0.03 },
-  Criterion { measure: :min_lever_from_30, limit: 0.2 },
-  Criterion { measure: :min_peak_angle, limit: 25.0 },
-  Criterion { measure: :max_trim, limit: 10.0 },
+  Criterion { measure: :min_gm, threshold: 0.15 },
+  Criterion { measure: :min_area_to_30, threshold: 0.055 },
+  Criterion { measure: :min_area_to_40, threshold: 0.09 },
+  Criterion { measure: :min_area_30_to_40, threshold: 0.03 },
+  Criterion { measure: :min_lever_from_30, threshold: 0.2 },
+  Criterion { measure: :min_peak_angle, threshold: 25.0 },
+  Criterion { measure: :max_trim, threshold: 10.0 },
 ]
 
 // Our own choice, after the figures that tankers have to meet.
 pub const usual_damaged: List<Criterion> = [
-  Criterion { measure: :max_heel, limit: 25.0 },
-  Criterion { measure: :max_trim, limit: 10.0 },
-  Criterion { measure: :min_range, limit: 20.0 },
-  Criterion { measure: :min_lever, limit: 0.1 },
-  Criterion { measure: :min_area, limit: 0.0175 },
+  Criterion { measure: :max_heel, threshold: 25.0 },
+  Criterion { measure: :max_trim, threshold: 10.0 },
+  Criterion { measure: :min_range, threshold: 20.0 },
+  Criterion { measure: :min_lever, threshold: 0.1 },
+  Criterion { measure: :min_area, threshold: 0.0175 },
 ]
 
 // A ship is only as good as her worse side.
@@ -128,9 +128,9 @@ fn Afloat.measure_on(self, side: Curve, measure: Measure) -> F64 {
 pub fn Afloat.meets(self, criterion: Criterion) -> Bool {
   claim result == every side in [@starboard, @port_side] {
     if criterion.measure is :max_heel | :max_trim {
-      @measure_on(side, criterion.measure) <= criterion.limit
+      @measure_on(side, criterion.measure) <= criterion.threshold
     } else {
-      @measure_on(side, criterion.measure) >= criterion.limit
+      @measure_on(side, criterion.measure) >= criterion.threshold
     }
   }
 

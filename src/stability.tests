@@ -65,8 +65,8 @@ test "a maximum applies in either direction" {
     (at(30.0, sign * 0.1, 3.0), Measure.max_heel),
     (at(30.0 + sign * 7.0, 0.0, 3.0), Measure.max_trim),
   )
-  expect barge(center).fault([Criterion { measure, limit: 5.0 }]) is none
-  expect barge(center).fault([Criterion { measure, limit: 3.0 }]) is some(:misses(_))
+  expect barge(center).fault([Criterion { measure, threshold: 5.0 }]) is none
+  expect barge(center).fault([Criterion { measure, threshold: 3.0 }]) is some(:misses(_))
 }
 
 test "with no criteria, a ship still has to float with her openings dry" {

@@ -31,11 +31,18 @@ proof fn step_is_near(side: Side, last: Position, next: Position, start: F64, de
   claim is_near(last, next)
 }
 
-pub proof fn just_beyond_is_near(side: Side, last: Position, next: Position, upright: Position) {
+pub proof fn just_beyond_is_near(side: Side, last: Position, next: Position) {
   require -90.0 <= last.heel <= 90.0, -90.0 <= next.heel <= 90.0
   require is_just_beyond(side, last, next.heel)
 
   claim is_near(last, next)
+}
+
+// Upright can stand in for a position that's within a degree of it.
+pub proof fn upright_is_near(side: Side, last: Position, next: Position, upright: Position) {
+  require -90.0 <= last.heel <= 90.0, -90.0 <= next.heel <= 90.0
+  require is_just_beyond(side, last, next.heel)
+
   claim if upright.heel == 0.0 and next.heel.abs() < 1.0 { is_near(last, upright) }
 }
 
@@ -65,5 +72,5 @@ proof fn fall_stops(body: Body, load: Load, side: Side, way: [Position], next: P
 
   claim is_fall(body, load, way + [next])
 
-  just_beyond_is_near(side, way[way.size - 1], next, next)
+  just_beyond_is_near(side, way[way.size - 1], next)
 }
