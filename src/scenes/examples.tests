@@ -4,6 +4,18 @@ import ../damage
 import ../design
 import ../main { csv_heading, expect_lines, squeezed, with_tool }
 
+const readme: [u8] = embed "../../README.md"
+const barge: [u8] = embed "../../examples/barge.json"
+
+test "README.md shows the example barge, and the whole of her report" with scenarios {
+  with_tool(() => {
+    result = run_command("-", input: barge.utf8_lossy())
+    expect result.exit_code == 0
+    expect readme.contains("```json\n{barge.utf8_lossy()}```\n")
+    expect readme.contains("```text\n{result.stdout}```\n")
+  })
+}
+
 const coaster: [u8] = embed "../../examples/coaster.json"
 
 test "the example's damage table floods each compartment and adjoining pair once" {
