@@ -61,6 +61,19 @@ test "a design that can't be used gets a reason and no report" with scenarios {
   })
 }
 
+test "a crossed outline or a misspelled criterion is refused" with scenarios {
+  barge = DesignFile { mass: 1845.0, center: at(30.0, 0.0, 3.5) }
+  crossed = `{"x": 0, "outline": [[-5, 0], [5, 0], [-5, 6], [5, 6]]}`
+  (file, reason) = each(
+    (DesignFile { ..barge, sections: [crossed, barge.sections[1]] }, "at x = 0 crosses itself"),
+    (DesignFile { ..barge, intact_criteria: `{"min_gz": 0.2}` }, "no criterion called min_gz"),
+  )
+  with_tool(() => {
+    result = run_on(file)
+    expect result.exit_code == 2 and result.stdout == "" and result.stderr.contains(reason)
+  })
+}
+
 test "a fill in percent, or a liquid with no density, is refused" with scenarios {
   (liquid, reason) = each(
     (`{"density": 0.85, "fill": 40}`, `"compartments[0].liquid.fill": must be from 0 to 1`),

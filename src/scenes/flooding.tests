@@ -95,3 +95,26 @@ test "a pair is flooded though its walls overlap by a rounding error" with scena
     "Barge,B,4.686,2.454,-2.13,0.00,0.694,71.20,0.557,0.3902,ok",
   ])
 }
+
+test "a cofferdam parts two rooms, and a name may hold a plus if it clashes with nothing"
+    with scenarios {
+  file = DesignFile {
+    name: "Cofferdam",
+    mass: 1845.0,
+    center: at(30.0, 0.0, 3.3),
+    compartments: [
+      `{"name": "Fuel + lube", "x": [13, 20]}`,
+      `{"name": "Dam", "x": [20, 20.04]}`,
+      `{"name": "Hold", "x": [20.04, 29]}`,
+    ],
+  }
+
+  expect_rows(file, 0, [
+    "Cofferdam,Intact,3.000,3.000,0.00,0.00,0.978,80.99,0.938,0.7235,ok",
+    "Cofferdam,Fuel + lube,3.962,2.848,-1.06,0.00,0.873,79.50,0.766,0.5919,ok",
+    "Cofferdam,Fuel + lube + Dam,3.968,2.848,-1.07,0.00,0.872,79.48,0.764,0.5910,ok",
+    "Cofferdam,Dam,3.004,3.000,0.00,0.00,0.977,80.99,0.937,0.7229,ok",
+    "Cofferdam,Dam + Hold,3.791,3.223,-0.54,0.00,0.836,79.07,0.726,0.5594,ok",
+    "Cofferdam,Hold,3.786,3.223,-0.54,0.00,0.836,79.08,0.727,0.5603,ok",
+  ])
+}

@@ -80,7 +80,8 @@ test "rows that rest on a blended stretch come with the warning, on standard err
   with_tool(() => {
     result = run_on(blended_barge, "--csv")
     [heading, intact] = result.stdout.lines() else panic("two rows")
-    expect result.exit_code == 0 and heading == csv_heading and intact.contains(",0.889,")
+    expect result.exit_code == 0 and heading == csv_heading
+    expect intact == "Barge,Intact,2.983,2.961,-0.02,0.00,0.889,78.13,0.882,0.6503,ok"
     expect result.stderr
       == "Warning: sections are blended in 1 of 2 stretches, the longest from x 45.000 to 60.000 m.\n"
     expect run_on(blended_barge).stderr == ""
