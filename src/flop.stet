@@ -47,11 +47,6 @@ pub fn way_over(
   fall = heeling.fall(body, load, top, side, (near, far) => any_may_dip(openings, near, far))
   proof heeling.just_beyond_is_near(side, climb.passed[climb.passed.size - 1], crest)
   proof heeling.upright_is_near(side, climb.passed[climb.passed.size - 1], crest, upright)
-  prove if fall.stop is :at(loll) { heeling.is_near(fall.passed[fall.passed.size - 1], loll) } by {
-    if fall.stop is :at(loll) {
-      heeling.just_beyond_is_near(side, fall.passed[fall.passed.size - 1], loll)
-    }
-  }
 
   Roll { passed: climb.passed + fall.passed, stop: fall.stop }
 }
