@@ -115,12 +115,19 @@ pub fn drained(load: Load, flooded: [Compartment]) -> Load {
 pub type Flooding { flooded: List<Compartment>, remaining: Body }
 
 pub fn Flooding.of(case: Case, hull: Body, compartments: [Compartment]) -> Flooding {
+  claim identical(result.flooded, case.flooded(compartments))
+  claim identical(result.remaining, compartment.flood(hull, result.flooded))
+
   flooded = case.flooded(compartments)
   Flooding { remaining: compartment.flood(hull, flooded), flooded }
 }
 
 // The load is the intact ship's.
 pub fn Flooding.assess(self, load: Load, openings: [Opening]) -> Outcome {
+  claim if succeeds {
+    drained(load, @flooded) returns left and stability.is_sound(result, @remaining, left, openings)
+  }
+
   stability.assess(@remaining, drained(load, @flooded), openings)
 }
 
