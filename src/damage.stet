@@ -111,24 +111,32 @@ pub fn drained(load: Load, flooded: [Compartment]) -> Load {
   Load { volume, center, tanks: load.tanks.filter(tank => not is_among(tank, flooded)) }
 }
 
-// What's left of a hull in one case. Cutting it can be slow, so one serves for several loads.
-pub type Flooding { flooded: List<Compartment>, remaining: Body }
+// A hull with one case's compartments open to the sea. Cutting those out can be slow, so one of
+// these serves for several loads. With nothing flooded there's no `remaining`, so nothing large is
+// copied.
+pub type Flooding { hull: read Body, flooded: List<Compartment>, remaining: Body? }
 
 pub fn Flooding.of(case: Case, hull: Body, compartments: [Compartment]) -> Flooding {
-  claim identical(result.flooded, case.flooded(compartments))
-  claim identical(result.remaining, compartment.flood(hull, result.flooded))
+  claim identical(result.hull, hull) and identical(result.flooded, case.flooded(compartments))
+  claim if result.remaining is some(remaining) {
+    identical(remaining, compartment.flood(hull, result.flooded))
+  } else {
+    result.flooded.size == 0
+  }
 
   flooded = case.flooded(compartments)
-  Flooding { remaining: compartment.flood(hull, flooded), flooded }
+  remaining = if flooded.is_empty() { none } else { some(compartment.flood(hull, flooded)) }
+  Flooding { hull, flooded, remaining }
 }
 
 // The load is the intact ship's.
 pub fn Flooding.assess(self, load: Load, openings: [Opening]) -> Outcome {
-  claim if succeeds {
-    drained(load, @flooded) returns left and stability.is_sound(result, @remaining, left, openings)
+  claim if succeeds and @remaining is some(remaining) {
+    drained(load, @flooded) returns left and stability.is_sound(result, remaining, left, openings)
   }
 
-  stability.assess(@remaining, drained(load, @flooded), openings)
+  remaining = @remaining else return stability.assess(@hull, load, openings)
+  stability.assess(remaining, drained(load, @flooded), openings)
 }
 
 pub data Row { case: Case, outcome: Outcome }
